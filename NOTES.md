@@ -1,0 +1,21 @@
+# Notes
+
+## Open questions
+- **When was an unlogged batch cooked?** The records only show when the stock ran short. The rebuilt
+  history puts the batch there, which is the latest that it can have been. But had it been cooked
+  earlier, it might explain sales that look overdue. So by default, any batch that's inferred later
+  counts in those sales' favor, and they're reported as suspect instead of overdue. In a long log,
+  that can leave little asserted. `--lookback` limits how much earlier a batch may have been cooked.
+  Should it have a default?
+- **What waste does an overlap cause?** The spec doesn't define it. Here it's a discarded piece that
+  lost a sale to an older batch, in the rebuilt history. That's an estimate, and not a bound.
+- **Do closed hours count as empty spells?** They do, since the records don't give opening hours.
+
+## Rules that must always hold
+1. Pieces cooked or inferred always equal pieces sold, discarded or remaining.
+2. Nothing is sold, or discarded, before it's cooked.
+3. A sale is only called overdue if no assignment of the pieces avoids it.
+4. An inferred batch is always labeled, and no more pieces are inferred than the records need.
+5. Something is only said to have stayed too long if it did so under every assignment.
+6. The bounds on waiting hold for every assignment of the rebuilt batches.
+7. The order of the log's rows never changes the answer.
