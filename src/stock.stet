@@ -1,0 +1,202 @@
+// Rebuilds one product's stock from its records, and infers the batches that nobody logged.
+// Everything here is counted, so none of it depends on which piece was sold.
+
+pub type Time = Int where -(1 << 40) <= it <= 1 << 40  // Seconds since 1970. Any date fits.
+pub type Seconds = Int where 0 <= it <= 1 << 44        // Any Duration fits.
+pub type Pieces = Int where it >= 0
+
+pub type Event = cook | sale | discard
+pub data Record { at: Time, event: Event, pieces: Pieces }
+
+// `cooked` is only what was logged. It never includes `inferred`.
+pub data Counts {
+  cooked: Pieces = 0,
+  inferred: Pieces = 0,
+  sold: Pieces = 0,
+  discarded: Pieces = 0,
+}
+
+pub fn Counts.added(self) -> Int { @cooked + @inferred }
+pub fn Counts.removed(self) -> Int { @sold + @discarded }
+pub fn Counts.remaining(self) -> Int { @added() - @removed() }
+
+pub type Flow = cooked | inferred | sold | discarded
+
+pub spec fn Counts.count(self, flow: Flow) -> Int {
+  match flow {
+    :cooked => @cooked
+    :inferred => @inferred
+    :sold => @sold
+    :discarded => @discarded
+  }
+}
+
+fn Counts.plus(self, other: Counts) -> Counts {
+  Counts {
+    cooked: @cooked + other.cooked,
+    inferred: @inferred + other.inferred,
+    sold: @sold + other.sold,
+    discarded: @discarded + other.discarded,
+  }
+}
+
+fn Record.counts(self) -> Counts {
+  match @event {
+    :cook => Counts { cooked: @pieces }
+    :sale => Counts { sold: @pieces }
+    :discard => Counts { discarded: @pieces }
+  }
+}
+
+// All that happened in one second. Pieces go into the case before any are taken out.
+pub data Step { at: Time, change: Counts }
+
+pub type Stock {
+  pub readonly hold: Seconds,
+  pub readonly steps: List<Step>,
+  pub readonly totals: List<Counts>,  // totals[i] adds up the steps before steps[i].
+}
+  claim is_in_order(@steps)
+  claim adds_up(@totals, @steps)
+  // The case never holds fewer than no pieces.
+  claim every i in 0..=@steps.size { level(@steps[..i]) >= 0 }
+
+pub spec fn is_in_order(steps: [Step]) -> Bool {
+  every i in 0..steps.size {
+    every j in 0..i { steps[j].at < steps[i].at }
+  }
+}
+
+pub spec fn adds_up(totals: [Counts], steps: [Step]) -> Bool {
+  totals.size == steps.size + 1 and every flow: Flow {
+    every i in 0..totals.size {
+      totals[i].count(flow) == steps[..i].sum(step => step.change.count(flow))
+    }
+  }
+}
+
+pub spec fn level(steps: [Step]) -> Int {
+  steps.sum(step => {
+    step.change.cooked + step.change.inferred - step.change.sold - step.change.discarded
+  })
+}
+
+// The pieces in the records, or in the steps, that are earlier than `time`.
+pub spec fn recorded_before(records: [Record], event: Event, time: Int) -> Int {
+  records.sum(record => if record.event == event and record.at < time { record.pieces } else { 0 })
+}
+
+pub spec fn flow_before(steps: [Step], flow: Flow, time: Int) -> Int {
+  steps.sum(step => if step.at < time { step.change.count(flow) } else { 0 })
+}
+
+pub spec fn agrees(steps: [Step], records: [Record], time: Int) -> Bool {
+  flow_before(steps, :cooked, time) == recorded_before(records, :cook, time)
+    and flow_before(steps, :sold, time) == recorded_before(records, :sale, time)
+    and flow_before(steps, :discarded, time) == recorded_before(records, :discard, time)
+}
+
+// The records may be in any order. All their pieces together have to fit in an Int.
+pub fn rebuild(records: [Record], hold: Seconds) -> Stock {
+  // No record is lost or moved, and no inferred piece passes for a logged one.
+  claim every time: Int { agrees(result.steps, records, time) }
+  claim result.hold == hold
+
+  var steps = merge_into_steps(records.sorted_by(record => record.at))
+  infer_batches(edit steps, hold)
+  totals = running_totals(steps)
+  Stock { hold, steps, totals }
+}
+
+fn merge_into_steps(sorted: [Record]) -> List<Step> {
+  proved require every i in 0..sorted.size {
+    every j in 0..i { sorted[j].at <= sorted[i].at }
+  }
+
+  claim is_in_order(result)
+  claim every time: Int { agrees(result, sorted, time) }
+
+  var steps = List<Step>()
+  for index, record in sorted {
+    invariant is_in_order(steps)
+    invariant if index == 0 {
+      steps.size == 0
+    } else {
+      steps.size > 0 and steps[steps.size - 1].at == sorted[index - 1].at
+    }
+
+    invariant every time: Int { agrees(steps, sorted[..index], time) }
+
+    if steps.size > 0 and steps[steps.size - 1].at == record.at {
+      edit last = steps[steps.size - 1]
+      last.change = last.change.plus(record.counts())
+    } else {
+      steps.push(Step { at: record.at, change: record.counts() })
+    }
+  }
+
+  steps
+}
+
+// Adds a batch wherever more leaves the case than it holds. Later shortages join that batch while
+// it's within its holding time and no other is logged, since one forgotten batch of six is likelier
+// than six forgotten batches of one.
+fn infer_batches(edit steps: List<Step>, hold: Seconds) {
+  claim same_but_for_inferred(steps, old steps)
+  claim every i in 0..=steps.size { level(steps[..i]) >= 0 }
+
+  var in_case = 0
+  var open_batch: Size? = none
+  for index in 0..steps.size {
+    invariant same_but_for_inferred(steps, old steps)
+    invariant in_case == level(steps[..index])
+    invariant every i in 0..=index { level(steps[..i]) >= 0 }
+    invariant if open_batch is some(open) { open < index }
+
+    step = steps[index]
+    if step.change.cooked > 0 { open_batch = none }
+    in_case += step.change.remaining()
+    if in_case >= 0 { continue }
+
+    batch = if open_batch is some(open) and step.at - steps[open].at <= hold { open } else { index }
+    steps[batch].change.inferred += -in_case
+    open_batch = batch
+    in_case = 0
+  }
+}
+
+spec fn same_but_for_inferred(steps: [Step], others: [Step]) -> Bool {
+  steps.size == others.size and every i, step in steps {
+    step.at == others[i].at
+      and step.change.cooked == others[i].change.cooked
+      and step.change.sold == others[i].change.sold
+      and step.change.discarded == others[i].change.discarded
+  }
+}
+
+fn running_totals(steps: [Step]) -> List<Counts> {
+  claim adds_up(result, steps)
+
+  var totals: List<Counts> = [Counts {}]
+  for index, step in steps {
+    invariant adds_up(totals, steps[..index])
+
+    totals.push(totals[index].plus(step.change))
+  }
+
+  totals
+}
+
+pub fn Stock.total(self) -> Counts { @totals[@steps.size] }
+
+// The pieces in the case just before a step, and just after it.
+pub fn Stock.level_before(self, index: Size) -> Int { @totals[index].remaining() }
+pub fn Stock.level_after(self, index: Size) -> Int { @totals[index + 1].remaining() }
+
+// Adds up all that happened earlier than `time`.
+pub fn Stock.before(self, time: Int) -> Counts {
+  claim every flow: Flow { result.count(flow) == flow_before(@steps, flow, time) }
+  claim result.sold + result.discarded <= result.cooked + result.inferred
+
+  @totals[@steps.partition_point(step => step.at < time)]
+}
