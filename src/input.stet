@@ -1,0 +1,84 @@
+// Reads the CSV files that the command is given.
+import csv
+import ./stock { Event, Pieces, Record, Time }
+import ./times { Zone }
+
+pub data BadInput { line: Int, message: Text }
+
+pub data Log {
+  products: Map<Text, List<Record>> = Map(),
+  end: Time? = none,         // The time of the latest record, of any product.
+  zone: Zone = :wall_clock,  // The zone of that record.
+}
+
+pub fn read_log(text: Str) -> Log {
+  var log = Log {}, all_pieces = 0
+  each_row(text, ["time", "product", "event", "quantity"], row => {
+    (at, zone) = times.parse(row.cell("time"))
+      else fail row.bad_cell("time", "a time such as 2027-01-09 10:30")
+    event = Event.from_name(row.cell("event").lower_ascii())
+      else fail row.bad_cell("event", "cook, sale or discard")
+    pieces = parse_pieces(row.cell("quantity"))
+      else fail row.bad_cell("quantity", "a whole number of pieces, 0 or more")
+
+    // Every count that's made later is at most this sum, so none of them can overflow.
+    all_pieces = all_pieces.checked_add(pieces)
+      else fail row.problem("the quantities add up to more than {Int.max_value()}")
+
+    if log.end is not none and (zone is :wall_clock) != (log.zone is :wall_clock) {
+      fail row.problem("times with and without a UTC offset can't be mixed")
+    }
+
+    log.extend_to(at, zone)
+    log.products.get_or_insert(row.product(), []).push(Record { at, event, pieces })
+  })
+
+  log
+}
+
+fn parse_pieces(text: Str) -> Pieces? { Pieces.of(try text.to_int()) }
+
+// A tie goes to the larger offset, so that the order of the rows doesn't matter.
+fn Log.extend_to(edit self, at: Time, zone: Zone) {
+  if @end is some(end) and (at, minutes_east(zone)) <= (end, minutes_east(@zone)) { return }
+  @end = at
+  @zone = zone
+}
+
+fn minutes_east(zone: Zone) -> Int {
+  if zone is :offset(minutes) { minutes } else { 0 }
+}
+
+type Row { reader: read csv.Reader }
+
+fn Row.cell(self, column: Str) -> Str {
+  (@reader.get(column) else panic("each_row checked the header")).trim()
+}
+
+fn Row.product(self) -> Str {
+  name = @cell("product")
+  if name.is_empty() { fail @problem("the product is blank") }
+  name
+}
+
+fn Row.problem(self, message: Str) -> BadInput { BadInput { line: @reader.line, message } }
+
+fn Row.bad_cell(self, column: Str, expected: Str) -> BadInput {
+  @problem("the {column} is \"{@cell(column)}\", but should be {expected}")
+}
+
+fn each_row(text: Str, columns: [Str], handle: fn(Row) fails BadInput) fails BadInput {
+  {
+    var reader = csv.named_reader(text, ',')
+    reader.rename_columns(name => name.trim().lower_ascii())
+    for column in columns {
+      if not reader.names.any(name => name == column) {
+        fail BadInput { line: reader.line, message: "the header has no \"{column}\" column" }
+      }
+    }
+
+    while reader.next() { handle(Row { reader }) }
+  } catch csv.ParseError(e) {
+    fail BadInput { line: e.line, message: "{e.kind.message()}" }
+  }
+}

@@ -1,0 +1,51 @@
+import ./samples { cook, discard, sale }
+
+const header = "time,product,event,quantity\n"
+
+fn refusal(text: Str) -> Text {
+  _ = read_log(text) catch e { return "{e.line}: {e.message}" }
+  "accepted"
+}
+
+test "records are grouped by product, and the latest ends the log" {
+  log = read_log(
+    header + """
+      1970-01-01 00:03,wings,discard,1
+      1970-01-01 00:01,"rolls, spring",cook,6
+      1970-01-01 00:02,wings,sale,0
+      """
+  )
+  expect log.products
+    == Map.of_pairs([("wings", [discard(180, 1), sale(120, 0)]), ("rolls, spring", [cook(60, 6)])])
+  expect log.end == 180
+}
+
+test "a spreadsheet's export is read" {
+  log = read_log(
+    "\u{feff}Till, Quantity,Event,Product,Time\r\n7, 2, Sale, wings ,1970-01-01 00:01\r\n"
+  )
+  expect log.products == Map.of_pairs([("wings", [sale(60, 2)])])
+}
+
+test "the zone is the latest record's, in any order" {
+  rows = ["1970-01-01 02:00+02:00,a,cook,1", "1970-01-01 01:00+01:00,a,cook,1"]
+  expect read_log(header + rows.join("\n")).zone == :offset(120)
+  expect read_log(header + rows.reversed().join("\n")).zone == :offset(120)
+}
+
+test "a bad row is refused, with its line" {
+  expect refusal("") == `1: the header has no "time" column`
+  expect refusal("time,product,event\n") == `1: the header has no "quantity" column`
+  expect refusal(header + "noon,a,cook,1")
+    == `2: the time is "noon", but should be a time such as 2027-01-09 10:30`
+  expect refusal(header + "2027-01-09 10:30,a,refund,1")
+    == `2: the event is "refund", but should be cook, sale or discard`
+  expect refusal(header + "2027-01-09 10:30,a,sale,-1")
+    == `2: the quantity is "-1", but should be a whole number of pieces, 0 or more`
+  expect refusal(header + "2027-01-09 10:30, ,sale,1") == "2: the product is blank"
+  expect refusal(header + "2027-01-09 10:30,a,sale").starts_with("2: ")
+  expect refusal(header + "2027-01-09 10:30,a,cook,1\n2027-01-09 10:31Z,a,sale,1")
+    == "3: times with and without a UTC offset can't be mixed"
+  expect refusal(header + "2027-01-09 10:30,a,cook,{Int.max_value()}\n2027-01-09 10:31,a,sale,1")
+    == "3: the quantities add up to more than 9223372036854775807"
+}
