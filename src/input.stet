@@ -1,6 +1,7 @@
 // Reads the CSV files that the command is given.
 import csv
-import ./stock { Event, Pieces, Record, Time }
+import time
+import ./stock { Event, Pieces, Record, Seconds, Time }
 import ./times { Zone }
 
 pub data BadInput { line: Int, message: Text }
@@ -47,6 +48,25 @@ fn Log.extend_to(edit self, at: Time, zone: Zone) {
 
 fn minutes_east(zone: Zone) -> Int {
   if zone is :offset(minutes) { minutes } else { 0 }
+}
+
+// Reads each product's holding time.
+pub fn read_holds(text: Str) -> Map<Text, Seconds> {
+  var holds = Map<Text, Seconds>()
+  each_row(text, ["product", "hold"], row => {
+    product = row.product()
+    hold = parse_hold(row.cell("hold"))
+      else fail row.bad_cell("hold", "a time in whole seconds, above 0, such as 2h or 90m")
+    if holds.has(product) { fail row.problem("\"{product}\" already has a holding time") }
+    holds[product] = hold
+  })
+
+  holds
+}
+
+fn parse_hold(text: Str) -> Seconds? {
+  seconds = try times.whole_seconds(try time.parse_duration(text))
+  if seconds > 0 { seconds } else { none }
 }
 
 type Row { reader: read csv.Reader }

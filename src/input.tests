@@ -49,3 +49,14 @@ test "a bad row is refused, with its line" {
   expect refusal(header + "2027-01-09 10:30,a,cook,{Int.max_value()}\n2027-01-09 10:31,a,sale,1")
     == "3: the quantities add up to more than 9223372036854775807"
 }
+
+test "holding times are read by product" {
+  expect read_holds("product,hold\nwings,2h\nrolls,1h30m\n")
+    == Map.of_pairs([("wings", 7200), ("rolls", 5400)])
+  expect read_holds("product,hold\nwings,{each("120", "0s", "-1h", "1.5s", "")}") fails BadInput {
+    line: 2,
+    ..,
+  }
+
+  expect read_holds("product,hold\nwings,2h\nwings,3h") fails BadInput { line: 3, .. }
+}
