@@ -1,0 +1,165 @@
+// Assigns each sold or discarded piece to a batch. Nobody knows the true assignment, so a policy
+// chooses one, and the extreme policies give bounds.
+import ./stock { Pieces, Step, Stock, Time, flow_before, level }
+
+pub type Origin = logged | inferred
+pub data Batch { cooked_at: Time, pieces: Pieces, origin: Origin }
+
+pub type Fate = sold | discarded
+
+// Some pieces of one batch that left the case together. `batch` is an index into the batches.
+pub data Removal { at: Time, fate: Fate, batch: Size, pieces: Pieces }
+
+pub type Assignment {
+  pub readonly batches: List<Batch> = [],     // From oldest to newest.
+  pub readonly removals: List<Removal> = [],  // In time order.
+  pub readonly remaining: List<Pieces> = [],  // What's left of each batch.
+}
+  // Each of a batch's pieces is sold, discarded or remaining, exactly once.
+  claim @remaining.size == @batches.size
+  claim every index, batch in @batches {
+    batch.pieces == @remaining[index] + removed_from(@removals, index)
+  }
+  // Nothing leaves the case before it's cooked.
+  claim every removal in @removals {
+    removal.batch < @batches.size and @batches[removal.batch].cooked_at <= removal.at
+  }
+
+pub spec fn removed_from(removals: [Removal], batch: Int) -> Int {
+  removals.sum(removal => if removal.batch == batch { removal.pieces } else { 0 })
+}
+
+pub spec fn added_before(batches: [Batch], origin: Origin, time: Int) -> Int {
+  batches.sum(batch => if batch.origin == origin and batch.cooked_at < time {
+    batch.pieces
+  } else {
+    0
+  })
+}
+
+pub spec fn removed_before(removals: [Removal], fate: Fate, time: Int) -> Int {
+  removals.sum(removal => if removal.fate == fate and removal.at < time {
+    removal.pieces
+  } else {
+    0
+  })
+}
+
+pub spec fn Assignment.follows(self, steps: [Step], time: Int) -> Bool {
+  added_before(@batches, :logged, time) == flow_before(steps, :cooked, time)
+    and added_before(@batches, :inferred, time) == flow_before(steps, :inferred, time)
+    and removed_before(@removals, :sold, time) == flow_before(steps, :sold, time)
+    and removed_before(@removals, :discarded, time) == flow_before(steps, :discarded, time)
+}
+
+// `oldest_fresh` takes the oldest piece that's within its holding time, or else the oldest.
+pub type Pick = oldest | oldest_fresh | newest
+
+pub table Policy | for_sale: Pick | for_discard: Pick {
+  fewest_overdue | :oldest_fresh  | :oldest
+}
+
+pub fn assign(stock: Stock, policy: Policy) -> Assignment {
+  // The batches, sales and discards are the stock's, with the same times and the same labels.
+  claim every time: Int { result.follows(stock.steps, time) }
+  claim result.remaining.sum() == level(stock.steps)
+
+  var assignment = Assignment {}, case = Case {}
+  for index, step in stock.steps {
+    invariant every time: Int { assignment.follows(stock.steps[..index], time) }
+    invariant assignment.remaining.sum() == level(stock.steps[..index])
+    invariant every batch in assignment.batches {
+      index > 0 and batch.cooked_at <= stock.steps[index - 1].at
+    }
+
+    proof level_after_step(stock.steps, index)
+    at = step.at
+    assignment.add(edit case, Batch { cooked_at: at, pieces: step.change.cooked, origin: :logged })
+    assignment.add(edit case, Batch {
+      cooked_at: at,
+      pieces: step.change.inferred,
+      origin: :inferred,
+    })
+
+    case.expire(assignment.batches, at - stock.hold)
+    assignment.remove(edit case, at, :sold, step.change.sold, policy.for_sale)
+    assignment.remove(edit case, at, :discarded, step.change.discarded, policy.for_discard)
+  }
+
+  assignment
+}
+
+proof fn level_after_step(steps: [Step], index: Int) {
+  require 0 <= index < steps.size
+
+  spec change = steps[index].change
+  claim level(steps[..index + 1])
+    == level(steps[..index]) + change.cooked + change.inferred - change.sold - change.discarded
+}
+
+fn Assignment.add(edit self, edit case: Case, batch: Batch) {
+  claim @batches == if batch.pieces == 0 { old @batches } else { old @batches + [batch] }
+  claim @removals == old @removals
+  claim @remaining.sum() == (old @remaining).sum() + batch.pieces
+
+  if batch.pieces == 0 { return }
+  case.fresh.push_back(@batches.size)
+  @batches.push(batch)
+  @remaining.push(batch.pieces)
+}
+
+fn Assignment.remove(edit self, edit case: Case, at: Time, fate: Fate, count: Pieces, pick: Pick) {
+  proved require every batch in @batches { batch.cooked_at <= at }
+  claim @batches == old @batches
+  claim @remaining.sum() == (old @remaining).sum() - count
+  claim every kind: Fate, time: Int {
+    removed_before(@removals, kind, time)
+      == removed_before(old @removals, kind, time)
+        + if kind == fate and at < time { count } else { 0 }
+  }
+
+  var wanted = count
+  while wanted > 0 {
+    invariant 0 <= wanted <= count
+    invariant @remaining.sum() == (old @remaining).sum() - (count - wanted)
+    invariant every kind: Fate, time: Int {
+      removed_before(@removals, kind, time) - removed_before(old @removals, kind, time)
+        == if kind == fate and at < time { count - wanted } else { 0 }
+    }
+
+    batch = case.choose(pick, @remaining) else panic("the stock is never below zero")
+    pieces = min(wanted, @remaining[batch])
+    @remaining[batch] -= pieces
+    @removals.push(Removal { at, fate, batch, pieces })
+    wanted -= pieces
+  }
+}
+
+pub fn Assignment.wait(self, removal: Removal) -> Int {
+  removal.at - @batches[removal.batch].cooked_at
+}
+
+// The batches in the case, from oldest to newest, split at the holding time.
+type Case { stale: Deque<Size> = Deque(), fresh: Deque<Size> = Deque() }
+
+fn Case.expire(edit self, batches: [Batch], oldest_allowed: Int) {
+  while @fresh.first() is some(batch) and batches[batch].cooked_at < oldest_allowed {
+    @stale.push_back(batch)
+    @fresh.pop_front()
+  }
+}
+
+fn Case.choose(edit self, pick: Pick, remaining: [Pieces]) -> Size? {
+  drop_empty_ends(edit @stale, remaining)
+  drop_empty_ends(edit @fresh, remaining)
+  match pick {
+    :oldest => @stale.first() else @fresh.first()
+    :oldest_fresh => @fresh.first() else @stale.first()
+    :newest => @fresh.last() else @stale.last()
+  }
+}
+
+fn drop_empty_ends(edit batches: Deque<Size>, remaining: [Pieces]) {
+  while batches.first() is some(batch) and remaining[batch] == 0 { batches.pop_front() }
+  while batches.last() is some(batch) and remaining[batch] == 0 { batches.pop_back() }
+}

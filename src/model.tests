@@ -1,0 +1,61 @@
+// A slow model to test against. It labels every piece, and lists every way that a tiny log's pieces
+// could have left the case. It calls none of the program's logic.
+import random
+import ./samples { cook, discard, sale }
+import ./stock { Record, Stock }
+
+pub const last_time = 12
+
+// Up to six pieces go in and up to six come out, mostly in that order.
+pub fn tiny_log(seed: u64) -> List<Record> {
+  var rng = random.new(seed), records = List<Record>()
+  for _ in 0..rng.below(7) { records.push(cook(rng.below(last_time - 3), 1)) }
+  for _ in 0..rng.below(7) {
+    at = max(rng.below(last_time + 1), rng.below(last_time + 1))
+    records.push(if rng.below(3) == 0 { discard(at, 1) } else { sale(at, 1) })
+  }
+
+  records
+}
+
+pub type Ending = sold | discarded | remaining
+
+// A piece that remains counts as leaving at `last_time`.
+pub data Piece { cooked_at: Int, left_at: Int, ending: Ending }
+
+pub fn Piece.wait(self) -> Int { @left_at - @cooked_at }
+pub fn Piece.is_overdue(self, hold: Int) -> Bool { @ending == :sold and @wait() > hold }
+
+// Every story of a tiny log, given when each of its unlogged pieces was cooked.
+pub fn stories(records: [Record], unlogged: [Int]) -> List<List<Piece>> {
+  cooked = records.filter(record => record.event == :cook).map(record => Int(record.at))
+  removals = records.filter(record => record.event != :cook).sorted_by(record => record.at)
+  endings_of((cooked + unlogged).sorted(), removals)
+}
+
+fn endings_of(cooked: [Int], removals: [Record]) -> List<List<Piece>> {
+  removal = removals.first() else return [
+    cooked.map(cooked_at => Piece { cooked_at, left_at: last_time, ending: :remaining }),
+  ]
+
+  ending: Ending = if removal.event == :sale { :sold } else { :discarded }
+  var found = List<List<Piece>>()
+  for index, cooked_at in cooked {
+    is_repeat = index > 0 and cooked[index - 1] == cooked_at
+    if cooked_at > removal.at or is_repeat { continue }
+    for rest in endings_of(cooked[..index] + cooked[index + 1..], removals[1..]) {
+      found.push(rest + [Piece { cooked_at, left_at: removal.at, ending }])
+    }
+  }
+
+  found
+}
+
+// The time that the rebuilt stock gives to each inferred piece.
+pub fn inferred_times(stock: Stock) -> List<Int> {
+  stock.steps.flat_map(step => List.filled(step.change.inferred, Int(step.at)))
+}
+
+pub fn least(stories: [List<Piece>], measure: fn([Piece]) -> Int) -> Int {
+  stories.map(story => measure(story)).min() else panic("a log has at least one story")
+}
