@@ -4,9 +4,13 @@ import io
 import system
 import ./history { History }
 import ./input { BadInput, Log }
+import ./overdue
 import ./stock { Seconds }
 import ./text_report
 import ./times
+
+type Lookback = Duration
+  where times.whole_seconds(it) is not none, "must be whole seconds, and not negative"
 
 type Hold = Duration
   where (times.whole_seconds(it) else 0) > 0, "must be whole seconds, and more than 0"
@@ -16,6 +20,8 @@ data Options {
   log: cli.FileOrDash,  // a CSV file with the columns time, product, event and quantity
   holds: cli.File?,     // a CSV file with the columns product and hold
   hold: Hold?,          // the holding time of any product that --holds doesn't list, such as 2h
+  // how much earlier an inferred batch may have been cooked (default: no limit)
+  lookback: Lookback?,
 }
 
 Options is cli.Cli { log as "LOG" }
@@ -39,9 +45,10 @@ fn run(options: Options) {
   log_name = if options.log.file() is none { "standard input" } else { "{options.log.text()}" }
   log = read_csv(options.log.path(), log_name, input.read_log)
   holds = holding_times(log, options)
+  lookback = options.lookback.map(option => seconds(option)) else overdue.unlimited_lookback
   io.with_stdout(add => {
     for index, product in log.products.keys().sorted() {
-      history = History(product, stock.rebuild(log.products[product], holds[product]))
+      history = History(product, stock.rebuild(log.products[product], holds[product]), lookback)
       if index > 0 { add("\n") }
       add(text_report.render(history, log.zone))
     }

@@ -39,6 +39,30 @@ test "products come in order, each with its own holding time" with scenarios {
   })
 }
 
+test "an overdue sale is asserted only if no inferred batch could explain it" with scenarios {
+  with_tool(() => {
+    rows = ["10:00,wings,cook,2", "11:10,wings,sale,1", "11:20,wings,sale,1"]
+    evidence = "2 sold through 2027-01-09T11:20:00, with 0 fresh to sell"
+    excuse = "unless a later inferred batch was cooked by then"
+    asserted = [
+      "Overdue sales: at least 2",
+      "2027-01-09T11:10:00  overdue   {evidence}: at least 2 overdue",
+    ]
+    expect lines_with("verdue", rows) == asserted
+    expect lines_with("verdue", rows + ["15:00,wings,discard,1"]) == [
+      "Overdue sales: at least 1, and 1 suspect",
+      "2027-01-09T11:10:00  overdue   {evidence}: at least 1 overdue, and 1 more {excuse}",
+    ]
+    expect lines_with("verdue", rows + ["15:00,wings,discard,2"]) == [
+      "Overdue sales: none for certain, and 2 suspect",
+      "2027-01-09T11:10:00  suspect   {evidence}: 2 overdue, {excuse}",
+    ]
+    expect lines_with("verdue", rows + ["15:00,wings,discard,2"], "--lookback 3h") == asserted
+    expect lines_with("verdue", rows[..1])
+      == ["Overdue sales: none, as every sale can have been in time"]
+  })
+}
+
 test "a log with no records has nothing to report" with scenarios {
   with_tool(() => { expect run_command("-", input: header) == CommandResult {} })
 }

@@ -33,6 +33,22 @@ pub fn stories(records: [Record], unlogged: [Int]) -> List<List<Piece>> {
   endings_of((cooked + unlogged).sorted(), removals)
 }
 
+// Every story with the fewest unlogged pieces, which may have been cooked at any time.
+pub fn stories_with_any_timing(records: [Record]) -> List<List<Piece>> {
+  var timings: List<List<Int>> = [[]]
+  loop {
+    found = timings.flat_map(unlogged => stories(records, unlogged))
+    if not found.is_empty() { return found }
+
+    var longer = List<List<Int>>()
+    for timing in timings {
+      for at in (timing.last() else 0)..=last_time { longer.push(timing + [at]) }
+    }
+
+    timings = longer
+  }
+}
+
 fn endings_of(cooked: [Int], removals: [Record]) -> List<List<Piece>> {
   removal = removals.first() else return [
     cooked.map(cooked_at => Piece { cooked_at, left_at: last_time, ending: :remaining }),

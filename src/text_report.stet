@@ -1,6 +1,7 @@
 // Writes a product's history for a person: its totals, and then what was found, in time order.
 import printf
 import ./history { History }
+import ./overdue
 import ./stock { Time }
 import ./times { Zone, format_length }
 
@@ -14,8 +15,9 @@ pub fn render(history: History, zone: Zone) -> Text {
   var text = "{name} (holding time {format_length(history.stock.hold)})\n"
   text.add("  Pieces: {total.cooked} cooked + {total.inferred} inferred")
   text.add(" = {total.sold} sold + {total.discarded} discarded + {total.remaining()} remaining\n")
+  text.add("  Overdue sales: {overdue_summary(history)}\n")
 
-  for finding in findings(history).sorted_by(finding => finding.at) {
+  for finding in findings(history, zone).sorted_by(finding => finding.at) {
     text.add(
       "  {zone.format(finding.at)}  {finding.label.pad_end(label_width)}  {finding.detail}\n"
     )
@@ -24,7 +26,13 @@ pub fn render(history: History, zone: Zone) -> Text {
   text
 }
 
-fn findings(history: History) -> List<Finding> {
+fn overdue_summary(history: History) -> Text {
+  if history.overdue_windows.is_empty() { return "none, as every sale can have been in time" }
+  asserted = if history.overdue() > 0 { "at least {history.overdue()}" } else { "none for certain" }
+  if history.suspect() == 0 { asserted } else { "{asserted}, and {history.suspect()} suspect" }
+}
+
+fn findings(history: History, zone: Zone) -> List<Finding> {
   var found = List<Finding>()
   for step in history.stock.steps {
     if step.change.inferred == 0 { continue }
@@ -32,7 +40,24 @@ fn findings(history: History) -> List<Finding> {
     found.push(Finding { at: step.at, label: "inferred", detail })
   }
 
+  for window in history.overdue_windows { found.push(overdue_finding(window, zone)) }
+
   found
+}
+
+fn overdue_finding(window: overdue.Window, zone: Zone) -> Finding {
+  when = if window.from == window.to { "" } else { " through {zone.format(window.to)}" }
+  inferred = if window.inferred > 0 { " + {window.inferred} inferred" } else { "" }
+  evidence = "{window.sold} sold{when}, with {window.cooked}{inferred} fresh to sell"
+  excuse = "unless a later inferred batch was cooked by then"
+  if window.overdue() == 0 {
+    detail = "{evidence}: {window.suspect()} overdue, {excuse}"
+    return Finding { at: window.from, label: "suspect", detail }
+  }
+
+  more = if window.suspect() > 0 { ", and {window.suspect()} more {excuse}" } else { "" }
+  detail = "{evidence}: at least {window.overdue()} overdue{more}"
+  Finding { at: window.from, label: "overdue", detail }
 }
 
 fn pieces(count: Int) -> Text { count.with_noun("piece", "pieces") }
