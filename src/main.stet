@@ -48,7 +48,9 @@ fn run(options: Options) {
   lookback = options.lookback.map(option => seconds(option)) else overdue.unlimited_lookback
   io.with_stdout(add => {
     for index, product in log.products.keys().sorted() {
-      history = History(product, stock.rebuild(log.products[product], holds[product]), lookback)
+      end = log.end else panic("a log with a product has a latest record")
+      history =
+        History(product, stock.rebuild(log.products[product], holds[product]), end, lookback)
       if index > 0 { add("\n") }
       add(text_report.render(history, log.zone))
     }

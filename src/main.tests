@@ -63,6 +63,16 @@ test "an overdue sale is asserted only if no inferred batch could explain it" wi
   })
 }
 
+test "empty spells and overstays run to the last record of any product" with scenarios {
+  with_tool(() => {
+    rows = ["10:00,wings,cook,2", "10:20,wings,sale,2", "10:30,rolls,cook,3", "12:00,pies,cook,1"]
+    expect lines_with(" for ", rows) == [
+      "2027-01-09T11:30:00  too old   for 30m, something was past the holding time (peak: at least 3 pieces)",
+      "2027-01-09T10:20:00  empty     for 1h40m, until the log ends",
+    ]
+  })
+}
+
 test "a log with no records has nothing to report" with scenarios {
   with_tool(() => { expect run_command("-", input: header) == CommandResult {} })
 }

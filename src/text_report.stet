@@ -2,6 +2,7 @@
 import printf
 import ./history { History }
 import ./overdue
+import ./spells { EmptySpell, Overstay }
 import ./stock { Time }
 import ./times { Zone, format_length }
 
@@ -41,8 +42,28 @@ fn findings(history: History, zone: Zone) -> List<Finding> {
   }
 
   for window in history.overdue_windows { found.push(overdue_finding(window, zone)) }
+  for spell in history.empty_spells { found.push(empty_finding(spell)) }
+  for overstay in history.overstays { found.push(overstay_finding(overstay)) }
 
   found
+}
+
+fn empty_finding(spell: EmptySpell) -> Finding {
+  length = format_length(spell.to - spell.from)
+  detail = match spell.ended_by {
+    :logged_batch => "for {length}"
+    :inferred_batch => "for up to {length}, until an inferred batch"
+    :end_of_log => "for {length}, until the log ends"
+  }
+
+  Finding { at: spell.from, label: "empty", detail }
+}
+
+fn overstay_finding(overstay: Overstay) -> Finding {
+  length = format_length(overstay.to - overstay.from)
+  detail =
+    "for {length}, something was past the holding time (peak: at least {pieces(overstay.pieces)})"
+  Finding { at: overstay.from, label: "too old", detail }
 }
 
 fn overdue_finding(window: overdue.Window, zone: Zone) -> Finding {

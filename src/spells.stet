@@ -1,0 +1,52 @@
+// Finds the periods when the case was empty, and those when it held something too old.
+import ./stock { Stock, Time }
+
+pub type Ending = logged_batch | inferred_batch | end_of_log
+pub data EmptySpell { from: Time, to: Time, ended_by: Ending }
+
+// `end` is when the log ends.
+pub fn empty_spells(stock: Stock, end: Time) -> List<EmptySpell> {
+  var spells = List<EmptySpell>()
+  var empty_since: Time? = none
+  for index, step in stock.steps {
+    if step.change.added() > 0 and empty_since.take() is some(from) {
+      ended_by: Ending = if step.change.cooked > 0 { :logged_batch } else { :inferred_batch }
+      spells.push(EmptySpell { from, to: step.at, ended_by })
+    }
+
+    if stock.level_after(index) == 0 and empty_since is none { empty_since = step.at }
+  }
+
+  if empty_since is some(from) and from < end {
+    spells.push(EmptySpell { from, to: end, ended_by: :end_of_log })
+  }
+
+  spells
+}
+
+// After `from` and until `to`, something in the case was past its holding time, whichever pieces
+// were taken out. At the worst moment, at least `pieces` were.
+pub data Overstay { from: Time, to: Time, pieces: Int }
+
+// A piece is certainly too old when more had gone in before the holding time than has come out.
+pub fn overstays(stock: Stock, end: Time) -> List<Overstay> {
+  var periods = List<Overstay>()
+  for index, step in stock.steps {
+    // Nothing comes out between steps, so the count is highest just before the next one.
+    to = if stock.steps.get(index + 1) is some(next) { next.at } else { end }
+    removed = stock.totals[index + 1].removed()
+    pieces = stock.before(to - stock.hold).added() - removed
+    if pieces <= 0 or to == step.at { continue }
+
+    // Even if the oldest pieces always came out first, this step's would still be there.
+    oldest = stock.steps[stock.totals.partition_point(total => total.added() <= removed) - 1]
+    from = max(step.at, oldest.at + stock.hold)
+    if edit periods.last() is some(last) and last.to == from {
+      last = Overstay { from: last.from, to, pieces: max(last.pieces, pieces) }
+    } else {
+      periods.push(Overstay { from, to, pieces })
+    }
+  }
+
+  periods
+}

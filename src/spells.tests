@@ -1,0 +1,56 @@
+import ./model
+import ./samples { Sample, SmallHold, cook, discard, records_of, sale }
+
+test "an empty spell lasts until a batch goes in, or the log ends" {
+  rebuilt = stock.rebuild([cook(0, 1), sale(10, 1), cook(30, 1), discard(40, 1), sale(50, 1)], 60)
+  expect empty_spells(rebuilt, 90) == [
+    EmptySpell { from: 10, to: 30, ended_by: :logged_batch },
+    EmptySpell { from: 40, to: 50, ended_by: :inferred_batch },
+    EmptySpell { from: 50, to: 90, ended_by: :end_of_log },
+  ]
+}
+
+test "swapping one batch for another leaves no empty spell" {
+  rebuilt = stock.rebuild([cook(0, 1), discard(60, 1), cook(60, 1), sale(70, 1)], 60)
+  expect empty_spells(rebuilt, 70) == []
+}
+
+test "empty spells cover just the seconds with no stock" (samples: List<Sample>, hold: SmallHold) {
+  rebuilt = stock.rebuild(records_of(samples), hold)
+  spells = empty_spells(rebuilt, 20)
+  for time in 0..20 {
+    is_empty =
+      samples.any(sample => sample.at <= time) and rebuilt.before(time + 1).remaining() == 0
+    expect spells.count(spell => spell.from <= time < spell.to) == Int(is_empty)
+  }
+}
+
+test "a piece can stay too long without being sold" {
+  rebuilt = stock.rebuild([cook(0, 3), cook(20, 1), sale(30, 1), discard(90, 3), cook(100, 1)], 60)
+  expect overstays(rebuilt, 200)
+    == [Overstay { from: 60, to: 90, pieces: 3 }, Overstay { from: 160, to: 200, pieces: 1 }]
+}
+
+test "a piece that's thrown out at its holding time didn't stay too long" {
+  expect overstays(stock.rebuild([cook(0, 1), discard(60, 1)], 60), 200) == []
+}
+
+test "an overstay is reported just when every story has one" (seed: u64, hold: SmallHold) {
+  records = model.tiny_log(seed)
+  periods = overstays(stock.rebuild(records, hold), model.last_time)
+  stories = model.stories_with_any_timing(records)
+  too_old = List.filled_by(model.last_time + 1, time => {
+    model.least(
+      stories,
+      story => story.count(piece => piece.cooked_at + hold < time <= piece.left_at),
+    )
+  })
+
+  for time, count in too_old {
+    expect periods.count(period => period.from < time <= period.to) == Int(count > 0)
+  }
+
+  for period in periods {
+    expect too_old[period.from + 1..period.to + 1].max() == period.pieces
+  }
+}
