@@ -55,8 +55,13 @@ pub spec fn Assignment.follows(self, steps: [Step], time: Int) -> Bool {
 // `oldest_fresh` takes the oldest piece that's within its holding time, or else the oldest.
 pub type Pick = oldest | oldest_fresh | newest
 
+// `oldest_first` makes the longest stay shortest. `sell_newest` makes the sold pieces' total wait
+// shortest, and `discard_newest` makes it longest.
 pub table Policy | for_sale: Pick | for_discard: Pick {
   fewest_overdue | :oldest_fresh  | :oldest
+  oldest_first   | :oldest        | :oldest
+  sell_newest    | :newest        | :oldest
+  discard_newest | :oldest        | :newest
 }
 
 pub fn assign(stock: Stock, policy: Policy) -> Assignment {

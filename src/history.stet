@@ -2,10 +2,12 @@
 import ./overdue
 import ./spells { EmptySpell, Overstay }
 import ./stock { Seconds, Stock, Time }
+import ./waits { Waits }
 
 pub data History {
   product: Text,
   stock: Stock,
+  waits: Waits,
   overdue_windows: List<overdue.Window>,
   empty_spells: List<EmptySpell>,
   overstays: List<Overstay>,
@@ -15,6 +17,7 @@ pub data History {
 pub fn History.new(product: Str, take stock: Stock, end: Time, lookback: Seconds) -> History {
   History {
     product,
+    waits: waits.bound(stock, end),
     overdue_windows: overdue.find(stock, lookback),
     empty_spells: spells.empty_spells(stock, end),
     overstays: spells.overstays(stock, end),

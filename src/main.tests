@@ -26,6 +26,8 @@ test "the totals balance, and an inferred batch is labeled" with scenarios {
     ]
     expect lines_with("inferred", rows) == [
       "Pieces: 6 cooked + 1 inferred = 3 sold + 1 discarded + 3 remaining",
+      "Mean wait until sold: 20m, if the inferred batches were cooked when shown",
+      "Longest stay: 30m, if the inferred batches were cooked when shown",
       "2027-01-09T10:30:00  inferred  an unlogged batch of 1 piece was cooked by this time",
     ]
   })
@@ -70,6 +72,16 @@ test "empty spells and overstays run to the last record of any product" with sce
       "2027-01-09T11:30:00  too old   for 30m, something was past the holding time (peak: at least 3 pieces)",
       "2027-01-09T10:20:00  empty     for 1h40m, until the log ends",
     ]
+  })
+}
+
+test "waits are given as ranges" with scenarios {
+  with_tool(() => {
+    rows = [
+      "10:00,wings,cook,1", "10:30,wings,cook,1", "10:40,wings,sale,1", "10:50,wings,discard,1",
+    ]
+    expect lines_with("Mean", rows) == ["Mean wait until sold: 10m to 40m"]
+    expect lines_with("Longest", rows) == ["Longest stay: 40m to 50m"]
   })
 }
 

@@ -5,6 +5,7 @@ import ./overdue
 import ./spells { EmptySpell, Overstay }
 import ./stock { Time }
 import ./times { Zone, format_length }
+import ./waits { Bounds }
 
 data Finding { at: Time, label: Str, detail: Text }
 
@@ -16,6 +17,15 @@ pub fn render(history: History, zone: Zone) -> Text {
   var text = "{name} (holding time {format_length(history.stock.hold)})\n"
   text.add("  Pieces: {total.cooked} cooked + {total.inferred} inferred")
   text.add(" = {total.sold} sold + {total.discarded} discarded + {total.remaining()} remaining\n")
+  caveat = if total.inferred > 0 { ", if the inferred batches were cooked when shown" } else { "" }
+  if history.waits.mean_until_sold is some(mean) {
+    text.add("  Mean wait until sold: {range(mean)}{caveat}\n")
+  }
+
+  if history.waits.longest_stay is some(stay) {
+    text.add("  Longest stay: {range(stay)}{caveat}\n")
+  }
+
   text.add("  Overdue sales: {overdue_summary(history)}\n")
 
   for finding in findings(history, zone).sorted_by(finding => finding.at) {
@@ -79,6 +89,11 @@ fn overdue_finding(window: overdue.Window, zone: Zone) -> Finding {
   more = if window.suspect() > 0 { ", and {window.suspect()} more {excuse}" } else { "" }
   detail = "{evidence}: at least {window.overdue()} overdue{more}"
   Finding { at: window.from, label: "overdue", detail }
+}
+
+fn range(bounds: Bounds) -> Text {
+  if bounds.least == bounds.most { return format_length(bounds.least) }
+  "{format_length(bounds.least)} to {format_length(bounds.most)}"
 }
 
 fn pieces(count: Int) -> Text { count.with_noun("piece", "pieces") }

@@ -1,0 +1,77 @@
+// Bounds how long pieces waited, over every assignment. Some assignment reaches each bound. These
+// take each inferred batch to have been cooked at the time that the stock gives it.
+import ./assignment { Assignment, assign }
+import ./stock { Seconds, Stock, Time }
+
+pub data Bounds { least: Seconds, most: Seconds } where least <= most
+
+// How long any one of the pieces that left the case at this time had waited.
+pub data Departure { at: Time, sold: Int, discarded: Int, wait: Bounds }
+
+pub data Waits {
+  departures: List<Departure>,
+  mean_until_sold: Bounds?,  // Rounded outward. It's none if nothing was sold.
+  longest_stay: Bounds?,     // Of any piece, sold or not. It's none if there were no pieces.
+}
+
+// `end` is when the log ends.
+pub fn bound(stock: Stock, end: Time) -> Waits {
+  departures = bound_departures(stock)
+  Waits {
+    mean_until_sold: bound_mean(stock),
+    longest_stay: bound_longest_stay(stock, departures, end),
+    departures,
+  }
+}
+
+// A piece is from the newest batch at best. At worst, it's been passed over ever since the case was
+// last empty.
+fn bound_departures(stock: Stock) -> List<Departure> {
+  var departures = List<Departure>(), newest = 0, oldest = 0
+  for index, step in stock.steps {
+    if stock.level_before(index) == 0 { oldest = step.at }
+    if step.change.added() > 0 { newest = step.at }
+    if step.change.removed() == 0 { continue }
+    departures.push(Departure {
+      at: step.at,
+      sold: step.change.sold,
+      discarded: step.change.discarded,
+      wait: Bounds { least: step.at - newest, most: step.at - oldest },
+    })
+  }
+
+  departures
+}
+
+fn bound_mean(stock: Stock) -> Bounds? {
+  sold = stock.total().sold
+  if sold == 0 { return none }
+  least = total_wait_until_sold(assign(stock, :sell_newest))
+  most = total_wait_until_sold(assign(stock, :discard_newest))
+  Bounds { least: Int(least / sold), most: Int((most + sold - 1) / sold) }
+}
+
+fn total_wait_until_sold(assignment: Assignment) -> i128 {
+  var total: i128 = 0
+  for removal in assignment.removals {
+    if removal.fate == :sold { total += i128(assignment.wait(removal)) * removal.pieces }
+  }
+
+  total
+}
+
+fn bound_longest_stay(stock: Stock, departures: [Departure], end: Time) -> Bounds? {
+  in_turn = assign(stock, :oldest_first)
+  var least = in_turn.removals.map(removal => in_turn.wait(removal))
+  var most = departures.map(departure => Int(departure.wait.most))
+
+  // Pieces that remain have stayed until the end.
+  if in_turn.remaining.find_where(pieces => pieces > 0) is some(batch) {
+    least.push(end - in_turn.batches[batch].cooked_at)
+    last_filled = stock.totals.find_last_where(total => total.remaining() == 0)
+      else panic("the case starts out empty")
+    most.push(end - stock.steps[last_filled].at)
+  }
+
+  Bounds { least: try least.max(), most: try most.max() }
+}
