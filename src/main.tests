@@ -85,6 +85,18 @@ test "waits are given as ranges" with scenarios {
   })
 }
 
+test "waste from an overlap is reported" with scenarios {
+  with_tool(() => {
+    rows = [
+      "10:00,wings,cook,2", "10:20,wings,cook,6", "10:30,wings,sale,5", "11:20,wings,discard,3",
+    ]
+    expect lines_with("overlap", rows) == [
+      "Waste from overlaps: an estimated 2 of 3 discarded",
+      "2027-01-09T10:20:00  overlap   a batch went in on top of 2 pieces, wasting about 2",
+    ]
+  })
+}
+
 test "a log with no records has nothing to report" with scenarios {
   with_tool(() => { expect run_command("-", input: header) == CommandResult {} })
 }

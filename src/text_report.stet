@@ -2,6 +2,7 @@
 import printf
 import ./history { History }
 import ./overdue
+import ./overlap { Overlap }
 import ./spells { EmptySpell, Overstay }
 import ./stock { Time }
 import ./times { Zone, format_length }
@@ -27,6 +28,10 @@ pub fn render(history: History, zone: Zone) -> Text {
   }
 
   text.add("  Overdue sales: {overdue_summary(history)}\n")
+  if total.discarded > 0 {
+    text.add("  Waste from overlaps: an estimated {history.overlap_waste()}")
+    text.add(" of {total.discarded} discarded\n")
+  }
 
   for finding in findings(history, zone).sorted_by(finding => finding.at) {
     text.add(
@@ -54,6 +59,7 @@ fn findings(history: History, zone: Zone) -> List<Finding> {
   for window in history.overdue_windows { found.push(overdue_finding(window, zone)) }
   for spell in history.empty_spells { found.push(empty_finding(spell)) }
   for overstay in history.overstays { found.push(overstay_finding(overstay)) }
+  for overlap in history.overlaps { found.push(overlap_finding(overlap)) }
 
   found
 }
@@ -89,6 +95,12 @@ fn overdue_finding(window: overdue.Window, zone: Zone) -> Finding {
   more = if window.suspect() > 0 { ", and {window.suspect()} more {excuse}" } else { "" }
   detail = "{evidence}: at least {window.overdue()} overdue{more}"
   Finding { at: window.from, label: "overdue", detail }
+}
+
+fn overlap_finding(overlap: Overlap) -> Finding {
+  detail =
+    "a batch went in on top of {pieces(overlap.older_pieces)}, wasting about {overlap.wasted}"
+  Finding { at: overlap.at, label: "overlap", detail }
 }
 
 fn range(bounds: Bounds) -> Text {
