@@ -4,6 +4,7 @@ import io
 import system
 import ./history { History }
 import ./input { BadInput, Log }
+import ./json_report
 import ./overdue
 import ./stock { Seconds }
 import ./text_report
@@ -21,6 +22,7 @@ data Options {
   holds: cli.File?,     // a CSV file with the columns product and hold
   hold: Hold?,          // the holding time of any product that --holds doesn't list, such as 2h
   // how much earlier an inferred batch may have been cooked (default: no limit)
+  json: Bool,           // print each product's whole history, as one line of JSON
   lookback: Lookback?,
 }
 
@@ -51,8 +53,12 @@ fn run(options: Options) {
       end = log.end else panic("a log with a product has a latest record")
       history =
         History(product, stock.rebuild(log.products[product], holds[product]), end, lookback)
-      if index > 0 { add("\n") }
-      add(text_report.render(history, log.zone))
+      if options.json {
+        add(json_report.render(history, log.zone))
+      } else {
+        if index > 0 { add("\n") }
+        add(text_report.render(history, log.zone))
+      }
     }
   }) catch e {
     fail Failure { exit_code: lost_output, message: "the output is incomplete: {e}" }

@@ -97,6 +97,57 @@ test "waste from an overlap is reported" with scenarios {
   })
 }
 
+test "--json gives the whole history" with scenarios {
+  rows = [
+    "10:00,wings,cook,1",
+    "10:20,wings,cook,3",
+    "10:30,wings,sale,2",
+    "11:30,wings,sale,1",
+    "11:40,wings,discard,1",
+    "12:00,wings,sale,1",
+    "12:00,rolls,cook,0",
+  ]
+  expected = """
+    \{"product":"rolls","hold_seconds":3600,"totals":\{"cooked":0,"inferred":0,"sold":0,
+    "discarded":0,"remaining":0,"overdue":0,"suspect":0,"overlap_waste":0},
+    "mean_wait_until_sold_seconds":null,"longest_stay_seconds":null,"batches":[],
+    "stock":[\{"at":"12:00","pieces":0}],"departures":[],"example_assignment":[],
+    "overdue_windows":[],"empty_spells":[],"overstays":[],"overlaps":[]}
+    \{"product":"wings","hold_seconds":3600,"totals":\{"cooked":4,"inferred":1,"sold":4,
+    "discarded":1,"remaining":0,"overdue":0,"suspect":1,"overlap_waste":1},
+    "mean_wait_until_sold_seconds":\{"least":1350,"most":1650},
+    "longest_stay_seconds":\{"least":4800,"most":6000},
+    "batches":[\{"id":0,"origin":"logged","cooked_at":"10:00","pieces":1,"remaining":0},
+    \{"id":1,"origin":"logged","cooked_at":"10:20","pieces":3,"remaining":0},
+    \{"id":2,"origin":"inferred","cooked_at":"12:00","pieces":1,"remaining":0}],
+    "stock":[\{"at":"10:00","pieces":1},\{"at":"10:20","pieces":4},\{"at":"10:30","pieces":2},
+    \{"at":"11:30","pieces":1},\{"at":"11:40","pieces":0},\{"at":"12:00","pieces":0}],
+    "departures":[\{"at":"10:30","sold":2,"discarded":0,"wait_seconds":\{"least":600,"most":1800}},
+    \{"at":"11:30","sold":1,"discarded":0,"wait_seconds":\{"least":4200,"most":5400}},
+    \{"at":"11:40","sold":0,"discarded":1,"wait_seconds":\{"least":4800,"most":6000}},
+    \{"at":"12:00","sold":1,"discarded":0,"wait_seconds":\{"least":0,"most":0}}],
+    "example_assignment":[
+    \{"at":"10:30","fate":"sold","pieces":1,"batch":0,"origin":"logged","wait_seconds":1800},
+    \{"at":"10:30","fate":"sold","pieces":1,"batch":1,"origin":"logged","wait_seconds":600},
+    \{"at":"11:30","fate":"sold","pieces":1,"batch":1,"origin":"logged","wait_seconds":4200},
+    \{"at":"11:40","fate":"discarded","pieces":1,"batch":1,"origin":"logged","wait_seconds":4800},
+    \{"at":"12:00","fate":"sold","pieces":1,"batch":2,"origin":"inferred","wait_seconds":0}],
+    "overdue_windows":[
+    \{"from":"11:30","to":"11:30","sold":1,"cooked":0,"inferred":0,"overdue":0,"suspect":1}],
+    "empty_spells":[\{"from":"11:40","to":"12:00","ended_by":"inferred_batch"}],
+    "overstays":[\{"from":"11:20","to":"11:40","pieces":2}],
+    "overlaps":[\{"at":"10:20","batch":1,"older_pieces":1,"wasted":1}]}
+    """
+  with_tool(() => {
+    lines = lines_with("product", rows, "--json")
+    expect lines.size == 2
+
+    // The date and the seconds are left out, to keep the expected text short.
+    expect lines.join("").replace("2027-01-09T", "").replace(`:00"`, `"`)
+      == expected.replace("\n", "")
+  })
+}
+
 test "a log with no records has nothing to report" with scenarios {
   with_tool(() => { expect run_command("-", input: header) == CommandResult {} })
 }
