@@ -21,9 +21,8 @@ data Options {
   log: cli.FileOrDash,  // a CSV file with the columns time, product, event and quantity
   holds: cli.File?,     // a CSV file with the columns product and hold
   hold: Hold?,          // the holding time of any product that --holds doesn't list, such as 2h
-  // how much earlier an inferred batch may have been cooked (default: no limit)
+  lookback: Lookback?,  // how much earlier an inferred batch may have been cooked (default: any)
   json: Bool,           // print each product's whole history, as one line of JSON
-  lookback: Lookback?,
 }
 
 Options is cli.Cli { log as "LOG" }

@@ -65,6 +65,14 @@ test "an overdue sale is asserted only if no inferred batch could explain it" wi
   })
 }
 
+test "an inferred piece is labeled in the evidence for an overdue sale" with scenarios {
+  with_tool(() => {
+    expect lines_with("fresh", ["10:00,wings,cook,1", "12:00,wings,sale,3"]) == [
+      "2027-01-09T12:00:00  overdue   3 sold, with 0 + 2 inferred fresh to sell: at least 1 overdue",
+    ]
+  })
+}
+
 test "empty spells and overstays run to the last record of any product" with scenarios {
   with_tool(() => {
     rows = ["10:00,wings,cook,2", "10:20,wings,sale,2", "10:30,rolls,cook,3", "12:00,pies,cook,1"]
@@ -168,6 +176,14 @@ test "bad input is refused before anything is printed" with scenarios {
     expect run_command("latin.csv") == refused(1, "latin.csv isn't UTF-8")
     expect run_command("missing.csv") == refused(2, `"missing.csv": no such file or folder`)
     expect run_command("log.csv --hold {each("0s", "1.5s", "120")}").exit_code == 2
+  })
+}
+
+test "--help explains each option" with scenarios {
+  with_tool(() => {
+    help = run_command("--help").stdout
+    options = help.lines().filter(line => line.starts_with("  --"))
+    expect options.size == 4 and options.all(line => line.words().count() > 5)
   })
 }
 
