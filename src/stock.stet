@@ -187,7 +187,15 @@ fn running_totals(steps: [Step]) -> List<Counts> {
   totals
 }
 
-pub fn Stock.total(self) -> Counts { @totals[@steps.size] }
+pub fn Stock.total(self) -> Counts {
+  claim every flow: Flow {
+    result.count(flow) == @steps.sum(step => step.change.count(flow))
+  }
+
+  claim result.cooked + result.inferred == result.sold + result.discarded + level(@steps)
+
+  @totals[@steps.size]
+}
 
 // The pieces in the case just before a step, and just after it.
 pub fn Stock.level_before(self, index: Size) -> Int { @totals[index].remaining() }
