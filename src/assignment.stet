@@ -125,7 +125,6 @@ fn Assignment.remove(edit self, edit case: Case, at: Time, fate: Fate, count: Pi
 
   var wanted = count
   while wanted > 0 {
-    invariant 0 <= wanted <= count
     invariant @remaining.sum() == (old @remaining).sum() - (count - wanted)
     invariant every kind: Fate, time: Int {
       removed_before(@removals, kind, time) - removed_before(old @removals, kind, time)

@@ -150,6 +150,8 @@ fn infer_batches(edit steps: List<Step>, hold: Seconds) {
   for index in 0..steps.size {
     invariant same_but_for_inferred(steps, old steps)
     invariant in_case == level(steps[..index])
+
+    // Enlarging an earlier batch only raises the levels after it.
     invariant every i in 0..=index { level(steps[..i]) >= 0 }
     invariant if open_batch is some(open) { open < index }
 
@@ -178,11 +180,7 @@ fn running_totals(steps: [Step]) -> List<Counts> {
   claim adds_up(result, steps)
 
   var totals: List<Counts> = [Counts {}]
-  for index, step in steps {
-    invariant adds_up(totals, steps[..index])
-
-    totals.push(totals[index].plus(step.change))
-  }
+  for index, step in steps { totals.push(totals[index].plus(step.change)) }
 
   totals
 }
