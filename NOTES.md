@@ -19,3 +19,20 @@
 5. Something is only said to have stayed too long if it did so under every assignment.
 6. The bounds on waiting hold for every assignment of the rebuilt batches.
 7. The order of the log's rows never changes the answer.
+
+## Other rules
+- Times are in whole seconds, and any fraction is dropped. Within a second, cooking comes first.
+- A product's cook records in one second are one batch.
+- A piece whose wait equals the holding time is still in time.
+- Shortages join one inferred batch until its holding time ends or another batch is logged.
+- Pieces that were in the case before the log began show up as an inferred batch.
+- A product's history starts at its own first record, and ends at the last record of any product.
+  A row with a quantity of 0 can extend either end.
+- Times are printed with the UTC offset of the log's latest record, if it has one.
+- Product names have to match exactly, apart from spaces around them. Column names and events may be
+  in any case.
+- A negative quantity, such as a refund, is refused. So is a log whose quantities add up to more than
+  a 64-bit integer holds.
+- The longest stay includes pieces that are discarded or remain. The mean wait's bounds are rounded
+  outward to whole seconds.
+- Only overlaps that wasted something are listed, and an inferred batch is never blamed for one.

@@ -19,6 +19,19 @@ fn lines_with(word: Str, rows: [Str], options: Str = "") -> List<Text> {
   run.stdout.lines().filter(line => line.contains(word)).map(line => "{line.trim()}")
 }
 
+const example_log: [u8] = embed "../examples/day.csv"
+const example_holds: [u8] = embed "../examples/holds.csv"
+const example_report: [u8] = embed "../examples/report.txt"
+
+test "the README's example" with scenarios {
+  with_tool(() => {
+    write_file("log.csv", example_log)
+    write_file("holds.csv", example_holds)
+    expect run_command("log.csv --holds holds.csv")
+      == CommandResult { stdout: example_report.utf8_lossy() }
+  })
+}
+
 test "the totals balance, and an inferred batch is labeled" with scenarios {
   with_tool(() => {
     rows = [

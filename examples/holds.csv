@@ -1,0 +1,3 @@
+product,hold
+karaage,2h
+croquette,3h
