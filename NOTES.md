@@ -25,6 +25,8 @@
 - A product's cook records in one second are one batch.
 - A piece whose wait equals the holding time is still in time.
 - Shortages join one inferred batch until its holding time ends or another batch is logged.
+- A later inferred batch counts in favor of every sale in each window that its lookback reaches. So
+  fewer sales may be called overdue than every assignment has, but never more.
 - Pieces that were in the case before the log began show up as an inferred batch.
 - A product's history starts at its own first record, and ends at the last record of any product.
   A row with a quantity of 0 can extend either end.

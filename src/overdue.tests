@@ -1,5 +1,5 @@
 import ./model
-import ./samples { Sample, SmallHold, cook, discard, records_of, sale }
+import ./samples { Sample, SmallHold, SmallTime, cook, discard, records_of, sale }
 import ./stock { Record }
 
 // Each window's start, end, overdue sales and suspect sales, under a holding time of 60.
@@ -76,5 +76,53 @@ test "a window asserts just what every story has, whenever its unlogged pieces w
     expect window.overdue() == model.least(stories, story => {
       story.count(piece => piece.is_overdue(hold) and window.from <= piece.left_at <= window.to)
     })
+  }
+}
+
+test "a batch whose lookback reaches the end of a window counts in favor of all its sales" {
+  // The sale at 100 was overdue in every story, since the batch wasn't cooked before 110.
+  records = [cook(0, 2), sale(100, 1), sale(110, 1), sale(120, 2)]
+  expect windows(records, 10) == [(100, 110, 0, 2)]
+}
+
+test "every story within the lookback has the sales that are asserted, by window and in all" (
+  seed: u64,
+  hold: SmallHold,
+) {
+  records = model.tiny_log(seed)
+  rebuilt = stock.rebuild(records, hold)
+  for lookback in 0..=model.last_time {
+    found = find(rebuilt, lookback)
+    if found.is_empty() { continue }
+    earliest = model.inferred_times(rebuilt).map(shown => shown - lookback)
+    stories = model.stories_no_earlier_than(records, earliest)
+    for window in found {
+      least = model.least(stories, story => {
+        story.count(piece => piece.is_overdue(hold) and window.from <= piece.left_at <= window.to)
+      })
+
+      // It's exact unless a batch's lookback ends inside the window, as in the test above.
+      is_split = earliest.any(time => window.from < time <= window.to) and lookback > 0
+      expect if is_split { window.overdue() <= least } else { window.overdue() == least }
+    }
+
+    expect found.sum(window => window.overdue())
+      <= model.least(stories, story => story.count(piece => piece.is_overdue(hold)))
+  }
+}
+
+test "a longer lookback only turns overdue sales into suspect ones" (
+  samples: List<Sample>,
+  hold: SmallHold,
+  lookback: SmallTime,
+) {
+  rebuilt = stock.rebuild(records_of(samples), hold)
+  shorter = find(rebuilt, lookback)
+  longer = find(rebuilt, lookback + 1)
+  expect shorter.size == longer.size
+  for index, window in longer {
+    other = shorter[index]
+    expect window.overdue() <= other.overdue()
+    expect window.overdue() + window.suspect() == other.overdue() + other.suspect()
   }
 }

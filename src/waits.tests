@@ -1,5 +1,5 @@
 import ./model
-import ./samples { SmallHold, cook, discard, sale }
+import ./samples { SmallHold, cook, discard, recorded, sale }
 
 test "overlapping batches leave a range of waits" {
   waits = bound(stock.rebuild([cook(0, 1), cook(30, 1), sale(40, 1), discard(90, 1)], 60), 90)
@@ -33,7 +33,7 @@ test "the bounds are the extremes of every story" (seed: u64, hold: SmallHold) {
   expect waits.longest_stay
     == bounds_of(stories.filter_map(story => story.map(piece => piece.wait()).max()))
 
-  sold = records.count(record => record.event == :sale)
+  sold = recorded(records, :sale, model.last_time)
   totals =
     stories.map(story => story.filter(piece => piece.ending == :sold).sum(piece => piece.wait()))
   if sold > 0 and bounds_of(totals) is some(total) {
