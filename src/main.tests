@@ -1,5 +1,9 @@
 // These tests run the real main on a simulated machine.
+import json { Json }
+import random
 import server/scenarios { CommandResult, run_command, start_command, write_file }
+import ./samples { Sample, SmallHold, recorded, records_of }
+import ./stock { Record }
 
 const header = "time,product,event,quantity\n"
 
@@ -205,5 +209,193 @@ test "a reader that goes away ends the tool with 141" with scenarios {
     process = start_command("log.csv --hold 1h")
     process.close_output()
     expect process.wait_for_exit(1m) == 141
+  })
+}
+
+// Generated logs
+
+type Product = pies | rolls | wings
+type Offset = Int where 0 <= it <= 2  // In hours.
+
+// The sample's time is in minutes after 10:00 UTC.
+data Row { product: Product, sample: Sample, offset: Offset }
+type Rows = List<Row> where it.size <= 40
+
+fn Row.text(self, has_offset: Bool) -> Text {
+  minute = @sample.at.zero_pad(2)
+  time = if has_offset { "{10 + @offset}:{minute}+0{@offset}:00" } else { "10:{minute}" }
+  "{time},{@product.name},{@sample.event.name},{@sample.pieces}"
+}
+
+fn printed(rows: [Row], options: Str, has_offsets: Bool = false) -> Text {
+  lines = rows.map(row => row.text(has_offsets))
+  run = run_command("- {options}", input: log_of(lines.map(line => line[..])))
+  expect (run.exit_code, run.stderr) == (0, "")
+  run.stdout
+}
+
+test "shuffling the rows changes nothing that's printed" (
+  rows: Rows,
+  hold: SmallHold,
+  has_offsets: Bool,
+  seed: u64,
+) with scenarios {
+  var shuffled = copy rows, rng = random.new(seed)
+  rng.shuffle(edit shuffled)
+  with_tool(() => {
+    for options in ["--hold {hold}m", "--hold {hold}m --lookback 2m --json"] {
+      expect printed(shuffled, options, has_offsets) == printed(rows, options, has_offsets)
+    }
+  })
+}
+
+// The parts of README.md's format that these tests read.
+data Report is Json {
+  product: Text,
+  totals: Totals,
+  batches: List<Batch>,
+  stock: List<Level>,
+  example_assignment: List<Removal>,
+  overdue_windows: List<Window>,
+}
+
+data Totals {
+  cooked: Int,
+  inferred: Int,
+  sold: Int,
+  discarded: Int,
+  remaining: Int,
+  overdue: Int,
+  suspect: Int,
+}
+
+data Batch { id: Int, origin: Text, cooked_at: Text, pieces: Int, remaining: Int }
+data Level { at: Text, pieces: Int }
+data Removal { at: Text, fate: Text, pieces: Int, batch: Int, origin: Text, wait_seconds: Int }
+data Window { from: Text, to: Text, overdue: Int, suspect: Int }
+
+fn reports(rows: [Row], options: Str) -> List<Report> {
+  printed(rows, "{options} --json").lines().map(line => json.decode<Report>(line))
+}
+
+fn minute_of(time: Str) -> Int {
+  time.trim_prefix("2027-01-09T10:").trim_suffix(":00").to_int() else panic("{time} isn't 10:MM")
+}
+
+fn Report.added(self, origin: Str, last: Int) -> Int {
+  @batches
+    .filter(batch => batch.origin == origin and minute_of(batch.cooked_at) <= last)
+    .sum(batch => batch.pieces)
+}
+
+fn Report.removed(self, fate: Str, last: Int) -> Int {
+  @example_assignment
+    .filter(removal => removal.fate == fate and minute_of(removal.at) <= last)
+    .sum(removal => removal.pieces)
+}
+
+const last_minute = 15
+
+fn expect_recorded_pieces(report: Report, records: [Record]) {
+  var worst_shortage = 0
+  for minute in 0..=last_minute {
+    cooked = recorded(records, :cook, minute)
+    sold = recorded(records, :sale, minute)
+    discarded = recorded(records, :discard, minute)
+    expect report.added("logged", minute) == cooked
+    expect report.removed("sold", minute) == sold
+    expect report.removed("discarded", minute) == discarded
+    worst_shortage = max(worst_shortage, sold + discarded - cooked)
+
+    in_case = cooked + report.added("inferred", minute) - sold - discarded
+    expect (report.stock.last_where(level => minute_of(level.at) <= minute)?.pieces else 0)
+      == in_case
+  }
+
+  expect report.added("inferred", last_minute) == worst_shortage
+  expect report.totals == Totals {
+    cooked: report.added("logged", last_minute),
+    inferred: worst_shortage,
+    sold: report.removed("sold", last_minute),
+    discarded: report.removed("discarded", last_minute),
+    remaining: report.batches.sum(batch => batch.remaining),
+    overdue: report.overdue_windows.sum(window => window.overdue),
+    suspect: report.overdue_windows.sum(window => window.suspect),
+  }
+}
+
+fn expect_balanced_batches(report: Report) {
+  for index, batch in report.batches {
+    removals = report.example_assignment.filter(removal => removal.batch == batch.id)
+    expect batch.id == index and batch.remaining >= 0
+    expect batch.pieces == batch.remaining + removals.sum(removal => removal.pieces)
+    for removal in removals {
+      minutes = minute_of(removal.at) - minute_of(batch.cooked_at)
+      expect minutes >= 0 and removal.wait_seconds == 60 * minutes
+      expect removal.origin == batch.origin
+    }
+  }
+}
+
+test "the JSON has just each product's recorded pieces, and labels the rest as inferred" (
+  rows: Rows,
+  hold: SmallHold,
+) with scenarios {
+  with_tool(() => {
+    found = reports(rows, "--hold {hold}m")
+    products = Product.all.filter(product => rows.any(row => row.product == product))
+    expect found.map(report => report.product) == products.map(product => "{product.name}")
+    for index, report in found {
+      samples = rows.filter(row => row.product == products[index]).map(row => row.sample)
+      expect_recorded_pieces(report, records_of(samples))
+      expect_balanced_batches(report)
+    }
+  })
+}
+
+// The number that follows `words` in a line, or 0 if the line doesn't have them.
+fn number_after(words: Str, line: Str) -> Int {
+  (_, some(rest)) = line.cut_text(words) else return 0
+  rest.cut(' ').0.trim_suffix(",").to_int() else panic("no number follows {words} in {line}")
+}
+
+test "the text has the JSON's totals, inferred batches and overdue sales" (
+  rows: Rows,
+  hold: SmallHold,
+  lookback: SmallHold,
+) with scenarios {
+  with_tool(() => {
+    options = "--hold {hold}m --lookback {lookback}m"
+    text = printed(rows, options)
+    for index, report in reports(rows, options) {
+      section = text.split_text("\n\n").get(index) else panic("{report.product} is left out")
+      lines = section.lines().map(line => line.trim())
+      Totals { cooked, inferred, sold, discarded, remaining, overdue, suspect } = report.totals
+      expect lines[0] == "{report.product} (holding time {hold}m)"
+      expect lines[1]
+        == "Pieces: {cooked} cooked + {inferred} inferred"
+          + " = {sold} sold + {discarded} discarded + {remaining} remaining"
+
+      expect lines
+          .filter(line => line.contains("  inferred  "))
+          .map(line => ("{line.cut(' ').0}", number_after("batch of ", line)))
+        == report.batches
+          .filter(batch => batch.origin == "inferred")
+          .map(batch => (batch.cooked_at, batch.pieces))
+      for line in lines.filter(line => line.starts_with("Mean") or line.starts_with("Longest")) {
+        expect line.ends_with("if the inferred batches were cooked when shown") == (inferred > 0)
+      }
+
+      headline = lines.first_where(line => line.starts_with("Overdue")) else panic("no headline")
+      expect number_after("at least ", headline) == overdue
+      expect number_after(", and ", headline) == suspect
+      expect headline.contains("can have been in time") == (overdue + suspect == 0)
+      expect lines
+          .filter(line => line.contains("  overdue  "))
+          .map(line => ("{line.cut(' ').0}", number_after("at least ", line)))
+        == report.overdue_windows
+          .filter(window => window.overdue > 0)
+          .map(window => (window.from, window.overdue))
+    }
   })
 }
