@@ -1,5 +1,6 @@
 // Rebuilds one product's stock from its records, and infers the batches that nobody logged.
 // Everything here is counted, so none of it depends on which piece was sold.
+part proofs/stock
 
 pub type Time = Int where -(1 << 40) <= it <= 1 << 40  // Seconds since 1970. Any date fits.
 pub type Seconds = Int where 0 <= it <= 1 << 44        // Any Duration fits.
@@ -60,6 +61,8 @@ pub type Stock {
   claim adds_up(@totals, @steps)
   // The case never holds fewer than no pieces.
   claim every i in 0..=@steps.size { level(@steps[..i]) >= 0 }
+  // Each inferred batch is used up within its holding time, so none has a piece to spare.
+  claim every i in 0..@steps.size { is_used_up(@steps, @hold, i, @steps.size) }
 
 pub spec fn is_in_order(steps: [Step]) -> Bool {
   every i in 0..steps.size {
@@ -81,6 +84,17 @@ pub spec fn level(steps: [Step]) -> Int {
   })
 }
 
+// If a batch is inferred at steps[batch], the case is empty within `hold`, and before steps[limit].
+pub spec fn is_used_up(steps: [Step], hold: Int, batch: Int, limit: Int) -> Bool {
+  if 0 <= batch < limit <= steps.size and steps[batch].change.inferred > 0 {
+    any last in batch..limit {
+      steps[last].at - steps[batch].at <= hold and level(steps[..last + 1]) == 0
+    }
+  } else {
+    true
+  }
+}
+
 // The pieces in the records, or in the steps, that are earlier than `time`.
 pub spec fn recorded_before(records: [Record], event: Event, time: Int) -> Int {
   records.sum(record => if record.event == event and record.at < time { record.pieces } else { 0 })
@@ -94,6 +108,13 @@ pub spec fn agrees(steps: [Step], records: [Record], time: Int) -> Bool {
   flow_before(steps, :cooked, time) == recorded_before(records, :cook, time)
     and flow_before(steps, :sold, time) == recorded_before(records, :sale, time)
     and flow_before(steps, :discarded, time) == recorded_before(records, :discard, time)
+}
+
+// How many more pieces had left the case before `time` than were logged as cooked.
+pub spec fn shortage(steps: [Step], time: Int) -> Int {
+  flow_before(steps, :sold, time)
+    + flow_before(steps, :discarded, time)
+    - flow_before(steps, :cooked, time)
 }
 
 // The records may be in any order. All their pieces together have to fit in an Int.
@@ -115,10 +136,12 @@ fn merge_into_steps(sorted: [Record]) -> List<Step> {
 
   claim is_in_order(result)
   claim every time: Int { agrees(result, sorted, time) }
+  claim every step in result { step.change.inferred == 0 }
 
   var steps = List<Step>()
   for index, record in sorted {
     invariant is_in_order(steps)
+    invariant every step in steps { step.change.inferred == 0 }
     invariant if index == 0 {
       steps.size == 0
     } else {
@@ -142,8 +165,10 @@ fn merge_into_steps(sorted: [Record]) -> List<Step> {
 // it's within its holding time and no other is logged, since one forgotten batch of six is likelier
 // than six forgotten batches of one.
 fn infer_batches(edit steps: List<Step>, hold: Seconds) {
+  proved require every step in steps { step.change.inferred == 0 }
   claim same_but_for_inferred(steps, old steps)
   claim every i in 0..=steps.size { level(steps[..i]) >= 0 }
+  claim every i in 0..steps.size { is_used_up(steps, hold, i, steps.size) }
 
   var in_case = 0
   var open_batch: Size? = none
@@ -155,13 +180,27 @@ fn infer_batches(edit steps: List<Step>, hold: Seconds) {
     invariant every i in 0..=index { level(steps[..i]) >= 0 }
     invariant if open_batch is some(open) { open < index }
 
+    // Only the open batch can still grow, and those before it were used up before it began.
+    invariant every i in index..steps.size { steps[i].change.inferred == 0 }
+    invariant every i in 0..index { is_used_up(steps, hold, i, index) }
+    invariant if open_batch is some(open) {
+      every i in 0..open { is_used_up(steps, hold, i, open) }
+        and every i in open + 1..index { steps[i].change.inferred == 0 }
+    }
+
     step = steps[index]
     if step.change.cooked > 0 { open_batch = none }
     in_case += step.change.remaining()
     if in_case >= 0 { continue }
 
     batch = if open_batch is some(open) and step.at - steps[open].at <= hold { open } else { index }
+    spec before = steps
+    prove every i in 0..batch { is_used_up(steps, hold, i, batch) }
     steps[batch].change.inferred += -in_case
+    prove every i in 0..=batch { level(steps[..i]) == level(before[..i]) }
+    prove every i in 0..batch { is_used_up(steps, hold, i, batch) }
+    prove level(steps[..index + 1]) == 0
+    prove is_used_up(steps, hold, batch, index + 1)
     open_batch = batch
     in_case = 0
   }
