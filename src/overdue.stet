@@ -2,8 +2,13 @@
 //
 // It's often impossible to say which sale was overdue, so this reports windows of time. If more
 // was sold in a window than was cooked recently enough for it, the excess was overdue.
-import ./assignment { Origin }
+part proofs/overdue
+
 import ./stock { Flow, Seconds, Step, Stock, Time, flow_before }
+import ./story {
+  Lot, cooked_before, has_records, is_possible, is_within, left_before, old_batches_are_spent,
+  spent_by, unlogged,
+}
 
 // A lookback is how much earlier an inferred batch may really have been cooked. This one is longer
 // than any log.
@@ -22,20 +27,32 @@ pub data Window {
 pub fn Window.shortfall(self) -> Int { @sold - @cooked - @inferred }
 
 // The overdue sales that no assignment avoids, whenever the inferred batches were cooked.
-pub fn Window.overdue(self) -> Int { max(@shortfall() - @inferred_later, 0) }
+pub fn Window.overdue(self) -> Int {
+  claim result == @asserted()
+
+  max(@shortfall() - @inferred_later, 0)
+}
 
 // The rest of the shortfall, which an inferred batch might explain.
 pub fn Window.suspect(self) -> Int { @shortfall() - @overdue() }
 
 pub fn find(stock: Stock, lookback: Seconds) -> List<Window> {
-  // `no_story_avoids`, below, turns this into the promise to the user.
   claim every window in result { is_counted(window, stock, lookback) }
+  claim are_separate(result)
+  claim every story: List<Lot>, end: Time {
+    if is_possible(story, stock, end) and is_within(story, stock, lookback) {
+      bears_out(story, stock.hold, result)
+    }
+  }
 
-  short_spans(stock).map(((from, to)) => count_window(stock, from, to, lookback))
+  windows = short_spans(stock).map(((from, to)) => count_window(stock, from, to, lookback))
+  proof no_story_avoids(stock, lookback, windows)
+  windows
 }
 
 fn count_window(stock: Stock, from: Time, to: Time, lookback: Seconds) -> Window {
   require from <= to
+  claim result.from == from and result.to == to
   claim is_counted(result, stock, lookback)
 
   through = stock.before(to + 1)
@@ -54,11 +71,21 @@ fn count_window(stock: Stock, from: Time, to: Time, lookback: Seconds) -> Window
 // also the fewest overdue sales in any assignment. One pass is enough, since a span's shortfall is
 // a term for its start plus a term for its end.
 fn short_spans(stock: Stock) -> List<(Time, Time)> {
+  claim every i in 1..result.size { result[i - 1].1 < result[i].0 }
+
   var spans = List<(Time, Time)>()
   var found = 0  // The shortfalls of `spans`.
   var start: Start? = none
   var previous_was_short = false
   for index, step in stock.steps {
+    invariant every i in 1..spans.size { spans[i - 1].1 < spans[i].0 }
+    invariant if spans.last() is some((from, to)) {
+      index > 0
+        and to <= stock.steps[index - 1].at
+        and start is some(best)
+        and (from == best.at or to < best.at)
+    }
+
     if step.change.sold == 0 { continue }
     through = stock.totals[index + 1]
     too_old = stock.before(step.at - stock.hold).added()
@@ -92,38 +119,28 @@ data Start { at: Time, score: i128 }
 
 // What's promised
 
-// A story is one account of what really happened, with an entry for each piece that was sold.
-pub data SoldPiece { batch_at: Int, origin: Origin, cooked_at: Int, sold_at: Int }
-
-// The story makes the recorded sales, from pieces that were already cooked, and takes no more from
-// any batches than they had. A logged batch was cooked when it was logged, but an inferred one may
-// have been cooked earlier.
-pub spec fn is_possible(story: [SoldPiece], steps: [Step], lookback: Int) -> Bool {
-  story.all(piece => {
-    earliest = if piece.origin == :logged { piece.batch_at } else { piece.batch_at - lookback }
-    earliest <= piece.cooked_at <= piece.batch_at and piece.cooked_at <= piece.sold_at
-  })
-    and every from: Int, to: Int {
-      if from <= to { fits_between(story, steps, from, to) }
-    }
+pub spec fn overdue_in(story: [Lot], hold: Int) -> Int {
+  story.sum(lot => if is_overdue(lot, hold) { lot.pieces } else { 0 })
 }
 
-pub spec fn fits_between(story: [SoldPiece], steps: [Step], from: Int, to: Int) -> Bool {
-  sold_between(story, from, to) == flow_between(steps, :sold, from, to)
-    and taken_between(story, :logged, from, to) <= flow_between(steps, :cooked, from, to)
-    and taken_between(story, :inferred, from, to) <= flow_between(steps, :inferred, from, to)
+pub spec fn overdue_between(story: [Lot], hold: Int, from: Int, to: Int) -> Int {
+  story.sum(lot => if is_overdue(lot, hold) and from <= lot.left_at <= to { lot.pieces } else { 0 })
 }
 
-pub spec fn sold_between(story: [SoldPiece], from: Int, to: Int) -> Int {
-  story.count(piece => from <= piece.sold_at <= to)
+pub spec fn is_overdue(lot: Lot, hold: Int) -> Bool {
+  lot.ending == :sold and lot.left_at - lot.cooked_at > hold
 }
 
-pub spec fn taken_between(story: [SoldPiece], origin: Origin, from: Int, to: Int) -> Int {
-  story.count(piece => piece.origin == origin and from <= piece.batch_at <= to)
+// The story has at least the overdue sales that are asserted, in each window and in all.
+pub spec fn bears_out(story: [Lot], hold: Int, windows: [Window]) -> Bool {
+  windows.all(window => overdue_between(story, hold, window.from, window.to) >= window.asserted())
+    and overdue_in(story, hold) >= windows.sum(window => window.asserted())
 }
 
-pub spec fn overdue_between(story: [SoldPiece], hold: Int, from: Int, to: Int) -> Int {
-  story.count(piece => from <= piece.sold_at <= to and piece.sold_at - piece.cooked_at > hold)
+pub spec fn Window.asserted(self) -> Int { max(@sold - @cooked - @inferred - @inferred_later, 0) }
+
+pub spec fn are_separate(windows: [Window]) -> Bool {
+  every i in 1..windows.size { windows[i - 1].to < windows[i].from }
 }
 
 pub spec fn flow_between(steps: [Step], flow: Flow, from: Int, to: Int) -> Int {
@@ -140,17 +157,21 @@ pub spec fn is_counted(window: Window, stock: Stock, lookback: Int) -> Bool {
       == flow_between(stock.steps, :inferred, window.to + 1, window.to + lookback)
 }
 
-// Every possible story has at least the overdue sales that a window asserts.
-pub proof fn no_story_avoids(stock: Stock, lookback: Seconds, story: [SoldPiece], window: Window) {
-  require is_counted(window, stock, lookback), is_possible(story, stock.steps, lookback)
-  claim overdue_between(story, stock.hold, window.from, window.to) >= window.overdue()
+// The default lookback allows every story that has no more unlogged pieces than it needs.
+pub proof fn default_allows_any_timing(story: [Lot], stock: Stock) {
+  require unlogged(story) <= stock.steps.sum(step => step.change.inferred)
+  claim is_within(story, stock, unlimited_lookback)
 
-  spec earliest = window.from - stock.hold
-  prove fits_between(story, stock.steps, window.from, window.to)
-  prove fits_between(story, stock.steps, earliest, window.to)
-  prove fits_between(story, stock.steps, earliest, window.to + lookback)
-  prove sold_between(story, window.from, window.to)
-    <= overdue_between(story, stock.hold, window.from, window.to)
-      + taken_between(story, :logged, earliest, window.to)
-      + taken_between(story, :inferred, earliest, window.to + lookback)
+  prove every time: Int {
+    cooked_before(story, :inferred, time)
+      <= flow_before(stock.steps, :inferred, time + unlimited_lookback)
+  } by {
+    if time < -(1 << 40) {
+      prove cooked_before(story, :inferred, time) == 0
+    } else {
+      prove cooked_before(story, :inferred, time) <= unlogged(story)
+      prove flow_before(stock.steps, :inferred, time + unlimited_lookback)
+        == stock.steps.sum(step => step.change.inferred)
+    }
+  }
 }

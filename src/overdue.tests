@@ -1,6 +1,7 @@
 import ./model
 import ./samples { Sample, SmallHold, SmallTime, cook, discard, records_of, sale }
 import ./stock { Record }
+import ./assignment
 
 // Each window's start, end, overdue sales and suspect sales, under a holding time of 60.
 fn windows(

@@ -1,0 +1,66 @@
+// Says what "every assignment" means in the claims. A story is one account of what really happened
+// to each piece of a product. The program never builds one.
+part proofs/story
+
+import ./assignment { Origin }
+import ./stock { Stock, Time, fewest_are_inferred, flow_before, inferred_is_needed, shortage }
+
+pub type Ending = sold | discarded | remaining
+
+// Some pieces that were cooked together and left together. It may be just one.
+pub data Lot {
+  pieces: Int where it > 0,
+  origin: Origin,
+  cooked_at: Time,
+  ending: Ending,
+  left_at: Time,
+}
+
+// The story has just the logged batches, sales and discards, and nothing leaves before it's cooked.
+// What remains counts as leaving at `end`, when the log ends. It may have any number of unlogged
+// pieces, cooked at any times, so this doesn't depend on what the program inferred.
+pub spec fn is_possible(story: [Lot], stock: Stock, end: Int) -> Bool {
+  story.all(lot => {
+    lot.cooked_at <= lot.left_at <= end and (lot.ending != :remaining or lot.left_at == end)
+  }) and every time: Int { has_records(story, stock, time) }
+}
+
+pub spec fn has_records(story: [Lot], stock: Stock, time: Int) -> Bool {
+  cooked_before(story, :logged, time) == flow_before(stock.steps, :cooked, time)
+    and left_before(story, :sold, time) == flow_before(stock.steps, :sold, time)
+    and left_before(story, :discarded, time) == flow_before(stock.steps, :discarded, time)
+}
+
+// No more unlogged pieces were cooked than are inferred, and none over `lookback` earlier than it's
+// shown. Any of them may have been cooked later than it's shown.
+pub spec fn is_within(story: [Lot], stock: Stock, lookback: Int) -> Bool {
+  every time: Int {
+    cooked_before(story, :inferred, time) <= flow_before(stock.steps, :inferred, time + lookback)
+  }
+}
+
+pub spec fn cooked_before(story: [Lot], origin: Origin, time: Int) -> Int {
+  story.sum(lot => if lot.origin == origin and lot.cooked_at < time { lot.pieces } else { 0 })
+}
+
+pub spec fn left_before(story: [Lot], ending: Ending, time: Int) -> Int {
+  story.sum(lot => if lot.ending == ending and lot.left_at < time { lot.pieces } else { 0 })
+}
+
+pub spec fn unlogged(story: [Lot]) -> Int {
+  story.sum(lot => if lot.origin == :inferred { lot.pieces } else { 0 })
+}
+
+// No story gets by with fewer unlogged pieces than are inferred.
+pub proof fn none_has_fewer_unlogged(story: [Lot], stock: Stock, end: Int) {
+  require is_possible(story, stock, end)
+
+  spec inferred = stock.steps.sum(step => step.change.inferred)
+  claim unlogged(story) >= inferred
+
+  fewest_are_inferred(stock)
+  prove every time: Int { shortage(stock.steps, time) <= unlogged(story) } by {
+    covers_shortage(story, stock, end, time)
+    prove cooked_before(story, :inferred, time) <= unlogged(story)
+  }
+}
