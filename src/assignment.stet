@@ -24,6 +24,7 @@ pub type Assignment {
   claim every removal in @removals {
     removal.batch < @batches.size and @batches[removal.batch].cooked_at <= removal.at
   }
+  claim every removal in @removals { removal.pieces > 0 }
 
 pub spec fn removed_from(removals: [Removal], batch: Int) -> Int {
   removals.sum(removal => if removal.batch == batch { removal.pieces } else { 0 })
@@ -154,6 +155,8 @@ fn Case.expire(edit self, batches: [Batch], oldest_allowed: Int) {
 }
 
 fn Case.choose(edit self, pick: Pick, remaining: [Pieces]) -> Size? {
+  claim if result is some(batch) { batch < remaining.size and remaining[batch] > 0 }
+
   drop_empty_ends(edit @stale, remaining)
   drop_empty_ends(edit @fresh, remaining)
   match pick {

@@ -238,6 +238,8 @@ pub fn Stock.total(self) -> Counts {
 pub fn Stock.level_before(self, index: Size) -> Int { @totals[index].remaining() }
 pub fn Stock.level_after(self, index: Size) -> Int { @totals[index + 1].remaining() }
 
+pub spec fn Stock.ends_by(self, end: Int) -> Bool { @steps.all(step => step.at <= end) }
+
 // Adds up all that happened earlier than `time`.
 pub fn Stock.before(self, time: Int) -> Counts {
   claim every flow: Flow { result.count(flow) == flow_before(@steps, flow, time) }

@@ -2,8 +2,12 @@
 // to each piece of a product. The program never builds one.
 part proofs/story
 
-import ./assignment { Origin }
-import ./stock { Stock, Time, fewest_are_inferred, flow_before, inferred_is_needed, shortage }
+import ./assignment {
+  Assignment, Origin, Removal, added_before, assign, removed_before, removed_from,
+}
+import ./stock {
+  Flow, Seconds, Stock, Time, fewest_are_inferred, flow_before, inferred_is_needed, shortage,
+}
 
 pub type Ending = sold | discarded | remaining
 
@@ -39,6 +43,13 @@ pub spec fn is_within(story: [Lot], stock: Stock, lookback: Int) -> Bool {
   }
 }
 
+// The unlogged pieces are just the inferred ones, and each was cooked when it's shown.
+pub spec fn is_as_shown(story: [Lot], stock: Stock) -> Bool {
+  every time: Int {
+    cooked_before(story, :inferred, time) == flow_before(stock.steps, :inferred, time)
+  }
+}
+
 pub spec fn cooked_before(story: [Lot], origin: Origin, time: Int) -> Int {
   story.sum(lot => if lot.origin == origin and lot.cooked_at < time { lot.pieces } else { 0 })
 }
@@ -62,5 +73,35 @@ pub proof fn none_has_fewer_unlogged(story: [Lot], stock: Stock, end: Int) {
   prove every time: Int { shortage(stock.steps, time) <= unlogged(story) } by {
     covers_shortage(story, stock, end, time)
     prove cooked_before(story, :inferred, time) <= unlogged(story)
+  }
+}
+
+// The story that an assignment tells.
+pub spec fn story_of(assignment: Assignment, end: Time) -> [Lot] {
+  departed_lots(assignment) + remaining_lots(assignment, end, assignment.batches.size)
+}
+
+// Every log has a story that meets all three conditions, so no claim about them is empty.
+pub proof fn every_assignment_is_a_story(assignment: Assignment, stock: Stock, end: Time) {
+  require stock.ends_by(end), every time: Int { assignment.follows(stock.steps, time) }
+
+  spec story = story_of(assignment, end)
+  claim is_possible(story, stock, end) and is_as_shown(story, stock)
+  claim every lookback: Seconds { is_within(story, stock, lookback) }
+
+  nothing_is_after_the_end(assignment, stock, end)
+  prove every time: Int {
+    has_records(story, stock, time)
+      and cooked_before(story, :inferred, time) == flow_before(stock.steps, :inferred, time)
+  } by {
+    prove assignment.follows(stock.steps, time)
+    story_has_batches(assignment, end, :logged, time)
+    story_has_batches(assignment, end, :inferred, time)
+    story_has_removals(assignment, end, time)
+  }
+
+  prove every lookback: Seconds, time: Int {
+    flow_before(stock.steps, :inferred, time)
+      <= flow_before(stock.steps, :inferred, time + lookback)
   }
 }

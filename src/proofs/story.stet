@@ -44,3 +44,137 @@ pub proof fn old_batches_are_spent(story: [Lot], stock: Stock, end: Int, time: T
     }
   }
 }
+
+pub spec fn departed_lots(assignment: Assignment) -> [Lot] {
+  range_list(0, assignment.removals.size).map(index => departed_lot(assignment, index))
+}
+
+pub spec fn departed_lot(assignment: Assignment, index: Int) -> Lot {
+  require 0 <= index < assignment.removals.size
+
+  removal = assignment.removals[index]
+  batch = assignment.batches[removal.batch]
+  Lot {
+    pieces: removal.pieces,
+    origin: batch.origin,
+    cooked_at: batch.cooked_at,
+    ending: if removal.fate == :sold { :sold } else { :discarded },
+    left_at: removal.at,
+  }
+}
+
+// What's left of the first `count` batches.
+pub spec fn remaining_lots(assignment: Assignment, end: Time, count: Int) -> [Lot] {
+  claim every lot in result {
+    lot.ending == :remaining and lot.left_at == end and any batch in 0..assignment.batches.size {
+      assignment.remaining[batch] > 0 and assignment.batches[batch].cooked_at == lot.cooked_at
+    }
+  }
+
+  batch = assignment.batches.get(count - 1) else return []
+  earlier = remaining_lots(assignment, end, count - 1)
+  pieces = assignment.remaining[count - 1]
+  if pieces == 0 { return earlier }
+  earlier + [
+    Lot {
+      pieces,
+      origin: batch.origin,
+      cooked_at: batch.cooked_at,
+      ending: :remaining,
+      left_at: end,
+    },
+  ]
+}
+
+proof fn remaining_by_batch(
+  assignment: Assignment,
+  end: Time,
+  count: Int,
+  origin: Origin,
+  time: Int,
+) {
+  require 0 <= count <= assignment.batches.size
+  claim cooked_before(remaining_lots(assignment, end, count), origin, time)
+    == range_list(0, count).sum(index => {
+      batch = assignment.batches[index]
+      if batch.origin == origin and batch.cooked_at < time {
+        assignment.remaining[index]
+      } else {
+        0
+      }
+    })
+
+  if count > 0 { remaining_by_batch(assignment, end, count - 1, origin, time) }
+}
+
+proof fn nothing_is_after_the_end(assignment: Assignment, stock: Stock, end: Time) {
+  require stock.ends_by(end), every time: Int { assignment.follows(stock.steps, time) }
+  claim every removal in assignment.removals { removal.at <= end }
+  claim every batch in assignment.batches { batch.pieces == 0 or batch.cooked_at <= end }
+
+  prove assignment.follows(stock.steps, end + 1) and assignment.follows(stock.steps, 1 << 41)
+  prove every flow: Flow {
+    flow_before(stock.steps, flow, end + 1) == flow_before(stock.steps, flow, 1 << 41)
+  }
+
+  prove assignment.removals.sum(removal => if removal.at > end { removal.pieces } else { 0 }) == 0
+  prove assignment.batches.sum(batch => if batch.cooked_at > end { batch.pieces } else { 0 }) == 0
+}
+
+proof fn story_has_removals(assignment: Assignment, end: Time, time: Int) {
+  spec story = story_of(assignment, end)
+  claim left_before(story, :sold, time) == removed_before(assignment.removals, :sold, time)
+  claim left_before(story, :discarded, time)
+    == removed_before(assignment.removals, :discarded, time)
+
+  prove left_before(remaining_lots(assignment, end, assignment.batches.size), :sold, time) == 0
+  prove left_before(remaining_lots(assignment, end, assignment.batches.size), :discarded, time) == 0
+  prove left_before(departed_lots(assignment), :sold, time)
+    == removed_before(assignment.removals, :sold, time)
+  prove left_before(departed_lots(assignment), :discarded, time)
+    == removed_before(assignment.removals, :discarded, time)
+}
+
+proof fn story_has_batches(assignment: Assignment, end: Time, origin: Origin, time: Int) {
+  claim cooked_before(story_of(assignment, end), origin, time)
+    == added_before(assignment.batches, origin, time)
+
+  spec counts = assignment.batches.map(batch => batch.origin == origin and batch.cooked_at < time)
+  spec indexes = range_list(0, counts.size)
+  removals_by_batch(assignment.removals, counts)
+  remaining_by_batch(assignment, end, counts.size, origin, time)
+  prove cooked_before(departed_lots(assignment), origin, time)
+    == assignment.removals.sum(removal => if counts.get(removal.batch) == true {
+      removal.pieces
+    } else {
+      0
+    })
+
+  prove cooked_before(remaining_lots(assignment, end, assignment.batches.size), origin, time)
+    == indexes.sum(index => if counts[index] { assignment.remaining[index] } else { 0 })
+  prove added_before(assignment.batches, origin, time)
+    == indexes.sum(index => if counts[index] { assignment.batches[index].pieces } else { 0 })
+}
+
+// What's taken from some chosen batches can be added up by removal, or by batch.
+proof fn removals_by_batch(removals: [Removal], is_chosen: [Bool]) {
+  require every removal in removals { removal.batch < is_chosen.size }
+  claim removals.sum(removal => if is_chosen.get(removal.batch) == true {
+    removal.pieces
+  } else {
+    0
+  })
+    == range_list(0, is_chosen.size)
+      .sum(index => if is_chosen[index] { removed_from(removals, index) } else { 0 })
+
+  if removals.last() is some(last) {
+    spec earlier = removals[..removals.size - 1]
+    removals_by_batch(earlier, is_chosen)
+    sum_differs_at(
+      range_list(0, is_chosen.size),
+      last.batch,
+      index => if is_chosen.get(index) == true { removed_from(removals, index) } else { 0 },
+      index => if is_chosen.get(index) == true { removed_from(earlier, index) } else { 0 },
+    )
+  }
+}
