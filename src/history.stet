@@ -17,8 +17,10 @@ pub data History {
   overlaps: List<Overlap>,
 }
 
-// `end` is when the log ends, which can't be before the product's last record.
+// `end` is when the log ends.
 pub fn History.new(product: Str, take stock: Stock, end: Time, lookback: Seconds) -> History {
+  proved require stock.ends_by(end)
+
   assignment = assign(stock, :fewest_overdue)
   History {
     product,

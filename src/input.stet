@@ -6,11 +6,14 @@ import ./times { Zone }
 
 pub data BadInput { line: Int, message: Text }
 
-pub data Log {
-  products: Map<Text, List<Record>> = Map(),
-  end: Time? = none,         // The time of the latest record, of any product.
-  zone: Zone = :wall_clock,  // The zone of that record.
+pub type Log {
+  pub readonly products: Map<Text, List<Record>> = Map(),
+  pub readonly end: Time? = none,         // The time of the latest record, of any product.
+  pub readonly zone: Zone = :wall_clock,  // The zone of that record.
 }
+  claim every _, records in @products {
+    @end is some(end) and records.all(record => record.at <= end)
+  }
 
 pub fn read_log(text: Str) -> Log {
   var log = Log {}, all_pieces = 0
@@ -30,14 +33,18 @@ pub fn read_log(text: Str) -> Log {
       fail row.problem("times with and without a UTC offset can't be mixed")
     }
 
-    log.extend_to(at, zone)
-    log.products.get_or_insert(row.product(), []).push(Record { at, event, pieces })
+    log.add(row.product(), Record { at, event, pieces }, zone)
   })
 
   log
 }
 
 fn parse_pieces(text: Str) -> Pieces? { Pieces.of(try text.to_int()) }
+
+fn Log.add(edit self, product: Str, record: Record, zone: Zone) {
+  @extend_to(record.at, zone)
+  @products.get_or_insert(product, []).push(record)
+}
 
 // A tie goes to the larger offset, so that the order of the rows doesn't matter.
 fn Log.extend_to(edit self, at: Time, zone: Zone) {

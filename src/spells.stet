@@ -1,5 +1,8 @@
 // Finds the periods when the case was empty, and those when it held something too old.
-import ./stock { Stock, Time }
+part proofs/spells
+
+import ./stock { Stock, Time, flow_before, total_near }
+import ./story { Lot, has_records, is_possible, left_before, old_batches_are_spent, spent_by }
 
 pub type Ending = logged_batch | inferred_batch | end_of_log
 pub data EmptySpell { from: Time, to: Time, ended_by: Ending }
@@ -30,8 +33,17 @@ pub data Overstay { from: Time, to: Time, pieces: Int }
 
 // A piece is certainly too old when more had gone in before the holding time than has come out.
 pub fn overstays(stock: Stock, end: Time) -> List<Overstay> {
+  proved require stock.ends_by(end)
+  claim every story: List<Lot> {
+    if is_possible(story, stock, end) {
+      result.all(period => has_overstay(story, stock.hold, period))
+    }
+  }
+
   var periods = List<Overstay>()
   for index, step in stock.steps {
+    invariant every period in periods { is_certain(period, stock, end) }
+
     // Nothing comes out between steps, so the count is highest just before the next one.
     to = if stock.steps.get(index + 1) is some(next) { next.at } else { end }
     removed = stock.totals[index + 1].removed()
@@ -39,8 +51,19 @@ pub fn overstays(stock: Stock, end: Time) -> List<Overstay> {
     if pieces <= 0 or to == step.at { continue }
 
     // Even if the oldest pieces always came out first, this step's would still be there.
-    oldest = stock.steps[stock.totals.partition_point(total => total.added() <= removed) - 1]
-    from = max(step.at, oldest.at + stock.hold)
+    oldest = stock.totals.partition_point(total => total.cooked <= removed - total.inferred) - 1
+    from = max(step.at, stock.steps[oldest].at + stock.hold)
+    proof total_near(stock, oldest, to - stock.hold)
+    proof total_near(stock, index + 1, to)
+    prove step.at < to
+    prove pieces == certainly_too_old(stock, to)
+    prove stock.totals[oldest].added() <= removed < stock.totals[oldest + 1].added()
+    prove from < to
+    prove every time in from + 1..=to { certainly_too_old(stock, time) > 0 } by {
+      total_near(stock, index + 1, time)
+      total_near(stock, oldest + 1, time - stock.hold)
+    }
+
     if edit periods.last() is some(last) and last.to == from {
       last = Overstay { from: last.from, to, pieces: max(last.pieces, pieces) }
     } else {
@@ -48,5 +71,16 @@ pub fn overstays(stock: Stock, end: Time) -> List<Overstay> {
     }
   }
 
+  proof every_story_has(periods, stock, end)
   periods
+}
+
+// Something in the story is too old all through the period, and at some time `pieces` are.
+pub spec fn has_overstay(story: [Lot], hold: Int, period: Overstay) -> Bool {
+  every time in period.from + 1..=period.to { too_old_at(story, hold, time) > 0 }
+    and any time in period.from + 1..=period.to { too_old_at(story, hold, time) >= period.pieces }
+}
+
+pub spec fn too_old_at(story: [Lot], hold: Int, time: Int) -> Int {
+  story.sum(lot => if lot.cooked_at + hold < time <= lot.left_at { lot.pieces } else { 0 })
 }

@@ -122,6 +122,7 @@ pub fn rebuild(records: [Record], hold: Seconds) -> Stock {
   // No record is lost or moved, and no inferred piece passes for a logged one.
   claim every time: Int { agrees(result.steps, records, time) }
   claim result.hold == hold
+  claim every step in result.steps { records.any(record => record.at == step.at) }
 
   var steps = merge_into_steps(records.sorted_by(record => record.at))
   infer_batches(edit steps, hold)
@@ -137,10 +138,12 @@ fn merge_into_steps(sorted: [Record]) -> List<Step> {
   claim is_in_order(result)
   claim every time: Int { agrees(result, sorted, time) }
   claim every step in result { step.change.inferred == 0 }
+  claim every step in result { sorted.any(record => record.at == step.at) }
 
   var steps = List<Step>()
   for index, record in sorted {
     invariant is_in_order(steps)
+    invariant every step in steps { sorted.any(other => other.at == step.at) }
     invariant every step in steps { step.change.inferred == 0 }
     invariant if index == 0 {
       steps.size == 0

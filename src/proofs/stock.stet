@@ -70,3 +70,40 @@ pub proof fn shortage_is_covered(stock: Stock, time: Int) {
     prove shortage(stock.steps, time) == 0
   }
 }
+
+// The running total before a step is at most the flow before any time after the step before it, and
+// at least the flow before any time up to its own.
+pub proof fn total_near(stock: Stock, index: Int, time: Int) {
+  require 0 <= index <= stock.steps.size
+  claim if index == 0 or stock.steps[index - 1].at < time {
+    every flow: Flow {
+      stock.totals[index].count(flow) <= flow_before(stock.steps, flow, time)
+    }
+  }
+
+  claim if index == stock.steps.size or time <= stock.steps[index].at {
+    every flow: Flow {
+      stock.totals[index].count(flow) >= flow_before(stock.steps, flow, time)
+    }
+  }
+
+  prove every flow: Flow {
+    flow_before(stock.steps, flow, time)
+        == flow_before(stock.steps[..index], flow, time)
+          + flow_before(stock.steps[index..], flow, time)
+      and flow_before(stock.steps[index..], flow, time) >= 0
+      and flow_before(stock.steps[..index], flow, time) <= stock.totals[index].count(flow)
+  }
+
+  if index == 0 or stock.steps[index - 1].at < time {
+    prove every step in stock.steps[..index] { step.at < time }
+    prove every flow: Flow {
+      flow_before(stock.steps[..index], flow, time) == stock.totals[index].count(flow)
+    }
+  }
+
+  if index == stock.steps.size or time <= stock.steps[index].at {
+    prove every step in stock.steps[index..] { step.at >= time }
+    prove every flow: Flow { flow_before(stock.steps[index..], flow, time) == 0 }
+  }
+}
