@@ -127,9 +127,7 @@ pub spec fn overdue_between(story: [Lot], hold: Int, from: Int, to: Int) -> Int 
   story.sum(lot => if is_overdue(lot, hold) and from <= lot.left_at <= to { lot.pieces } else { 0 })
 }
 
-pub spec fn is_overdue(lot: Lot, hold: Int) -> Bool {
-  lot.ending == :sold and lot.left_at - lot.cooked_at > hold
-}
+pub spec fn is_overdue(lot: Lot, hold: Int) -> Bool { lot.ending == :sold and lot.wait() > hold }
 
 // The story has at least the overdue sales that are asserted, in each window and in all.
 pub spec fn bears_out(story: [Lot], hold: Int, windows: [Window]) -> Bool {

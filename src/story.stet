@@ -20,6 +20,8 @@ pub data Lot {
   left_at: Time,
 }
 
+pub spec fn Lot.wait(self) -> Int { @left_at - @cooked_at }
+
 // The story has just the logged batches, sales and discards, and nothing leaves before it's cooked.
 // What remains counts as leaving at `end`, when the log ends. It may have any number of unlogged
 // pieces, cooked at any times, so this doesn't depend on what the program inferred.

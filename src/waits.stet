@@ -1,7 +1,10 @@
 // Bounds how long pieces waited, over every assignment. Some assignment reaches each bound. These
 // take each inferred batch to have been cooked at the time that the stock gives it.
+part proofs/waits
+
 import ./assignment { Assignment, assign }
-import ./stock { Seconds, Stock, Time }
+import ./stock { Flow, Seconds, Step, Stock, Time, flow_before, total_near }
+import ./story { Lot, cooked_before, has_records, is_as_shown, is_possible, left_before }
 
 pub data Bounds { least: Seconds, most: Seconds } where least <= most
 
@@ -16,7 +19,13 @@ pub data Waits {
 
 // `end` is when the log ends.
 pub fn bound(stock: Stock, end: Time) -> Waits {
+  proved require stock.ends_by(end)
+  claim every story: List<Lot> {
+    if is_possible(story, stock, end) and is_as_shown(story, stock) { result.hold_for(story) }
+  }
+
   departures = bound_departures(stock)
+  proof departures_hold(departures, stock, end)
   Waits {
     mean_until_sold: bound_mean(stock),
     longest_stay: bound_longest_stay(stock, departures, end),
@@ -27,8 +36,14 @@ pub fn bound(stock: Stock, end: Time) -> Waits {
 // A piece is from the newest batch at best. At worst, it's been passed over ever since the case was
 // last empty.
 fn bound_departures(stock: Stock) -> List<Departure> {
+  claim are_certain(result, stock, stock.steps.size)
+
   var departures = List<Departure>(), newest = 0, oldest = 0
   for index, step in stock.steps {
+    invariant are_certain(departures, stock, index)
+    invariant index == 0 or was_empty_before(stock, oldest)
+    invariant every i in 0..index { not is_filled(stock.steps[i]) or stock.steps[i].at <= newest }
+
     if stock.level_before(index) == 0 { oldest = step.at }
     if step.change.added() > 0 { newest = step.at }
     if step.change.removed() == 0 { continue }
@@ -74,4 +89,19 @@ fn bound_longest_stay(stock: Stock, departures: [Departure], end: Time) -> Bound
   }
 
   Bounds { least: try least.max(), most: try most.max() }
+}
+
+// What's promised
+
+pub spec fn Waits.hold_for(self, story: [Lot]) -> Bool { bounds_each(@departures, story) }
+
+// Each piece that left the case waited within the bounds that are given for that time.
+pub spec fn bounds_each(departures: [Departure], story: [Lot]) -> Bool {
+  every lot in story {
+    if lot.ending != :remaining {
+      departures.any(departure => departure.at == lot.left_at) and every departure in departures {
+        if departure.at == lot.left_at { departure.wait.least <= lot.wait() <= departure.wait.most }
+      }
+    }
+  }
 }
