@@ -1,5 +1,7 @@
 // Assigns each sold or discarded piece to a batch. Nobody knows the true assignment, so a policy
 // chooses one, and the extreme policies give bounds.
+part proofs/assignment
+
 import ./stock { Pieces, Step, Stock, Time, flow_before, level }
 
 pub type Origin = logged | inferred
@@ -25,6 +27,12 @@ pub type Assignment {
     removal.batch < @batches.size and @batches[removal.batch].cooked_at <= removal.at
   }
   claim every removal in @removals { removal.pieces > 0 }
+  claim every i in 0..@batches.size {
+    every j in 0..i { @batches[j].cooked_at <= @batches[i].cooked_at }
+  }
+  claim every i in 0..@removals.size {
+    every j in 0..i { @removals[j].at <= @removals[i].at }
+  }
 
 pub spec fn removed_from(removals: [Removal], batch: Int) -> Int {
   removals.sum(removal => if removal.batch == batch { removal.pieces } else { 0 })
@@ -65,10 +73,41 @@ pub table Policy | for_sale: Pick | for_discard: Pick {
   discard_newest | :oldest        | :newest
 }
 
+pub fn Policy.pick(self, fate: Fate) -> Pick {
+  if fate == :sold { @for_sale } else { @for_discard }
+}
+
+// No removal passed over a batch that its pick prefers. This says nothing about `oldest_fresh`.
+pub spec fn Assignment.obeys(self, policy: Policy) -> Bool {
+  every i, removal in @removals {
+    every batch in 0..@batches.size {
+      if is_preferred(@batches, batch, removal, policy.pick(removal.fate)) { @is_gone_by(batch, i) }
+    }
+  }
+}
+
+pub spec fn is_preferred(batches: [Batch], batch: Int, taken: Removal, pick: Pick) -> Bool {
+  require 0 <= batch < batches.size
+
+  match pick {
+    :oldest => batch < taken.batch
+    :newest => batch > taken.batch and batches[batch].cooked_at <= taken.at
+    :oldest_fresh => false
+  }
+}
+
+// Nothing is left of the batch by the time of removals[index].
+pub spec fn Assignment.is_gone_by(self, batch: Int, index: Int) -> Bool {
+  require 0 <= batch < @batches.size
+
+  @remaining[batch] == 0 and every i, removal in @removals { i < index or removal.batch != batch }
+}
+
 pub fn assign(stock: Stock, policy: Policy) -> Assignment {
   // The batches, sales and discards are the stock's, with the same times and the same labels.
   claim every time: Int { result.follows(stock.steps, time) }
   claim result.remaining.sum() == level(stock.steps)
+  claim result.obeys(policy)
 
   var assignment = Assignment {}, case = Case {}
   for index, step in stock.steps {
@@ -77,6 +116,12 @@ pub fn assign(stock: Stock, policy: Policy) -> Assignment {
     invariant every batch in assignment.batches {
       index > 0 and batch.cooked_at <= stock.steps[index - 1].at
     }
+
+    invariant every removal in assignment.removals {
+      index > 0 and removal.at <= stock.steps[index - 1].at
+    }
+
+    invariant assignment.obeys(policy) and case.holds(assignment.remaining)
 
     proof level_after_step(stock.steps, index)
     at = step.at
@@ -88,22 +133,22 @@ pub fn assign(stock: Stock, policy: Policy) -> Assignment {
     })
 
     case.expire(assignment.batches, at - stock.hold)
-    assignment.remove(edit case, at, :sold, step.change.sold, policy.for_sale)
-    assignment.remove(edit case, at, :discarded, step.change.discarded, policy.for_discard)
+    assignment.remove(edit case, at, :sold, step.change.sold, policy)
+    assignment.remove(edit case, at, :discarded, step.change.discarded, policy)
   }
 
   assignment
 }
 
-proof fn level_after_step(steps: [Step], index: Int) {
-  require 0 <= index < steps.size
-
-  spec change = steps[index].change
-  claim level(steps[..index + 1])
-    == level(steps[..index]) + change.cooked + change.inferred - change.sold - change.discarded
-}
-
 fn Assignment.add(edit self, edit case: Case, batch: Batch) {
+  proved require every earlier in @batches { earlier.cooked_at <= batch.cooked_at }
+  proved require every removal in @removals { removal.at < batch.cooked_at }
+  proved require case.holds(@remaining)
+  claim case.holds(@remaining)
+  claim every policy: Policy {
+    if (old self).obeys(policy) { @obeys(policy) }
+  }
+
   claim @batches == if batch.pieces == 0 { old @batches } else { old @batches + [batch] }
   claim @removals == old @removals
   claim @remaining.sum() == (old @remaining).sum() + batch.pieces
@@ -114,8 +159,19 @@ fn Assignment.add(edit self, edit case: Case, batch: Batch) {
   @remaining.push(batch.pieces)
 }
 
-fn Assignment.remove(edit self, edit case: Case, at: Time, fate: Fate, count: Pieces, pick: Pick) {
+fn Assignment.remove(
+  edit self,
+  edit case: Case,
+  at: Time,
+  fate: Fate,
+  count: Pieces,
+  policy: Policy,
+) {
   proved require every batch in @batches { batch.cooked_at <= at }
+  proved require every removal in @removals { removal.at <= at }
+  proved require @obeys(policy) and case.holds(@remaining)
+  claim @obeys(policy) and case.holds(@remaining)
+  claim every removal in @removals { removal.at <= at }
   claim @batches == old @batches
   claim @remaining.sum() == (old @remaining).sum() - count
   claim every kind: Fate, time: Int {
@@ -126,13 +182,15 @@ fn Assignment.remove(edit self, edit case: Case, at: Time, fate: Fate, count: Pi
 
   var wanted = count
   while wanted > 0 {
+    invariant @obeys(policy) and case.holds(@remaining)
+    invariant every removal in @removals { removal.at <= at }
     invariant @remaining.sum() == (old @remaining).sum() - (count - wanted)
     invariant every kind: Fate, time: Int {
       removed_before(@removals, kind, time) - removed_before(old @removals, kind, time)
         == if kind == fate and at < time { count - wanted } else { 0 }
     }
 
-    batch = case.choose(pick, @remaining) else panic("the stock is never below zero")
+    batch = case.choose(policy.pick(fate), @remaining) else panic("the stock is never below zero")
     pieces = min(wanted, @remaining[batch])
     @remaining[batch] -= pieces
     @removals.push(Removal { at, fate, batch, pieces })
@@ -148,14 +206,29 @@ pub fn Assignment.wait(self, removal: Removal) -> Int {
 type Case { stale: Deque<Size> = Deque(), fresh: Deque<Size> = Deque() }
 
 fn Case.expire(edit self, batches: [Batch], oldest_allowed: Int) {
+  claim every remaining: List<Pieces> {
+    if (old self).holds(remaining) { @holds(remaining) }
+  }
+
   while @fresh.first() is some(batch) and batches[batch].cooked_at < oldest_allowed {
+    invariant every remaining: List<Pieces> {
+      if (old self).holds(remaining) { @holds(remaining) }
+    }
+
     @stale.push_back(batch)
     @fresh.pop_front()
   }
 }
 
 fn Case.choose(edit self, pick: Pick, remaining: [Pieces]) -> Size? {
-  claim if result is some(batch) { batch < remaining.size and remaining[batch] > 0 }
+  proved require @holds(remaining)
+  claim @holds(remaining)
+  claim if result is some(batch) {
+    batch < remaining.size
+      and remaining[batch] > 0
+      and (pick != :oldest or every older in 0..batch { remaining[older] == 0 })
+      and (pick != :newest or every newer in batch + 1..remaining.size { remaining[newer] == 0 })
+  }
 
   drop_empty_ends(edit @stale, remaining)
   drop_empty_ends(edit @fresh, remaining)
@@ -167,6 +240,22 @@ fn Case.choose(edit self, pick: Pick, remaining: [Pieces]) -> Size? {
 }
 
 fn drop_empty_ends(edit batches: Deque<Size>, remaining: [Pieces]) {
-  while batches.first() is some(batch) and remaining[batch] == 0 { batches.pop_front() }
-  while batches.last() is some(batch) and remaining[batch] == 0 { batches.pop_back() }
+  claim lacks_only_empty(batches.items(), (old batches).items(), remaining)
+  claim if batches.first() is some(batch) { remaining.get(batch) is some(pieces) and pieces > 0 }
+  claim if batches.last() is some(batch) { remaining.get(batch) is some(pieces) and pieces > 0 }
+
+  while batches.first() is some(batch) and remaining[batch] == 0 {
+    invariant lacks_only_empty(batches.items(), (old batches).items(), remaining)
+
+    batches.pop_front()
+  }
+
+  while batches.last() is some(batch) and remaining[batch] == 0 {
+    invariant lacks_only_empty(batches.items(), (old batches).items(), remaining)
+    invariant if batches.first() is some(first) {
+      remaining.get(first) is some(pieces) and pieces > 0
+    }
+
+    batches.pop_back()
+  }
 }
