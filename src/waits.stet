@@ -3,8 +3,11 @@
 part proofs/waits
 
 import ./assignment { Assignment, assign }
-import ./stock { Flow, Seconds, Step, Stock, Time, flow_before, total_near }
-import ./story { Lot, cooked_before, has_records, is_as_shown, is_possible, left_before }
+import ./stock { Flow, Seconds, Step, Stock, Time, flow_before, level, total_near }
+import ./story {
+  Lot, cooked_before, has_records, is_as_shown, is_possible, left_before,
+  every_assignment_is_a_story, story_of, departed_lots, remaining_lots,
+}
 
 pub data Bounds { least: Seconds, most: Seconds } where least <= most
 
@@ -76,6 +79,13 @@ fn total_wait_until_sold(assignment: Assignment) -> i128 {
 }
 
 fn bound_longest_stay(stock: Stock, departures: [Departure], end: Time) -> Bounds? {
+  proved require stock.ends_by(end), are_certain(departures, stock, stock.steps.size)
+  claim every story: List<Lot> {
+    if is_possible(story, stock, end) and is_as_shown(story, stock) {
+      bounds_longest(result, story)
+    }
+  }
+
   in_turn = assign(stock, :oldest_first)
   var least = in_turn.removals.map(removal => in_turn.wait(removal))
   var most = departures.map(departure => Int(departure.wait.most))
@@ -86,14 +96,24 @@ fn bound_longest_stay(stock: Stock, departures: [Departure], end: Time) -> Bound
     last_filled = stock.totals.find_last_where(total => total.remaining() == 0)
       else panic("the case starts out empty")
     most.push(end - stock.steps[last_filled].at)
+    prove was_empty_before(stock, stock.steps[last_filled].at)
+    prove most.any(stay => was_empty_before(stock, end - stay))
   }
 
+  prove every stay in least { is_a_stay(in_turn, end, stay) }
+  prove level(stock.steps) <= 0 or most.any(stay => was_empty_before(stock, end - stay))
+  prove every departure in departures { most.has(departure.wait.most) }
+  prove least.size > 0
+    or in_turn.removals.size == 0 and in_turn.remaining.all(pieces => pieces == 0)
+  proof stays_are_bounded(stock, end, in_turn, departures, least, most)
   Bounds { least: try least.max(), most: try most.max() }
 }
 
 // What's promised
 
-pub spec fn Waits.hold_for(self, story: [Lot]) -> Bool { bounds_each(@departures, story) }
+pub spec fn Waits.hold_for(self, story: [Lot]) -> Bool {
+  bounds_each(@departures, story) and bounds_longest(@longest_stay, story)
+}
 
 // Each piece that left the case waited within the bounds that are given for that time.
 pub spec fn bounds_each(departures: [Departure], story: [Lot]) -> Bool {
@@ -104,4 +124,10 @@ pub spec fn bounds_each(departures: [Departure], story: [Lot]) -> Bool {
       }
     }
   }
+}
+
+// No piece stayed longer than `most`, and some piece stayed at least `least`.
+pub spec fn bounds_longest(bounds: Bounds?, story: [Lot]) -> Bool {
+  Bounds { least, most } = bounds else return story.is_empty()
+  story.all(lot => lot.wait() <= most) and story.any(lot => lot.wait() >= least)
 }

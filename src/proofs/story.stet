@@ -71,6 +71,13 @@ pub spec fn remaining_lots(assignment: Assignment, end: Time, count: Int) -> [Lo
     }
   }
 
+  claim if count <= assignment.batches.size {
+    every batch in 0..count {
+      assignment.remaining[batch] == 0
+        or result.any(lot => lot.cooked_at == assignment.batches[batch].cooked_at)
+    }
+  }
+
   batch = assignment.batches.get(count - 1) else return []
   earlier = remaining_lots(assignment, end, count - 1)
   pieces = assignment.remaining[count - 1]

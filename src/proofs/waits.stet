@@ -94,3 +94,169 @@ proof fn nothing_outlasts_an_empty_case(story: [Lot], stock: Stock, end: Int, ti
     == left_before(story, :sold, time) + left_before(story, :discarded, time)
   prove story.sum(lot => if lot.cooked_at < time <= lot.left_at { lot.pieces } else { 0 }) <= 0
 }
+
+// The longest stay
+
+spec fn is_a_stay(assignment: Assignment, end: Int, stay: Int) -> Bool {
+  assignment.removals.any(
+    removal => stay == removal.at - assignment.batches[removal.batch].cooked_at
+  )
+    or any batch in 0..assignment.batches.size {
+      assignment.remaining[batch] > 0 and stay == end - assignment.batches[batch].cooked_at
+    }
+}
+
+proof fn stays_are_bounded(
+  stock: Stock,
+  end: Time,
+  in_turn: Assignment,
+  departures: [Departure],
+  least: [Int],
+  most: [Int],
+) {
+  require stock.ends_by(end), are_certain(departures, stock, stock.steps.size)
+  require in_turn.obeys(:oldest_first), every time: Int { in_turn.follows(stock.steps, time) }
+  require every stay in least { is_a_stay(in_turn, end, stay) }
+  require least.size > 0
+    or in_turn.removals.size == 0 and in_turn.remaining.all(pieces => pieces == 0)
+  require every departure in departures { most.has(departure.wait.most) }
+  require level(stock.steps) <= 0 or most.any(stay => was_empty_before(stock, end - stay))
+  claim every story: List<Lot> {
+    if is_possible(story, stock, end) and is_as_shown(story, stock) {
+      every stay in least { story.any(lot => lot.wait() >= stay) }
+        and every lot in story { most.any(stay => lot.wait() <= stay) }
+        and (least.size > 0 or story.is_empty())
+    }
+  } by {
+    spec best = story_of(in_turn, end)
+    every_assignment_is_a_story(in_turn, stock, end)
+    oldest_first_never_overtakes(in_turn, end)
+    prove every stay in least { story.any(lot => lot.wait() >= stay) } by {
+      stay_is_in_story(in_turn, end, stay)
+      prove every lot in best { story.any(other => other.wait() >= lot.wait()) } by {
+        some_piece_stays_as_long(best, story, stock, end, lot)
+      }
+    }
+
+    departures_hold(departures, stock, end)
+    prove bounds_each(departures, story)
+    prove every lot in story { most.any(stay => lot.wait() <= stay) } by {
+      if lot.ending == :remaining {
+        remaining_is_in_stock(story, stock, end, lot)
+        prove every stay in most {
+          if was_empty_before(stock, end - stay) { lot.wait() <= stay }
+        } by {
+          nothing_outlasts_an_empty_case(story, stock, end, end - stay)
+        }
+      }
+    }
+
+    if least.size == 0 {
+      prove best.size == 0
+      prove every lot in story { false } by { lot_is_counted(story, best, stock, end, lot) }
+    }
+  }
+}
+
+proof fn lot_is_counted(story: [Lot], other: [Lot], stock: Stock, end: Time, lot: Lot) {
+  require is_possible(story, stock, end), is_as_shown(story, stock), story.has(lot)
+  require is_possible(other, stock, end), is_as_shown(other, stock)
+  claim other.size > 0
+
+  prove has_records(story, stock, end + 1) and has_records(other, stock, end + 1)
+  prove cooked_before(story, lot.origin, end + 1) > 0
+  prove cooked_before(other, lot.origin, end + 1) > 0
+}
+
+proof fn remaining_is_in_stock(story: [Lot], stock: Stock, end: Time, lot: Lot) {
+  require is_possible(story, stock, end), is_as_shown(story, stock), stock.ends_by(end)
+  require story.has(lot), lot.ending == :remaining
+  claim level(stock.steps) > 0
+
+  spec time = end + 1
+  prove has_records(story, stock, time)
+  prove left_before(story, :remaining, time) > 0
+  prove cooked_before(story, :logged, time) + cooked_before(story, :inferred, time)
+    == left_before(story, :sold, time)
+      + left_before(story, :discarded, time)
+      + left_before(story, :remaining, time)
+  prove level(stock.steps)
+    == flow_before(stock.steps, :cooked, time)
+      + flow_before(stock.steps, :inferred, time)
+      - flow_before(stock.steps, :sold, time)
+      - flow_before(stock.steps, :discarded, time)
+}
+
+proof fn stay_is_in_story(assignment: Assignment, end: Time, stay: Int) {
+  require is_a_stay(assignment, end, stay)
+  claim story_of(assignment, end).any(lot => lot.wait() == stay)
+
+  spec departed = departed_lots(assignment)
+  prove every i, removal in assignment.removals {
+    departed[i].wait() == removal.at - assignment.batches[removal.batch].cooked_at
+  }
+}
+
+// No piece leaves before one that was cooked earlier.
+spec fn never_overtakes(story: [Lot]) -> Bool {
+  every older in story {
+    every newer in story {
+      older.cooked_at >= newer.cooked_at or older.left_at <= newer.left_at
+    }
+  }
+}
+
+proof fn oldest_first_never_overtakes(assignment: Assignment, end: Time) {
+  require assignment.obeys(:oldest_first),
+    every removal in assignment.removals { removal.at <= end }
+  claim never_overtakes(story_of(assignment, end))
+
+  spec departed = departed_lots(assignment)
+  spec remaining = remaining_lots(assignment, end, assignment.batches.size)
+  prove every i in 0..departed.size {
+    every j in 0..departed.size {
+      departed[j].cooked_at >= departed[i].cooked_at or departed[j].left_at <= departed[i].left_at
+    }
+  } by {
+    prove assignment.removals[j].batch >= assignment.removals[i].batch or j < i
+  }
+
+  prove every i in 0..departed.size {
+    every lot in remaining { lot.cooked_at >= departed[i].cooked_at }
+  }
+}
+
+// By the time that `lot` leaves `best`, too few pieces have left for all those as old as it to be
+// gone.
+proof fn some_piece_stays_as_long(best: [Lot], story: [Lot], stock: Stock, end: Time, lot: Lot) {
+  require is_possible(best, stock, end),
+    is_as_shown(best, stock),
+    never_overtakes(best),
+    best.has(lot)
+  require is_possible(story, stock, end), is_as_shown(story, stock)
+  claim story.any(other => other.wait() >= lot.wait())
+
+  spec cooked = lot.cooked_at + 1
+  spec left = lot.left_at
+  prove has_records(best, stock, cooked) and has_records(story, stock, cooked)
+  prove has_records(best, stock, left) and has_records(story, stock, left)
+  spec stayed = best.sum(other => if other.cooked_at < cooked and other.left_at >= left {
+    other.pieces
+  } else {
+    0
+  })
+
+  prove stayed > 0
+  prove every other in best { other.left_at >= left or other.cooked_at < cooked }
+  prove cooked_before(best, :logged, cooked) + cooked_before(best, :inferred, cooked)
+    == stayed + left_before(best, :sold, left) + left_before(best, :discarded, left)
+  spec also_stayed = story.sum(other => if other.cooked_at < cooked and other.left_at >= left {
+    other.pieces
+  } else {
+    0
+  })
+
+  prove cooked_before(story, :logged, cooked) + cooked_before(story, :inferred, cooked)
+    <= also_stayed + left_before(story, :sold, left) + left_before(story, :discarded, left)
+  prove also_stayed > 0
+}
