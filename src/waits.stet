@@ -1,8 +1,8 @@
 // Bounds how long pieces waited, over every assignment. Some assignment reaches each bound. These
 // take each inferred batch to have been cooked at the time that the stock gives it.
-part proofs/waits
+part proofs/waits, proofs/mean_wait
 
-import ./assignment { Assignment, assign }
+import ./assignment { Assignment, Policy, assign }
 import ./stock { Flow, Seconds, Step, Stock, Time, flow_before, level, total_near }
 import ./story {
   Lot, cooked_before, has_records, is_as_shown, is_possible, left_before,
@@ -62,19 +62,33 @@ fn bound_departures(stock: Stock) -> List<Departure> {
 }
 
 fn bound_mean(stock: Stock) -> Bounds? {
+  claim every story: List<Lot>, end: Time {
+    if stock.ends_by(end) and is_possible(story, stock, end) and is_as_shown(story, stock) {
+      bounds_mean(result, story)
+    }
+  }
+
   sold = stock.total().sold
+  proof every_story_sells(stock, sold)
   if sold == 0 { return none }
-  least = total_wait_until_sold(assign(stock, :sell_newest))
-  most = total_wait_until_sold(assign(stock, :discard_newest))
+  least = total_wait_until_sold(stock, :sell_newest)
+  most = total_wait_until_sold(stock, :discard_newest)
   Bounds { least: Int(least / sold), most: Int((most + sold - 1) / sold) }
 }
 
-fn total_wait_until_sold(assignment: Assignment) -> i128 {
+fn total_wait_until_sold(stock: Stock, policy: Policy) -> i128 {
+  claim result >= 0
+  claim is_extreme(result, stock, policy)
+
+  assignment = assign(stock, policy)
   var total: i128 = 0
-  for removal in assignment.removals {
+  for index, removal in assignment.removals {
+    invariant total >= 0 and total == total_wait(departed_lots(assignment)[..index])
+
     if removal.fate == :sold { total += i128(assignment.wait(removal)) * removal.pieces }
   }
 
+  proof policy_is_extreme(assignment, stock, policy)
   total
 }
 
@@ -112,7 +126,9 @@ fn bound_longest_stay(stock: Stock, departures: [Departure], end: Time) -> Bound
 // What's promised
 
 pub spec fn Waits.hold_for(self, story: [Lot]) -> Bool {
-  bounds_each(@departures, story) and bounds_longest(@longest_stay, story)
+  bounds_each(@departures, story)
+    and bounds_mean(@mean_until_sold, story)
+    and bounds_longest(@longest_stay, story)
 }
 
 // Each piece that left the case waited within the bounds that are given for that time.
@@ -130,4 +146,19 @@ pub spec fn bounds_each(departures: [Departure], story: [Lot]) -> Bool {
 pub spec fn bounds_longest(bounds: Bounds?, story: [Lot]) -> Bool {
   Bounds { least, most } = bounds else return story.is_empty()
   story.all(lot => lot.wait() <= most) and story.any(lot => lot.wait() >= least)
+}
+
+// The sold pieces' mean wait is within the bounds.
+pub spec fn bounds_mean(bounds: Bounds?, story: [Lot]) -> Bool {
+  sold = pieces_sold(story)
+  Bounds { least, most } = bounds else return sold == 0
+  sold > 0 and least * sold <= total_wait(story) <= most * sold
+}
+
+pub spec fn pieces_sold(story: [Lot]) -> Int {
+  story.sum(lot => if lot.ending == :sold { lot.pieces } else { 0 })
+}
+
+pub spec fn total_wait(story: [Lot]) -> Int {
+  story.sum(lot => if lot.ending == :sold { lot.pieces * lot.wait() } else { 0 })
 }
