@@ -1,26 +1,60 @@
 // Gathers all that's worked out about one product.
 import ./assignment { Assignment, assign }
-import ./overdue
+import ./overdue { bears_out }
 import ./overlap { Overlap }
-import ./spells { EmptySpell, Overstay }
-import ./stock { Seconds, Stock, Time }
+import ./spells { EmptySpell, Overstay, has_overstay }
+import ./stock { Record, Seconds, Stock, Time, agrees, rebuild }
+import ./story { Lot, is_as_shown, is_possible, is_within }
 import ./waits { Waits }
 
-pub data History {
-  product: Text,
-  stock: Stock,
-  assignment: Assignment,  // One believable account of which pieces went where.
-  waits: Waits,
-  overdue_windows: List<overdue.Window>,
-  empty_spells: List<EmptySpell>,
-  overstays: List<Overstay>,
-  overlaps: List<Overlap>,
+pub type History {
+  pub readonly product: Text,
+  pub readonly stock: Stock,
+  pub readonly assignment: Assignment,  // One believable account of which pieces went where.
+  pub readonly waits: Waits,
+  pub readonly overdue_windows: List<overdue.Window>,
+  pub readonly empty_spells: List<EmptySpell>,
+  pub readonly overstays: List<Overstay>,
+  pub readonly overlaps: List<Overlap>,
+
+  // What it was worked out from.
+  pub readonly records: ProofOnly<List<Record>>,
+  pub readonly end: ProofOnly<Time>,
+  pub readonly lookback: ProofOnly<Seconds>,
 }
+  // The stock and the assignment have just the recorded pieces, and label any others as inferred.
+  claim every time: Int { agrees(@stock.steps, @records, time) }
+  claim every time: Int { @assignment.follows(@stock.steps, time) }
+  claim @stock.ends_by(@end)
+  // Whatever really happened, it had the overdue sales and the too-old periods that are asserted.
+  claim every story: List<Lot> {
+    if is_possible(story, @stock, @end) and is_within(story, @stock, @lookback) {
+      bears_out(story, @stock.hold, @overdue_windows)
+    }
+  }
+  claim every story: List<Lot> {
+    if is_possible(story, @stock, @end) {
+      @overstays.all(period => has_overstay(story, @stock.hold, period))
+    }
+  }
+  // Its waits were within the bounds, if the inferred batches were cooked when they're shown.
+  claim every story: List<Lot> {
+    if is_possible(story, @stock, @end) and is_as_shown(story, @stock) { @waits.hold_for(story) }
+  }
 
 // `end` is when the log ends.
-pub fn History.new(product: Str, take stock: Stock, end: Time, lookback: Seconds) -> History {
-  proved require stock.ends_by(end)
+pub fn History.new(
+  product: Str,
+  records: [Record],
+  hold: Seconds,
+  end: Time,
+  lookback: Seconds,
+) -> History {
+  proved require every record in records { record.at <= end }
+  claim result.product == product and result.records == records and result.stock.hold == hold
+  claim result.end == end and result.lookback == lookback
 
+  stock = rebuild(records, hold)
   assignment = assign(stock, :fewest_overdue)
   History {
     product,
@@ -31,9 +65,17 @@ pub fn History.new(product: Str, take stock: Stock, end: Time, lookback: Seconds
     overlaps: overlap.find(stock, assignment),
     assignment,
     stock,
+    records: proof_only(records),
+    end: proof_only(end),
+    lookback: proof_only(lookback),
   }
 }
 
-pub fn History.overdue(self) -> Int { @overdue_windows.sum(window => window.overdue()) }
+pub fn History.overdue(self) -> Int {
+  claim result == @overdue_windows.sum(window => window.asserted())
+
+  @overdue_windows.sum(window => window.overdue())
+}
+
 pub fn History.suspect(self) -> Int { @overdue_windows.sum(window => window.suspect()) }
 pub fn History.overlap_waste(self) -> Int { @overlaps.sum(overlap => overlap.wasted) }

@@ -33,6 +33,21 @@ const invalid_input = 1
 const unreadable_input = 2
 const lost_output = 3
 
+// Each report is of one product's records in the log that was read, under the options that were
+// given.
+claim before text_report.render(history, _) { is_from_the_input(history) }
+claim before json_report.render(history, _) { is_from_the_input(history) }
+
+spec fn is_from_the_input(history: History) -> Bool {
+  any read_csv<Log>(_, _, _) returned log {
+    log.products.get(history.product) is some(records)
+      and records == history.records
+      and log.end == history.end
+  }
+    and any holding_times(_, _) returned holds { holds.get(history.product) == history.stock.hold }
+    and any lookback_of(_) returned lookback { lookback == history.lookback }
+}
+
 fn main() -> u8 {
   options = cli.read<Options>("hotcase") catch e { return cli.report(e) }
   run(options) catch failure {
@@ -46,12 +61,11 @@ fn run(options: Options) {
   log_name = if options.log.file() is none { "standard input" } else { "{options.log.text()}" }
   log = read_csv(options.log.path(), log_name, input.read_log)
   holds = holding_times(log, options)
-  lookback = options.lookback.map(option => seconds(option)) else overdue.unlimited_lookback
+  lookback = lookback_of(options)
   io.with_stdout(add => {
     for index, product in log.products.keys().sorted() {
       end = log.end else panic("a log with a product has a latest record")
-      history =
-        History(product, stock.rebuild(log.products[product], holds[product]), end, lookback)
+      history = History(product, log.products[product], holds[product], end, lookback)
       if options.json {
         add(json_report.render(history, log.zone))
       } else {
@@ -80,6 +94,10 @@ fn holding_times(log: Log, options: Options) -> Map<Text, Seconds> {
   }
 
   holds
+}
+
+fn lookback_of(options: Options) -> Seconds {
+  options.lookback.map(option => seconds(option)) else overdue.unlimited_lookback
 }
 
 fn seconds(option: Duration) -> Seconds {
