@@ -3,7 +3,10 @@ import ./assignment { Assignment, assign }
 import ./overdue { bears_out }
 import ./overlap { Overlap }
 import ./spells { EmptySpell, Overstay, has_overstay }
-import ./stock { Record, Seconds, Stock, Time, agrees, rebuild }
+import ./stock {
+  Record, Seconds, Stock, Time, agrees, flow_before, rebuild, recorded_in_all, recorded_before,
+  Event, Flow,
+}
 import ./story { Lot, is_as_shown, is_possible, is_within }
 import ./waits { Waits }
 
@@ -79,3 +82,18 @@ pub fn History.overdue(self) -> Int {
 
 pub fn History.suspect(self) -> Int { @overdue_windows.sum(window => window.suspect()) }
 pub fn History.overlap_waste(self) -> Int { @overlaps.sum(overlap => overlap.wasted) }
+
+pub proof fn History.totals_are_recorded(self) {
+  claim @stock.steps.sum(step => step.change.cooked) == recorded_in_all(@records, :cook)
+  claim @stock.steps.sum(step => step.change.sold) == recorded_in_all(@records, :sale)
+  claim @stock.steps.sum(step => step.change.discarded) == recorded_in_all(@records, :discard)
+
+  prove agrees(@stock.steps, @records, 1 << 41)
+  prove every event: Event {
+    recorded_before(@records, event, 1 << 41) == recorded_in_all(@records, event)
+  }
+
+  prove every flow: Flow {
+    flow_before(@stock.steps, flow, 1 << 41) == @stock.steps.sum(step => step.change.count(flow))
+  }
+}

@@ -4,7 +4,7 @@ import json { Json }
 import ./assignment { Assignment, Fate, Origin }
 import ./history { History }
 import ./spells { Ending }
-import ./stock { Stock }
+import ./stock { Stock, recorded_in_all }
 import ./times { Zone }
 import ./waits { Bounds }
 
@@ -58,6 +58,8 @@ data Overlap { at: Text, batch: Int, older_pieces: Int, wasted: Int }
 
 // Returns one line of JSON.
 pub fn render(history: History, zone: Zone) -> Text {
+  claim result.ends_with("\n") and is_report(result.bytes[..result.size - 1], history, zone)
+
   product = Product {
     product: history.product,
     hold_seconds: history.stock.hold,
@@ -100,10 +102,17 @@ pub fn render(history: History, zone: Zone) -> Text {
     }),
   }
 
-  json.encode(product) + "\n"
+  prove product.shows(history, zone)
+  line = json.encode(product)
+  prove is_report(line, history, zone)
+  prove (line + "\n").bytes[..line.size] == line.bytes
+  line + "\n"
 }
 
 fn totals(history: History) -> Totals {
+  claim result.show(history)
+
+  proof history.totals_are_recorded()
   total = history.stock.total()
   Totals {
     cooked: total.cooked,
@@ -118,6 +127,8 @@ fn totals(history: History) -> Totals {
 }
 
 fn batches(assignment: Assignment, zone: Zone) -> List<Batch> {
+  claim shows_batches(result, assignment, zone)
+
   List.filled_by(assignment.batches.size, id => {
     batch = assignment.batches[id]
     Batch {
@@ -138,6 +149,8 @@ fn levels(stock: Stock, zone: Zone) -> List<Level> {
 }
 
 fn removals(assignment: Assignment, zone: Zone) -> List<Removal> {
+  claim shows_removals(result, assignment, zone)
+
   assignment.removals.map(removal => Removal {
     at: zone.format(removal.at),
     fate: removal.fate,
@@ -146,4 +159,55 @@ fn removals(assignment: Assignment, zone: Zone) -> List<Removal> {
     origin: assignment.batches[removal.batch].origin,
     wait_seconds: assignment.wait(removal),
   })
+}
+
+// What's promised
+
+// Any reader of this JSON gets the history's numbers.
+pub spec fn is_report(line: [u8], history: History, zone: Zone) -> Bool {
+  any product: Product { json.spells(line, product) and product.shows(history, zone) }
+}
+
+spec fn Product.shows(self, history: History, zone: Zone) -> Bool {
+  @product == history.product
+    and @hold_seconds == history.stock.hold
+    and @totals.show(history)
+    and @mean_wait_until_sold_seconds == history.waits.mean_until_sold
+    and @longest_stay_seconds == history.waits.longest_stay
+    and shows_batches(@batches, history.assignment, zone)
+    and shows_removals(@example_assignment, history.assignment, zone)
+}
+
+// The totals are the records', and they balance.
+spec fn Totals.show(self, history: History) -> Bool {
+  @cooked == recorded_in_all(history.records, :cook)
+    and @sold == recorded_in_all(history.records, :sale)
+    and @discarded == recorded_in_all(history.records, :discard)
+    and @inferred == history.stock.steps.sum(step => step.change.inferred)
+    and @cooked + @inferred == @sold + @discarded + @remaining
+    and @remaining >= 0
+    and @overdue == history.overdue_windows.sum(window => window.asserted())
+}
+
+// Every batch is listed with its label, and so is every piece that's taken from one.
+spec fn shows_batches(shown: [Batch], assignment: Assignment, zone: Zone) -> Bool {
+  shown.size == assignment.batches.size and every id, batch in assignment.batches {
+    shown[id].id == id
+      and shown[id].origin == batch.origin
+      and shown[id].cooked_at == zone.format(batch.cooked_at)
+      and shown[id].pieces == batch.pieces
+      and shown[id].remaining == assignment.remaining[id]
+  }
+}
+
+spec fn shows_removals(shown: [Removal], assignment: Assignment, zone: Zone) -> Bool {
+  shown.size == assignment.removals.size and every index, removal in assignment.removals {
+    batch = assignment.batches[removal.batch]
+    shown[index].at == zone.format(removal.at)
+      and shown[index].fate == removal.fate
+      and shown[index].pieces == removal.pieces
+      and shown[index].batch == removal.batch
+      and shown[index].origin == batch.origin
+      and shown[index].wait_seconds == removal.at - batch.cooked_at
+  }
 }

@@ -95,6 +95,10 @@ pub spec fn is_used_up(steps: [Step], hold: Int, batch: Int, limit: Int) -> Bool
   }
 }
 
+pub spec fn recorded_in_all(records: [Record], event: Event) -> Int {
+  records.sum(record => if record.event == event { record.pieces } else { 0 })
+}
+
 // The pieces in the records, or in the steps, that are earlier than `time`.
 pub spec fn recorded_before(records: [Record], event: Event, time: Int) -> Int {
   records.sum(record => if record.event == event and record.at < time { record.pieces } else { 0 })
