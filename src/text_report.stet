@@ -4,7 +4,7 @@ import ./history { History }
 import ./overdue
 import ./overlap { Overlap }
 import ./spells { EmptySpell, Overstay }
-import ./stock { Time }
+import ./stock { Counts, Step, Time }
 import ./times { Zone, format_length }
 import ./waits { Bounds }
 
@@ -13,11 +13,53 @@ data Finding { at: Time, label: Str, detail: Text }
 const label_width = 8
 
 pub fn render(history: History, zone: Zone) -> Text {
+  claim result.contains(pieces_line(history.stock.total()))
+  claim every step in history.stock.steps {
+    if step.change.inferred > 0 {
+      result.contains(inferred_line(step.at, batch_detail(step), zone))
+    }
+  }
+
+  var text = summary(history)
+  found = findings(history, zone).sorted_by(finding => finding.at)
+  prove every step in history.stock.steps { lists_inferred(found, step) }
+  for index, finding in found {
+    invariant text.contains(pieces_line(history.stock.total()))
+    invariant every i in 0..index {
+      if is_inferred(found[i]) {
+        text.contains(inferred_line(found[i].at, found[i].detail, zone))
+      }
+    }
+
+    line = "  {zone.format(finding.at)}  {finding.label.pad_end(label_width)}  {finding.detail}\n"
+    prove if is_inferred(finding) { line == inferred_line(finding.at, finding.detail, zone) }
+    proof still_contains(text, line, pieces_line(history.stock.total()))
+    proof still_contains(text, line, line)
+    prove every i in 0..index {
+      if is_inferred(found[i]) {
+        (text.bytes + line.bytes).contains(inferred_line(found[i].at, found[i].detail, zone))
+      }
+    } by {
+      still_contains(text, line, inferred_line(found[i].at, found[i].detail, zone))
+    }
+
+    text.add(line)
+  }
+
+  text
+}
+
+fn summary(history: History) -> Text {
+  claim result.contains(pieces_line(history.stock.total()))
+
   name = printf.replace_control_chars(history.product)
   total = history.stock.total()
   var text = "{name} (holding time {format_length(history.stock.hold)})\n"
+  spec start = text.size
   text.add("  Pieces: {total.cooked} cooked + {total.inferred} inferred")
   text.add(" = {total.sold} sold + {total.discarded} discarded + {total.remaining()} remaining\n")
+  spec opening = text
+  prove appears_at(opening, pieces_line(total), start)
   caveat = if total.inferred > 0 { ", if the inferred batches were cooked when shown" } else { "" }
   if history.waits.mean_until_sold is some(mean) {
     text.add("  Mean wait until sold: {range(mean)}{caveat}\n")
@@ -33,12 +75,7 @@ pub fn render(history: History, zone: Zone) -> Text {
     text.add(" of {total.discarded} discarded\n")
   }
 
-  for finding in findings(history, zone).sorted_by(finding => finding.at) {
-    text.add(
-      "  {zone.format(finding.at)}  {finding.label.pad_end(label_width)}  {finding.detail}\n"
-    )
-  }
-
+  prove appears_at(text, pieces_line(total), start)
   text
 }
 
@@ -49,8 +86,12 @@ fn overdue_summary(history: History) -> Text {
 }
 
 fn findings(history: History, zone: Zone) -> List<Finding> {
+  claim every step in history.stock.steps { lists_inferred(result, step) }
+
   var found = List<Finding>()
-  for step in history.stock.steps {
+  for index, step in history.stock.steps {
+    invariant every i in 0..index { lists_inferred(found, history.stock.steps[i]) }
+
     if step.change.inferred == 0 { continue }
     detail = "an unlogged batch of {pieces(step.change.inferred)} was cooked by this time"
     found.push(Finding { at: step.at, label: "inferred", detail })
@@ -109,3 +150,37 @@ fn range(bounds: Bounds) -> Text {
 }
 
 fn pieces(count: Int) -> Text { count.with_noun("piece", "pieces") }
+
+// What's promised
+
+spec fn pieces_line(total: Counts) -> [u8] {
+  remaining = total.cooked + total.inferred - total.sold - total.discarded
+  "  Pieces: {total.cooked} cooked + {total.inferred} inferred"
+    + " = {total.sold} sold + {total.discarded} discarded + {remaining} remaining\n"
+}
+
+spec fn inferred_line(at: Time, detail: [u8], zone: Zone) -> [u8] {
+  "  {zone.format(at)}  inferred  " + detail + "\n"
+}
+
+spec fn batch_detail(step: Step) -> [u8] {
+  "an unlogged batch of {pieces(step.change.inferred)} was cooked by this time"
+}
+
+spec fn is_inferred(finding: Finding) -> Bool { finding.label == "inferred" }
+
+spec fn lists_inferred(found: [Finding], step: Step) -> Bool {
+  step.change.inferred == 0 or found.any(finding => {
+    is_inferred(finding) and finding.at == step.at and finding.detail == batch_detail(step)
+  })
+}
+
+proof fn still_contains(text: [u8], more: [u8], part: [u8]) {
+  claim if text.contains(part) or part == more { (text + more).contains(part) }
+
+  prove every at in 0..=text.size {
+    if appears_at(text, part, at) { appears_at(text + more, part, at) }
+  }
+
+  prove appears_at(text + more, more, text.size)
+}
