@@ -128,10 +128,25 @@ pub fn rebuild(records: [Record], hold: Seconds) -> Stock {
   claim result.hold == hold
   claim every step in result.steps { records.any(record => record.at == step.at) }
 
-  var steps = merge_into_steps(records.sorted_by(record => record.at))
+  var steps = logged_steps(records)
   infer_batches(edit steps, hold)
   totals = running_totals(steps)
   Stock { hold, steps, totals }
+}
+
+// The order of a product's records never changes its stock.
+pub proof fn order_is_ignored(records: [Record], shuffled: [Record], hold: Seconds) {
+  require is_permutation(records, shuffled)
+  claim rebuild(records, hold).steps == rebuild(shuffled, hold).steps
+  claim rebuild(records, hold).totals == rebuild(shuffled, hold).totals
+
+  steps_are_unique(logged_steps(records), logged_steps(shuffled), records, shuffled)
+}
+
+fn logged_steps(records: [Record]) -> List<Step> {
+  claim are_steps_of(result, records)
+
+  merge_into_steps(records.sorted_by(record => record.at))
 }
 
 fn merge_into_steps(sorted: [Record]) -> List<Step> {
@@ -143,10 +158,12 @@ fn merge_into_steps(sorted: [Record]) -> List<Step> {
   claim every time: Int { agrees(result, sorted, time) }
   claim every step in result { step.change.inferred == 0 }
   claim every step in result { sorted.any(record => record.at == step.at) }
+  claim every record in sorted { result.any(step => step.at == record.at) }
 
   var steps = List<Step>()
   for index, record in sorted {
     invariant is_in_order(steps)
+    invariant every i in 0..index { steps.any(step => step.at == sorted[i].at) }
     invariant every step in steps { sorted.any(other => other.at == step.at) }
     invariant every step in steps { step.change.inferred == 0 }
     invariant if index == 0 {

@@ -107,3 +107,57 @@ pub proof fn total_near(stock: Stock, index: Int, time: Int) {
     prove every flow: Flow { flow_before(stock.steps[index..], flow, time) == 0 }
   }
 }
+
+spec fn are_steps_of(steps: [Step], records: [Record]) -> Bool {
+  is_in_order(steps)
+    and every time: Int { agrees(steps, records, time) }
+    and every step in steps {
+      step.change.inferred == 0 and records.any(record => record.at == step.at)
+    }
+    and every record in records { steps.any(step => step.at == record.at) }
+}
+
+proof fn steps_are_unique(steps: [Step], others: [Step], records: [Record], shuffled: [Record]) {
+  require are_steps_of(steps, records),
+    are_steps_of(others, shuffled),
+    is_permutation(records, shuffled)
+  claim steps == others
+
+  spec times = steps.map(step => Int(step.at))
+  spec other_times = others.map(step => Int(step.at))
+  prove every time in times { other_times.has(time) }
+  prove every time in other_times { times.has(time) }
+  same_members_sorted(times, other_times, (a, b) => a < b)
+  prove steps.size == others.size
+  prove every i in 0..steps.size { steps[i] == others[i] } by {
+    spec at = steps[i].at
+    prove others[i].at == at
+    prove agrees(steps, records, at) and agrees(steps, records, at + 1)
+    prove agrees(others, shuffled, at) and agrees(others, shuffled, at + 1)
+    prove every event: Event, time: Int {
+      recorded_before(records, event, time) == recorded_before(shuffled, event, time)
+    }
+
+    change_at(steps, i, :cooked)
+    change_at(steps, i, :sold)
+    change_at(steps, i, :discarded)
+    change_at(others, i, :cooked)
+    change_at(others, i, :sold)
+    change_at(others, i, :discarded)
+  }
+}
+
+proof fn change_at(steps: [Step], index: Int, flow: Flow) {
+  require is_in_order(steps), 0 <= index < steps.size
+
+  spec at = steps[index].at
+  claim steps[index].change.count(flow)
+    == flow_before(steps, flow, at + 1) - flow_before(steps, flow, at)
+
+  sum_differs_at(
+    steps,
+    index,
+    step => if step.at < at + 1 { step.change.count(flow) } else { 0 },
+    step => if step.at < at { step.change.count(flow) } else { 0 },
+  )
+}
