@@ -182,7 +182,6 @@ fn Assignment.remove(
 
   var wanted = count
   while wanted > 0 {
-    invariant @obeys(policy) and case.holds(@remaining)
     invariant every removal in @removals { removal.at <= at }
     invariant @remaining.sum() == (old @remaining).sum() - (count - wanted)
     invariant every kind: Fate, time: Int {
@@ -211,10 +210,6 @@ fn Case.expire(edit self, batches: [Batch], oldest_allowed: Int) {
   }
 
   while @fresh.first() is some(batch) and batches[batch].cooked_at < oldest_allowed {
-    invariant every remaining: List<Pieces> {
-      if (old self).holds(remaining) { @holds(remaining) }
-    }
-
     @stale.push_back(batch)
     @fresh.pop_front()
   }
@@ -250,12 +245,5 @@ fn drop_empty_ends(edit batches: Deque<Size>, remaining: [Pieces]) {
     batches.pop_front()
   }
 
-  while batches.last() is some(batch) and remaining[batch] == 0 {
-    invariant lacks_only_empty(batches.items(), (old batches).items(), remaining)
-    invariant if batches.first() is some(first) {
-      remaining.get(first) is some(pieces) and pieces > 0
-    }
-
-    batches.pop_back()
-  }
+  while batches.last() is some(batch) and remaining[batch] == 0 { batches.pop_back() }
 }

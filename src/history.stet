@@ -89,11 +89,4 @@ pub proof fn History.totals_are_recorded(self) {
   claim @stock.steps.sum(step => step.change.discarded) == recorded_in_all(@records, :discard)
 
   prove agrees(@stock.steps, @records, 1 << 41)
-  prove every event: Event {
-    recorded_before(@records, event, 1 << 41) == recorded_in_all(@records, event)
-  }
-
-  prove every flow: Flow {
-    flow_before(@stock.steps, flow, 1 << 41) == @stock.steps.sum(step => step.change.count(flow))
-  }
 }

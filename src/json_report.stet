@@ -102,11 +102,7 @@ pub fn render(history: History, zone: Zone) -> Text {
     }),
   }
 
-  prove product.shows(history, zone)
-  line = json.encode(product)
-  prove is_report(line, history, zone)
-  prove (line + "\n").bytes[..line.size] == line.bytes
-  line + "\n"
+  json.encode(product) + "\n"
 }
 
 fn totals(history: History) -> Totals {

@@ -78,7 +78,6 @@ fn short_spans(stock: Stock) -> List<(Time, Time)> {
   var start: Start? = none
   var previous_was_short = false
   for index, step in stock.steps {
-    invariant every i in 1..spans.size { spans[i - 1].1 < spans[i].0 }
     invariant if spans.last() is some((from, to)) {
       index > 0
         and to <= stock.steps[index - 1].at
@@ -159,17 +158,4 @@ pub spec fn is_counted(window: Window, stock: Stock, lookback: Int) -> Bool {
 pub proof fn default_allows_any_timing(story: [Lot], stock: Stock) {
   require unlogged(story) <= stock.steps.sum(step => step.change.inferred)
   claim is_within(story, stock, unlimited_lookback)
-
-  prove every time: Int {
-    cooked_before(story, :inferred, time)
-      <= flow_before(stock.steps, :inferred, time + unlimited_lookback)
-  } by {
-    if time < -(1 << 40) {
-      prove cooked_before(story, :inferred, time) == 0
-    } else {
-      prove cooked_before(story, :inferred, time) <= unlogged(story)
-      prove flow_before(stock.steps, :inferred, time + unlimited_lookback)
-        == stock.steps.sum(step => step.change.inferred)
-    }
-  }
 }

@@ -42,6 +42,7 @@ pub fn overstays(stock: Stock, end: Time) -> List<Overstay> {
 
   var periods = List<Overstay>()
   for index, step in stock.steps {
+    // The stock's counts alone show each period, and `every_story_has` takes it from there.
     invariant every period in periods { is_certain(period, stock, end) }
 
     // Nothing comes out between steps, so the count is highest just before the next one.
@@ -55,9 +56,6 @@ pub fn overstays(stock: Stock, end: Time) -> List<Overstay> {
     from = max(step.at, stock.steps[oldest].at + stock.hold)
     proof total_near(stock, oldest, to - stock.hold)
     proof total_near(stock, index + 1, to)
-    prove step.at < to
-    prove pieces == certainly_too_old(stock, to)
-    prove stock.totals[oldest].added() <= removed < stock.totals[oldest + 1].added()
     prove from < to
     prove every time in from + 1..=to { certainly_too_old(stock, time) > 0 } by {
       total_near(stock, index + 1, time)

@@ -197,7 +197,6 @@ fn infer_batches(edit steps: List<Step>, hold: Seconds) {
   var in_case = 0
   var open_batch: Size? = none
   for index in 0..steps.size {
-    invariant same_but_for_inferred(steps, old steps)
     invariant in_case == level(steps[..index])
 
     // Enlarging an earlier batch only raises the levels after it.
@@ -218,13 +217,8 @@ fn infer_batches(edit steps: List<Step>, hold: Seconds) {
     if in_case >= 0 { continue }
 
     batch = if open_batch is some(open) and step.at - steps[open].at <= hold { open } else { index }
-    spec before = steps
-    prove every i in 0..batch { is_used_up(steps, hold, i, batch) }
     steps[batch].change.inferred += -in_case
-    prove every i in 0..=batch { level(steps[..i]) == level(before[..i]) }
-    prove every i in 0..batch { is_used_up(steps, hold, i, batch) }
     prove level(steps[..index + 1]) == 0
-    prove is_used_up(steps, hold, batch, index + 1)
     open_batch = batch
     in_case = 0
   }

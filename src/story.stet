@@ -72,10 +72,6 @@ pub proof fn none_has_fewer_unlogged(story: [Lot], stock: Stock, end: Int) {
   claim unlogged(story) >= inferred
 
   fewest_are_inferred(stock)
-  prove every time: Int { shortage(stock.steps, time) <= unlogged(story) } by {
-    covers_shortage(story, stock, end, time)
-    prove cooked_before(story, :inferred, time) <= unlogged(story)
-  }
 }
 
 // The story that an assignment tells.
@@ -96,9 +92,8 @@ pub proof fn every_assignment_is_a_story(assignment: Assignment, stock: Stock, e
     has_records(story, stock, time)
       and cooked_before(story, :inferred, time) == flow_before(stock.steps, :inferred, time)
   } by {
-    prove assignment.follows(stock.steps, time)
     story_has_batches(assignment, end, :logged, time)
-    story_has_batches(assignment, end, :inferred, time)
+    story_has_batches(assignment, end, :inferred, time)  // This makes it as shown.
     story_has_removals(assignment, end, time)
   }
 

@@ -22,7 +22,6 @@ pub fn render(history: History, zone: Zone) -> Text {
 
   var text = summary(history)
   found = findings(history, zone).sorted_by(finding => finding.at)
-  prove every step in history.stock.steps { lists_inferred(found, step) }
   for index, finding in found {
     invariant text.contains(pieces_line(history.stock.total()))
     invariant every i in 0..index {
@@ -33,15 +32,6 @@ pub fn render(history: History, zone: Zone) -> Text {
 
     line = "  {zone.format(finding.at)}  {finding.label.pad_end(label_width)}  {finding.detail}\n"
     prove if is_inferred(finding) { line == inferred_line(finding.at, finding.detail, zone) }
-    proof still_contains(text, line, pieces_line(history.stock.total()))
-    proof still_contains(text, line, line)
-    prove every i in 0..index {
-      if is_inferred(found[i]) {
-        (text.bytes + line.bytes).contains(inferred_line(found[i].at, found[i].detail, zone))
-      }
-    } by {
-      still_contains(text, line, inferred_line(found[i].at, found[i].detail, zone))
-    }
 
     text.add(line)
   }
@@ -75,7 +65,6 @@ fn summary(history: History) -> Text {
     text.add(" of {total.discarded} discarded\n")
   }
 
-  prove appears_at(text, pieces_line(total), start)
   text
 }
 
@@ -173,14 +162,4 @@ spec fn lists_inferred(found: [Finding], step: Step) -> Bool {
   step.change.inferred == 0 or found.any(finding => {
     is_inferred(finding) and finding.at == step.at and finding.detail == batch_detail(step)
   })
-}
-
-proof fn still_contains(text: [u8], more: [u8], part: [u8]) {
-  claim if text.contains(part) or part == more { (text + more).contains(part) }
-
-  prove every at in 0..=text.size {
-    if appears_at(text, part, at) { appears_at(text + more, part, at) }
-  }
-
-  prove appears_at(text + more, more, text.size)
 }

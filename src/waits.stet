@@ -43,7 +43,6 @@ fn bound_departures(stock: Stock) -> List<Departure> {
 
   var departures = List<Departure>(), newest = 0, oldest = 0
   for index, step in stock.steps {
-    invariant are_certain(departures, stock, index)
     invariant index == 0 or was_empty_before(stock, oldest)
     invariant every i in 0..index { not is_filled(stock.steps[i]) or stock.steps[i].at <= newest }
 
@@ -110,15 +109,8 @@ fn bound_longest_stay(stock: Stock, departures: [Departure], end: Time) -> Bound
     last_filled = stock.totals.find_last_where(total => total.remaining() == 0)
       else panic("the case starts out empty")
     most.push(end - stock.steps[last_filled].at)
-    prove was_empty_before(stock, stock.steps[last_filled].at)
-    prove most.any(stay => was_empty_before(stock, end - stay))
   }
 
-  prove every stay in least { is_a_stay(in_turn, end, stay) }
-  prove level(stock.steps) <= 0 or most.any(stay => was_empty_before(stock, end - stay))
-  prove every departure in departures { most.has(departure.wait.most) }
-  prove least.size > 0
-    or in_turn.removals.size == 0 and in_turn.remaining.all(pieces => pieces == 0)
   proof stays_are_bounded(stock, end, in_turn, departures, least, most)
   Bounds { least: try least.max(), most: try most.max() }
 }

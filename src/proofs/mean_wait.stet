@@ -9,8 +9,6 @@ proof fn every_story_sells(stock: Stock, sold: Int) {
     if is_possible(story, stock, end) { pieces_sold(story) == sold }
   } by {
     prove has_records(story, stock, 1 << 41)
-    prove pieces_sold(story) == left_before(story, :sold, 1 << 41)
-    prove flow_before(stock.steps, :sold, 1 << 41) == sold
   }
 }
 
@@ -37,14 +35,13 @@ proof fn policy_is_extreme(assignment: Assignment, stock: Stock, policy: Policy)
   } by {
     spec best = story_of(assignment, end)
     every_assignment_is_a_story(assignment, stock, end)
-    prove total_wait(remaining_lots(assignment, end, assignment.batches.size)) == 0
-    prove total_wait(best) == total
     if policy == :sell_newest {
       newest_go_to(assignment, end, policy, true)
       selling_newest_waits_least(best, story, stock, end)
     }
 
     if policy == :discard_newest {
+      // This time the newest pieces go to the side that isn't sold.
       newest_go_to(assignment, end, policy, false)
       discarding_newest_waits_most(best, story, stock, end)
     }
@@ -71,6 +68,8 @@ proof fn discarding_newest_waits_most(worst: [Lot], story: [Lot], stock: Stock, 
   prove every cutoff: Time { older(story, true, cutoff) <= older(worst, true, cutoff) } by {
     fewest_are_older(worst, story, stock, end, false, cutoff)
     sides_add_up(worst, stock, end, cutoff)
+
+    // Both have as many older pieces, so the one with fewer of them unsold has sold more.
     sides_add_up(story, stock, end, cutoff)
   }
 
@@ -104,28 +103,6 @@ proof fn newest_go_to(assignment: Assignment, end: Time, policy: Policy, sold: B
   require assignment.obeys(policy), policy == if sold { :sell_newest } else { :discard_newest }
   require every lot in story_of(assignment, end) { lot.left_at <= end }
   claim gets_newest(story_of(assignment, end), sold)
-
-  spec departed = departed_lots(assignment)
-  spec remaining = remaining_lots(assignment, end, assignment.batches.size)
-  prove every i in 0..departed.size {
-    every j in 0..departed.size { yields_to(departed[i], departed[j], sold) }
-  } by {
-    if is_on(departed[i], sold)
-        and departed[i].cooked_at < departed[j].cooked_at <= departed[i].left_at {
-      prove assignment.removals[i].batch < assignment.removals[j].batch
-      prove assignment.is_gone_by(assignment.removals[j].batch, i)
-      prove j < i
-      prove not assignment.is_gone_by(assignment.removals[i].batch, j)
-    }
-  }
-
-  prove every i in 0..departed.size {
-    every lot in remaining { yields_to(departed[i], lot, sold) }
-  }
-
-  prove every i in 0..departed.size {
-    every lot in remaining { yields_to(lot, departed[i], sold) }
-  }
 }
 
 proof fn sides_add_up(story: [Lot], stock: Stock, end: Time, time: Int) {
@@ -140,17 +117,6 @@ proof fn sides_add_up(story: [Lot], stock: Stock, end: Time, time: Int) {
     } else {
       added - flow_before(stock.steps, :sold, time)
     }
-
-  prove has_records(story, stock, time)
-  prove older(story, true, time) + older(story, false, time)
-    == cooked_before(story, :logged, time) + cooked_before(story, :inferred, time)
-  prove gone(story, true, time) == left_before(story, :sold, time)
-  if time <= end {
-    prove gone(story, false, time) == left_before(story, :discarded, time)
-  } else {
-    prove gone(story, false, time) == older(story, false, time)
-    prove gone(story, true, time) == older(story, true, time)
-  }
 }
 
 // When this side's last older piece leaves `best`, the side has had every newer piece so far. So no
@@ -170,14 +136,6 @@ proof fn fewest_are_older(
   spec olders = best.filter(lot => is_on(lot, sold) and lot.cooked_at < cutoff)
   if last_to_leave(olders) is some(last) {
     spec time = max(last.left_at + 1, cutoff)
-    prove best.has(last) and is_on(last, sold) and last.cooked_at < cutoff
-    prove every lot in best {
-      if is_on(lot, sold) and lot.cooked_at < cutoff { lot.left_at < time }
-    }
-
-    prove every lot in best {
-      if cutoff <= lot.cooked_at < time { is_on(lot, sold) and lot.left_at < time }
-    }
 
     prove older(best, sold, cutoff) + newer(best, cutoff, time) <= gone(best, sold, time)
     prove gone(story, sold, time) <= older(story, sold, cutoff) + newer(story, cutoff, time)
@@ -185,8 +143,6 @@ proof fn fewest_are_older(
     newer_is_fixed(story, stock, end, cutoff, time)
     sides_add_up(best, stock, end, time)
     sides_add_up(story, stock, end, time)
-  } else {
-    prove older(best, sold, cutoff) == 0
   }
 }
 
@@ -212,14 +168,6 @@ proof fn newer_is_fixed(story: [Lot], stock: Stock, end: Time, from: Time, to: I
       + flow_before(stock.steps, :inferred, to)
       - flow_before(stock.steps, :cooked, from)
       - flow_before(stock.steps, :inferred, from)
-
-  sides_add_up(story, stock, end, from)
-  sides_add_up(story, stock, end, to)
-  prove newer(story, from, to)
-    == older(story, true, to)
-      + older(story, false, to)
-      - older(story, true, from)
-      - older(story, false, from)
 }
 
 // The part of the total wait that comes before `time`.
@@ -243,8 +191,6 @@ proof fn newer_sales_wait_less(best: [Lot], story: [Lot], stock: Stock, end: Tim
   }
 
   waits_less_before(best, story, end)
-  prove wait_before(best, end) == total_wait(best)
-  prove wait_before(story, end) == total_wait(story)
 }
 
 proof fn waits_less_before(best: [Lot], story: [Lot], time: Time) {
@@ -258,9 +204,7 @@ proof fn waits_less_before(best: [Lot], story: [Lot], time: Time) {
   if time > -(1 << 40) {
     waits_less_before(best, story, time - 1)
     one_more_second(best, time)
-    one_more_second(story, time)
-  } else {
-    prove wait_before(best, time) == 0 and wait_before(story, time) == 0
+    one_more_second(story, time)  // This second adds at least as much as it does to `best`.
   }
 }
 

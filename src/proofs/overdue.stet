@@ -15,9 +15,6 @@ proof fn no_story_avoids(stock: Stock, lookback: Seconds, windows: [Window]) {
     }
 
     windows_add_up(story, stock.hold, windows)
-    prove windows.size == 0
-      or overdue_between(story, stock.hold, -(1 << 40), windows[windows.size - 1].to)
-        <= overdue_in(story, stock.hold)
   }
 }
 
@@ -34,7 +31,6 @@ proof fn window_is_unavoidable(
 
   spec after = window.to + 1
   old_batches_are_spent(story, stock, end, window.from)
-  prove has_records(story, stock, window.from) and has_records(story, stock, after)
 
   // A piece that's sold in time was cooked by the window's end, and wasn't spent by its start.
   prove left_before(story, :sold, after)
@@ -56,11 +52,5 @@ proof fn windows_add_up(story: [Lot], hold: Int, windows: [Window]) {
     windows.sum(window => window.asserted()) <= overdue_between(story, hold, -(1 << 40), last.to)
   }
 
-  if windows.last() is some(last) {
-    windows_add_up(story, hold, windows[..windows.size - 1])
-    spec earlier = if windows.size > 1 { windows[windows.size - 2].to } else { last.from - 1 }
-    prove overdue_between(story, hold, -(1 << 40), earlier)
-        + overdue_between(story, hold, last.from, last.to)
-      <= overdue_between(story, hold, -(1 << 40), last.to)
-  }
+  if windows.last() is some(last) { windows_add_up(story, hold, windows[..windows.size - 1]) }
 }

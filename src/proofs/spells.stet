@@ -33,9 +33,4 @@ proof fn story_has_too_old(story: [Lot], stock: Stock, end: Int, time: Time) {
   claim too_old_at(story, stock.hold, time) >= certainly_too_old(stock, time)
 
   old_batches_are_spent(story, stock, end, time)
-  prove has_records(story, stock, time)
-  prove spent_by(story, stock.hold, time)
-    == too_old_at(story, stock.hold, time)
-      + left_before(story, :sold, time)
-      + left_before(story, :discarded, time)
 }

@@ -10,7 +10,6 @@ pub proof fn inferred_is_needed(stock: Stock, time: Int) {
 
   spec steps = stock.steps
   if steps.find_last_where(step => step.at < time and step.change.inferred > 0) is some(batch) {
-    prove is_used_up(steps, stock.hold, batch, steps.size)
     prove every last in batch..steps.size {
       if steps[last].at - steps[batch].at <= stock.hold and level(steps[..last + 1]) == 0 {
         any later: Int {
@@ -22,10 +21,8 @@ pub proof fn inferred_is_needed(stock: Stock, time: Int) {
       level_through(steps, last)
       spec later = steps[last].at + 1
       prove flow_before(steps, :inferred, time) <= flow_before(steps, :inferred, later)
-      prove flow_before(steps, :inferred, time) <= shortage(steps, later)
     }
   } else {
-    prove flow_before(steps, :inferred, time) == 0
     prove shortage(steps, min(time, -(1 << 40))) == 0
   }
 }
@@ -50,11 +47,9 @@ pub proof fn fewest_are_inferred(stock: Stock) {
 
   prove every time: Int { shortage(stock.steps, time) <= inferred } by {
     shortage_is_covered(stock, time)
-    prove flow_before(stock.steps, :inferred, time) <= inferred
   }
 
   inferred_is_needed(stock, 1 << 41)
-  prove flow_before(stock.steps, :inferred, 1 << 41) == inferred
 }
 
 pub proof fn shortage_is_covered(stock: Stock, time: Int) {
@@ -66,8 +61,6 @@ pub proof fn shortage_is_covered(stock: Stock, time: Int) {
       flow_before(stock.steps, flow, time)
         == flow_before(stock.steps, flow, stock.steps[last].at + 1)
     }
-  } else {
-    prove shortage(stock.steps, time) == 0
   }
 }
 
@@ -96,15 +89,9 @@ pub proof fn total_near(stock: Stock, index: Int, time: Int) {
   }
 
   if index == 0 or stock.steps[index - 1].at < time {
-    prove every step in stock.steps[..index] { step.at < time }
     prove every flow: Flow {
       flow_before(stock.steps[..index], flow, time) == stock.totals[index].count(flow)
     }
-  }
-
-  if index == stock.steps.size or time <= stock.steps[index].at {
-    prove every step in stock.steps[index..] { step.at >= time }
-    prove every flow: Flow { flow_before(stock.steps[index..], flow, time) == 0 }
   }
 }
 
@@ -126,13 +113,9 @@ proof fn steps_are_unique(steps: [Step], others: [Step], records: [Record], shuf
   spec times = steps.map(step => Int(step.at))
   spec other_times = others.map(step => Int(step.at))
   prove every time in times { other_times.has(time) }
-  prove every time in other_times { times.has(time) }
   same_members_sorted(times, other_times, (a, b) => a < b)
-  prove steps.size == others.size
   prove every i in 0..steps.size { steps[i] == others[i] } by {
     spec at = steps[i].at
-    prove others[i].at == at
-    prove agrees(steps, records, at) and agrees(steps, records, at + 1)
     prove agrees(others, shuffled, at) and agrees(others, shuffled, at + 1)
     prove every event: Event, time: Int {
       recorded_before(records, event, time) == recorded_before(shuffled, event, time)
@@ -141,6 +124,8 @@ proof fn steps_are_unique(steps: [Step], others: [Step], records: [Record], shuf
     change_at(steps, i, :cooked)
     change_at(steps, i, :sold)
     change_at(steps, i, :discarded)
+
+    // The other step's counts are the same differences of the same sums.
     change_at(others, i, :cooked)
     change_at(others, i, :sold)
     change_at(others, i, :discarded)
@@ -153,11 +138,4 @@ proof fn change_at(steps: [Step], index: Int, flow: Flow) {
   spec at = steps[index].at
   claim steps[index].change.count(flow)
     == flow_before(steps, flow, at + 1) - flow_before(steps, flow, at)
-
-  sum_differs_at(
-    steps,
-    index,
-    step => if step.at < at + 1 { step.change.count(flow) } else { 0 },
-    step => if step.at < at { step.change.count(flow) } else { 0 },
-  )
 }

@@ -3,10 +3,6 @@ part of story
 pub proof fn covers_shortage(story: [Lot], stock: Stock, end: Int, time: Int) {
   require is_possible(story, stock, end)
   claim shortage(stock.steps, time) <= cooked_before(story, :inferred, time)
-
-  prove has_records(story, stock, time)
-  prove left_before(story, :sold, time) + left_before(story, :discarded, time)
-    <= cooked_before(story, :logged, time) + cooked_before(story, :inferred, time)
 }
 
 // The pieces that can't be sold fresh from `time` on, as they're too old or have left the case.
@@ -25,24 +21,6 @@ pub proof fn old_batches_are_spent(story: [Lot], stock: Stock, end: Int, time: T
   claim added <= spent_by(story, stock.hold, time)
 
   inferred_is_needed(stock, cutoff)
-  prove has_records(story, stock, cutoff)
-  prove every later: Int {
-    if later <= time
-        and flow_before(stock.steps, :inferred, cutoff) <= shortage(stock.steps, later) {
-      added <= spent_by(story, stock.hold, time)
-    }
-  } by {
-    prove has_records(story, stock, later)
-    if later <= cutoff {
-      covers_shortage(story, stock, end, later)
-      prove cooked_before(story, :logged, cutoff) + cooked_before(story, :inferred, later)
-        <= spent_by(story, stock.hold, time)
-    } else {
-      prove cooked_before(story, :logged, cutoff) <= cooked_before(story, :logged, later)
-      prove left_before(story, :sold, later) + left_before(story, :discarded, later)
-        <= spent_by(story, stock.hold, time)
-    }
-  }
 }
 
 pub spec fn departed_lots(assignment: Assignment) -> [Lot] {
@@ -119,13 +97,9 @@ proof fn nothing_is_after_the_end(assignment: Assignment, stock: Stock, end: Tim
   claim every removal in assignment.removals { removal.at <= end }
   claim every batch in assignment.batches { batch.pieces == 0 or batch.cooked_at <= end }
 
-  prove assignment.follows(stock.steps, end + 1) and assignment.follows(stock.steps, 1 << 41)
   prove every flow: Flow {
     flow_before(stock.steps, flow, end + 1) == flow_before(stock.steps, flow, 1 << 41)
   }
-
-  prove assignment.removals.sum(removal => if removal.at > end { removal.pieces } else { 0 }) == 0
-  prove assignment.batches.sum(batch => if batch.cooked_at > end { batch.pieces } else { 0 }) == 0
 }
 
 proof fn story_has_removals(assignment: Assignment, end: Time, time: Int) {
@@ -134,8 +108,6 @@ proof fn story_has_removals(assignment: Assignment, end: Time, time: Int) {
   claim left_before(story, :discarded, time)
     == removed_before(assignment.removals, :discarded, time)
 
-  prove left_before(remaining_lots(assignment, end, assignment.batches.size), :sold, time) == 0
-  prove left_before(remaining_lots(assignment, end, assignment.batches.size), :discarded, time) == 0
   prove left_before(departed_lots(assignment), :sold, time)
     == removed_before(assignment.removals, :sold, time)
   prove left_before(departed_lots(assignment), :discarded, time)

@@ -56,8 +56,6 @@ proof fn lot_has_steps(story: [Lot], stock: Stock, end: Int, lot: Lot) {
   claim lot.ending == :remaining
     or stock.steps.any(step => step.at == lot.left_at and is_drawn_on(step))
 
-  prove has_records(story, stock, lot.cooked_at) and has_records(story, stock, lot.cooked_at + 1)
-  prove has_records(story, stock, lot.left_at) and has_records(story, stock, lot.left_at + 1)
   prove cooked_before(story, lot.origin, lot.cooked_at)
     < cooked_before(story, lot.origin, lot.cooked_at + 1)
   prove left_before(story, lot.ending, lot.left_at)
@@ -90,9 +88,6 @@ proof fn nothing_outlasts_an_empty_case(story: [Lot], stock: Stock, end: Int, ti
   }
 
   prove has_records(story, stock, time)
-  prove cooked_before(story, :logged, time) + cooked_before(story, :inferred, time)
-    == left_before(story, :sold, time) + left_before(story, :discarded, time)
-  prove story.sum(lot => if lot.cooked_at < time <= lot.left_at { lot.pieces } else { 0 }) <= 0
 }
 
 // The longest stay
@@ -139,7 +134,6 @@ proof fn stays_are_bounded(
     }
 
     departures_hold(departures, stock, end)
-    prove bounds_each(departures, story)
     prove every lot in story { most.any(stay => lot.wait() <= stay) } by {
       if lot.ending == :remaining {
         remaining_is_in_stock(story, stock, end, lot)
@@ -152,7 +146,6 @@ proof fn stays_are_bounded(
     }
 
     if least.size == 0 {
-      prove best.size == 0
       prove every lot in story { false } by { lot_is_counted(story, best, stock, end, lot) }
     }
   }
@@ -164,8 +157,6 @@ proof fn lot_is_counted(story: [Lot], other: [Lot], stock: Stock, end: Time, lot
   claim other.size > 0
 
   prove has_records(story, stock, end + 1) and has_records(other, stock, end + 1)
-  prove cooked_before(story, lot.origin, end + 1) > 0
-  prove cooked_before(other, lot.origin, end + 1) > 0
 }
 
 proof fn remaining_is_in_stock(story: [Lot], stock: Stock, end: Time, lot: Lot) {
@@ -174,12 +165,6 @@ proof fn remaining_is_in_stock(story: [Lot], stock: Stock, end: Time, lot: Lot) 
   claim level(stock.steps) > 0
 
   spec time = end + 1
-  prove has_records(story, stock, time)
-  prove left_before(story, :remaining, time) > 0
-  prove cooked_before(story, :logged, time) + cooked_before(story, :inferred, time)
-    == left_before(story, :sold, time)
-      + left_before(story, :discarded, time)
-      + left_before(story, :remaining, time)
   prove level(stock.steps)
     == flow_before(stock.steps, :cooked, time)
       + flow_before(stock.steps, :inferred, time)
@@ -190,11 +175,6 @@ proof fn remaining_is_in_stock(story: [Lot], stock: Stock, end: Time, lot: Lot) 
 proof fn stay_is_in_story(assignment: Assignment, end: Time, stay: Int) {
   require is_a_stay(assignment, end, stay)
   claim story_of(assignment, end).any(lot => lot.wait() == stay)
-
-  spec departed = departed_lots(assignment)
-  prove every i, removal in assignment.removals {
-    departed[i].wait() == removal.at - assignment.batches[removal.batch].cooked_at
-  }
 }
 
 // No piece leaves before one that was cooked earlier.
@@ -210,20 +190,6 @@ proof fn oldest_first_never_overtakes(assignment: Assignment, end: Time) {
   require assignment.obeys(:oldest_first),
     every removal in assignment.removals { removal.at <= end }
   claim never_overtakes(story_of(assignment, end))
-
-  spec departed = departed_lots(assignment)
-  spec remaining = remaining_lots(assignment, end, assignment.batches.size)
-  prove every i in 0..departed.size {
-    every j in 0..departed.size {
-      departed[j].cooked_at >= departed[i].cooked_at or departed[j].left_at <= departed[i].left_at
-    }
-  } by {
-    prove assignment.removals[j].batch >= assignment.removals[i].batch or j < i
-  }
-
-  prove every i in 0..departed.size {
-    every lot in remaining { lot.cooked_at >= departed[i].cooked_at }
-  }
 }
 
 // By the time that `lot` leaves `best`, too few pieces have left for all those as old as it to be
@@ -247,16 +213,6 @@ proof fn some_piece_stays_as_long(best: [Lot], story: [Lot], stock: Stock, end: 
   })
 
   prove stayed > 0
-  prove every other in best { other.left_at >= left or other.cooked_at < cooked }
   prove cooked_before(best, :logged, cooked) + cooked_before(best, :inferred, cooked)
     == stayed + left_before(best, :sold, left) + left_before(best, :discarded, left)
-  spec also_stayed = story.sum(other => if other.cooked_at < cooked and other.left_at >= left {
-    other.pieces
-  } else {
-    0
-  })
-
-  prove cooked_before(story, :logged, cooked) + cooked_before(story, :inferred, cooked)
-    <= also_stayed + left_before(story, :sold, left) + left_before(story, :discarded, left)
-  prove also_stayed > 0
 }
