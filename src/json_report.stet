@@ -172,6 +172,9 @@ spec fn Product.shows(self, history: History, zone: Zone) -> Bool {
     and @longest_stay_seconds == history.waits.longest_stay
     and shows_batches(@batches, history.assignment, zone)
     and shows_removals(@example_assignment, history.assignment, zone)
+    and shows_departures(@departures, history, zone)
+    and shows_windows(@overdue_windows, history, zone)
+    and shows_overstays(@overstays, history, zone)
 }
 
 // The totals are the records', and they balance.
@@ -205,5 +208,28 @@ spec fn shows_removals(shown: [Removal], assignment: Assignment, zone: Zone) -> 
       and shown[index].batch == removal.batch
       and shown[index].origin == batch.origin
       and shown[index].wait_seconds == removal.at - batch.cooked_at
+  }
+}
+
+spec fn shows_departures(shown: [Departure], history: History, zone: Zone) -> Bool {
+  shown.size == history.waits.departures.size
+    and every index, departure in history.waits.departures {
+      shown[index].at == zone.format(departure.at) and shown[index].wait_seconds == departure.wait
+    }
+}
+
+spec fn shows_windows(shown: [Window], history: History, zone: Zone) -> Bool {
+  shown.size == history.overdue_windows.size and every index, window in history.overdue_windows {
+    shown[index].from == zone.format(window.from)
+      and shown[index].to == zone.format(window.to)
+      and shown[index].overdue == window.asserted()
+  }
+}
+
+spec fn shows_overstays(shown: [Overstay], history: History, zone: Zone) -> Bool {
+  shown.size == history.overstays.size and every index, period in history.overstays {
+    shown[index].from == zone.format(period.from)
+      and shown[index].to == zone.format(period.to)
+      and shown[index].pieces == period.pieces
   }
 }
