@@ -51,6 +51,14 @@ test "a batch that's inferred later makes a sale only suspect, within the lookba
   expect windows(records, 399) == [(100, 100, 2, 0)]
 }
 
+test "shortages that join an earlier batch don't make a sale overdue" {
+  // All six are shown at 0, but five may have been cooked at 50. Either way, they were gone by
+  // then.
+  joined = [sale(0, 1), sale(50, 5), cook(51, 1)]
+  expect windows(joined + [sale(111, 1)]) == []
+  expect windows(joined + [sale(112, 1)]) == [(112, 112, 1, 0)]
+}
+
 test "separate windows account for every overdue sale in the best assignment" (
   samples: List<Sample>,
   hold: SmallHold,
