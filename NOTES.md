@@ -2,11 +2,15 @@
 
 ## Open questions
 - **When was an unlogged batch cooked?** The records only show when the stock ran short. The rebuilt
-  history puts the batch there, which is the latest that it can have been. But had it been cooked
-  earlier, it might explain sales that look overdue. So by default, any batch that's inferred later
-  counts in those sales' favor, and they're reported as suspect instead of overdue. In a long log,
-  that can leave little asserted. `--lookback` limits how much earlier a batch may have been cooked.
-  Should it have a default?
+  history puts the batch there, which is the latest that its first piece can have been. But had it
+  been cooked earlier, it might explain sales that look overdue. So by default, any batch that's
+  inferred later counts in those sales' favor, and they're reported as suspect instead of overdue. In
+  a long log, that can leave little asserted. `--lookback` limits how much earlier a batch may have
+  been cooked. Should it have a default?
+- **Is a run of shortages one unlogged batch?** It's taken to be. After a sale of 1 at 10:00 and of 5
+  at 10:50, with nothing logged, the report says that a batch of 6 "was cooked by" 10:00, though 5 may
+  have been cooked later. Overdue sales and "too old" periods hold either way, but the waits and the
+  empty spells don't. Should that line say that the batch may have been several?
 - **What waste does an overlap cause?** The spec doesn't define it. Here it's a discarded piece that
   lost a sale to an older batch, in the rebuilt history. That's an estimate, and not a bound.
 - **Do closed hours count as empty spells?** They do, since the records don't give opening hours.

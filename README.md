@@ -54,7 +54,8 @@ second.
 
 ## What it reports
 - **inferred:** More left the case than was logged as cooked. The batch is as small as it can be,
-  and is shown when the stock ran short, though it may have been cooked earlier.
+  and is shown when the stock ran short, though it may have been cooked earlier. Later shortages
+  within its holding time join it, so if it was really several batches, some were cooked later.
 - **overdue:** More was sold in a window of time than was cooked within the holding time for it. No
   assignment avoids this, even if the inferred batches were cooked earlier than shown.
 - **suspect:** The same, except that a batch that's inferred later could explain it.
@@ -86,19 +87,44 @@ logged or inferred.
 | `overlaps` | `at`, `batch`, the `older_pieces` in the case, and the pieces `wasted` |
 
 ## What's proved, and what's only tested
-Proved, for any records, about the history before it's printed:
+A *story* is any account of each piece that has just the logged batches, sales and discards, and in
+which nothing leaves before it's cooked (src/story.stet). Every log is proved to have a story that
+meets all the conditions below, and the example assignment is one.
+
+Proved about each product's history, for any records:
 - Pieces cooked or inferred equal pieces sold, discarded or remaining, in total and for each batch.
 - No piece is sold or discarded before its batch is cooked, and the stock is never below zero.
 - The history has just the recorded sales and discards, at their times. The batches that are labeled
   as logged hold just the recorded pieces, so any other piece is labeled as inferred.
-- Every possible assignment has at least as many overdue sales in a window as that window asserts,
-  however early within the lookback the inferred batches were cooked.
+- No story has fewer unlogged pieces than are inferred.
+- Every story has at least the overdue sales that are asserted, in each window and in total. That's
+  for stories with no more unlogged pieces than are inferred, each cooked later than it's shown, at
+  that time, or earlier within the lookback. The default lookback allows any time.
+- Every story has something too old all through each "too old" period, and at some moment as many
+  pieces as the peak, however many unlogged pieces it has and whenever they were cooked.
+- If the unlogged pieces are just the inferred batches, cooked when they're shown, then every story
+  is within the bounds on each departure's wait, on the mean wait and on the longest stay.
+- The order of a product's records doesn't change its stock or its inferred batches.
 
-Tested against a model that lists every assignment of a small log: that the bounds on waiting and the
-"too old" periods are exact, and that the example assignment has the fewest overdue sales.
+Proved about the reports:
+- Each is made from its product's records as they were read, and the end of that log.
+- The JSON's counts of pieces cooked, sold and discarded are the records', and its totals balance.
+  It has the history's batches and example assignment, with their labels, and its overdue counts,
+  "too old" periods and bounds on waiting.
+- The text has the history's "Pieces" line, and an "inferred" line for each inferred batch.
 
-Tested on examples and generated logs: that the windows are separate and miss no overdue sale, that
-the fewest pieces are inferred, that the order of rows doesn't matter, and the empty spells and
-overlaps. Reading the files and printing the reports are tested on examples.
+Where the proofs stop:
+- They show that what's asserted is true, and not that nothing more could be. Tests against a model,
+  which lists every story of a log of up to six pieces, show that the bounds on waiting and the "too
+  old" periods are exact, that each window's count is exact under the default lookback, and that the
+  example assignment has the fewest overdue sales.
+- Tested on examples and generated logs: that the windows miss no overdue sale, and so that "every
+  sale can have been in time" is true; the suspect counts; the empty spells and overlaps; that rows
+  become the right records; that each product is printed once; that shuffling the rows changes
+  nothing that's printed; the JSON's `stock`; and the text's overdue counts and caveats.
+- Tested on examples: the options and holding times, refusing bad input, how times are written, and
+  the rest of both reports.
 
-Checked at run time: that there's a batch to take each piece from, and that no number overflows.
+Checked at run time: that there's a batch to take each piece from, that indexes are in range, that no
+number overflows, and that no range's least is above its most. The proofs are about runs that pass
+those checks.

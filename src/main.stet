@@ -33,8 +33,8 @@ const invalid_input = 1
 const unreadable_input = 2
 const lost_output = 3
 
-// Each report is of one product's records in the log that was read, under the options that were
-// given.
+// Each report is of one product's records in the log that was read. Its holding time and lookback
+// are those that were found, and finding them is only tested.
 claim before text_report.render(history, _) { is_from_the_input(history) }
 claim before json_report.render(history, _) { is_from_the_input(history) }
 
