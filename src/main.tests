@@ -82,6 +82,21 @@ test "an overdue sale is asserted only if no inferred batch could explain it" wi
   })
 }
 
+test "one inferred piece excuses only one sale" with scenarios {
+  with_tool(() => {
+    rows = [
+      "08:00,wings,cook,1", "10:00,wings,sale,1", "11:00,wings,cook,1", "13:00,wings,sale,1",
+      "14:00,wings,cook,1", "16:00,wings,sale,1", "18:00,wings,discard,1",
+    ]
+    expect lines_with("Overdue", rows)
+      == ["Overdue sales: at least 2 (2 at no certain time), and 1 suspect"]
+
+    // Whichever sale had the unlogged piece, the other had the stale one.
+    expect lines_with("Overdue", ["10:00,wings,cook,1", "12:00,wings,sale,1", "18:00,wings,sale,1"])
+      == ["Overdue sales: at least 1 (1 at no certain time)"]
+  })
+}
+
 test "an inferred piece is labeled in the evidence for an overdue sale" with scenarios {
   with_tool(() => {
     expect lines_with("fresh", ["10:00,wings,cook,1", "12:00,wings,sale,3"]) == [
