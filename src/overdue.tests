@@ -1,3 +1,5 @@
+import random
+import ./history { History }
 import ./model
 import ./samples { Sample, SmallHold, SmallTime, cook, discard, records_of, sale }
 import ./stock { Record }
@@ -133,5 +135,41 @@ test "a longer lookback only turns overdue sales into suspect ones" (
     other = shorter[index]
     expect window.overdue() <= other.overdue()
     expect window.overdue() + window.suspect() == other.overdue() + other.suspect()
+  }
+}
+
+fn fewest_overdue(stories: [List<model.Piece>], hold: Int) -> Int {
+  model.least(stories, story => story.count(piece => piece.is_overdue(hold)))
+}
+
+// A tiny log in which an inferred batch might excuse a sale. Few are like that by chance.
+fn doubtful_log(seed: u64, hold: SmallHold) -> List<Record> {
+  var rng = random.new(seed)
+  loop {
+    records = model.tiny_log(u64(rng.below(1 << 40)))
+    windows = find(stock.rebuild(records, hold), unlimited_lookback)
+    if windows.any(window => window.inferred_later > 0) { return records }
+  }
+}
+
+test "the overdue total is the least of any story, and the rest as shown are suspect" (
+  seed: u64,
+  hold: SmallHold,
+) {
+  for records in [model.tiny_log(seed), doubtful_log(seed, hold)] {
+    history = History("wings", records, hold, model.last_time, unlimited_lookback)
+    as_shown = model.stories(records, model.inferred_times(history.stock))
+    expect history.overdue() == fewest_overdue(model.stories_with_any_timing(records), hold)
+    expect history.overdue() + history.suspect() == fewest_overdue(as_shown, hold)
+  }
+}
+
+test "with a lookback, it's the least of any story within it" (seed: u64, hold: SmallHold) {
+  records = doubtful_log(seed, hold)
+  for lookback in 0..=model.last_time {
+    history = History("wings", records, hold, model.last_time, lookback)
+    earliest = model.inferred_times(history.stock).map(shown => shown - lookback)
+    expect history.overdue()
+      == fewest_overdue(model.stories_no_earlier_than(records, earliest), hold)
   }
 }
