@@ -4,9 +4,9 @@
 - **When was an unlogged batch cooked?** The records only show when the stock ran short. The rebuilt
   history puts the batch there, which is the latest that its first piece can have been. But had it
   been cooked earlier, it might explain sales that look overdue. So by default, any batch that's
-  inferred later counts in those sales' favor, and they're reported as suspect instead of overdue. In
-  a long log, that can leave little asserted. `--lookback` limits how much earlier a batch may have
-  been cooked. Should it have a default?
+  inferred later counts in those sales' favor, and their window is reported as suspect instead of
+  overdue. In a long log, the total may then be high while few windows are asserted. `--lookback`
+  limits how much earlier a batch may have been cooked. Should it have a default?
 - **Is a run of shortages one unlogged batch?** It's taken to be. After a sale of 1 at 10:00 and of 5
   at 10:50, with nothing logged, the report says that a batch of 6 "was cooked by" 10:00, though 5 may
   have been cooked later. Overdue sales and "too old" periods hold either way, but the waits and the
@@ -30,7 +30,8 @@
 - A piece whose wait equals the holding time is still in time.
 - Shortages join one inferred batch until its holding time ends or another batch is logged.
 - A later inferred batch counts in favor of every sale in each window that its lookback reaches. So
-  fewer sales may be called overdue than every assignment has, but never more.
+  a window may assert fewer overdue sales than every assignment has there, but never more. The total
+  is exact.
 - Pieces that were in the case before the log began show up as an inferred batch.
 - A product's history starts at its own first record, and ends at the last record of any product.
   A row with a quantity of 0 can extend either end.

@@ -45,7 +45,7 @@ and other columns are ignored.
 |-|-|
 | `--holds FILE` | Reads holding times from a CSV file with the columns `product` and `hold`. |
 | `--hold 2h` | Sets the holding time of every other product. |
-| `--lookback 6h` | Assumes that no inferred batch was cooked more than this much earlier than shown. By default there's no limit, so in a long log, many sales will only be suspect. |
+| `--lookback 6h` | Assumes that no inferred batch was cooked more than this much earlier than shown. By default there's no limit, so in a long log, many windows will only be suspect. |
 | `--json` | Prints each product's whole history, as one line of JSON. |
 
 It exits with 0 whatever it finds, with 1 for an invalid file or a missing holding time, with 2 for a
@@ -59,6 +59,9 @@ second.
 - **overdue:** More was sold in a window of time than was cooked within the holding time for it. No
   assignment avoids this, even if the inferred batches were cooked earlier than shown.
 - **suspect:** The same, except that a batch that's inferred later could explain it.
+- **Overdue sales**, in the summary, are the fewest that any assignment has. An inferred piece can
+  excuse only one sale, so this may be more than the overdue lines add up to. The difference is said
+  to be "at no certain time". The suspect ones are the rest of what those lines list.
 - **too old:** Something in the case was past its holding time, even if it was never sold.
 - **empty:** The case had none of the product.
 - **overlap:** A batch went in while older pieces were still good, lost sales to them, and was partly
@@ -75,7 +78,7 @@ logged or inferred.
 | Field | What it holds |
 |-|-|
 | `product`, `hold_seconds` | The name and the holding time |
-| `totals` | `cooked`, `inferred`, `sold`, `discarded`, `remaining`, `overdue`, `suspect` and `overlap_waste`, in pieces |
+| `totals` | `cooked`, `inferred`, `sold`, `discarded`, `remaining`, `overdue`, `suspect` and `overlap_waste`, in pieces. `overdue` is the summary's, so it may be more than the windows' sum. |
 | `mean_wait_until_sold_seconds`, `longest_stay_seconds` | `least` and `most`, or null if there were no such pieces |
 | `batches` | `id`, `origin` (`logged` or `inferred`), `cooked_at`, `pieces`, and what's `remaining` in the example assignment |
 | `stock` | The `pieces` in the case after each time `at` that has a record |
@@ -116,8 +119,8 @@ Proved about the reports:
 Where the proofs stop:
 - They show that what's asserted is true, and not that nothing more could be. Tests against a model,
   which lists every story of a log of up to six pieces, show that the bounds on waiting and the "too
-  old" periods are exact, that each window's count is exact under the default lookback, and that the
-  example assignment has the fewest overdue sales.
+  old" periods are exact, that so is the total of overdue sales, that each window's count is exact
+  under the default lookback, and that the example assignment has the fewest overdue sales.
 - Tested on examples and generated logs: that the windows miss no overdue sale, and so that "every
   sale can have been in time" is true; the suspect counts; the empty spells and overlaps; that rows
   become the right records; that each product is printed once; that shuffling the rows changes

@@ -1,6 +1,6 @@
 // Gathers all that's worked out about one product.
 import ./assignment { Assignment, assign }
-import ./overdue { bears_out }
+import ./overdue { bears_out, overdue_in }
 import ./overlap { Overlap }
 import ./spells { EmptySpell, Overstay, has_overstay }
 import ./stock {
@@ -15,6 +15,7 @@ pub type History {
   pub readonly stock: Stock,
   pub readonly assignment: Assignment,  // One believable account of which pieces went where.
   pub readonly waits: Waits,
+  pub readonly overdue: Int,  // In all. It includes any that no window is certain to have.
   pub readonly overdue_windows: List<overdue.Window>,
   pub readonly empty_spells: List<EmptySpell>,
   pub readonly overstays: List<Overstay>,
@@ -32,7 +33,7 @@ pub type History {
   // Whatever really happened, it had the overdue sales and the too-old periods that are asserted.
   claim every story: List<Lot> {
     if is_possible(story, @stock, @end) and is_within(story, @stock, @lookback) {
-      bears_out(story, @stock.hold, @overdue_windows)
+      bears_out(story, @stock.hold, @overdue_windows) and overdue_in(story, @stock.hold) >= @overdue
     }
   }
   claim every story: List<Lot> {
@@ -62,6 +63,7 @@ pub fn History.new(
   History {
     product,
     waits: waits.bound(stock, end),
+    overdue: overdue.fewest(stock, lookback),
     overdue_windows: overdue.find(stock, lookback),
     empty_spells: spells.empty_spells(stock, end),
     overstays: spells.overstays(stock, end),
@@ -74,13 +76,11 @@ pub fn History.new(
   }
 }
 
-pub fn History.overdue(self) -> Int {
-  claim result == @overdue_windows.sum(window => window.asserted())
-
-  @overdue_windows.sum(window => window.overdue())
+// The further sales that were overdue if each inferred batch was cooked when it's shown.
+pub fn History.suspect(self) -> Int {
+  @overdue_windows.sum(window => window.shortfall()) - @overdue
 }
 
-pub fn History.suspect(self) -> Int { @overdue_windows.sum(window => window.suspect()) }
 pub fn History.overlap_waste(self) -> Int { @overlaps.sum(overlap => overlap.wasted) }
 
 pub proof fn History.totals_are_recorded(self) {

@@ -116,7 +116,7 @@ fn totals(history: History) -> Totals {
     sold: total.sold,
     discarded: total.discarded,
     remaining: total.remaining(),
-    overdue: history.overdue(),
+    overdue: history.overdue,
     suspect: history.suspect(),
     overlap_waste: history.overlap_waste(),
   }
@@ -185,7 +185,7 @@ spec fn Totals.show(self, history: History) -> Bool {
     and @inferred == history.stock.steps.sum(step => step.change.inferred)
     and @cooked + @inferred == @sold + @discarded + @remaining
     and @remaining >= 0
-    and @overdue == history.overdue_windows.sum(window => window.asserted())
+    and @overdue == history.overdue
 }
 
 // Every batch is listed with its label, and so is every piece that's taken from one.

@@ -2,6 +2,7 @@
 import json { Json }
 import random
 import server/scenarios { CommandResult, run_command, start_command, write_file }
+import ./overdue { fewest, unlimited_lookback }
 import ./samples { Sample, SmallHold, recorded, records_of }
 import ./stock { Record }
 
@@ -154,7 +155,7 @@ test "--json gives the whole history" with scenarios {
     "stock":[\{"at":"12:00","pieces":0}],"departures":[],"example_assignment":[],
     "overdue_windows":[],"empty_spells":[],"overstays":[],"overlaps":[]}
     \{"product":"wings","hold_seconds":3600,"totals":\{"cooked":4,"inferred":1,"sold":4,
-    "discarded":1,"remaining":0,"overdue":0,"suspect":1,"overlap_waste":1},
+    "discarded":1,"remaining":0,"overdue":1,"suspect":0,"overlap_waste":1},
     "mean_wait_until_sold_seconds":\{"least":1350,"most":1650},
     "longest_stay_seconds":\{"least":4800,"most":6000},
     "batches":[\{"id":0,"origin":"logged","cooked_at":"10:00","pieces":1,"remaining":0},
@@ -311,7 +312,7 @@ fn Report.removed(self, fate: Str, last: Int) -> Int {
 
 const last_minute = 15
 
-fn expect_recorded_pieces(report: Report, records: [Record]) {
+fn expect_recorded_pieces(report: Report, records: [Record], hold: SmallHold) {
   var worst_shortage = 0
   for minute in 0..=last_minute {
     cooked = recorded(records, :cook, minute)
@@ -328,14 +329,15 @@ fn expect_recorded_pieces(report: Report, records: [Record]) {
   }
 
   expect report.added("inferred", last_minute) == worst_shortage
+  overdue = fewest(stock.rebuild(records, hold), unlimited_lookback)
   expect report.totals == Totals {
     cooked: report.added("logged", last_minute),
     inferred: worst_shortage,
     sold: report.removed("sold", last_minute),
     discarded: report.removed("discarded", last_minute),
     remaining: report.batches.sum(batch => batch.remaining),
-    overdue: report.overdue_windows.sum(window => window.overdue),
-    suspect: report.overdue_windows.sum(window => window.suspect),
+    overdue,
+    suspect: report.overdue_windows.sum(window => window.overdue + window.suspect) - overdue,
   }
 }
 
@@ -362,7 +364,7 @@ test "the JSON has just each product's recorded pieces, and labels the rest as i
     expect found.map(report => report.product) == products.map(product => "{product.name}")
     for index, report in found {
       samples = rows.filter(row => row.product == products[index]).map(row => row.sample)
-      expect_recorded_pieces(report, records_of(samples))
+      expect_recorded_pieces(report, records_of(samples), hold)
       expect_balanced_batches(report)
     }
   })
@@ -403,6 +405,8 @@ test "the text has the JSON's totals, inferred batches and overdue sales" (
 
       headline = lines.first_where(line => line.starts_with("Overdue")) else panic("no headline")
       expect number_after("at least ", headline) == overdue
+      expect number_after("(", headline)
+        == overdue - report.overdue_windows.sum(window => window.overdue)
       expect number_after(", and ", headline) == suspect
       expect headline.contains("can have been in time") == (overdue + suspect == 0)
       expect lines

@@ -116,6 +116,65 @@ fn short_spans(stock: Stock) -> List<(Time, Time)> {
 // A sale that a span could start at. `score` is the start's term, plus the shortfalls before it.
 data Start { at: Time, score: i128 }
 
+// The fewest overdue sales of any story within the lookback. That can be more than the windows
+// assert, since they each count the same later inferred pieces, and a piece excuses only one sale.
+//
+// Each sale gets the best piece that there is. That's the oldest fresh logged one, or else an
+// unlogged one, which may have been cooked just then.
+pub fn fewest(stock: Stock, lookback: Seconds) -> Int {
+  claim every story: List<Lot>, end: Time {
+    if is_possible(story, stock, end) and is_within(story, stock, lookback) {
+      overdue_in(story, stock.hold) >= result
+    }
+  }
+
+  var tally = Tally {}
+  for index, step in stock.steps {
+    invariant if index == 0 {
+      tally == Tally {}
+    } else {
+      is_unbeaten(tally, stock, lookback, stock.steps[index - 1].at + 1)
+    }
+
+    proof stays_unbeaten(tally, stock, lookback, stock.steps[max(index - 1, 0)].at + 1, step.at)
+    tally = tally.after(step.at, stock, lookback)
+  }
+
+  tally.overdue
+}
+
+data Tally {
+  overdue: Int = 0,
+  unlogged: Int = 0,  // The unlogged pieces that have left the case.
+  spent: Int = 0,     // The logged pieces that have left it, or are too old to sell.
+}
+
+fn Tally.after(self, at: Time, stock: Stock, lookback: Seconds) -> Tally {
+  proved require is_unbeaten(self, stock, lookback, at)
+  claim every story: List<Lot>, end: Time {
+    if is_possible(story, stock, end) and is_within(story, stock, lookback) {
+      is_no_better(story, stock.hold, at + 1, result)
+    }
+  } by {
+    one_second(story, stock, end, at)
+  }
+
+  through = stock.before(at + 1)
+  sold = through.sold - stock.before(at).sold
+  spent = max(@spent, stock.before(at - stock.hold).cooked)
+  fresh = min(sold, through.cooked - spent)
+  excused = min(sold - fresh, stock.before(at + 1 + lookback).inferred - @unlogged)
+
+  // A discard gets the worst piece: a stale one, or else a fresh logged one, or else an unlogged
+  // one.
+  unlogged = max(@unlogged + excused, through.removed() - through.cooked)
+  Tally {
+    overdue: @overdue + (sold - fresh - excused),
+    unlogged,
+    spent: max(spent + fresh, through.removed() - unlogged),
+  }
+}
+
 // What's promised
 
 pub spec fn overdue_in(story: [Lot], hold: Int) -> Int {

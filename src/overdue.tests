@@ -159,8 +159,8 @@ test "the overdue total is the least of any story, and the rest as shown are sus
   for records in [model.tiny_log(seed), doubtful_log(seed, hold)] {
     history = History("wings", records, hold, model.last_time, unlimited_lookback)
     as_shown = model.stories(records, model.inferred_times(history.stock))
-    expect history.overdue() == fewest_overdue(model.stories_with_any_timing(records), hold)
-    expect history.overdue() + history.suspect() == fewest_overdue(as_shown, hold)
+    expect history.overdue == fewest_overdue(model.stories_with_any_timing(records), hold)
+    expect history.overdue + history.suspect() == fewest_overdue(as_shown, hold)
   }
 }
 
@@ -169,7 +169,6 @@ test "with a lookback, it's the least of any story within it" (seed: u64, hold: 
   for lookback in 0..=model.last_time {
     history = History("wings", records, hold, model.last_time, lookback)
     earliest = model.inferred_times(history.stock).map(shown => shown - lookback)
-    expect history.overdue()
-      == fewest_overdue(model.stories_no_earlier_than(records, earliest), hold)
+    expect history.overdue == fewest_overdue(model.stories_no_earlier_than(records, earliest), hold)
   }
 }

@@ -70,8 +70,11 @@ fn summary(history: History) -> Text {
 
 fn overdue_summary(history: History) -> Text {
   if history.overdue_windows.is_empty() { return "none, as every sale can have been in time" }
-  asserted = if history.overdue() > 0 { "at least {history.overdue()}" } else { "none for certain" }
-  if history.suspect() == 0 { asserted } else { "{asserted}, and {history.suspect()} suspect" }
+  var text = if history.overdue > 0 { "at least {history.overdue}" } else { "none for certain" }
+  untimed = history.overdue - history.overdue_windows.sum(window => window.overdue())
+  if untimed > 0 { text.add(" ({untimed} at no certain time)") }
+  if history.suspect() > 0 { text.add(", and {history.suspect()} suspect") }
+  text
 }
 
 fn findings(history: History, zone: Zone) -> List<Finding> {
