@@ -51,6 +51,14 @@ test "the totals balance, and an inferred batch is labeled" with scenarios {
   })
 }
 
+test "only the pieces that were missing at a time are said to be cooked by then" with scenarios {
+  with_tool(() => {
+    expect lines_with("unlogged", ["10:00,wings,sale,1", "10:50,wings,sale,5"]) == [
+      "2027-01-09T10:00:00  inferred  an unlogged batch of 6 pieces, with at least 1 cooked by this time",
+    ]
+  })
+}
+
 test "products come in order, each with its own holding time" with scenarios {
   with_tool(() => {
     rows = ["10:00,wings,cook,2", "10:00,rolls\u{1b},cook,1"]
