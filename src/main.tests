@@ -426,3 +426,25 @@ test "the text has the JSON's totals, inferred batches and overdue sales" (
     }
   })
 }
+
+test "the unlogged pieces that are said to be cooked by a time are those that the records need" (
+  samples: List<Sample>,
+  hold: SmallHold,
+) with scenarios {
+  records = records_of(samples)
+  with_tool(() => {
+    text =
+      printed(samples.map(sample => Row { product: :wings, sample, offset: 0 }), "--hold {hold}m")
+    var earlier = 0
+    for line in text.lines().filter(line => line.contains("  inferred  ")) {
+      minute = minute_of(line.trim().cut(' ').0)
+      needed = recorded(records, :sale, minute)
+        + recorded(records, :discard, minute)
+        - recorded(records, :cook, minute)
+      batch = number_after("batch of ", line)
+      stated = if line.contains("at least ") { number_after("at least ", line) } else { batch }
+      expect stated > 0 and earlier + stated == needed
+      earlier += batch
+    }
+  })
+}
