@@ -8,9 +8,9 @@
   overdue. In a long log, the total may then be high while few windows are asserted. `--lookback`
   limits how much earlier a batch may have been cooked. Should it have a default?
 - **Is a run of shortages one unlogged batch?** It's taken to be. After a sale of 1 at 10:00 and of 5
-  at 10:50, with nothing logged, the report says that a batch of 6 "was cooked by" 10:00, though 5 may
-  have been cooked later. Overdue sales and "too old" periods hold either way, but the waits and the
-  empty spells don't. Should that line say that the batch may have been several?
+  at 10:50, with nothing logged, the history has a batch of 6 at 10:00, though 5 may have been cooked
+  later. Overdue sales and "too old" periods hold either way, but the waits and the empty spells
+  don't. The alternative is a batch for each shortage, with no wait and an empty case between them.
 - **What waste does an overlap cause?** The spec doesn't define it. Here it's a discarded piece that
   lost a sale to an older batch, in the rebuilt history. That's an estimate, and not a bound.
 - **Do closed hours count as empty spells?** They do, since the records don't give opening hours.

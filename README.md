@@ -26,7 +26,7 @@ Build it with `stet build`, which writes tmp/main. Then:
       Waste from overlaps: an estimated 3 of 5 discarded
       2027-01-09T08:00:00  overlap   a batch went in on top of 3 pieces, wasting about 3
       2027-01-09T10:00:00  empty     for up to 1h40m, until an inferred batch
-      2027-01-09T11:40:00  inferred  an unlogged batch of 6 pieces was cooked by this time
+      2027-01-09T11:40:00  inferred  an unlogged batch of 6 pieces, with at least 2 cooked by this time
 
 Either croquette sale could have had a fresh piece, so neither is named. But three pieces were sold
 and only two were fresh.
@@ -55,7 +55,8 @@ second.
 ## What it reports
 - **inferred:** More left the case than was logged as cooked. The batch is as small as it can be,
   and is shown when the stock ran short, though it may have been cooked earlier. Later shortages
-  within its holding time join it, so if it was really several batches, some were cooked later.
+  within its holding time join it. Those pieces may have been cooked later, so the line then says how
+  many were needed by the time shown.
 - **overdue:** More was sold in a window of time than was cooked within the holding time for it. No
   assignment avoids this, even if the inferred batches were cooked earlier than shown.
 - **suspect:** The same, except that a batch that's inferred later could explain it.
@@ -99,7 +100,8 @@ Proved about each product's history, for any records:
 - No piece is sold or discarded before its batch is cooked, and the stock is never below zero.
 - The history has just the recorded sales and discards, at their times. The batches that are labeled
   as logged hold just the recorded pieces, so any other piece is labeled as inferred.
-- No story has fewer unlogged pieces than are inferred.
+- No story has fewer unlogged pieces than are inferred. By each inferred batch's time, every story
+  has cooked the pieces that its line says were, as well as those of the earlier inferred batches.
 - Every story has at least the overdue sales that are asserted, in each window and in total. That's
   for stories with no more unlogged pieces than are inferred, each cooked later than it's shown, at
   that time, or earlier within the lookback. The default lookback allows any time.

@@ -16,4 +16,4 @@ karaage (holding time 2h)
   Waste from overlaps: an estimated 3 of 5 discarded
   2027-01-09T08:00:00  overlap   a batch went in on top of 3 pieces, wasting about 3
   2027-01-09T10:00:00  empty     for up to 1h40m, until an inferred batch
-  2027-01-09T11:40:00  inferred  an unlogged batch of 6 pieces was cooked by this time
+  2027-01-09T11:40:00  inferred  an unlogged batch of 6 pieces, with at least 2 cooked by this time

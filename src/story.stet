@@ -74,6 +74,15 @@ pub proof fn none_has_fewer_unlogged(story: [Lot], stock: Stock, end: Int) {
   fewest_are_inferred(stock)
 }
 
+// Every story has cooked a batch's missing pieces by its time, as well as the earlier batches.
+pub proof fn missing_pieces_were_cooked(story: [Lot], stock: Stock, end: Int, at: Time) {
+  require is_possible(story, stock, end)
+  claim cooked_before(story, :inferred, at + 1)
+    >= flow_before(stock.steps, :inferred, at) + stock.missing_at(at)
+
+  covers_shortage(story, stock, end, at + 1)
+}
+
 // The story that an assignment tells.
 pub spec fn story_of(assignment: Assignment, end: Time) -> [Lot] {
   departed_lots(assignment) + remaining_lots(assignment, end, assignment.batches.size)

@@ -4,7 +4,7 @@ import ./history { History }
 import ./overdue
 import ./overlap { Overlap }
 import ./spells { EmptySpell, Overstay }
-import ./stock { Counts, Step, Time }
+import ./stock { Counts, Step, Stock, Time }
 import ./times { Zone, format_length }
 import ./waits { Bounds }
 
@@ -16,7 +16,7 @@ pub fn render(history: History, zone: Zone) -> Text {
   claim result.contains(pieces_line(history.stock.total()))
   claim every step in history.stock.steps {
     if step.change.inferred > 0 {
-      result.contains(inferred_line(step.at, batch_detail(step), zone))
+      result.contains(inferred_line(step.at, batch_detail(history.stock, step), zone))
     }
   }
 
@@ -78,14 +78,16 @@ fn overdue_summary(history: History) -> Text {
 }
 
 fn findings(history: History, zone: Zone) -> List<Finding> {
-  claim every step in history.stock.steps { lists_inferred(result, step) }
+  claim every step in history.stock.steps { lists_inferred(result, history.stock, step) }
 
   var found = List<Finding>()
   for index, step in history.stock.steps {
-    invariant every i in 0..index { lists_inferred(found, history.stock.steps[i]) }
+    invariant every i in 0..index { lists_inferred(found, history.stock, history.stock.steps[i]) }
 
     if step.change.inferred == 0 { continue }
-    detail = "an unlogged batch of {pieces(step.change.inferred)} was cooked by this time"
+    missing = history.stock.missing_at(step.at)
+    certain = if missing == step.change.inferred { " was" } else { ", with at least {missing}" }
+    detail = "an unlogged batch of {pieces(step.change.inferred)}{certain} cooked by this time"
     found.push(Finding { at: step.at, label: "inferred", detail })
   }
 
@@ -155,14 +157,19 @@ spec fn inferred_line(at: Time, detail: [u8], zone: Zone) -> [u8] {
   "  {zone.format(at)}  inferred  " + detail + "\n"
 }
 
-spec fn batch_detail(step: Step) -> [u8] {
-  "an unlogged batch of {pieces(step.change.inferred)} was cooked by this time"
+spec fn batch_detail(stock: Stock, step: Step) -> [u8] {
+  missing = stock.missing_at(step.at)
+  if missing == step.change.inferred {
+    "an unlogged batch of {pieces(missing)} was cooked by this time"
+  } else {
+    "an unlogged batch of {pieces(step.change.inferred)}, with at least {missing} cooked by this time"
+  }
 }
 
 spec fn is_inferred(finding: Finding) -> Bool { finding.label == "inferred" }
 
-spec fn lists_inferred(found: [Finding], step: Step) -> Bool {
+spec fn lists_inferred(found: [Finding], stock: Stock, step: Step) -> Bool {
   step.change.inferred == 0 or found.any(finding => {
-    is_inferred(finding) and finding.at == step.at and finding.detail == batch_detail(step)
+    is_inferred(finding) and finding.at == step.at and finding.detail == batch_detail(stock, step)
   })
 }
