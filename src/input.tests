@@ -27,6 +27,17 @@ test "a spreadsheet's export is read" {
   expect log.products == Map.of_pairs([("wings", [sale(60, 2)])])
 }
 
+test "any kind of space around a name is ignored" {
+  space = each("\u{3000}", "\u{a0}")  // A full-width space, and a no-break one.
+  log = read_log(
+    "time,product{space},event,quantity\n"
+      + "1970-01-01 00:01,からあげ,cook,2\n1970-01-01 00:02,からあげ{space},sale,2\n"
+  )
+  expect log.products == Map.of_pairs([("からあげ", [cook(60, 2), sale(120, 2)])])
+  expect read_holds("product,hold\n{space}からあげ,2h") == Map.of_pairs([("からあげ", 7200)])
+  expect refusal(header + "2027-01-09 10:30,{space},sale,1") == "2: the product is blank"
+}
+
 test "the zone is the latest record's, in any order" {
   rows = ["1970-01-01 02:00+02:00,a,cook,1", "1970-01-01 01:00+01:00,a,cook,1"]
   expect read_log(header + rows.join("\n")).zone == :offset(120)
