@@ -1,6 +1,7 @@
 // Reads the CSV files that the command is given.
 import csv
 import time
+import unicode
 import ./stock { Event, Pieces, Record, Seconds, Time }
 import ./times { Zone }
 
@@ -79,7 +80,7 @@ fn parse_hold(text: Str) -> Seconds? {
 type Row { reader: read csv.Reader }
 
 fn Row.cell(self, column: Str) -> Str {
-  (@reader.get(column) else panic("each_row checked the header")).trim()
+  unicode.trim(@reader.get(column) else panic("each_row checked the header"))
 }
 
 fn Row.product(self) -> Str {
@@ -97,7 +98,7 @@ fn Row.bad_cell(self, column: Str, expected: Str) -> BadInput {
 fn each_row(text: Str, columns: [Str], handle: fn(Row) fails BadInput) fails BadInput {
   {
     var reader = csv.named_reader(text, ',')
-    reader.rename_columns(name => name.trim().lower_ascii())
+    reader.rename_columns(name => unicode.trim(name).lower_ascii())
     for column in columns {
       if not reader.names.any(name => name == column) {
         fail BadInput { line: reader.line, message: "the header has no \"{column}\" column" }
