@@ -112,10 +112,11 @@ Proved about each product's history, for any records:
 - The order of a product's records doesn't change its stock or its inferred batches.
 
 Proved about the reports:
-- Each is made from its product's records as they were read, and the end of that log.
+- Each is made from its product's records as they were read, and that log's end and UTC offset.
 - The JSON's counts of pieces cooked, sold and discarded are the records', and its totals balance.
   It has the history's batches and example assignment, with their labels, and its overdue counts,
-  "too old" periods and bounds on waiting.
+  "too old" periods and bounds on waiting. Each overdue window counts the inferred pieces apart
+  from the logged ones.
 - The text has the history's "Pieces" line, and an "inferred" line for each inferred batch.
 
 Where the proofs stop:

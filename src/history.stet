@@ -1,6 +1,6 @@
 // Gathers all that's worked out about one product.
 import ./assignment { Assignment, assign }
-import ./overdue { bears_out, overdue_in }
+import ./overdue { bears_out, is_counted, overdue_in }
 import ./overlap { Overlap }
 import ./spells { EmptySpell, Overstay, has_overstay }
 import ./stock {
@@ -30,6 +30,8 @@ pub type History {
   claim every time: Int { agrees(@stock.steps, @records, time) }
   claim every time: Int { @assignment.follows(@stock.steps, time) }
   claim @stock.ends_by(@end)
+  // The evidence for each window is the stock's, with the inferred pieces kept apart.
+  claim every window in @overdue_windows { is_counted(window, @stock, @lookback) }
   // Whatever really happened, it had the overdue sales and the too-old periods that are asserted.
   claim every story: List<Lot> {
     if is_possible(story, @stock, @end) and is_within(story, @stock, @lookback) {

@@ -222,6 +222,9 @@ spec fn shows_windows(shown: [Window], history: History, zone: Zone) -> Bool {
   shown.size == history.overdue_windows.size and every index, window in history.overdue_windows {
     shown[index].from == zone.format(window.from)
       and shown[index].to == zone.format(window.to)
+      and shown[index].sold == window.sold
+      and shown[index].cooked == window.cooked
+      and shown[index].inferred == window.inferred
       and shown[index].overdue == window.asserted()
   }
 }

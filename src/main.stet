@@ -8,7 +8,7 @@ import ./json_report
 import ./overdue
 import ./stock { Seconds }
 import ./text_report
-import ./times
+import ./times { Zone }
 
 type Lookback = Duration
   where times.whole_seconds(it) is not none, "must be whole seconds, and not negative"
@@ -35,14 +35,15 @@ const lost_output = 3
 
 // Each report is of one product's records in the log that was read. Its holding time and lookback
 // are those that were found, and finding them is only tested.
-claim before text_report.render(history, _) { is_from_the_input(history) }
-claim before json_report.render(history, _) { is_from_the_input(history) }
+claim before text_report.render(history, zone) { is_from_the_input(history, zone) }
+claim before json_report.render(history, zone) { is_from_the_input(history, zone) }
 
-spec fn is_from_the_input(history: History) -> Bool {
+spec fn is_from_the_input(history: History, zone: Zone) -> Bool {
   any read_csv<Log>(_, _, _) returned log {
     log.products.get(history.product) is some(records)
       and records == history.records
       and log.end == history.end
+      and log.zone == zone
   }
     and any holding_times(_, _) returned holds { holds.get(history.product) == history.stock.hold }
     and any lookback_of(_) returned lookback { lookback == history.lookback }
