@@ -124,6 +124,16 @@ test "empty spells and overstays run to the last record of any product" with sce
   })
 }
 
+test "an empty spell is in the latest record's zone, and a logged batch ends it" with scenarios {
+  with_tool(() => {
+    rows = [
+      "01:00Z,wings,cook,1", "01:10Z,wings,sale,1", "11:00+09:00,wings,cook,1",
+      "02:00Z,wings,sale,2",
+    ]
+    expect lines_with("empty", rows) == ["2027-01-09T10:10:00+09:00  empty     for 50m"]
+  })
+}
+
 test "waits are given as ranges" with scenarios {
   with_tool(() => {
     rows = [
@@ -381,7 +391,7 @@ test "the JSON has just each product's recorded pieces, and labels the rest as i
 // The number that follows `words` in a line, or 0 if the line doesn't have them.
 fn number_after(words: Str, line: Str) -> Int {
   (_, some(rest)) = line.cut_text(words) else return 0
-  rest.cut(' ').0.trim_suffix(",").to_int() else panic("no number follows {words} in {line}")
+  rest.cut(' ').0.replace(",", "").to_int() else panic("no number follows {words} in {line}")
 }
 
 test "the text has the JSON's totals, inferred batches and overdue sales" (

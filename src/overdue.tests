@@ -14,6 +14,16 @@ fn windows(
     .map(window => (Int(window.from), Int(window.to), window.overdue(), window.suspect()))
 }
 
+// A tiny log in which an inferred batch might excuse a sale. Few are like that by chance.
+fn doubtful_log(seed: u64, hold: SmallHold) -> List<Record> {
+  var rng = random.new(seed)
+  loop {
+    records = model.tiny_log(u64(rng.below(1 << 40)))
+    windows = find(stock.rebuild(records, hold), unlimited_lookback)
+    if windows.any(window => window.inferred_later > 0) { return records }
+  }
+}
+
 test "a sale at the holding time is in time, and one just after it is overdue" {
   expect windows([cook(0, 2), sale(60, 1), sale(61, 1)]) == [(61, 61, 1, 0)]
 }
@@ -79,7 +89,7 @@ test "a window asserts just what every story has, whenever its unlogged pieces w
   seed: u64,
   hold: SmallHold,
 ) {
-  records = model.tiny_log(seed)
+  records = each(model.tiny_log(seed), doubtful_log(seed, hold))
   found = find(stock.rebuild(records, hold), unlimited_lookback)
   if found.is_empty() { return }
   stories = model.stories_with_any_timing(records)
@@ -100,7 +110,7 @@ test "every story within the lookback has the sales that are asserted, by window
   seed: u64,
   hold: SmallHold,
 ) {
-  records = model.tiny_log(seed)
+  records = each(model.tiny_log(seed), doubtful_log(seed, hold))
   rebuilt = stock.rebuild(records, hold)
   for lookback in 0..=model.last_time {
     found = find(rebuilt, lookback)
@@ -140,16 +150,6 @@ test "a longer lookback only turns overdue sales into suspect ones" (
 
 fn fewest_overdue(stories: [List<model.Piece>], hold: Int) -> Int {
   model.least(stories, story => story.count(piece => piece.is_overdue(hold)))
-}
-
-// A tiny log in which an inferred batch might excuse a sale. Few are like that by chance.
-fn doubtful_log(seed: u64, hold: SmallHold) -> List<Record> {
-  var rng = random.new(seed)
-  loop {
-    records = model.tiny_log(u64(rng.below(1 << 40)))
-    windows = find(stock.rebuild(records, hold), unlimited_lookback)
-    if windows.any(window => window.inferred_later > 0) { return records }
-  }
 }
 
 test "the overdue total is the least of any story, and the rest as shown are suspect" (
