@@ -136,7 +136,6 @@ pub fn fewest(stock: Stock, lookback: Seconds) -> Int {
       is_unbeaten(tally, stock, lookback, stock.steps[index - 1].at + 1)
     }
 
-    proof stays_unbeaten(tally, stock, lookback, stock.steps[max(index - 1, 0)].at + 1, step.at)
     tally = tally.after(step.at, stock, lookback)
   }
 

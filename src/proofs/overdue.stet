@@ -89,11 +89,7 @@ spec fn logged_spent(story: [Lot], hold: Int, time: Int) -> Int {
   })
 }
 
-proof fn stays_unbeaten(tally: Tally, stock: Stock, lookback: Seconds, time: Int, later: Int) {
-  require tally == Tally {} or (time <= later and is_unbeaten(tally, stock, lookback, time))
-  claim is_unbeaten(tally, stock, lookback, later)
-}
-
+// What any story does in the second `at`, in the terms that the tally counts.
 proof fn one_second(story: [Lot], stock: Stock, end: Time, at: Time) {
   require is_possible(story, stock, end)
 
@@ -115,8 +111,4 @@ proof fn one_second(story: [Lot], stock: Stock, end: Time, at: Time) {
       - unlogged_gone(story, at)
       + logged_spent(story, hold, next)
       - logged_spent(story, hold, at)
-
-  prove has_records(story, stock, at)
-    and has_records(story, stock, next)
-    and has_records(story, stock, at - hold)
 }
