@@ -32,7 +32,7 @@ Either croquette sale could have had a fresh piece, so neither is named. But thr
 and only two were fresh.
 
 **The log** is a CSV file for one hot case, or `-` for standard input. Its rows may be in any order,
-and other columns are ignored.
+and other columns are ignored, though no two columns may have the same name.
 
 | Column | What it holds |
 |-|-|
@@ -49,8 +49,8 @@ and other columns are ignored.
 | `--json` | Prints each product's whole history, as one line of JSON. |
 
 It exits with 0 whatever it finds, with 1 for an invalid file or a missing holding time, with 2 for a
-wrong option or an unreadable file, and with 3 if output was lost. A million records take about a
-second.
+wrong option or an unreadable file, with 3 if output was lost, and with 141 if its reader went away,
+as after `| head`. A million records take about a second.
 
 ## What it reports
 - **inferred:** More left the case than was logged as cooked. The batch is as small as it can be,
