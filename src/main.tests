@@ -51,7 +51,7 @@ test "the totals balance, and an inferred batch is labeled" with scenarios {
   })
 }
 
-test "only the pieces that were missing at a time are said to be cooked by then" with scenarios {
+test "only the pieces that were needed at a time are said to be cooked by then" with scenarios {
   with_tool(() => {
     expect lines_with("unlogged", ["10:00,wings,sale,1", "10:50,wings,sale,5"]) == [
       "2027-01-09T10:00:00  inferred  an unlogged batch of 6 pieces, with at least 1 cooked by this time",

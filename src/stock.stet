@@ -266,9 +266,9 @@ pub fn Stock.before(self, time: Int) -> Counts {
   @totals[@steps.partition_point(step => step.at < time)]
 }
 
-// How many pieces of the batch that's inferred at `at` were missing by then. Any others were added
+// How many pieces of the batch that's inferred at `at` were needed by then. Any others were added
 // for later shortages, so they may have been cooked later.
-pub fn Stock.missing_at(self, at: Time) -> Int {
+pub fn Stock.needed_at(self, at: Time) -> Int {
   claim result == shortage(@steps, at + 1) - flow_before(@steps, :inferred, at)
 
   through = @before(at + 1)

@@ -74,11 +74,11 @@ pub proof fn none_has_fewer_unlogged(story: [Lot], stock: Stock, end: Int) {
   fewest_are_inferred(stock)
 }
 
-// Every story has cooked a batch's missing pieces by its time, as well as the earlier batches.
-pub proof fn missing_pieces_were_cooked(story: [Lot], stock: Stock, end: Int, at: Time) {
+// Every story has cooked a batch's needed pieces by its time, as well as the earlier batches.
+pub proof fn needed_pieces_were_cooked(story: [Lot], stock: Stock, end: Int, at: Time) {
   require is_possible(story, stock, end)
   claim cooked_before(story, :inferred, at + 1)
-    >= flow_before(stock.steps, :inferred, at) + stock.missing_at(at)
+    >= flow_before(stock.steps, :inferred, at) + stock.needed_at(at)
 
   covers_shortage(story, stock, end, at + 1)
 }

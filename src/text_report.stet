@@ -85,8 +85,8 @@ fn findings(history: History, zone: Zone) -> List<Finding> {
     invariant every i in 0..index { lists_inferred(found, history.stock, history.stock.steps[i]) }
 
     if step.change.inferred == 0 { continue }
-    missing = history.stock.missing_at(step.at)
-    certain = if missing == step.change.inferred { " was" } else { ", with at least {missing}" }
+    needed = history.stock.needed_at(step.at)
+    certain = if needed == step.change.inferred { " was" } else { ", with at least {needed}" }
     detail = "an unlogged batch of {pieces(step.change.inferred)}{certain} cooked by this time"
     found.push(Finding { at: step.at, label: "inferred", detail })
   }
@@ -158,11 +158,11 @@ spec fn inferred_line(at: Time, detail: [u8], zone: Zone) -> [u8] {
 }
 
 spec fn batch_detail(stock: Stock, step: Step) -> [u8] {
-  missing = stock.missing_at(step.at)
-  if missing == step.change.inferred {
-    "an unlogged batch of {pieces(missing)} was cooked by this time"
+  needed = stock.needed_at(step.at)
+  if needed == step.change.inferred {
+    "an unlogged batch of {pieces(needed)} was cooked by this time"
   } else {
-    "an unlogged batch of {pieces(step.change.inferred)}, with at least {missing} cooked by this time"
+    "an unlogged batch of {pieces(step.change.inferred)}, with at least {needed} cooked by this time"
   }
 }
 

@@ -1,7 +1,6 @@
 part of stock
 
-// The pieces that are inferred before any time are all missing from the log by a holding time
-// later.
+// The pieces that are inferred before any time are all needed by a holding time later.
 pub proof fn inferred_is_needed(stock: Stock, time: Int) {
   claim any later: Int {
     later <= time + stock.hold
