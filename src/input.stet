@@ -17,16 +17,16 @@ pub type Log {
   }
 
 pub fn read_log(text: Str) -> Log {
-  var log = Log {}, all_pieces = 0
+  var log = Log {}, all_pieces = 0, counts = Map<(Text, Time), Pieces>()
   each_row(text, ["time", "product", "event", "quantity"], row => {
     (at, zone) = times.parse(row.cell("time"))
       else fail row.bad_cell("time", "a time such as 2027-01-09 10:30")
     event = Event.from_name(row.cell("event").lower_ascii())
-      else fail row.bad_cell("event", "cook, sale or discard")
+      else fail row.bad_cell("event", "cook, sale, discard or count")
     pieces = parse_pieces(row.cell("quantity"))
       else fail row.bad_cell("quantity", "a whole number of pieces, 0 or more")
 
-    // Every count that's made later is at most this sum, so none of them can overflow.
+    // Every total that's made later is at most this sum, so none of them can overflow.
     all_pieces = all_pieces.checked_add(pieces)
       else fail row.problem("the quantities add up to more than {Int.max_value()}")
 
@@ -34,7 +34,15 @@ pub fn read_log(text: Str) -> Log {
       fail row.problem("times with and without a UTC offset can't be mixed")
     }
 
-    log.add(row.product(), Record { at, event, pieces }, zone)
+    product = row.product()
+    if event == :count {
+      earlier = counts.get_or_insert((product, at), pieces)
+      if earlier != pieces {
+        fail row.problem("\"{product}\" is counted as both {earlier} and {pieces} in one second")
+      }
+    }
+
+    log.add(product, Record { at, event, pieces }, zone)
   })
 
   log

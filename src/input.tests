@@ -1,4 +1,4 @@
-import ./samples { cook, discard, sale }
+import ./samples { cook, count, discard, sale }
 
 const header = "time,product,event,quantity\n"
 
@@ -50,7 +50,7 @@ test "a bad row is refused, with its line" {
   expect refusal(header + "noon,a,cook,1")
     == `2: the time is "noon", but should be a time such as 2027-01-09 10:30`
   expect refusal(header + "2027-01-09 10:30,a,refund,1")
-    == `2: the event is "refund", but should be cook, sale or discard`
+    == `2: the event is "refund", but should be cook, sale, discard or count`
   expect refusal(header + "2027-01-09 10:30,a,sale,-1")
     == `2: the quantity is "-1", but should be a whole number of pieces, 0 or more`
   expect refusal(header + "2027-01-09 10:30, ,sale,1") == "2: the product is blank"
@@ -59,6 +59,15 @@ test "a bad row is refused, with its line" {
     == "3: times with and without a UTC offset can't be mixed"
   expect refusal(header + "2027-01-09 10:30,a,cook,{Int.max_value()}\n2027-01-09 10:31,a,sale,1")
     == "3: the quantities add up to more than 9223372036854775807"
+}
+
+test "a product's counts in one second have to be equal" {
+  first = header + "1970-01-01 00:01Z,wings,count,3\n1970-01-01 00:01Z,rolls,count,2\n"
+  expect read_log(
+    first + "1970-01-01 00:01Z,wings,Count,3\n1970-01-01 00:01:01Z,wings,count,2"
+  ).products["wings"] == [count(60, 3), count(60, 3), count(61, 2)]
+  expect refusal(first + "1970-01-01 {each("00:01:00.9Z", "09:01+09:00")},wings,count,2")
+    == `4: "wings" is counted as both 3 and 2 in one second`
 }
 
 test "holding times are read by product" {

@@ -3,7 +3,7 @@ import json { Json }
 import random
 import server/scenarios { CommandResult, run_command, start_command, write_file }
 import ./overdue { fewest, unlimited_lookback }
-import ./samples { Sample, SmallHold, recorded, records_of }
+import ./samples { Sample, SmallHold, counted, needed, recorded, records_of }
 import ./stock { Record }
 
 const header = "time,product,event,quantity\n"
@@ -223,6 +223,8 @@ test "bad input is refused before anything is printed" with scenarios {
       == refused(1, "standard input, line 3: the product is blank")
     expect run_command("log.csv --holds log.csv")
       == refused(1, `log.csv, line 1: the header has no "hold" column`)
+    expect run_command("- --hold 1h", input: log_of(["10:00,wings,count,3", "10:00,wings,count,2"]))
+      == refused(1, `standard input, line 3: "wings" is counted as both 3 and 2 in one second`)
     write_file("latin.csv", [u8(0xe9)])
     expect run_command("latin.csv") == refused(1, "latin.csv isn't UTF-8")
     expect run_command("missing.csv") == refused(2, `"missing.csv": no such file or folder`)
@@ -262,7 +264,11 @@ fn Row.text(self, has_offset: Bool) -> Text {
 }
 
 fn printed(rows: [Row], options: Str, has_offsets: Bool = false) -> Text {
-  lines = rows.map(row => row.text(has_offsets))
+  lines = rows
+    .filter(row => not rows.any(other => {
+      other.product == row.product and row.sample.gives_way_to(other.sample)
+    }))
+    .map(row => row.text(has_offsets))
   run = run_command("- {options}", input: log_of(lines.map(line => line[..])))
   expect (run.exit_code, run.stderr) == (0, "")
   run.stdout
@@ -331,26 +337,25 @@ fn Report.removed(self, fate: Str, last: Int) -> Int {
 const last_minute = 15
 
 fn expect_recorded_pieces(report: Report, records: [Record], hold: SmallHold) {
-  var worst_shortage = 0
   for minute in 0..=last_minute {
     cooked = recorded(records, :cook, minute)
     sold = recorded(records, :sale, minute)
-    discarded = recorded(records, :discard, minute)
+    discarded = recorded(records, :discard, minute) + needed(records, minute).missing
     expect report.added("logged", minute) == cooked
     expect report.removed("sold", minute) == sold
     expect report.removed("discarded", minute) == discarded
-    worst_shortage = max(worst_shortage, sold + discarded - cooked)
 
     in_case = cooked + report.added("inferred", minute) - sold - discarded
     expect (report.stock.last_where(level => minute_of(level.at) <= minute)?.pieces else 0)
       == in_case
   }
 
-  expect report.added("inferred", last_minute) == worst_shortage
+  unlogged = needed(records, last_minute)
+  expect report.added("inferred", last_minute) == unlogged.cooked
   overdue = fewest(stock.rebuild(records, hold), unlimited_lookback)
   expect report.totals == Totals {
     cooked: report.added("logged", last_minute),
-    inferred: worst_shortage,
+    inferred: unlogged.cooked,
     sold: report.removed("sold", last_minute),
     discarded: report.removed("discarded", last_minute),
     remaining: report.batches.sum(batch => batch.remaining),
@@ -448,12 +453,9 @@ test "the unlogged pieces that are said to be cooked by a time are those that th
     var earlier = 0
     for line in text.lines().filter(line => line.contains("  inferred  ")) {
       minute = minute_of(line.trim().cut(' ').0)
-      needed = recorded(records, :sale, minute)
-        + recorded(records, :discard, minute)
-        - recorded(records, :cook, minute)
       batch = number_after("batch of ", line)
       stated = if line.contains("at least ") { number_after("at least ", line) } else { batch }
-      expect stated > 0 and earlier + stated == needed
+      expect stated > 0 and earlier + stated == needed(records, minute).cooked
       earlier += batch
     }
   })

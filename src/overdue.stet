@@ -14,6 +14,12 @@ import ./story {
 // than any log.
 pub const unlimited_lookback: Seconds = 1 << 44
 
+// A batch that's inferred later than this wasn't cooked by `at`, as it's beyond the lookback, or
+// came after a count.
+fn reach(stock: Stock, at: Time, lookback: Seconds) -> Int {
+  if stock.next_count(at) is some(count) { min(count, at + lookback) } else { at + lookback }
+}
+
 pub data Window {
   from: Time,
   to: Time,
@@ -119,8 +125,9 @@ data Start { at: Time, score: i128 }
 // The fewest overdue sales of any story within the lookback. That can be more than the windows
 // assert, since they each count the same later inferred pieces, and a piece excuses only one sale.
 //
-// Each sale gets the best piece that there is. That's the oldest fresh logged one, or else an
-// unlogged one, which may have been cooked just then.
+// Each sale gets the best piece that there is. That's the oldest fresh one that's dated, or else an
+// unlogged one, which may have been cooked just then. A piece is dated if it was logged, or if a
+// count found it, since at best it was cooked just before that count.
 pub fn fewest(stock: Stock, lookback: Seconds) -> Int {
   claim every story: List<Lot>, end: Time {
     if is_possible(story, stock, end) and is_within(story, stock, lookback) {
@@ -136,7 +143,7 @@ pub fn fewest(stock: Stock, lookback: Seconds) -> Int {
       is_unbeaten(tally, stock, lookback, stock.steps[index - 1].at + 1)
     }
 
-    tally = tally.after(step.at, stock, lookback)
+    tally.add(step, stock, lookback)
   }
 
   tally.overdue
@@ -144,33 +151,44 @@ pub fn fewest(stock: Stock, lookback: Seconds) -> Int {
 
 data Tally {
   overdue: Int = 0,
-  unlogged: Int = 0,  // The unlogged pieces that have left the case.
-  spent: Int = 0,     // The logged pieces that have left it, or are too old to sell.
+  undated: Int = 0,        // The unlogged pieces that left the case before any count found them.
+  spent: Int = 0,          // The dated pieces that have left it, or are too old to sell.
+  finds: List<Find> = [],  // In time order.
 }
 
-fn Tally.after(self, at: Time, stock: Stock, lookback: Seconds) -> Tally {
-  proved require is_unbeaten(self, stock, lookback, at)
+// The unlogged pieces that all the counts through `at` have found.
+data Find { at: Time, pieces: Int }
+
+fn Tally.found_before(self, time: Int) -> Int {
+  @finds.get(@finds.partition_point(find => find.at < time) - 1)?.pieces else 0
+}
+
+fn Tally.add(edit self, step: Step, stock: Stock, lookback: Seconds) {
+  proved require is_unbeaten(self, stock, lookback, step.at)
   claim every story: List<Lot>, end: Time {
     if is_possible(story, stock, end) and is_within(story, stock, lookback) {
-      is_no_better(story, stock.hold, at + 1, result)
+      is_no_better(story, stock.hold, step.at + 1, self)
     }
   } by {
-    one_second(story, stock, end, at)
+    one_second(story, stock, end, step.at)
   }
 
+  at = step.at
   through = stock.before(at + 1)
   sold = through.sold - stock.before(at).sold
-  spent = max(@spent, stock.before(at - stock.hold).cooked)
-  fresh = min(sold, through.cooked - spent)
-  excused = min(sold - fresh, stock.before(at + 1 + lookback).inferred - @unlogged)
+  found = @finds.last()?.pieces else 0
+  dated = through.cooked + found
+  spent = max(@spent, stock.before(at - stock.hold).cooked + @found_before(at - stock.hold))
+  fresh = min(sold, dated - spent)
+  unlogged = stock.before(reach(stock, at, lookback) + 1).inferred
+  excused = min(sold - fresh, unlogged - found - @undated)
+  @overdue += sold - fresh - excused
 
-  // A discard gets the worst piece: a stale one, or else a fresh logged one, or else an unlogged
-  // one.
-  unlogged = max(@unlogged + excused, through.removed() - through.cooked)
-  Tally {
-    overdue: @overdue + (sold - fresh - excused),
-    unlogged,
-    spent: max(spent + fresh, through.removed() - unlogged),
+  // A discard gets the worst piece: a stale one, or else a fresh dated one, or else an undated one.
+  @undated = max(@undated + excused, through.removed() - dated)
+  @spent = max(spent + fresh, through.removed() - @undated)
+  if step.count is not none {
+    @finds.push(Find { at, pieces: through.inferred - @undated })
   }
 }
 

@@ -1,7 +1,7 @@
 import random
 import ./history { History }
 import ./model
-import ./samples { Sample, SmallHold, SmallTime, cook, discard, records_of, sale }
+import ./samples { Sample, SmallHold, SmallTime, cook, count, discard, records_of, sale }
 import ./stock { Record }
 import ./assignment
 
@@ -150,6 +150,21 @@ test "a longer lookback only turns overdue sales into suspect ones" (
 
 fn fewest_overdue(stories: [List<model.Piece>], hold: Int) -> Int {
   model.least(stories, story => story.count(piece => piece.is_overdue(hold)))
+}
+
+fn total(records: [Record]) -> Int { fewest(stock.rebuild(records, 60), unlimited_lookback) }
+
+test "the pieces that a count finds were cooked by then, and go stale" {
+  expect total([count(0, 2), sale(60, 1), sale(61, 1)]) == 1
+
+  // The unlogged piece can be sold at 100, but then it's the stale one that's counted.
+  expect total([cook(0, 1), sale(100, 1), count(110, 1)]) == 0
+  expect total([cook(0, 1), sale(100, 1), count(110, 1), sale(120, 1)]) == 1
+}
+
+test "a batch that's inferred after a count takes nothing off the total up to it" {
+  expect total([cook(0, 2), sale(100, 2), count(each(100, 110), 0), discard(111, 2)]) == 2
+  expect total([cook(0, 2), count(99, 2), sale(100, 2), discard(111, 2)]) == 0
 }
 
 test "the overdue total is the least of any story, and the rest as shown are suspect" (

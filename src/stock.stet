@@ -1,4 +1,4 @@
-// Rebuilds one product's stock from its records, and infers the batches that nobody logged.
+// Rebuilds one product's stock from its records, with the batches and discards that nobody logged.
 // Everything here is counted, so none of it depends on which piece was sold.
 part proofs/stock
 
@@ -6,7 +6,7 @@ pub type Time = Int where -(1 << 40) <= it <= 1 << 40  // Seconds since 1970. An
 pub type Seconds = Int where 0 <= it <= 1 << 44        // Any Duration fits.
 pub type Pieces = Int where it >= 0
 
-pub type Event = cook | sale | discard
+pub type Event = cook | sale | discard | count
 pub data Record { at: Time, event: Event, pieces: Pieces }
 
 // `cooked` is only what was logged. It never includes `inferred`.
@@ -15,13 +15,14 @@ pub data Counts {
   inferred: Pieces = 0,
   sold: Pieces = 0,
   discarded: Pieces = 0,
+  missing: Pieces = 0,  // The part of `discarded` that nobody logged.
 }
 
 pub fn Counts.added(self) -> Int { @cooked + @inferred }
 pub fn Counts.removed(self) -> Int { @sold + @discarded }
 pub fn Counts.remaining(self) -> Int { @added() - @removed() }
 
-pub type Flow = cooked | inferred | sold | discarded
+pub type Flow = cooked | inferred | sold | discarded | missing
 
 pub spec fn Counts.count(self, flow: Flow) -> Int {
   match flow {
@@ -29,6 +30,7 @@ pub spec fn Counts.count(self, flow: Flow) -> Int {
     :inferred => @inferred
     :sold => @sold
     :discarded => @discarded
+    :missing => @missing
   }
 }
 
@@ -38,6 +40,7 @@ fn Counts.plus(self, other: Counts) -> Counts {
     inferred: @inferred + other.inferred,
     sold: @sold + other.sold,
     discarded: @discarded + other.discarded,
+    missing: @missing + other.missing,
   }
 }
 
@@ -46,16 +49,26 @@ fn Record.counts(self) -> Counts {
     :cook => Counts { cooked: @pieces }
     :sale => Counts { sold: @pieces }
     :discard => Counts { discarded: @pieces }
+    :count => Counts {}
   }
 }
 
-// All that happened in one second. Pieces go into the case before any are taken out.
-pub data Step { at: Time, change: Counts }
+// All that happened in one second. Pieces go into the case before any are taken out, and it's
+// counted last.
+pub data Step { at: Time, change: Counts = Counts {}, count: Pieces? = none }
+
+fn Step.add(edit self, record: Record) {
+  @change = @change.plus(record.counts())
+  if record.event != :count { return }
+  if @count is some(count) and count != record.pieces { panic("unequal counts were refused") }
+  @count = record.pieces
+}
 
 pub type Stock {
   pub readonly hold: Seconds,
   pub readonly steps: List<Step>,
-  pub readonly totals: List<Counts>,  // totals[i] adds up the steps before steps[i].
+  pub readonly totals: List<Counts>,    // totals[i] adds up the steps before steps[i].
+  pub readonly counted_at: List<Time>,  // The times of the steps that have a count.
 }
   claim is_in_order(@steps)
   claim adds_up(@totals, @steps)
@@ -111,7 +124,8 @@ pub spec fn flow_before(steps: [Step], flow: Flow, time: Int) -> Int {
 pub spec fn agrees(steps: [Step], records: [Record], time: Int) -> Bool {
   flow_before(steps, :cooked, time) == recorded_before(records, :cook, time)
     and flow_before(steps, :sold, time) == recorded_before(records, :sale, time)
-    and flow_before(steps, :discarded, time) == recorded_before(records, :discard, time)
+    and flow_before(steps, :discarded, time) - flow_before(steps, :missing, time)
+      == recorded_before(records, :discard, time)
 }
 
 // How many more pieces had left the case before `time` than were logged as cooked.
@@ -121,7 +135,8 @@ pub spec fn shortage(steps: [Step], time: Int) -> Int {
     - flow_before(steps, :cooked, time)
 }
 
-// The records may be in any order. All their pieces together have to fit in an Int.
+// The records may be in any order. All their pieces together have to fit in an Int, and the counts
+// in any one second have to be equal.
 pub fn rebuild(records: [Record], hold: Seconds) -> Stock {
   // No record is lost or moved, and no inferred piece passes for a logged one.
   claim every time: Int { agrees(result.steps, records, time) }
@@ -129,9 +144,10 @@ pub fn rebuild(records: [Record], hold: Seconds) -> Stock {
   claim every step in result.steps { records.any(record => record.at == step.at) }
 
   var steps = logged_steps(records)
-  infer_batches(edit steps, hold)
+  reconcile(edit steps, hold)
   totals = running_totals(steps)
-  Stock { hold, steps, totals }
+  counted_at = steps.filter(step => step.count is not none).map(step => step.at)
+  Stock { hold, steps, totals, counted_at }
 }
 
 // The order of a product's records never changes its stock.
@@ -174,21 +190,21 @@ fn merge_into_steps(sorted: [Record]) -> List<Step> {
 
     invariant every time: Int { agrees(steps, sorted[..index], time) }
 
-    if steps.size > 0 and steps[steps.size - 1].at == record.at {
-      edit last = steps[steps.size - 1]
-      last.change = last.change.plus(record.counts())
-    } else {
-      steps.push(Step { at: record.at, change: record.counts() })
+    if steps.size == 0 or steps[steps.size - 1].at != record.at {
+      steps.push(Step { at: record.at })
     }
+
+    steps[steps.size - 1].add(record)
   }
 
   steps
 }
 
-// Adds a batch wherever more leaves the case than it holds. Later shortages join that batch while
-// it's within its holding time and no other is logged, since one forgotten batch of six is likelier
-// than six forgotten batches of one.
-fn infer_batches(edit steps: List<Step>, hold: Seconds) {
+// Adds a batch wherever more leaves the case than it holds, and makes the stock meet each count.
+//
+// Later shortages join a batch while it's within its holding time, no other is logged and nobody
+// counts, since one forgotten batch of six is likelier than six forgotten batches of one.
+fn reconcile(edit steps: List<Step>, hold: Seconds) {
   proved require every step in steps { step.change.inferred == 0 }
   claim same_but_for_inferred(steps, old steps)
   claim every i in 0..=steps.size { level(steps[..i]) >= 0 }
@@ -214,13 +230,27 @@ fn infer_batches(edit steps: List<Step>, hold: Seconds) {
     step = steps[index]
     if step.change.cooked > 0 { open_batch = none }
     in_case += step.change.remaining()
-    if in_case >= 0 { continue }
+    if in_case < 0 {
+      batch = if open_batch is some(open) and step.at - steps[open].at <= hold {
+        open
+      } else {
+        index
+      }
 
-    batch = if open_batch is some(open) and step.at - steps[open].at <= hold { open } else { index }
-    steps[batch].change.inferred += -in_case
-    prove level(steps[..index + 1]) == 0
-    open_batch = batch
-    in_case = 0
+      steps[batch].change.inferred += -in_case
+      prove level(steps[..index + 1]) == 0
+      open_batch = batch
+      in_case = 0
+    }
+
+    if step.count is some(count) {
+      extra = max(count - in_case, 0)
+      missing = max(in_case - count, 0)
+      steps[index].change =
+        steps[index].change.plus(Counts { inferred: extra, discarded: missing, missing })
+      open_batch = none
+      in_case = count
+    }
   }
 }
 
@@ -266,11 +296,22 @@ pub fn Stock.before(self, time: Int) -> Counts {
   @totals[@steps.partition_point(step => step.at < time)]
 }
 
-// How many pieces of the batch that's inferred at `at` were needed by then. Any others were added
-// for later shortages, so they may have been cooked later.
-pub fn Stock.needed_at(self, at: Time) -> Int {
-  claim result == shortage(@steps, at + 1) - flow_before(@steps, :inferred, at)
+// The time of the first count in the second `at`, or after it.
+pub fn Stock.next_count(self, at: Time) -> Time? {
+  @counted_at.get(@counted_at.partition_point(time => time < at))
+}
 
-  through = @before(at + 1)
-  through.removed() - through.cooked - @before(at).inferred
+// How many pieces of the batch that's inferred at a step were needed by then. Any others were added
+// for later shortages, so they may have been cooked later.
+pub fn Stock.needed_at(self, step: Step) -> Int {
+  claim result
+    == if step.count is none {
+      shortage(@steps, step.at + 1) - flow_before(@steps, :inferred, step.at)
+    } else {
+      step.change.inferred
+    }
+
+  if step.count is not none { return step.change.inferred }
+  through = @before(step.at + 1)
+  through.removed() - through.cooked - @before(step.at).inferred
 }

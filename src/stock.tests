@@ -1,4 +1,6 @@
-import ./samples { Sample, SmallHold, cook, discard, recorded, records_of, sale }
+import ./samples {
+  Sample, SmallHold, cook, count, counted, discard, needed, recorded, records_of, sale,
+}
 
 fn inferred_batches(records: [Record], hold: Seconds) -> List<(Int, Int)> {
   steps = rebuild(records, hold).steps.filter(step => step.change.inferred > 0)
@@ -30,23 +32,39 @@ test "a logged batch ends an inferred one" {
   expect inferred_batches([sale(0, 1), cook(10, 1), sale(20, 2)], 60) == [(0, 1), (20, 1)]
 }
 
-test "the stock agrees with the records, and the fewest pieces are inferred" (
+test "a count's extra pieces are a batch of their own, which no later shortage joins" {
+  expect inferred_batches([sale(0, 1), count(30, 2), sale(60, 3)], 120)
+    == [(0, 1), (30, 2), (60, 1)]
+  expect inferred_batches([sale(0, 1), count(0, 0), sale(1, 1)], 120) == [(0, 1), (1, 1)]
+}
+
+test "a shortage in a count's second comes before the count" {
+  expect inferred_batches([sale(0, 1), count(30, 2), sale(30, 3)], 120) == [(0, 4), (30, 2)]
+  expect inferred_batches([count(30, 2), sale(30, 3)], 120) == [(30, 5)]
+}
+
+test "what a count doesn't find is missing, and counts as discarded" {
+  expect rebuild([cook(0, 6), count(10, 3), discard(10, 1), count(10, 3)], 60).total()
+    == Counts { cooked: 6, discarded: 3, missing: 2 }
+}
+
+test "the stock agrees with the records, and the fewest pieces are inferred or missing" (
   samples: List<Sample>,
   hold: SmallHold,
 ) {
   records = records_of(samples)
   stock = rebuild(records, hold)
-  var worst_shortage = 0
   for time in -1..=16 {
     counts = stock.before(time + 1)
     expect counts.cooked == recorded(records, :cook, time)
     expect counts.sold == recorded(records, :sale, time)
-    expect counts.discarded == recorded(records, :discard, time)
+    expect counts.discarded - counts.missing == recorded(records, :discard, time)
+    expect counts.missing == needed(records, time).missing
     expect counts.remaining() >= 0
-    worst_shortage = max(worst_shortage, counts.sold + counts.discarded - counts.cooked)
+    if counted(records, time) is some(pieces) { expect counts.remaining() == pieces }
   }
 
-  expect stock.total().inferred == worst_shortage
+  expect stock.total().inferred == needed(records, 16).cooked
 }
 
 test "the order of the records doesn't matter" (samples: List<Sample>, hold: SmallHold) {

@@ -6,7 +6,7 @@ import ./assignment {
   Assignment, Origin, Removal, added_before, assign, removed_before, removed_from,
 }
 import ./stock {
-  Flow, Seconds, Stock, Time, fewest_are_inferred, flow_before, inferred_is_needed, shortage,
+  Flow, Seconds, Step, Stock, Time, fewest_are_inferred, flow_before, inferred_is_needed, shortage,
 }
 
 pub type Ending = sold | discarded | remaining
@@ -75,12 +75,12 @@ pub proof fn none_has_fewer_unlogged(story: [Lot], stock: Stock, end: Int) {
 }
 
 // Every story has cooked a batch's needed pieces by its time, as well as the earlier batches.
-pub proof fn needed_pieces_were_cooked(story: [Lot], stock: Stock, end: Int, at: Time) {
-  require is_possible(story, stock, end)
-  claim cooked_before(story, :inferred, at + 1)
-    >= flow_before(stock.steps, :inferred, at) + stock.needed_at(at)
+pub proof fn needed_pieces_were_cooked(story: [Lot], stock: Stock, end: Int, step: Step) {
+  require is_possible(story, stock, end), stock.steps.has(step)
+  claim cooked_before(story, :inferred, step.at + 1)
+    >= flow_before(stock.steps, :inferred, step.at) + stock.needed_at(step)
 
-  covers_shortage(story, stock, end, at + 1)
+  covers_shortage(story, stock, end, step.at + 1)
 }
 
 // The story that an assignment tells.

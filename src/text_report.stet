@@ -85,7 +85,7 @@ fn findings(history: History, zone: Zone) -> List<Finding> {
     invariant every i in 0..index { lists_inferred(found, history.stock, history.stock.steps[i]) }
 
     if step.change.inferred == 0 { continue }
-    needed = history.stock.needed_at(step.at)
+    needed = history.stock.needed_at(step)
     certain = if needed == step.change.inferred { " was" } else { ", with at least {needed}" }
     detail = "an unlogged batch of {pieces(step.change.inferred)}{certain} cooked by this time"
     found.push(Finding { at: step.at, label: "inferred", detail })
@@ -158,7 +158,7 @@ spec fn inferred_line(at: Time, detail: [u8], zone: Zone) -> [u8] {
 }
 
 spec fn batch_detail(stock: Stock, step: Step) -> [u8] {
-  needed = stock.needed_at(step.at)
+  needed = stock.needed_at(step)
   if needed == step.change.inferred {
     "an unlogged batch of {pieces(needed)} was cooked by this time"
   } else {

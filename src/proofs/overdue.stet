@@ -70,8 +70,8 @@ spec fn is_no_better(story: [Lot], hold: Int, time: Int, tally: Tally) -> Bool {
   unlogged = unlogged_gone(story, time)
   spent = logged_spent(story, hold, time)
   overdue >= tally.overdue
-    and overdue + unlogged >= tally.overdue + tally.unlogged
-    and overdue + unlogged + spent >= tally.overdue + tally.unlogged + tally.spent
+    and overdue + unlogged >= tally.overdue + tally.undated
+    and overdue + unlogged + spent >= tally.overdue + tally.undated + tally.spent
 }
 
 spec fn overdue_before(story: [Lot], hold: Int, time: Int) -> Int {
