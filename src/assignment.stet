@@ -7,7 +7,8 @@ import ./stock { Pieces, Step, Stock, Time, flow_before, level }
 pub type Origin = logged | inferred
 pub data Batch { cooked_at: Time, pieces: Pieces, origin: Origin }
 
-pub type Fate = sold | discarded
+// Here `discarded` is only for the discards that were logged.
+pub type Fate = sold | discarded | missing
 
 // Some pieces of one batch that left the case together. `batch` is an index into the batches.
 pub data Removal { at: Time, fate: Fate, batch: Size, pieces: Pieces }
@@ -58,7 +59,9 @@ pub spec fn Assignment.follows(self, steps: [Step], time: Int) -> Bool {
   added_before(@batches, :logged, time) == flow_before(steps, :cooked, time)
     and added_before(@batches, :inferred, time) == flow_before(steps, :inferred, time)
     and removed_before(@removals, :sold, time) == flow_before(steps, :sold, time)
-    and removed_before(@removals, :discarded, time) == flow_before(steps, :discarded, time)
+    and removed_before(@removals, :discarded, time) + removed_before(@removals, :missing, time)
+      == flow_before(steps, :discarded, time)
+    and removed_before(@removals, :missing, time) == flow_before(steps, :missing, time)
 }
 
 // `oldest_fresh` takes the oldest piece that's within its holding time, or else the oldest.
@@ -134,7 +137,14 @@ pub fn assign(stock: Stock, policy: Policy) -> Assignment {
 
     case.expire(assignment.batches, at - stock.hold)
     assignment.remove(edit case, at, :sold, step.change.sold, policy)
-    assignment.remove(edit case, at, :discarded, step.change.discarded, policy)
+    assignment.remove(
+      edit case,
+      at,
+      :discarded,
+      step.change.discarded - step.change.missing,
+      policy,
+    )
+    assignment.remove(edit case, at, :missing, step.change.missing, policy)
   }
 
   assignment

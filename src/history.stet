@@ -88,7 +88,9 @@ pub fn History.overlap_waste(self) -> Int { @overlaps.sum(overlap => overlap.was
 pub proof fn History.totals_are_recorded(self) {
   claim @stock.steps.sum(step => step.change.cooked) == recorded_in_all(@records, :cook)
   claim @stock.steps.sum(step => step.change.sold) == recorded_in_all(@records, :sale)
-  claim @stock.steps.sum(step => step.change.discarded) == recorded_in_all(@records, :discard)
+  claim @stock.steps.sum(step => step.change.discarded)
+      - @stock.steps.sum(step => step.change.missing)
+    == recorded_in_all(@records, :discard)
 
   prove agrees(@stock.steps, @records, 1 << 41)
 }

@@ -31,6 +31,7 @@ data Totals {
   inferred: Int,
   sold: Int,
   discarded: Int,
+  missing: Int,
   remaining: Int,
   overdue: Int,
   suspect: Int,
@@ -39,7 +40,7 @@ data Totals {
 
 data Batch { id: Int, origin: Origin, cooked_at: Text, pieces: Int, remaining: Int }
 data Level { at: Text, pieces: Int }
-data Departure { at: Text, sold: Int, discarded: Int, wait_seconds: Bounds }
+data Departure { at: Text, sold: Int, discarded: Int, missing: Int, wait_seconds: Bounds }
 data Removal { at: Text, fate: Fate, pieces: Int, batch: Int, origin: Origin, wait_seconds: Int }
 
 data Window {
@@ -72,6 +73,7 @@ pub fn render(history: History, zone: Zone) -> Text {
       at: zone.format(departure.at),
       sold: departure.sold,
       discarded: departure.discarded,
+      missing: departure.missing,
       wait_seconds: departure.wait,
     }),
     example_assignment: removals(history.assignment, zone),
@@ -115,6 +117,7 @@ fn totals(history: History) -> Totals {
     inferred: total.inferred,
     sold: total.sold,
     discarded: total.discarded,
+    missing: total.missing,
     remaining: total.remaining(),
     overdue: history.overdue,
     suspect: history.suspect(),
@@ -181,8 +184,9 @@ spec fn Product.shows(self, history: History, zone: Zone) -> Bool {
 spec fn Totals.show(self, history: History) -> Bool {
   @cooked == recorded_in_all(history.records, :cook)
     and @sold == recorded_in_all(history.records, :sale)
-    and @discarded == recorded_in_all(history.records, :discard)
+    and @discarded - @missing == recorded_in_all(history.records, :discard)
     and @inferred == history.stock.steps.sum(step => step.change.inferred)
+    and @missing == history.stock.steps.sum(step => step.change.missing)
     and @cooked + @inferred == @sold + @discarded + @remaining
     and @remaining >= 0
     and @overdue == history.overdue

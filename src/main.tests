@@ -168,12 +168,12 @@ test "--json gives the whole history" with scenarios {
   ]
   expected = """
     \{"product":"rolls","hold_seconds":3600,"totals":\{"cooked":0,"inferred":0,"sold":0,
-    "discarded":0,"remaining":0,"overdue":0,"suspect":0,"overlap_waste":0},
+    "discarded":0,"missing":0,"remaining":0,"overdue":0,"suspect":0,"overlap_waste":0},
     "mean_wait_until_sold_seconds":null,"longest_stay_seconds":null,"batches":[],
     "stock":[\{"at":"12:00","pieces":0}],"departures":[],"example_assignment":[],
     "overdue_windows":[],"empty_spells":[],"overstays":[],"overlaps":[]}
     \{"product":"wings","hold_seconds":3600,"totals":\{"cooked":4,"inferred":1,"sold":4,
-    "discarded":1,"remaining":0,"overdue":1,"suspect":0,"overlap_waste":1},
+    "discarded":1,"missing":0,"remaining":0,"overdue":1,"suspect":0,"overlap_waste":1},
     "mean_wait_until_sold_seconds":\{"least":1350,"most":1650},
     "longest_stay_seconds":\{"least":4800,"most":6000},
     "batches":[\{"id":0,"origin":"logged","cooked_at":"10:00","pieces":1,"remaining":0},
@@ -181,10 +181,10 @@ test "--json gives the whole history" with scenarios {
     \{"id":2,"origin":"inferred","cooked_at":"12:00","pieces":1,"remaining":0}],
     "stock":[\{"at":"10:00","pieces":1},\{"at":"10:20","pieces":4},\{"at":"10:30","pieces":2},
     \{"at":"11:30","pieces":1},\{"at":"11:40","pieces":0},\{"at":"12:00","pieces":0}],
-    "departures":[\{"at":"10:30","sold":2,"discarded":0,"wait_seconds":\{"least":600,"most":1800}},
-    \{"at":"11:30","sold":1,"discarded":0,"wait_seconds":\{"least":4200,"most":5400}},
-    \{"at":"11:40","sold":0,"discarded":1,"wait_seconds":\{"least":4800,"most":6000}},
-    \{"at":"12:00","sold":1,"discarded":0,"wait_seconds":\{"least":0,"most":0}}],
+    "departures":[\{"at":"10:30","sold":2,"discarded":0,"missing":0,"wait_seconds":\{"least":600,"most":1800}},
+    \{"at":"11:30","sold":1,"discarded":0,"missing":0,"wait_seconds":\{"least":4200,"most":5400}},
+    \{"at":"11:40","sold":0,"discarded":1,"missing":0,"wait_seconds":\{"least":4800,"most":6000}},
+    \{"at":"12:00","sold":1,"discarded":0,"missing":0,"wait_seconds":\{"least":0,"most":0}}],
     "example_assignment":[
     \{"at":"10:30","fate":"sold","pieces":1,"batch":0,"origin":"logged","wait_seconds":1800},
     \{"at":"10:30","fate":"sold","pieces":1,"batch":1,"origin":"logged","wait_seconds":600},
@@ -205,6 +205,57 @@ test "--json gives the whole history" with scenarios {
     expect lines.join("").replace("2027-01-09T", "").replace(`:00"`, `"`)
       == expected.replace("\n", "")
   })
+}
+
+test "--json labels the missing pieces, and includes them in the discards" with scenarios {
+  rows = [
+    "08:00,karaage,cook,2", "09:00,karaage,cook,2", "09:30,karaage,sale,1", "10:00,karaage,count,0",
+    "10:00,karaage,discard,1",
+  ]
+  expected = """
+    \{"product":"karaage","hold_seconds":7200,"totals":\{"cooked":4,"inferred":0,"sold":1,
+    "discarded":3,"missing":2,"remaining":0,"overdue":0,"suspect":0,"overlap_waste":1},
+    "mean_wait_until_sold_seconds":\{"least":1800,"most":5400},
+    "longest_stay_seconds":\{"least":7200,"most":7200},
+    "batches":[\{"id":0,"origin":"logged","cooked_at":"08:00","pieces":2,"remaining":0},
+    \{"id":1,"origin":"logged","cooked_at":"09:00","pieces":2,"remaining":0}],
+    "stock":[\{"at":"08:00","pieces":2},\{"at":"09:00","pieces":4},\{"at":"09:30","pieces":3},
+    \{"at":"10:00","pieces":0}],"departures":[
+    \{"at":"09:30","sold":1,"discarded":0,"missing":0,"wait_seconds":\{"least":1800,"most":5400}},
+    \{"at":"10:00","sold":0,"discarded":3,"missing":2,"wait_seconds":\{"least":3600,"most":7200}}],
+    "example_assignment":[
+    \{"at":"09:30","fate":"sold","pieces":1,"batch":0,"origin":"logged","wait_seconds":5400},
+    \{"at":"10:00","fate":"discarded","pieces":1,"batch":0,"origin":"logged","wait_seconds":7200},
+    \{"at":"10:00","fate":"missing","pieces":2,"batch":1,"origin":"logged","wait_seconds":3600}],
+    "overdue_windows":[],"empty_spells":[],"overstays":[],
+    "overlaps":[\{"at":"09:00","batch":1,"older_pieces":2,"wasted":1}]}
+    """
+  with_tool(() => {
+    line = run_command("- --hold 2h --json", input: log_of(rows)).stdout
+    expect line.replace("2027-01-09T", "").replace(`:00"`, `"`) == expected.replace("\n", "") + "\n"
+  })
+}
+
+// Checks the whole text of a report, under a holding time of two hours.
+fn expect_report(log: Str, options: Str, report: Str) {
+  expect run_command("- --hold 2h {options}".trim(), input: log)
+    == CommandResult { stdout: "{report}\n" }
+}
+
+test "a count's extra pieces are reported as an inferred batch" with scenarios {
+  log = log_of(["10:00,karaage,sale,1", "10:30,karaage,count,2", "11:00,karaage,sale,3"])
+  report = """
+    karaage (holding time 2h)
+      Pieces: 0 cooked + 4 inferred = 4 sold + 0 discarded + 0 remaining
+      Mean wait until sold: 15m, if the inferred batches were cooked when shown
+      Longest stay: 30m, if the inferred batches were cooked when shown
+      Overdue sales: none, as every sale can have been in time
+      2027-01-09T10:00:00  inferred  an unlogged batch of 1 piece was cooked by this time
+      2027-01-09T10:00:00  empty     for up to 30m, until an inferred batch
+      2027-01-09T10:30:00  inferred  an unlogged batch of 2 pieces was cooked by this time
+      2027-01-09T11:00:00  inferred  an unlogged batch of 1 piece was cooked by this time
+    """
+  with_tool(() => expect_report(log, "", report))
 }
 
 test "a log with no records has nothing to report" with scenarios {
@@ -295,6 +346,7 @@ data Report is Json {
   totals: Totals,
   batches: List<Batch>,
   stock: List<Level>,
+  departures: List<Departure>,
   example_assignment: List<Removal>,
   overdue_windows: List<Window>,
 }
@@ -304,6 +356,7 @@ data Totals {
   inferred: Int,
   sold: Int,
   discarded: Int,
+  missing: Int,
   remaining: Int,
   overdue: Int,
   suspect: Int,
@@ -311,6 +364,7 @@ data Totals {
 
 data Batch { id: Int, origin: Text, cooked_at: Text, pieces: Int, remaining: Int }
 data Level { at: Text, pieces: Int }
+data Departure { at: Text, discarded: Int, missing: Int }
 data Removal { at: Text, fate: Text, pieces: Int, batch: Int, origin: Text, wait_seconds: Int }
 data Window { from: Text, to: Text, overdue: Int, suspect: Int }
 
@@ -340,15 +394,25 @@ fn expect_recorded_pieces(report: Report, records: [Record], hold: SmallHold) {
   for minute in 0..=last_minute {
     cooked = recorded(records, :cook, minute)
     sold = recorded(records, :sale, minute)
-    discarded = recorded(records, :discard, minute) + needed(records, minute).missing
+    discarded = recorded(records, :discard, minute)
+    missing = needed(records, minute).missing
     expect report.added("logged", minute) == cooked
     expect report.removed("sold", minute) == sold
     expect report.removed("discarded", minute) == discarded
+    expect report.removed("missing", minute) == missing
 
-    in_case = cooked + report.added("inferred", minute) - sold - discarded
+    departures = report.departures.filter(departure => minute_of(departure.at) <= minute)
+    expect departures.sum(departure => departure.discarded) == discarded + missing
+    expect departures.sum(departure => departure.missing) == missing
+
+    in_case = cooked + report.added("inferred", minute) - sold - discarded - missing
+    expect in_case == (counted(records, minute) else in_case)
     expect (report.stock.last_where(level => minute_of(level.at) <= minute)?.pieces else 0)
       == in_case
   }
+
+  expect report.stock.map(level => minute_of(level.at))
+    == Set.of(records.map(record => Int(record.at))).keys().sorted()
 
   unlogged = needed(records, last_minute)
   expect report.added("inferred", last_minute) == unlogged.cooked
@@ -357,7 +421,8 @@ fn expect_recorded_pieces(report: Report, records: [Record], hold: SmallHold) {
     cooked: report.added("logged", last_minute),
     inferred: unlogged.cooked,
     sold: report.removed("sold", last_minute),
-    discarded: report.removed("discarded", last_minute),
+    discarded: report.removed("discarded", last_minute) + unlogged.missing,
+    missing: unlogged.missing,
     remaining: report.batches.sum(batch => batch.remaining),
     overdue,
     suspect: report.overdue_windows.sum(window => window.overdue + window.suspect) - overdue,
@@ -399,7 +464,7 @@ fn number_after(words: Str, line: Str) -> Int {
   rest.cut(' ').0.replace(",", "").to_int() else panic("no number follows {words} in {line}")
 }
 
-test "the text has the JSON's totals, inferred batches and overdue sales" (
+test "the text has the JSON's totals, unlogged pieces and overdue sales" (
   rows: Rows,
   hold: SmallHold,
   lookback: SmallHold,
@@ -410,11 +475,13 @@ test "the text has the JSON's totals, inferred batches and overdue sales" (
     for index, report in reports(rows, options) {
       section = text.split_text("\n\n").get(index) else panic("{report.product} is left out")
       lines = section.lines().map(line => line.trim())
-      Totals { cooked, inferred, sold, discarded, remaining, overdue, suspect } = report.totals
+      Totals { cooked, inferred, sold, discarded, missing, remaining, overdue, suspect } =
+        report.totals
+      note = if missing > 0 { " ({missing} missing)" } else { "" }
       expect lines[0] == "{report.product} (holding time {hold}m)"
       expect lines[1]
         == "Pieces: {cooked} cooked + {inferred} inferred"
-          + " = {sold} sold + {discarded} discarded + {remaining} remaining"
+          + " = {sold} sold + {discarded} discarded{note} + {remaining} remaining"
 
       expect lines
           .filter(line => line.contains("  inferred  "))
@@ -422,8 +489,20 @@ test "the text has the JSON's totals, inferred batches and overdue sales" (
         == report.batches
           .filter(batch => batch.origin == "inferred")
           .map(batch => (batch.cooked_at, batch.pieces))
+      expect lines
+          .filter(line => line.contains("  missing  "))
+          .map(line => ("{line.cut(' ').0}", number_after("missing   ", line)))
+        == report.departures
+          .filter(departure => departure.missing > 0)
+          .map(departure => (departure.at, departure.missing))
       for line in lines.filter(line => line.starts_with("Mean") or line.starts_with("Longest")) {
-        expect line.ends_with("if the inferred batches were cooked when shown") == (inferred > 0)
+        var caveats = List<Str>()
+        if inferred > 0 { caveats.push("the inferred batches were cooked when shown") }
+        if missing > 0 and line.starts_with("Longest") {
+          caveats.push("the missing pieces left when shown")
+        }
+
+        expect (line.cut_text(", if ").1 else "") == caveats.join(" and ")
       }
 
       headline = lines.first_where(line => line.starts_with("Overdue")) else panic("no headline")

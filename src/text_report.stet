@@ -47,7 +47,9 @@ fn summary(history: History) -> Text {
   var text = "{name} (holding time {format_length(history.stock.hold)})\n"
   spec start = text.size
   text.add("  Pieces: {total.cooked} cooked + {total.inferred} inferred")
-  text.add(" = {total.sold} sold + {total.discarded} discarded + {total.remaining()} remaining\n")
+  missing = if total.missing > 0 { " ({total.missing} missing)" } else { "" }
+  text.add(" = {total.sold} sold + {total.discarded} discarded{missing}")
+  text.add(" + {total.remaining()} remaining\n")
   spec opening = text
   prove appears_at(opening, pieces_line(total), start)
   caveat = if total.inferred > 0 { ", if the inferred batches were cooked when shown" } else { "" }
@@ -56,7 +58,14 @@ fn summary(history: History) -> Text {
   }
 
   if history.waits.longest_stay is some(stay) {
-    text.add("  Longest stay: {range(stay)}{caveat}\n")
+    text.add("  Longest stay: {range(stay)}{caveat}")
+    if total.missing > 0 {
+      text.add(
+        "{if caveat.is_empty() { ", if" } else { " and" }} the missing pieces left when shown"
+      )
+    }
+
+    text.add("\n")
   }
 
   text.add("  Overdue sales: {overdue_summary(history)}\n")
@@ -91,12 +100,21 @@ fn findings(history: History, zone: Zone) -> List<Finding> {
     found.push(Finding { at: step.at, label: "inferred", detail })
   }
 
+  for step in history.stock.steps {
+    if step.change.missing > 0 { found.push(missing_finding(step)) }
+  }
+
   for window in history.overdue_windows { found.push(overdue_finding(window, zone)) }
   for spell in history.empty_spells { found.push(empty_finding(spell)) }
   for overstay in history.overstays { found.push(overstay_finding(overstay)) }
   for overlap in history.overlaps { found.push(overlap_finding(overlap)) }
 
   found
+}
+
+fn missing_finding(step: Step) -> Finding {
+  detail = "{pieces(step.change.missing)} left the case unlogged by this time"
+  Finding { at: step.at, label: "missing", detail }
 }
 
 fn empty_finding(spell: EmptySpell) -> Finding {
@@ -149,8 +167,9 @@ fn pieces(count: Int) -> Text { count.with_noun("piece", "pieces") }
 
 spec fn pieces_line(total: Counts) -> [u8] {
   remaining = total.cooked + total.inferred - total.sold - total.discarded
+  missing = if total.missing == 0 { "" } else { " ({total.missing} missing)" }
   "  Pieces: {total.cooked} cooked + {total.inferred} inferred"
-    + " = {total.sold} sold + {total.discarded} discarded + {remaining} remaining\n"
+    + " = {total.sold} sold + {total.discarded} discarded{missing} + {remaining} remaining\n"
 }
 
 spec fn inferred_line(at: Time, detail: [u8], zone: Zone) -> [u8] {

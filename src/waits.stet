@@ -1,5 +1,6 @@
 // Bounds how long pieces waited, over every assignment. Some assignment reaches each bound. These
-// take each inferred batch to have been cooked at the time that the stock gives it.
+// take each inferred batch to have been cooked at the time that the stock gives it, and each
+// missing piece to have been discarded at the count that shows it.
 part proofs/waits, proofs/mean_wait
 
 import ./assignment { Assignment, Policy, assign }
@@ -12,7 +13,7 @@ import ./story {
 pub data Bounds { least: Seconds, most: Seconds } where least <= most
 
 // How long any one of the pieces that left the case at this time had waited.
-pub data Departure { at: Time, sold: Int, discarded: Int, wait: Bounds }
+pub data Departure { at: Time, sold: Int, discarded: Int, missing: Int, wait: Bounds }
 
 pub data Waits {
   departures: List<Departure>,
@@ -53,6 +54,7 @@ fn bound_departures(stock: Stock) -> List<Departure> {
       at: step.at,
       sold: step.change.sold,
       discarded: step.change.discarded,
+      missing: step.change.missing,
       wait: Bounds { least: step.at - newest, most: step.at - oldest },
     })
   }
