@@ -31,10 +31,10 @@ test "every policy finds a piece for every removal" (
 }
 
 test "no story has fewer overdue sales" (seed: u64, hold: SmallHold) {
-  records = model.tiny_log(seed)
+  records = each(model.logs(seed))
   rebuilt = stock.rebuild(records, hold)
   overdue = waits(assign(rebuilt, :fewest_overdue))
     .sum(((fate, wait, pieces)) => if fate == :sold and wait > hold { pieces } else { 0 })
-  stories = model.stories(records, model.inferred_times(rebuilt))
+  stories = model.stories_as_shown(records, rebuilt)
   expect overdue == model.least(stories, story => story.count(piece => piece.is_overdue(hold)))
 }

@@ -14,6 +14,18 @@ fn windows(
     .map(window => (Int(window.from), Int(window.to), window.overdue(), window.suspect()))
 }
 
+// A log with counts, an inferred batch and sales that look overdue.
+fn doubtful_counted_log(seed: u64, hold: SmallHold) -> List<Record> {
+  var rng = random.new(seed)
+  loop {
+    records = model.counted_log(u64(rng.below(1 << 40)))
+    rebuilt = stock.rebuild(records, hold)
+    if rebuilt.total().inferred > 0 and find(rebuilt, 0).sum(window => window.sold) > 1 {
+      return records
+    }
+  }
+}
+
 // A tiny log in which an inferred batch might excuse a sale. Few are like that by chance.
 fn doubtful_log(seed: u64, hold: SmallHold) -> List<Record> {
   var rng = random.new(seed)
@@ -116,7 +128,7 @@ test "every story within the lookback has the sales that are asserted, by window
     found = find(rebuilt, lookback)
     if found.is_empty() { continue }
     earliest = model.inferred_times(rebuilt).map(shown => shown - lookback)
-    stories = model.stories_no_earlier_than(records, earliest)
+    stories = model.stories_within(records, rebuilt, lookback)
     for window in found {
       least = model.least(stories, story => {
         story.count(piece => piece.is_overdue(hold) and window.from <= piece.left_at <= window.to)
@@ -171,19 +183,19 @@ test "the overdue total is the least of any story, and the rest as shown are sus
   seed: u64,
   hold: SmallHold,
 ) {
-  for records in [model.tiny_log(seed), doubtful_log(seed, hold)] {
+  for records in model.logs(seed) + [doubtful_log(seed, hold), doubtful_counted_log(seed, hold)] {
     history = History("wings", records, hold, model.last_time, unlimited_lookback)
-    as_shown = model.stories(records, model.inferred_times(history.stock))
+    as_shown = model.stories_as_shown(records, history.stock)
     expect history.overdue == fewest_overdue(model.stories_with_any_timing(records), hold)
     expect history.overdue + history.suspect() == fewest_overdue(as_shown, hold)
   }
 }
 
 test "with a lookback, it's the least of any story within it" (seed: u64, hold: SmallHold) {
-  records = doubtful_log(seed, hold)
+  records = each(doubtful_log(seed, hold), doubtful_counted_log(seed, hold))
   for lookback in 0..=model.last_time {
     history = History("wings", records, hold, model.last_time, lookback)
-    earliest = model.inferred_times(history.stock).map(shown => shown - lookback)
-    expect history.overdue == fewest_overdue(model.stories_no_earlier_than(records, earliest), hold)
+    stories = model.stories_within(records, history.stock, lookback)
+    expect history.overdue == fewest_overdue(stories, hold)
   }
 }

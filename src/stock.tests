@@ -1,3 +1,4 @@
+import ./model
 import ./samples {
   Sample, SmallHold, cook, count, counted, discard, needed, recorded, records_of, sale,
 }
@@ -65,6 +66,15 @@ test "the stock agrees with the records, and the fewest pieces are inferred or m
   }
 
   expect stock.total().inferred == needed(records, 16).cooked
+}
+
+test "no story gets by with fewer unlogged or missing pieces" (seed: u64, hold: SmallHold) {
+  records = model.counted_log(seed)
+  total = rebuild(records, hold).total()
+  for story in model.stories_with_any_timing(records) {
+    expect story.size == total.added()
+    expect story.count(piece => piece.ending == :missing) == total.missing
+  }
 }
 
 test "the order of the records doesn't matter" (samples: List<Sample>, hold: SmallHold) {

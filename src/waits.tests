@@ -25,10 +25,10 @@ fn bounds_of(values: [Int]) -> Bounds? {
 }
 
 test "the bounds are the extremes of every story" (seed: u64, hold: SmallHold) {
-  records = model.tiny_log(seed)
+  records = each(model.logs(seed))
   rebuilt = stock.rebuild(records, hold)
   waits = bound(rebuilt, model.last_time)
-  stories = model.stories(records, model.inferred_times(rebuilt))
+  stories = model.stories_as_shown(records, rebuilt)
 
   expect waits.longest_stay
     == bounds_of(stories.filter_map(story => story.map(piece => piece.wait()).max()))
