@@ -258,6 +258,26 @@ test "a count's extra pieces are reported as an inferred batch" with scenarios {
   with_tool(() => expect_report(log, "", report))
 }
 
+test "a sale before a count is overdue, whatever is inferred after it" with scenarios {
+  log = log_of([
+    "08:00,karaage,cook,2", "11:00,karaage,sale,2", "12:00,karaage,count,0",
+    "15:00,karaage,discard,2",
+  ])
+  report = """
+    karaage (holding time 2h)
+      Pieces: 2 cooked + 2 inferred = 2 sold + 2 discarded + 0 remaining
+      Mean wait until sold: 3h, if the inferred batches were cooked when shown
+      Longest stay: 3h, if the inferred batches were cooked when shown
+      Overdue sales: at least 2
+      Waste from overlaps: an estimated 0 of 2 discarded
+      2027-01-09T10:00:00  too old   for 1h, something was past the holding time (peak: at least 2 pieces)
+      2027-01-09T11:00:00  overdue   2 sold, with 0 fresh to sell: at least 2 overdue
+      2027-01-09T11:00:00  empty     for up to 4h, until an inferred batch
+      2027-01-09T15:00:00  inferred  an unlogged batch of 2 pieces was cooked by this time
+    """
+  with_tool(() => expect_report(log, each("", "--lookback 24h"), report))
+}
+
 test "a log with no records has nothing to report" with scenarios {
   with_tool(() => { expect run_command("-", input: header) == CommandResult {} })
 }

@@ -27,6 +27,7 @@ pub data Window {
   cooked: Int,          // The pieces logged in time to be fresh for any of those sales.
   inferred: Int,        // The pieces inferred in time for them.
   inferred_later: Int,  // The pieces inferred after `to` that may really have been cooked by then.
+  by_count: Int = 0,    // The sales that were overdue by its last count, whatever came after that.
 }
 
 // The overdue sales if each inferred batch was cooked at the time that the stock gives it.
@@ -36,7 +37,7 @@ pub fn Window.shortfall(self) -> Int { @sold - @cooked - @inferred }
 pub fn Window.overdue(self) -> Int {
   claim result == @asserted()
 
-  max(@shortfall() - @inferred_later, 0)
+  max(@shortfall() - @inferred_later, max(@by_count, 0))
 }
 
 // The rest of the shortfall, which an inferred batch might explain.
@@ -61,6 +62,23 @@ fn count_window(stock: Stock, from: Time, to: Time, lookback: Seconds) -> Window
   claim result.from == from and result.to == to
   claim is_counted(result, stock, lookback)
 
+  var window = count_span(stock, from, to, lookback)
+
+  // What's inferred after a count excuses no sale up to it, so those sales are also counted alone.
+  if stock.next_count(from) is none { return window }
+  for step in stock.steps[stock.steps.partition_point(step => step.at < from)..] {
+    if not (stock.next_count(step.at) is some(count) and count < to) { break }
+    window.by_count = max(window.by_count, count_span(stock, from, step.at, lookback).overdue())
+  }
+
+  window
+}
+
+fn count_span(stock: Stock, from: Time, to: Time, lookback: Seconds) -> Window {
+  require from <= to
+  claim result.from == from and result.to == to
+  claim is_counted(result, stock, lookback)
+
   through = stock.before(to + 1)
   too_old = stock.before(from - stock.hold)
   Window {
@@ -69,7 +87,7 @@ fn count_window(stock: Stock, from: Time, to: Time, lookback: Seconds) -> Window
     sold: through.sold - stock.before(from).sold,
     cooked: through.cooked - too_old.cooked,
     inferred: through.inferred - too_old.inferred,
-    inferred_later: stock.before(to + 1 + lookback).inferred - through.inferred,
+    inferred_later: stock.before(reach(stock, to, lookback) + 1).inferred - through.inferred,
   }
 }
 

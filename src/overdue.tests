@@ -36,6 +36,10 @@ fn doubtful_log(seed: u64, hold: SmallHold) -> List<Record> {
   }
 }
 
+fn logs(seed: u64, hold: SmallHold) -> List<List<Record>> {
+  model.logs(seed) + [doubtful_log(seed, hold), doubtful_counted_log(seed, hold)]
+}
+
 test "a sale at the holding time is in time, and one just after it is overdue" {
   expect windows([cook(0, 2), sale(60, 1), sale(61, 1)]) == [(61, 61, 1, 0)]
 }
@@ -75,6 +79,19 @@ test "a batch that's inferred later makes a sale only suspect, within the lookba
   expect windows(records, 399) == [(100, 100, 2, 0)]
 }
 
+test "a batch that's inferred after a count excuses no sale up to it" {
+  records = [cook(0, 3), sale(100, 2), discard(500, 5)]
+  expect windows(records + [count(99, 3)]) == [(100, 100, 0, 2)]
+  expect windows(records + [count(each(100, 499), 1)]) == [(100, 100, 2, 0)]
+
+  // That goes for a count inside the window too.
+  expect windows(records + [count(each(100, 109), 1), sale(110, 1)]) == [(100, 110, 2, 1)]
+}
+
+test "a count's extra pieces may have been there for the sales before it" {
+  expect windows([cook(0, 2), sale(100, 2), count(500, 1)]) == [(100, 100, 1, 1)]
+}
+
 test "shortages that join an earlier batch don't make a sale overdue" {
   // All six are shown at 0, but five may have been cooked at 50. Either way, they were gone by
   // then.
@@ -101,7 +118,7 @@ test "a window asserts just what every story has, whenever its unlogged pieces w
   seed: u64,
   hold: SmallHold,
 ) {
-  records = each(model.tiny_log(seed), doubtful_log(seed, hold))
+  records = each(logs(seed, hold))
   found = find(stock.rebuild(records, hold), unlimited_lookback)
   if found.is_empty() { return }
   stories = model.stories_with_any_timing(records)
@@ -122,7 +139,7 @@ test "every story within the lookback has the sales that are asserted, by window
   seed: u64,
   hold: SmallHold,
 ) {
-  records = each(model.tiny_log(seed), doubtful_log(seed, hold))
+  records = each(logs(seed, hold))
   rebuilt = stock.rebuild(records, hold)
   for lookback in 0..=model.last_time {
     found = find(rebuilt, lookback)
@@ -183,7 +200,7 @@ test "the overdue total is the least of any story, and the rest as shown are sus
   seed: u64,
   hold: SmallHold,
 ) {
-  for records in model.logs(seed) + [doubtful_log(seed, hold), doubtful_counted_log(seed, hold)] {
+  for records in logs(seed, hold) {
     history = History("wings", records, hold, model.last_time, unlimited_lookback)
     as_shown = model.stories_as_shown(records, history.stock)
     expect history.overdue == fewest_overdue(model.stories_with_any_timing(records), hold)
