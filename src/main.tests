@@ -278,6 +278,27 @@ test "a sale before a count is overdue, whatever is inferred after it" with scen
   with_tool(() => expect_report(log, each("", "--lookback 24h"), report))
 }
 
+test "missing pieces are shown at their counts, but may have left earlier" with scenarios {
+  log = log_of([
+    "08:00,karaage,cook,6", "08:30,karaage,sale,2", "11:00,karaage,count,3",
+    "12:00,karaage,count,0", "13:00,karaage,cook,2", "13:30,karaage,count,1",
+    "13:30,karaage,sale,1", "13:30,karaage,count,1",
+  ])
+  report = """
+    karaage (holding time 2h)
+      Pieces: 8 cooked + 0 inferred = 3 sold + 4 discarded (4 missing) + 1 remaining
+      Mean wait until sold: 30m
+      Longest stay: 4h, if the missing pieces left when shown
+      Overdue sales: none, as every sale can have been in time
+      Waste from overlaps: an estimated 0 of 4 discarded
+      2027-01-09T10:00:00  too old   for 1h, something was past the holding time (peak: at least 3 pieces)
+      2027-01-09T11:00:00  missing   1 piece left the case unlogged by this time
+      2027-01-09T12:00:00  missing   3 pieces left the case unlogged by this time
+      2027-01-09T12:00:00  empty     for 1h
+    """
+  with_tool(() => expect_report(log, "", report))
+}
+
 test "a log with no records has nothing to report" with scenarios {
   with_tool(() => { expect run_command("-", input: header) == CommandResult {} })
 }

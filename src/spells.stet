@@ -31,7 +31,8 @@ pub fn empty_spells(stock: Stock, end: Time) -> List<EmptySpell> {
 // were taken out. At the worst moment, at least `pieces` were.
 pub data Overstay { from: Time, to: Time, pieces: Int }
 
-// A piece is certainly too old when more had gone in before the holding time than has come out.
+// A piece is certainly too old when more had gone in before the holding time than can have come
+// out.
 pub fn overstays(stock: Stock, end: Time) -> List<Overstay> {
   proved require stock.ends_by(end)
   claim every story: List<Lot> {
@@ -40,6 +41,7 @@ pub fn overstays(stock: Stock, end: Time) -> List<Overstay> {
     }
   }
 
+  early = missing_early(stock)
   var periods = List<Overstay>()
   for index, step in stock.steps {
     // The stock's counts alone show each period, and `every_story_has` takes it from there.
@@ -47,7 +49,7 @@ pub fn overstays(stock: Stock, end: Time) -> List<Overstay> {
 
     // Nothing comes out between steps, so the count is highest just before the next one.
     to = if stock.steps.get(index + 1) is some(next) { next.at } else { end }
-    removed = stock.totals[index + 1].removed()
+    removed = stock.totals[index + 1].removed() + early[index]
     pieces = stock.before(to - stock.hold).added() - removed
     if pieces <= 0 or to == step.at { continue }
 
@@ -71,6 +73,20 @@ pub fn overstays(stock: Stock, end: Time) -> List<Overstay> {
 
   proof every_story_has(periods, stock, end)
   periods
+}
+
+// For each step, the most pieces that can have left by the next one, though a later count shows
+// them as missing. They left after the count before, and only once the case could spare them.
+fn missing_early(stock: Stock) -> List<Int> {
+  var early = List.filled(stock.steps.size, 0)
+  var pieces = 0
+  for index, step in reverse stock.steps {
+    pieces = min(pieces, stock.level_after(index))
+    early[index] = pieces
+    if step.count is not none { pieces = step.change.missing }
+  }
+
+  early
 }
 
 // Something in the story is too old all through the period, and at some time `pieces` are.

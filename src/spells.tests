@@ -1,5 +1,5 @@
 import ./model
-import ./samples { Sample, SmallHold, cook, discard, records_of, sale }
+import ./samples { Sample, SmallHold, cook, count, discard, records_of, sale }
 
 test "an empty spell lasts until a batch goes in, or the log ends" {
   rebuilt = stock.rebuild([cook(0, 1), sale(10, 1), cook(30, 1), discard(40, 1), sale(50, 1)], 60)
@@ -35,8 +35,21 @@ test "a piece that's thrown out at its holding time didn't stay too long" {
   expect overstays(stock.rebuild([cook(0, 1), discard(60, 1)], 60), 200) == []
 }
 
+test "a missing piece may have left at any time since the count before" {
+  expect overstays(stock.rebuild([cook(0, 2), count(200, 0)], 60), 200) == []
+  expect overstays(stock.rebuild([cook(0, 3), count(90, 3), count(200, 1)], 60), 200)
+    == [Overstay { from: 60, to: 200, pieces: 3 }]
+  expect overstays(stock.rebuild([cook(0, 3), count(90, 3), count(200, 0)], 60), 200)
+    == [Overstay { from: 60, to: 90, pieces: 3 }]
+}
+
+test "a piece can't have gone missing while a later sale needed it" {
+  records = [cook(0, 3), sale(100, 2), cook(110, 5), count(120, 1)]
+  expect overstays(stock.rebuild(records, 60), 120) == [Overstay { from: 60, to: 100, pieces: 2 }]
+}
+
 test "an overstay is reported just when every story has one" (seed: u64, hold: SmallHold) {
-  records = model.tiny_log(seed)
+  records = each(model.logs(seed))
   periods = overstays(stock.rebuild(records, hold), model.last_time)
   stories = model.stories_with_any_timing(records)
   too_old = List.filled_by(model.last_time + 1, time => {
