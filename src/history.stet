@@ -1,11 +1,12 @@
 // Gathers all that's worked out about one product.
 import ./assignment { Assignment, assign }
+import ./daily { Routine }
 import ./overdue { bears_out, is_counted, overdue_in }
 import ./overlap { Overlap }
 import ./spells { EmptySpell, Overstay, has_overstay }
 import ./stock {
   Record, Seconds, Stock, Time, agrees, flow_before, rebuild, recorded_in_all, recorded_before,
-  Event, Flow,
+  Emptying, Event, Flow,
 }
 import ./story { Lot, is_as_shown, is_possible, is_within }
 import ./waits { Waits }
@@ -55,12 +56,13 @@ pub fn History.new(
   hold: Seconds,
   end: Time,
   lookback: Seconds,
+  routine: Routine = Routine {},
 ) -> History {
   proved require every record in records { record.at <= end }
   claim result.product == product and result.records == records and result.stock.hold == hold
   claim result.end == end and result.lookback == lookback
 
-  stock = rebuild(records, hold)
+  stock = rebuild(records, hold, routine.emptied.map(at => Emptying { at, end }))
   assignment = assign(stock, :fewest_overdue)
   History {
     product,

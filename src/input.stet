@@ -57,13 +57,9 @@ fn Log.add(edit self, product: Str, record: Record, zone: Zone) {
 
 // A tie goes to the larger offset, so that the order of the rows doesn't matter.
 fn Log.extend_to(edit self, at: Time, zone: Zone) {
-  if @end is some(end) and (at, minutes_east(zone)) <= (end, minutes_east(@zone)) { return }
+  if @end is some(end) and (at, zone.minutes_east()) <= (end, @zone.minutes_east()) { return }
   @end = at
   @zone = zone
-}
-
-fn minutes_east(zone: Zone) -> Int {
-  if zone is :offset(minutes) { minutes } else { 0 }
 }
 
 // Reads each product's holding time.

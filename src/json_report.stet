@@ -141,10 +141,15 @@ fn batches(assignment: Assignment, zone: Zone) -> List<Batch> {
 }
 
 fn levels(stock: Stock, zone: Zone) -> List<Level> {
-  List.filled_by(stock.steps.size, index => Level {
-    at: zone.format(stock.steps[index].at),
-    pieces: stock.level_after(index),
-  })
+  var shown = List<Level>()
+  shown.reserve(stock.steps.size)
+  for index, step in stock.steps {
+    if step.has_record or step.change.missing > 0 {
+      shown.push(Level { at: zone.format(step.at), pieces: stock.level_after(index) })
+    }
+  }
+
+  shown
 }
 
 fn removals(assignment: Assignment, zone: Zone) -> List<Removal> {

@@ -2,6 +2,7 @@
 import cli
 import io
 import system
+import ./daily { Routine }
 import ./history { History }
 import ./input { BadInput, Log }
 import ./json_report
@@ -16,16 +17,19 @@ type Lookback = Duration
 type Hold = Duration
   where (times.whole_seconds(it) else 0) > 0, "must be whole seconds, and more than 0"
 
+type Emptied = Text where daily.parse_time(it) is not none, "must be HH:MM, from 00:00 to 23:59"
+
 // Rebuilds the shelf history of hot counter food from cooking, sale and disposal records.
 data Options {
   log: cli.FileOrDash,  // a CSV file with the columns time, product, event and quantity
   holds: cli.File?,     // a CSV file with the columns product and hold
   hold: Hold?,          // the holding time of any product that --holds doesn't list, such as 2h
   lookback: Lookback?,  // how much earlier an inferred batch may have been cooked (default: any)
+  emptied: Emptied?,    // when the case is emptied each day, such as 23:00
   json: Bool,           // print each product's whole history, as one line of JSON
 }
 
-Options is cli.Cli { log as "LOG" }
+Options is cli.Cli { log as "LOG", emptied as "--emptied HH:MM" }
 
 data Failure { exit_code: u8, message: Text }
 
@@ -63,10 +67,11 @@ fn run(options: Options) {
   log = read_csv(options.log.path(), log_name, input.read_log)
   holds = holding_times(log, options)
   lookback = lookback_of(options)
+  routine = routine_of(options, log.zone)
   io.with_stdout(add => {
     for index, product in log.products.keys().sorted() {
       end = log.end else panic("a log with a product has a latest record")
-      history = History(product, log.products[product], holds[product], end, lookback)
+      history = History(product, log.products[product], holds[product], end, lookback, routine)
       if options.json {
         add(json_report.render(history, log.zone))
       } else {
@@ -99,6 +104,14 @@ fn holding_times(log: Log, options: Options) -> Map<Text, Seconds> {
 
 fn lookback_of(options: Options) -> Seconds {
   options.lookback.map(option => seconds(option)) else overdue.unlimited_lookback
+}
+
+fn routine_of(options: Options, zone: Zone) -> Routine {
+  Routine {
+    emptied: options.emptied.map(text => {
+      zone.to_utc(daily.parse_time(text) else panic("the option's type checked this"))
+    }),
+  }
 }
 
 fn seconds(option: Duration) -> Seconds {

@@ -3,7 +3,7 @@ import json { Json }
 import random
 import server/scenarios { CommandResult, run_command, start_command, write_file }
 import ./overdue { fewest, unlimited_lookback }
-import ./samples { Sample, SmallHold, counted, needed, recorded, records_of }
+import ./samples { Sample, SmallHold, count, counted, needed, recorded, records_of }
 import ./stock { Record }
 
 const header = "time,product,event,quantity\n"
@@ -299,6 +299,17 @@ test "missing pieces are shown at their counts, but may have left earlier" with 
   with_tool(() => expect_report(log, "", report))
 }
 
+test "emptying is in the report's zone, and goes on until the log ends" with scenarios {
+  with_tool(() => {
+    rows = ["13:00Z,wings,cook,2", "23:00+09:00,rolls,count,1", "23:00+09:00,pies,cook,3"]
+    expect lines_with("left the case", rows, "--emptied 23:00") == [
+      "2027-01-09T23:00:00+09:00  missing   3 pieces left the case unlogged by this time",
+      "2027-01-09T23:00:00+09:00  missing   2 pieces left the case unlogged by this time",
+    ]
+    expect lines_with("left the case", rows, "--emptied {each("23:01", "14:00")}") == []
+  })
+}
+
 test "a log with no records has nothing to report" with scenarios {
   with_tool(() => { expect run_command("-", input: header) == CommandResult {} })
 }
@@ -324,11 +335,18 @@ test "bad input is refused before anything is printed" with scenarios {
   })
 }
 
+test "a daily time in any other form is a wrong option" with scenarios {
+  with_tool(() => {
+    run = run_command("log.csv --hold 1h --emptied {each("24:00", "9:00", "23:00:00")}")
+    expect (run.exit_code, run.stdout) == (2, "") and run.stderr.contains("HH:MM")
+  })
+}
+
 test "--help explains each option" with scenarios {
   with_tool(() => {
     help = run_command("--help").stdout
     options = help.lines().filter(line => line.starts_with("  --"))
-    expect options.size == 4 and options.all(line => line.words().count() > 5)
+    expect options.size == 5 and options.all(line => line.words().count() > 5)
   })
 }
 
@@ -578,5 +596,66 @@ test "the unlogged pieces that are said to be cooked by a time are those that th
       expect stated > 0 and earlier + stated == needed(records, minute).cooked
       earlier += batch
     }
+  })
+}
+
+// Logs of several days, in which a sample's time is in steps of six hours.
+
+type Quarter = Int where 0 <= it <= 3
+type ZoneIndex = Int where 0 <= it <= 2
+
+fn time_of_day(quarter: Int) -> Text { "{(6 * quarter).zero_pad(2)}:00" }
+
+fn log_of_days(records: [Record], zone: ZoneIndex) -> Text {
+  suffix = ["", "+09:00", "-03:30"][zone]
+  rows = records.map(record => {
+    time = "2027-01-1{record.at / 4}T{time_of_day(record.at % 4)}{suffix}"
+    "{time},wings,{record.event.name},{record.pieces}\n"
+  })
+
+  // Another product ends the log.
+  header + rows.join("") + "2027-01-14T00:00{suffix},rolls,cook,0\n"
+}
+
+const last_quarter = 16
+
+// The JSON before `stock`, its entries, and the JSON after it, for the product that's printed last.
+fn around_stock(output: Str) -> (Text, List<Level>, Text) {
+  line = output.lines().last() else panic("nothing was printed")
+  (
+    line.cut_text(`"stock":`).0,
+    json.decode<Report>(line).stock,
+    line.cut_text(`"departures":`).1 else "",
+  )
+}
+
+test "--emptied is a count of 0 each day, which only shows if it finds something" (
+  samples: List<Sample>,
+  hold: SmallHold,
+  quarter: Quarter,
+  zone: ZoneIndex,
+) with scenarios {
+  records = records_of(samples)
+  first = records.map(record => record.at).min() else return
+  var with_counts = copy records, hidden = List<Text>()
+  for at in first..=last_quarter {
+    if at % 4 != quarter or counted(records, at) is not none { continue }
+    with_counts.push(count(at, 0))
+    finds_nothing = needed(with_counts, at).missing == needed(with_counts, at - 1).missing
+    if finds_nothing and records.all(record => record.at != at) {
+      hidden.push("2027-01-1{at / 4}T{time_of_day(quarter)}")
+    }
+  }
+
+  with_tool(() => {
+    write_file("log.csv", log_of_days(records, zone))
+    write_file("counts.csv", log_of_days(with_counts, zone))
+    emptied = "log.csv --hold {3 * hold}h --emptied {time_of_day(quarter)}"
+    explicit = "counts.csv --hold {3 * hold}h"
+    expect run_command(emptied) == CommandResult { stdout: run_command(explicit).stdout }
+
+    (before, levels, after) = around_stock(run_command("{explicit} --json").stdout)
+    shown = levels.filter(level => not hidden.any(time => level.at.starts_with(time)))
+    expect around_stock(run_command("{emptied} --json").stdout) == (before, shown, after)
   })
 }

@@ -2,6 +2,8 @@
 // Everything here is counted, so none of it depends on which piece was sold.
 part proofs/stock
 
+import ./daily { TimeOfDay }
+
 pub type Time = Int where -(1 << 40) <= it <= 1 << 40  // Seconds since 1970. Any date fits.
 pub type Seconds = Int where 0 <= it <= 1 << 44        // Any Duration fits.
 pub type Pieces = Int where it >= 0
@@ -55,7 +57,15 @@ fn Record.counts(self) -> Counts {
 
 // All that happened in one second. Pieces go into the case before any are taken out, and it's
 // counted last.
-pub data Step { at: Time, change: Counts = Counts {}, count: Pieces? = none }
+pub data Step {
+  at: Time,
+  change: Counts = Counts {},
+  count: Pieces? = none,
+  has_record: Bool = true,  // If not, the case was only emptied.
+}
+
+// The case is emptied at a time each day, through `end`.
+pub data Emptying { at: TimeOfDay, end: Time }
 
 fn Step.add(edit self, record: Record) {
   @change = @change.plus(record.counts())
@@ -137,13 +147,16 @@ pub spec fn shortage(steps: [Step], time: Int) -> Int {
 
 // The records may be in any order. All their pieces together have to fit in an Int, and the counts
 // in any one second have to be equal.
-pub fn rebuild(records: [Record], hold: Seconds) -> Stock {
+pub fn rebuild(records: [Record], hold: Seconds, emptying: Emptying? = none) -> Stock {
   // No record is lost or moved, and no inferred piece passes for a logged one.
   claim every time: Int { agrees(result.steps, records, time) }
   claim result.hold == hold
-  claim every step in result.steps { records.any(record => record.at == step.at) }
+  claim every step in result.steps {
+    records.any(record => record.at == step.at) or emptying is some(rule) and step.at <= rule.end
+  }
 
   var steps = logged_steps(records)
+  if emptying is some(rule) { steps = with_emptyings(steps, rule) }
   reconcile(edit steps, hold)
   totals = running_totals(steps)
   counted_at = steps.filter(step => step.count is not none).map(step => step.at)
@@ -195,6 +208,25 @@ fn merge_into_steps(sorted: [Record]) -> List<Step> {
     }
 
     steps[steps.size - 1].add(record)
+  }
+
+  steps
+}
+
+// Adds a count of 0 for each emptying, unless that second has a count already. Once the case is
+// emptied it stays empty until the next record, so any more emptyings before that are left out.
+fn with_emptyings(logged: [Step], emptying: Emptying) -> List<Step> {
+  var steps = List<Step>()
+  for index, step in logged {
+    if step.count is none and daily.next(emptying.at, step.at) == step.at {
+      steps.push(Step { ..step, count: 0 })
+      continue
+    }
+
+    steps.push(step)
+    at = daily.next(emptying.at, step.at + 1)
+    is_due = if logged.get(index + 1) is some(next) { at < next.at } else { true }
+    if is_due and at <= emptying.end { steps.push(Step { at, count: 0, has_record: false }) }
   }
 
   steps

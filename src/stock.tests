@@ -49,6 +49,15 @@ test "what a count doesn't find is missing, and counts as discarded" {
     == Counts { cooked: 6, discarded: 3, missing: 2 }
 }
 
+test "emptyings are left out while the case stays empty, but not after the product's own count" {
+  day = daily.day
+  records = [cook(50, 2), count(day + 50, 1), cook(9 * day, 3)]
+  steps = rebuild(records, 60, Emptying { at: 50, end: 9 * day + each(50, day) }).steps
+  expect steps.map(step => (Int(step.at), Int(step.change.missing)))
+    == [(50, 2), (day + 50, 0), (2 * day + 50, 1), (9 * day, 0), (9 * day + 50, 3)]
+  expect rebuild(records, 60, Emptying { at: 50, end: 9 * day + 49 }).total().remaining() == 3
+}
+
 test "the stock agrees with the records, and the fewest pieces are inferred or missing" (
   samples: List<Sample>,
   hold: SmallHold,

@@ -1,5 +1,6 @@
 // Reads and writes times and lengths of time. A report writes times the way that its log did.
 import time
+import ./daily { TimeOfDay }
 import ./stock { Seconds, Time }
 
 // A log's times are either all wall-clock times or all have an offset from UTC, in minutes.
@@ -20,6 +21,14 @@ pub fn parse(text: Str) -> (Time, Zone)? {
 
 const zone_marks = ascii_set("Zz+-")
 const date_size = "2027-01-09".size
+
+pub fn Zone.minutes_east(self) -> Int {
+  if self is :offset(minutes) { minutes } else { 0 }
+}
+
+pub fn Zone.to_utc(self, local: TimeOfDay) -> TimeOfDay {
+  (local - 60 * @minutes_east()).floor_mod(daily.day)
+}
 
 pub fn Zone.format(self, at: Time) -> Text {
   stamp = time.Timestamp.of(Moment.from_seconds(at))
