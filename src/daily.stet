@@ -4,13 +4,26 @@ pub const day = 24 * 60 * 60
 
 pub type TimeOfDay = Int where 0 <= it < day  // Seconds after midnight.
 
+// They may pass midnight.
+pub data Hours { opens: TimeOfDay, closes: TimeOfDay } where opens != closes
+
+pub fn Hours.length(self) -> Int { (@closes - @opens).floor_mod(day) }
+
 // Its times are in UTC, as the records' are.
-pub data Routine { emptied: TimeOfDay? = none }
+pub data Routine { emptied: TimeOfDay? = none, open: Hours? = none }
 
 // Reads HH:MM, from 00:00 to 23:59.
 pub fn parse_time(text: Str) -> TimeOfDay? {
   (hours, some(minutes)) = text.cut(':') else return none
   3600 * try two_digits(hours, 24) + 60 * try two_digits(minutes, 60)
+}
+
+// Reads HH:MM-HH:MM.
+pub fn parse_hours(text: Str) -> Hours? {
+  (from, some(to)) = text.cut('-') else return none
+  opens = try parse_time(from)
+  closes = try parse_time(to)
+  if opens != closes { Hours { opens, closes } } else { none }
 }
 
 fn two_digits(text: Str, limit: Int) -> Int? {

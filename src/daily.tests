@@ -21,7 +21,17 @@ test "a time of day has just the form HH:MM" {
   ) is none
 }
 
-test "no text makes the parser panic" (text: Text) { _ = parse_time(text) }
+expect parse_hours("18:00-02:00") == Hours { opens: 64_800, closes: 7200 }
+
+test "opening hours are two different times" {
+  expect parse_hours(each("06:00-06:00", "06:00", "06:00-", "06:00-24:00", "06:00-07:00-08:00"))
+    is none
+}
+
+test "no text makes the parsers panic" (text: Text) {
+  _ = parse_time(text)
+  _ = parse_hours(text)
+}
 
 expect next(100, 100) == 100
 expect next(100, 101) == day + 100

@@ -64,12 +64,17 @@ pub fn History.new(
 
   stock = rebuild(records, hold, routine.emptied.map(at => Emptying { at, end }))
   assignment = assign(stock, :fewest_overdue)
+  var empty_spells = spells.empty_spells(stock, end)
+  if routine.open is some(hours) {
+    empty_spells = empty_spells.flat_map(spell => spell.during(hours))
+  }
+
   History {
     product,
     waits: waits.bound(stock, end),
     overdue: overdue.fewest(stock, lookback),
     overdue_windows: overdue.find(stock, lookback),
-    empty_spells: spells.empty_spells(stock, end),
+    empty_spells,
     overstays: spells.overstays(stock, end),
     overlaps: overlap.find(stock, assignment),
     assignment,

@@ -2,7 +2,7 @@
 import cli
 import io
 import system
-import ./daily { Routine }
+import ./daily { Hours, Routine }
 import ./history { History }
 import ./input { BadInput, Log }
 import ./json_report
@@ -19,6 +19,9 @@ type Hold = Duration
 
 type Emptied = Text where daily.parse_time(it) is not none, "must be HH:MM, from 00:00 to 23:59"
 
+type Open = Text
+  where daily.parse_hours(it) is not none, "must be HH:MM-HH:MM, with two different times"
+
 // Rebuilds the shelf history of hot counter food from cooking, sale and disposal records.
 data Options {
   log: cli.FileOrDash,  // a CSV file with the columns time, product, event and quantity
@@ -26,10 +29,13 @@ data Options {
   hold: Hold?,          // the holding time of any product that --holds doesn't list, such as 2h
   lookback: Lookback?,  // how much earlier an inferred batch may have been cooked (default: any)
   emptied: Emptied?,    // when the case is emptied each day, such as 23:00
+  open: Open?,          // the opening hours, which empty spells are cut to, such as 06:00-22:00
   json: Bool,           // print each product's whole history, as one line of JSON
 }
 
-Options is cli.Cli { log as "LOG", emptied as "--emptied HH:MM" }
+Options is cli.Cli {
+  log as "LOG", emptied as "--emptied HH:MM", open as "--open HH:MM-HH:MM"
+}
 
 data Failure { exit_code: u8, message: Text }
 
@@ -110,6 +116,10 @@ fn routine_of(options: Options, zone: Zone) -> Routine {
   Routine {
     emptied: options.emptied.map(text => {
       zone.to_utc(daily.parse_time(text) else panic("the option's type checked this"))
+    }),
+    open: options.open.map(text => {
+      local = daily.parse_hours(text) else panic("the option's type checked this")
+      Hours { opens: zone.to_utc(local.opens), closes: zone.to_utc(local.closes) }
     }),
   }
 }

@@ -310,6 +310,56 @@ test "emptying is in the report's zone, and goes on until the log ends" with sce
   })
 }
 
+test "the night is left out of empty spells, and emptying keeps the days apart" with scenarios {
+  log = header + """
+    2027-01-09 17:00,karaage,cook,4
+    2027-01-09 20:00,karaage,sale,2
+    2027-01-10 07:00,karaage,sale,1
+    2027-01-10 08:00,karaage,cook,2
+    2027-01-10 08:30,karaage,sale,1
+    """
+  report = """
+    karaage (holding time 2h)
+      Pieces: 6 cooked + 1 inferred = 4 sold + 2 discarded (2 missing) + 1 remaining
+      Mean wait until sold: 1h37m30s, if the inferred batches were cooked when shown
+      Longest stay: 6h, if the inferred batches were cooked when shown and the missing pieces left when shown
+      Overdue sales: at least 2
+      Waste from overlaps: an estimated 0 of 2 discarded
+      2027-01-09T19:00:00  too old   for 1h, something was past the holding time (peak: at least 2 pieces)
+      2027-01-09T20:00:00  overdue   2 sold, with 0 fresh to sell: at least 2 overdue
+      2027-01-09T23:00:00  missing   2 pieces left the case unlogged by this time
+      2027-01-10T06:00:00  empty     for up to 1h, until an inferred batch
+      2027-01-10T07:00:00  inferred  an unlogged batch of 1 piece was cooked by this time
+      2027-01-10T07:00:00  empty     for 1h
+    """
+  with_tool(() => expect_report(log, "--emptied 23:00 --open 06:00-22:00", report))
+}
+
+test "opening hours are in the report's zone, and may pass midnight" with scenarios {
+  log = header + """
+    2027-01-09T08:00:00Z,karaage,cook,2
+    2027-01-09T08:30:00Z,karaage,sale,2
+    2027-01-10T19:00:00+09:00,karaage,cook,1
+    2027-01-10T19:30:00+09:00,karaage,sale,1
+    2027-01-10T20:00:00+09:00,karaage,count,0
+    """
+  report = """
+    karaage (holding time 2h)
+      Pieces: 3 cooked + 0 inferred = 3 sold + 0 discarded + 0 remaining
+      Mean wait until sold: 30m
+      Longest stay: 30m
+      Overdue sales: none, as every sale can have been in time
+      2027-01-09T18:00:00+09:00  empty     for 8h, until closing
+      2027-01-10T18:00:00+09:00  empty     for 1h
+      2027-01-10T19:30:00+09:00  empty     for 30m, until the log ends
+    """
+  with_tool(() => {
+    expect_report(log, "--open 18:00-02:00", report)
+    expect run_command("- --hold 2h --open 18:00-02:00 --json", input: log).stdout
+      .contains(`"to":"2027-01-10T02:00:00+09:00","ended_by":"closing"`)
+  })
+}
+
 test "a log with no records has nothing to report" with scenarios {
   with_tool(() => { expect run_command("-", input: header) == CommandResult {} })
 }
@@ -337,7 +387,8 @@ test "bad input is refused before anything is printed" with scenarios {
 
 test "a daily time in any other form is a wrong option" with scenarios {
   with_tool(() => {
-    run = run_command("log.csv --hold 1h --emptied {each("24:00", "9:00", "23:00:00")}")
+    option = each("--emptied 24:00", "--emptied 9:00", "--open 06:00-06:00", "--open 6-22")
+    run = run_command("log.csv --hold 1h {option}")
     expect (run.exit_code, run.stdout) == (2, "") and run.stderr.contains("HH:MM")
   })
 }
@@ -346,7 +397,7 @@ test "--help explains each option" with scenarios {
   with_tool(() => {
     help = run_command("--help").stdout
     options = help.lines().filter(line => line.starts_with("  --"))
-    expect options.size == 5 and options.all(line => line.words().count() > 5)
+    expect options.size == 6 and options.all(line => line.words().count() > 5)
   })
 }
 
@@ -657,5 +708,21 @@ test "--emptied is a count of 0 each day, which only shows if it finds something
     (before, levels, after) = around_stock(run_command("{explicit} --json").stdout)
     shown = levels.filter(level => not hidden.any(time => level.at.starts_with(time)))
     expect around_stock(run_command("{emptied} --json").stdout) == (before, shown, after)
+  })
+}
+
+test "--open changes nothing but the empty spells" (
+  samples: List<Sample>,
+  hold: SmallHold,
+  zone: ZoneIndex,
+) with scenarios {
+  with_tool(() => {
+    write_file("log.csv", log_of_days(records_of(samples), zone))
+    texts = ["", " --open 07:00-13:00"].map(option => {
+      run_command("log.csv --hold {3 * hold}h{option}").stdout
+    })
+
+    expect texts[0].lines().filter(line => not line.contains("  empty  "))
+      == texts[1].lines().filter(line => not line.contains("  empty  "))
   })
 }

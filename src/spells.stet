@@ -1,10 +1,11 @@
 // Finds the periods when the case was empty, and those when it held something too old.
 part proofs/spells
 
+import ./daily { Hours }
 import ./stock { Stock, Time, flow_before, total_near }
 import ./story { Lot, has_records, is_possible, left_before, old_batches_are_spent, spent_by }
 
-pub type Ending = logged_batch | inferred_batch | end_of_log
+pub type Ending = logged_batch | inferred_batch | end_of_log | closing
 pub data EmptySpell { from: Time, to: Time, ended_by: Ending }
 
 // `end` is when the log ends.
@@ -25,6 +26,21 @@ pub fn empty_spells(stock: Stock, end: Time) -> List<EmptySpell> {
   }
 
   spells
+}
+
+// The parts of a spell when the store is open.
+pub fn EmptySpell.during(self, hours: Hours) -> List<EmptySpell> {
+  var parts = List<EmptySpell>()
+  var closes = daily.next(hours.closes, @from + 1)
+  while closes < @to {
+    from = max(@from, closes - hours.length())
+    parts.push(EmptySpell { from, to: closes, ended_by: :closing })
+    closes += daily.day
+  }
+
+  from = max(@from, closes - hours.length())
+  if from < @to { parts.push(EmptySpell { ..self, from }) }
+  parts
 }
 
 // After `from` and until `to`, something in the case was past its holding time, whichever pieces

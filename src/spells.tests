@@ -25,6 +25,35 @@ test "empty spells cover just the seconds with no stock" (samples: List<Sample>,
   }
 }
 
+type Hour = Int where 0 <= it < 24
+type SomeHour = Int where -50 <= it <= 50
+
+test "opening hours leave just the open parts of a spell, each as long as it can be" (
+  from: SomeHour,
+  to: SomeHour,
+  opens: Hour,
+  closes: Hour,
+) {
+  if from >= to or opens == closes { return }
+  var expected = List<EmptySpell>()
+  for hour in from..to {
+    of_day = hour.floor_mod(24)
+    is_open = if opens < closes { opens <= of_day < closes } else { not closes <= of_day < opens }
+    if not is_open { continue }
+    var start = 3600 * hour
+    if expected.last() is some(last) and last.to == start {
+      start = last.from
+      expected.pop()
+    }
+
+    ended_by: Ending = if hour + 1 == to { :inferred_batch } else { :closing }
+    expected.push(EmptySpell { from: start, to: 3600 * (hour + 1), ended_by })
+  }
+
+  spell = EmptySpell { from: 3600 * from, to: 3600 * to, ended_by: :inferred_batch }
+  expect spell.during(Hours { opens: 3600 * opens, closes: 3600 * closes }) == expected
+}
+
 test "a piece can stay too long without being sold" {
   rebuilt = stock.rebuild([cook(0, 3), cook(20, 1), sale(30, 1), discard(90, 3), cook(100, 1)], 60)
   expect overstays(rebuilt, 200)

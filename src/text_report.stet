@@ -123,6 +123,7 @@ fn empty_finding(spell: EmptySpell) -> Finding {
     :logged_batch => "for {length}"
     :inferred_batch => "for up to {length}, until an inferred batch"
     :end_of_log => "for {length}, until the log ends"
+    :closing => "for {length}, until closing"
   }
 
   Finding { at: spell.from, label: "empty", detail }
