@@ -154,14 +154,14 @@ pub fn fewest(stock: Stock, lookback: Seconds) -> Int {
   }
 
   var tally = Tally {}
-  for index, step in stock.steps {
+  for index in 0..stock.steps.size {
     invariant if index == 0 {
       tally == Tally {}
     } else {
       is_unbeaten(tally, stock, lookback, stock.steps[index - 1].at + 1)
     }
 
-    tally.add(step, stock, lookback)
+    tally.add(stock, index, lookback)
   }
 
   tally.overdue
@@ -181,19 +181,21 @@ fn Tally.found_before(self, time: Int) -> Int {
   @finds.get(@finds.partition_point(find => find.at < time) - 1)?.pieces else 0
 }
 
-fn Tally.add(edit self, step: Step, stock: Stock, lookback: Seconds) {
-  proved require is_unbeaten(self, stock, lookback, step.at)
+fn Tally.add(edit self, stock: Stock, index: Size, lookback: Seconds) {
+  proved require index < stock.steps.size
+    and is_unbeaten(self, stock, lookback, stock.steps[index].at)
   claim every story: List<Lot>, end: Time {
     if is_possible(story, stock, end) and is_within(story, stock, lookback) {
-      is_no_better(story, stock.hold, step.at + 1, self)
+      is_no_better(story, stock.hold, stock.steps[index].at + 1, self)
     }
   } by {
-    one_second(story, stock, end, step.at)
+    one_second(story, stock, end, stock.steps[index].at)
   }
 
+  step = stock.steps[index]
   at = step.at
-  through = stock.before(at + 1)
-  sold = through.sold - stock.before(at).sold
+  sold = step.change.sold
+  through = stock.totals[index + 1]
   found = @finds.last()?.pieces else 0
   dated = through.cooked + found
   spent = max(@spent, stock.before(at - stock.hold).cooked + @found_before(at - stock.hold))
