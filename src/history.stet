@@ -6,7 +6,7 @@ import ./overlap { Overlap }
 import ./spells { EmptySpell, Overstay, has_overstay }
 import ./stock {
   Record, Seconds, Stock, Time, agrees, flow_before, rebuild, recorded_in_all, recorded_before,
-  Emptying, Event, Flow,
+  Emptying, Event, Flow, has_counts, has_true_count,
 }
 import ./story { Lot, is_as_shown, is_possible, is_within }
 import ./waits { Waits }
@@ -26,11 +26,15 @@ pub type History {
   pub readonly records: ProofOnly<List<Record>>,
   pub readonly end: ProofOnly<Time>,
   pub readonly lookback: ProofOnly<Seconds>,
+  pub readonly emptying: ProofOnly<Emptying?>,
 }
   // The stock and the assignment have just the recorded pieces, and label any others as inferred.
   claim every time: Int { agrees(@stock.steps, @records, time) }
   claim every time: Int { @assignment.follows(@stock.steps, time) }
   claim @stock.ends_by(@end)
+  // Its counts, which the stock equals, are just the records' and the emptyings'.
+  claim has_counts(@stock.steps, @records)
+  claim every step in @stock.steps { has_true_count(step, @records, @emptying) }
   // The evidence for each window is the stock's, with the inferred pieces kept apart.
   claim every window in @overdue_windows { is_counted(window, @stock, @lookback) }
   // Whatever really happened, it had the overdue sales and the too-old periods that are asserted.
@@ -61,8 +65,10 @@ pub fn History.new(
   proved require every record in records { record.at <= end }
   claim result.product == product and result.records == records and result.stock.hold == hold
   claim result.end == end and result.lookback == lookback
+  claim result.emptying == routine.emptied.map(at => Emptying { at, end })
 
-  stock = rebuild(records, hold, routine.emptied.map(at => Emptying { at, end }))
+  emptying = routine.emptied.map(at => Emptying { at, end })
+  stock = rebuild(records, hold, emptying)
   assignment = assign(stock, :fewest_overdue)
   var empty_spells = spells.empty_spells(stock, end)
   if routine.open is some(hours) {
@@ -82,6 +88,7 @@ pub fn History.new(
     records: proof_only(records),
     end: proof_only(end),
     lookback: proof_only(lookback),
+    emptying: proof_only(emptying),
   }
 }
 

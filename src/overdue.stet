@@ -4,10 +4,12 @@
 // was sold in a window than was cooked recently enough for it, the excess was overdue.
 part proofs/overdue
 
-import ./stock { Flow, Seconds, Step, Stock, Time, flow_before }
+import ./stock {
+  Flow, Seconds, Step, Stock, Time, change_at, flow_before, is_counted_at, total_near,
+}
 import ./story {
   Lot, cooked_before, has_records, is_possible, is_within, left_before, old_batches_are_spent,
-  spent_by, unlogged,
+  spent_by, unlogged, count_fixes_unlogged,
 }
 
 // A lookback is how much earlier an inferred batch may really have been cooked. This one is longer
@@ -17,6 +19,8 @@ pub const unlimited_lookback: Seconds = 1 << 44
 // A batch that's inferred later than this wasn't cooked by `at`, as it's beyond the lookback, or
 // came after a count.
 fn reach(stock: Stock, at: Time, lookback: Seconds) -> Int {
+  claim result == horizon(stock.steps, at, lookback)
+
   if stock.next_count(at) is some(count) { min(count, at + lookback) } else { at + lookback }
 }
 
@@ -67,6 +71,8 @@ fn count_window(stock: Stock, from: Time, to: Time, lookback: Seconds) -> Window
   // What's inferred after a count excuses no sale up to it, so those sales are also counted alone.
   if stock.next_count(from) is none { return window }
   for step in stock.steps[stock.steps.partition_point(step => step.at < from)..] {
+    invariant window.from == from and window.to == to and is_counted(window, stock, lookback)
+
     if not (stock.next_count(step.at) is some(count) and count < to) { break }
     window.by_count = max(window.by_count, count_span(stock, from, step.at, lookback).overdue())
   }
@@ -78,6 +84,7 @@ fn count_span(stock: Stock, from: Time, to: Time, lookback: Seconds) -> Window {
   require from <= to
   claim result.from == from and result.to == to
   claim is_counted(result, stock, lookback)
+  claim result.asserted() == max(unexcused(stock, from, to, lookback), 0)
 
   through = stock.before(to + 1)
   too_old = stock.before(from - stock.hold)
@@ -154,12 +161,9 @@ pub fn fewest(stock: Stock, lookback: Seconds) -> Int {
   }
 
   var tally = Tally {}
+  proof starts_unbeaten(tally, stock, lookback, stock.time_of(0))
   for index in 0..stock.steps.size {
-    invariant if index == 0 {
-      tally == Tally {}
-    } else {
-      is_unbeaten(tally, stock, lookback, stock.steps[index - 1].at + 1)
-    }
+    invariant is_unbeaten(tally, stock, lookback, stock.time_of(index))
 
     tally.add(stock, index, lookback)
   }
@@ -178,20 +182,17 @@ data Tally {
 data Find { at: Time, pieces: Int }
 
 fn Tally.found_before(self, time: Int) -> Int {
+  claim result == 0 or @finds.any(find => find.at < time and find.pieces == result)
+
   @finds.get(@finds.partition_point(find => find.at < time) - 1)?.pieces else 0
 }
 
 fn Tally.add(edit self, stock: Stock, index: Size, lookback: Seconds) {
   proved require index < stock.steps.size
     and is_unbeaten(self, stock, lookback, stock.steps[index].at)
-  claim every story: List<Lot>, end: Time {
-    if is_possible(story, stock, end) and is_within(story, stock, lookback) {
-      is_no_better(story, stock.hold, stock.steps[index].at + 1, self)
-    }
-  } by {
-    one_second(story, stock, end, stock.steps[index].at)
-  }
+  claim is_unbeaten(self, stock, lookback, stock.time_of(index + 1))
 
+  spec before = self
   step = stock.steps[index]
   at = step.at
   sold = step.change.sold
@@ -210,6 +211,11 @@ fn Tally.add(edit self, stock: Stock, index: Size, lookback: Seconds) {
   if step.count is not none {
     @finds.push(Find { at, pieces: through.inferred - @undated })
   }
+
+  proof total_near(stock, index + 1, at + 1)
+  proof change_at(stock.steps, index, :sold)
+  prove step.count is none or unlogged == through.inferred
+  proof stays_unbeaten(before, self, stock, lookback, index, spent)
 }
 
 // What's promised
@@ -230,7 +236,9 @@ pub spec fn bears_out(story: [Lot], hold: Int, windows: [Window]) -> Bool {
     and overdue_in(story, hold) >= windows.sum(window => window.asserted())
 }
 
-pub spec fn Window.asserted(self) -> Int { max(@sold - @cooked - @inferred - @inferred_later, 0) }
+pub spec fn Window.asserted(self) -> Int {
+  max(@sold - @cooked - @inferred - @inferred_later, max(@by_count, 0))
+}
 
 pub spec fn are_separate(windows: [Window]) -> Bool {
   every i in 1..windows.size { windows[i - 1].to < windows[i].from }
@@ -246,8 +254,32 @@ pub spec fn is_counted(window: Window, stock: Stock, lookback: Int) -> Bool {
     and window.sold == flow_between(stock.steps, :sold, window.from, window.to)
     and window.cooked == flow_between(stock.steps, :cooked, earliest, window.to)
     and window.inferred == flow_between(stock.steps, :inferred, earliest, window.to)
-    and window.inferred_later
-      == flow_between(stock.steps, :inferred, window.to + 1, window.to + lookback)
+    and window.inferred_later == flow_between(
+      stock.steps,
+      :inferred,
+      window.to + 1,
+      horizon(stock.steps, window.to, lookback),
+    )
+    and (window.by_count == 0 or any last in window.from..=window.to {
+      window.by_count == unexcused(stock, window.from, last, lookback)
+    })
+}
+
+// The end of the lookback from `at`, or the next count if that's sooner.
+pub spec fn horizon(steps: [Step], at: Int, lookback: Int) -> Int {
+  claim result == at + lookback or at <= result <= at + lookback and is_counted_at(steps, result)
+  claim every step in steps { step.count is none or not at <= step.at < result }
+
+  last = steps.last() else return at + lookback
+  earlier = horizon(steps[..steps.size - 1], at, lookback)
+  if last.count is not none and at <= last.at { min(earlier, last.at) } else { earlier }
+}
+
+// The sales from `from` through `to`, less all the pieces that could have been fresh for them.
+pub spec fn unexcused(stock: Stock, from: Int, to: Int, lookback: Int) -> Int {
+  flow_between(stock.steps, :sold, from, to)
+    - flow_between(stock.steps, :cooked, from - stock.hold, to)
+    - flow_between(stock.steps, :inferred, from - stock.hold, horizon(stock.steps, to, lookback))
 }
 
 // The default lookback allows every story that has no more unlogged pieces than it needs.

@@ -2,8 +2,14 @@
 part proofs/spells
 
 import ./daily { Hours }
-import ./stock { Stock, Time, flow_before, total_near }
-import ./story { Lot, has_records, is_possible, left_before, old_batches_are_spent, spent_by }
+import ./stock {
+  Stock, Time, change_at, flow_before, is_counted_at, is_settled, meets_count,
+  none_is_inferred_since, total_near, level, level_through, Flow,
+}
+import ./story {
+  Lot, has_records, is_possible, left_before, old_batches_are_spent, spent_by, cooked_before,
+  count_fixes_unlogged, in_case, is_missed_in_turn, missing_before, only_counts_miss,
+}
 
 pub type Ending = logged_batch | inferred_batch | end_of_log | closing
 pub data EmptySpell { from: Time, to: Time, ended_by: Ending }
@@ -60,7 +66,6 @@ pub fn overstays(stock: Stock, end: Time) -> List<Overstay> {
   early = missing_early(stock)
   var periods = List<Overstay>()
   for index, step in stock.steps {
-    // The stock's counts alone show each period, and `every_story_has` takes it from there.
     invariant every period in periods { is_certain(period, stock, end) }
 
     // Nothing comes out between steps, so the count is highest just before the next one.
@@ -75,10 +80,13 @@ pub fn overstays(stock: Stock, end: Time) -> List<Overstay> {
     proof total_near(stock, oldest, to - stock.hold)
     proof total_near(stock, index + 1, to)
     prove from < to
-    prove every time in from + 1..=to { certainly_too_old(stock, time) > 0 } by {
+    prove every time in from + 1..=to { is_too_old(stock, end, time, 1) } by {
       total_near(stock, index + 1, time)
       total_near(stock, oldest + 1, time - stock.hold)
+      counts_show_too_old(stock, end, index, early[index], time, 1)
     }
+
+    proof counts_show_too_old(stock, end, index, early[index], to, pieces)
 
     if edit periods.last() is some(last) and last.to == from {
       last = Overstay { from: last.from, to, pieces: max(last.pieces, pieces) }
@@ -94,10 +102,25 @@ pub fn overstays(stock: Stock, end: Time) -> List<Overstay> {
 // For each step, the most pieces that can have left by the next one, though a later count shows
 // them as missing. They left after the count before, and only once the case could spare them.
 fn missing_early(stock: Stock) -> List<Int> {
+  claim result.size == stock.steps.size
+  claim every i, pieces in result { bounds_vanished(stock, i + 1, pieces) }
+
+  proof none_vanishes_at_the_end(stock)
   var early = List.filled(stock.steps.size, 0)
   var pieces = 0
   for index, step in reverse stock.steps {
+    invariant early.size == stock.steps.size
+    invariant every i in index..early.size { bounds_vanished(stock, i + 1, early[i]) }
+    invariant bounds_vanished(stock, index, pieces) and (pieces == 0 or awaits_count(stock, index))
+
+    if pieces > 0 {
+      proof only_spare_pieces_vanish(stock, index)
+    }
+
+    prove stock.level_after(index) == level(stock.steps[..index + 1])
     pieces = min(pieces, stock.level_after(index))
+    proof step_back(stock, index, pieces)
+    proof still_awaits_count(stock, index)
     early[index] = pieces
     if step.count is not none { pieces = step.change.missing }
   }
@@ -112,5 +135,7 @@ pub spec fn has_overstay(story: [Lot], hold: Int, period: Overstay) -> Bool {
 }
 
 pub spec fn too_old_at(story: [Lot], hold: Int, time: Int) -> Int {
-  story.sum(lot => if lot.cooked_at + hold < time <= lot.left_at { lot.pieces } else { 0 })
+  story.sum(lot => {
+    if lot.cooked_at + hold < time <= (lot.vanished_at else lot.left_at) { lot.pieces } else { 0 }
+  })
 }

@@ -68,10 +68,10 @@ pub data Step {
 pub data Emptying { at: TimeOfDay, end: Time }
 
 fn Step.add(edit self, record: Record) {
+  require record.event != :count or @count is none or @count == record.pieces
+
   @change = @change.plus(record.counts())
-  if record.event != :count { return }
-  if @count is some(count) and count != record.pieces { panic("unequal counts were refused") }
-  @count = record.pieces
+  if record.event == :count { @count = record.pieces }
 }
 
 pub type Stock {
@@ -84,8 +84,11 @@ pub type Stock {
   claim adds_up(@totals, @steps)
   // The case never holds fewer than no pieces.
   claim every i in 0..=@steps.size { level(@steps[..i]) >= 0 }
-  // Each inferred batch is used up within its holding time, so none has a piece to spare.
+  // A shortage's batch is used up within its holding time, so none has a piece to spare.
   claim every i in 0..@steps.size { is_used_up(@steps, @hold, i, @steps.size) }
+  // The stock equals every count, and only a count finds pieces missing.
+  claim every i in 0..@steps.size { meets_count(@steps, i) }
+  claim lists_counts(@counted_at, @steps)
 
 pub spec fn is_in_order(steps: [Step]) -> Bool {
   every i in 0..steps.size {
@@ -107,15 +110,56 @@ pub spec fn level(steps: [Step]) -> Int {
   })
 }
 
-// If a batch is inferred at steps[batch], the case is empty within `hold`, and before steps[limit].
+// If a shortage began a batch at steps[batch], the case runs out within `hold`, before steps[limit]
+// and before it's counted.
 pub spec fn is_used_up(steps: [Step], hold: Int, batch: Int, limit: Int) -> Bool {
-  if 0 <= batch < limit <= steps.size and steps[batch].change.inferred > 0 {
+  if 0 <= batch < limit <= steps.size
+      and steps[batch].change.inferred > 0
+      and steps[batch].count is none {
     any last in batch..limit {
-      steps[last].at - steps[batch].at <= hold and level(steps[..last + 1]) == 0
+      steps[last].at - steps[batch].at <= hold
+        and runs_out(steps, last)
+        and every i in batch..last { steps[i].count is none }
     }
   } else {
     true
   }
+}
+
+// The step's sales and logged discards leave nothing, though its count may then find more.
+pub spec fn runs_out(steps: [Step], index: Int) -> Bool {
+  require 0 <= index < steps.size
+
+  step = steps[index]
+  step.change.missing == 0
+    and level(steps[..index + 1]) == if step.count is none { 0 } else { step.change.inferred }
+}
+
+pub spec fn meets_count(steps: [Step], index: Int) -> Bool {
+  require 0 <= index < steps.size
+
+  change = steps[index].change
+  count = steps[index].count else return change.missing == 0
+  level(steps[..index + 1]) == count and (change.missing == 0 or change.inferred == 0)
+}
+
+pub spec fn is_counted_at(steps: [Step], time: Int) -> Bool {
+  steps.any(step => step.at == time and step.count is not none)
+}
+
+// The steps have each of the records' counts.
+pub spec fn has_counts(steps: [Step], records: [Record]) -> Bool {
+  every record in records {
+    record.event != :count
+      or steps.any(step => step.at == record.at and step.count == record.pieces)
+  }
+}
+
+// If the step has a count, a record or an emptying gave it.
+pub spec fn has_true_count(step: Step, records: [Record], emptying: Emptying?) -> Bool {
+  count = step.count else return true
+  records.any(record => record.event == :count and record.at == step.at and record.pieces == count)
+    or count == 0 and emptying is some(rule) and step.at.floor_mod(daily.day) == rule.at
 }
 
 pub spec fn recorded_in_all(records: [Record], event: Event) -> Int {
@@ -150,6 +194,8 @@ pub spec fn shortage(steps: [Step], time: Int) -> Int {
 pub fn rebuild(records: [Record], hold: Seconds, emptying: Emptying? = none) -> Stock {
   // No record is lost or moved, and no inferred piece passes for a logged one.
   claim every time: Int { agrees(result.steps, records, time) }
+  claim has_counts(result.steps, records)
+  claim every step in result.steps { has_true_count(step, records, emptying) }
   claim result.hold == hold
   claim every step in result.steps {
     records.any(record => record.at == step.at) or emptying is some(rule) and step.at <= rule.end
@@ -157,17 +203,27 @@ pub fn rebuild(records: [Record], hold: Seconds, emptying: Emptying? = none) -> 
 
   var steps = logged_steps(records)
   if emptying is some(rule) { steps = with_emptyings(steps, rule) }
+  spec logged = steps
+  prove has_counts(logged, records) and every time: Int { agrees(logged, records, time) }
   reconcile(edit steps, hold)
+  proof reconciled_keeps_records(steps, logged, records)
   totals = running_totals(steps)
-  counted_at = steps.filter(step => step.count is not none).map(step => step.at)
-  Stock { hold, steps, totals, counted_at }
+  Stock { hold, totals, counted_at: count_times(steps), steps }
 }
 
 // The order of a product's records never changes its stock.
-pub proof fn order_is_ignored(records: [Record], shuffled: [Record], hold: Seconds) {
+pub proof fn order_is_ignored(
+  records: [Record],
+  shuffled: [Record],
+  hold: Seconds,
+  emptying: Emptying?,
+) {
   require is_permutation(records, shuffled)
-  claim rebuild(records, hold).steps == rebuild(shuffled, hold).steps
-  claim rebuild(records, hold).totals == rebuild(shuffled, hold).totals
+  claim if rebuild(records, hold, emptying) returns stock {
+    if rebuild(shuffled, hold, emptying) returns other {
+      stock.steps == other.steps and stock.totals == other.totals
+    }
+  }
 
   steps_are_unique(logged_steps(records), logged_steps(shuffled), records, shuffled)
 }
@@ -185,7 +241,9 @@ fn merge_into_steps(sorted: [Record]) -> List<Step> {
 
   claim is_in_order(result)
   claim every time: Int { agrees(result, sorted, time) }
-  claim every step in result { step.change.inferred == 0 }
+  claim has_counts(result, sorted)
+  claim every step in result { is_as_logged(step) and step.has_record }
+  claim every step in result { has_true_count(step, sorted, none) }
   claim every step in result { sorted.any(record => record.at == step.at) }
   claim every record in sorted { result.any(step => step.at == record.at) }
 
@@ -194,7 +252,9 @@ fn merge_into_steps(sorted: [Record]) -> List<Step> {
     invariant is_in_order(steps)
     invariant every i in 0..index { steps.any(step => step.at == sorted[i].at) }
     invariant every step in steps { sorted.any(other => other.at == step.at) }
-    invariant every step in steps { step.change.inferred == 0 }
+    invariant every step in steps { is_as_logged(step) and step.has_record }
+    invariant every step in steps { has_true_count(step, sorted, none) }
+    invariant has_counts(steps, sorted[..index])
     invariant if index == 0 {
       steps.size == 0
     } else {
@@ -216,8 +276,27 @@ fn merge_into_steps(sorted: [Record]) -> List<Step> {
 // Adds a count of 0 for each emptying, unless that second has a count already. Once the case is
 // emptied it stays empty until the next record, so any more emptyings before that are left out.
 fn with_emptyings(logged: [Step], emptying: Emptying) -> List<Step> {
+  proved require is_in_order(logged), every step in logged { is_as_logged(step) }
+  claim is_in_order(result)
+  claim every step in result { is_as_logged(step) and is_from(step, logged, emptying) }
+  claim every step in logged { step.count is none or result.has(step) }
+  claim every flow: Flow, time: Int {
+    flow_before(result, flow, time) == flow_before(logged, flow, time)
+  }
+
   var steps = List<Step>()
   for index, step in logged {
+    invariant is_in_order(steps)
+    invariant index == logged.size or every earlier in steps { earlier.at < logged[index].at }
+    invariant every earlier in steps {
+      is_as_logged(earlier) and is_from(earlier, logged, emptying)
+    }
+
+    invariant every i in 0..index { logged[i].count is none or steps.has(logged[i]) }
+    invariant every flow: Flow, time: Int {
+      flow_before(steps, flow, time) == flow_before(logged[..index], flow, time)
+    }
+
     if step.count is none and daily.next(emptying.at, step.at) == step.at {
       steps.push(Step { ..step, count: 0 })
       continue
@@ -237,26 +316,29 @@ fn with_emptyings(logged: [Step], emptying: Emptying) -> List<Step> {
 // Later shortages join a batch while it's within its holding time, no other is logged and nobody
 // counts, since one forgotten batch of six is likelier than six forgotten batches of one.
 fn reconcile(edit steps: List<Step>, hold: Seconds) {
-  proved require every step in steps { step.change.inferred == 0 }
-  claim same_but_for_inferred(steps, old steps)
+  proved require every step in steps { is_as_logged(step) }
+  claim same_but_for_unlogged(steps, old steps)
+  claim every i in 0..steps.size { meets_count(steps, i) }
   claim every i in 0..=steps.size { level(steps[..i]) >= 0 }
   claim every i in 0..steps.size { is_used_up(steps, hold, i, steps.size) }
 
   var in_case = 0
   var open_batch: Size? = none
   for index in 0..steps.size {
-    invariant in_case == level(steps[..index])
+    invariant in_case == level(steps[..index]) and same_but_for_unlogged(steps, old steps)
+    invariant every i in 0..index { meets_count(steps, i) }
 
     // Enlarging an earlier batch only raises the levels after it.
     invariant every i in 0..=index { level(steps[..i]) >= 0 }
     invariant if open_batch is some(open) { open < index }
 
     // Only the open batch can still grow, and those before it were used up before it began.
-    invariant every i in index..steps.size { steps[i].change.inferred == 0 }
+    invariant every i in index..steps.size { is_as_logged(steps[i]) }
     invariant every i in 0..index { is_used_up(steps, hold, i, index) }
     invariant if open_batch is some(open) {
       every i in 0..open { is_used_up(steps, hold, i, open) }
         and every i in open + 1..index { steps[i].change.inferred == 0 }
+        and every i in open..index { steps[i].count is none }
     }
 
     step = steps[index]
@@ -286,12 +368,13 @@ fn reconcile(edit steps: List<Step>, hold: Seconds) {
   }
 }
 
-spec fn same_but_for_inferred(steps: [Step], others: [Step]) -> Bool {
+spec fn same_but_for_unlogged(steps: [Step], others: [Step]) -> Bool {
   steps.size == others.size and every i, step in steps {
     step.at == others[i].at
       and step.change.cooked == others[i].change.cooked
       and step.change.sold == others[i].change.sold
-      and step.change.discarded == others[i].change.discarded
+      and step.change.discarded - step.change.missing == others[i].change.discarded
+      and step.count == others[i].count
   }
 }
 
@@ -302,6 +385,13 @@ fn running_totals(steps: [Step]) -> List<Counts> {
   for index, step in steps { totals.push(totals[index].plus(step.change)) }
 
   totals
+}
+
+fn count_times(steps: [Step]) -> List<Time> {
+  proved require is_in_order(steps)
+  claim lists_counts(result, steps)
+
+  steps.filter(step => step.count is not none).map(step => step.at)
 }
 
 pub fn Stock.total(self) -> Counts {
@@ -330,6 +420,11 @@ pub fn Stock.before(self, time: Int) -> Counts {
 
 // The time of the first count in the second `at`, or after it.
 pub fn Stock.next_count(self, at: Time) -> Time? {
+  claim if result is some(time) { at <= time and is_counted_at(@steps, time) }
+  claim every step in @steps {
+    if step.count is not none and at <= step.at { result is some(time) and time <= step.at }
+  }
+
   @counted_at.get(@counted_at.partition_point(time => time < at))
 }
 

@@ -1,16 +1,24 @@
 part of spells
 
-spec fn certainly_too_old(stock: Stock, time: Int) -> Int {
+spec fn too_old_as_shown(stock: Stock, time: Int) -> Int {
   flow_before(stock.steps, :cooked, time - stock.hold)
     + flow_before(stock.steps, :inferred, time - stock.hold)
     - flow_before(stock.steps, :sold, time)
     - flow_before(stock.steps, :discarded, time)
 }
 
+// Every story has this many pieces too old at that time.
+spec fn is_too_old(stock: Stock, end: Int, time: Int, pieces: Int) -> Bool {
+  opaque
+
+  every story: List<Lot> {
+    if is_possible(story, stock, end) { too_old_at(story, stock.hold, time) >= pieces }
+  }
+}
+
 spec fn is_certain(period: Overstay, stock: Stock, end: Int) -> Bool {
-  period.to <= end
-    and every time in period.from + 1..=period.to { certainly_too_old(stock, time) > 0 }
-    and any time in period.from + 1..=period.to { certainly_too_old(stock, time) == period.pieces }
+  every time in period.from + 1..=period.to { is_too_old(stock, end, time, 1) }
+    and any time in period.from + 1..=period.to { is_too_old(stock, end, time, period.pieces) }
 }
 
 proof fn every_story_has(periods: [Overstay], stock: Stock, end: Time) {
@@ -19,18 +27,146 @@ proof fn every_story_has(periods: [Overstay], stock: Stock, end: Time) {
     if is_possible(story, stock, end) {
       periods.all(period => has_overstay(story, stock.hold, period))
     }
+  }
+}
+
+proof fn counts_show_too_old(
+  stock: Stock,
+  end: Time,
+  index: Int,
+  early: Int,
+  time: Time,
+  pieces: Int,
+) {
+  require 0 <= index < stock.steps.size, bounds_vanished(stock, index + 1, early)
+  require stock.steps[index].at < time <= min(stock.time_of(index + 1), end)
+  require pieces <= too_old_as_shown(stock, time) - early
+  claim is_too_old(stock, end, time, pieces)
+
+  prove every story: List<Lot> {
+    if is_possible(story, stock, end) { too_old_at(story, stock.hold, time) >= pieces }
   } by {
-    prove every time in -(1 << 40)..=end {
-      too_old_at(story, stock.hold, time) >= certainly_too_old(stock, time)
-    } by {
-      story_has_too_old(story, stock, end, time)
-    }
+    story_has_too_old(story, stock, end, time)
+    more_vanish(story, stock, end, time, stock.time_of(index + 1))
   }
 }
 
 proof fn story_has_too_old(story: [Lot], stock: Stock, end: Int, time: Time) {
   require is_possible(story, stock, end), time <= end
-  claim too_old_at(story, stock.hold, time) >= certainly_too_old(stock, time)
+  claim too_old_at(story, stock.hold, time) >= too_old_as_shown(stock, time) - vanished(story, time)
 
   old_batches_are_spent(story, stock, end, time)
+  prove has_records(story, stock, time)
+  prove spent_by(story, stock.hold, time)
+    <= too_old_at(story, stock.hold, time)
+      + vanished(story, time)
+      + left_before(story, :sold, time)
+      + left_before(story, :discarded, time)
+}
+
+// The pieces that have left before `time`, though no count has missed them yet.
+spec fn vanished(story: [Lot], time: Int) -> Int {
+  story.sum(lot => if lot.vanished_at is some(at) and at < time <= lot.left_at {
+    lot.pieces
+  } else {
+    0
+  })
+}
+
+// No story has more such pieces just before steps[index].
+spec fn bounds_vanished(stock: Stock, index: Int, pieces: Int) -> Bool {
+  every story: List<Lot>, end: Time {
+    if is_possible(story, stock, end) { vanished(story, stock.time_of(index)) <= pieces }
+  }
+}
+
+// From steps[first] on, the case isn't empty until a count finds pieces missing.
+spec fn awaits_count(stock: Stock, first: Int) -> Bool {
+  0 <= first and any last in first..stock.steps.size {
+    stock.steps[last].change.missing > 0
+      and every i in first..last { not is_settled(stock.steps, i) }
+  }
+}
+
+proof fn none_vanishes_at_the_end(stock: Stock) {
+  claim bounds_vanished(stock, stock.steps.size, 0)
+}
+
+proof fn more_vanish(story: [Lot], stock: Stock, end: Int, from: Int, to: Int) {
+  require is_possible(story, stock, end), from <= to
+  require every step in stock.steps { step.count is none or not from <= step.at < to }
+  claim vanished(story, from) <= vanished(story, to)
+
+  only_counts_miss(story, stock, from, to)
+}
+
+proof fn step_back(stock: Stock, index: Int, pieces: Int) {
+  require 0 <= index < stock.steps.size, bounds_vanished(stock, index + 1, pieces)
+
+  spec step = stock.steps[index]
+  spec most = if step.count is none { pieces } else { step.change.missing }
+  claim bounds_vanished(stock, index, most)
+
+  prove every story: List<Lot>, end: Time {
+    if is_possible(story, stock, end) { vanished(story, step.at) <= most }
+  } by {
+    if step.count is none {
+      more_vanish(story, stock, end, step.at, stock.time_of(index + 1))
+    } else {
+      // This count misses them all.
+      prove every lot in story { is_missed_in_turn(lot, stock) }
+      prove every lot in story {
+        if lot.vanished_at is some(at) { not at < step.at < lot.left_at }
+      }
+
+      prove vanished(story, step.at)
+        <= missing_before(story, step.at + 1) - missing_before(story, step.at)
+      prove has_records(story, stock, step.at) and has_records(story, stock, step.at + 1)
+      change_at(stock.steps, index, :missing)
+    }
+  }
+}
+
+// The count leaves no unlogged piece to have been cooked early, so the case holds just its level.
+proof fn only_spare_pieces_vanish(stock: Stock, index: Int) {
+  require 0 <= index, awaits_count(stock, index + 1)
+
+  spec time = stock.time_of(index + 1)
+  claim bounds_vanished(stock, index + 1, level(stock.steps[..index + 1]))
+
+  total_near(stock, index + 1, time)
+  level_through(stock.steps, index)
+  prove every flow: Flow {
+    flow_before(stock.steps, flow, time)
+      == flow_before(stock.steps, flow, stock.steps[index].at + 1)
+  }
+
+  prove every story: List<Lot>, end: Time {
+    if is_possible(story, stock, end) { vanished(story, time) <= level(stock.steps[..index + 1]) }
+  } by {
+    prove every last in index + 1..stock.steps.size {
+      if stock.steps[last].change.missing > 0
+          and every i in index + 1..last { not is_settled(stock.steps, i) } {
+        cooked_before(story, :inferred, time) <= flow_before(stock.steps, :inferred, time)
+      }
+    } by {
+      spec at = stock.steps[last].at
+      prove meets_count(stock.steps, last)
+      none_is_inferred_since(stock, index + 1, last)
+      count_fixes_unlogged(story, stock, end, at)
+      prove cooked_before(story, :inferred, time) <= cooked_before(story, :inferred, at + 1)
+    }
+
+    prove every lot in story { is_missed_in_turn(lot, stock) }
+    prove vanished(story, time) <= in_case(story, time)
+    prove has_records(story, stock, time)
+  }
+}
+
+proof fn still_awaits_count(stock: Stock, index: Int) {
+  require 0 <= index < stock.steps.size
+  claim if stock.steps[index].change.missing > 0 { awaits_count(stock, index) }
+  claim if awaits_count(stock, index + 1) and not is_settled(stock.steps, index) {
+    awaits_count(stock, index)
+  }
 }

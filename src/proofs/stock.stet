@@ -1,28 +1,69 @@
 part of stock
 
-// The pieces that are inferred before any time are all needed by a holding time later.
+// The pieces that are inferred before any time are all needed by a holding time later, unless an
+// earlier count shows them all.
 pub proof fn inferred_is_needed(stock: Stock, time: Int) {
-  claim any later: Int {
-    later <= time + stock.hold
-      and flow_before(stock.steps, :inferred, time) <= shortage(stock.steps, later)
-  }
+  claim is_needed(stock, time)
 
   spec steps = stock.steps
   if steps.find_last_where(step => step.at < time and step.change.inferred > 0) is some(batch) {
+    prove flow_before(steps, :inferred, time) == flow_before(steps, :inferred, steps[batch].at + 1)
     prove every last in batch..steps.size {
-      if steps[last].at - steps[batch].at <= stock.hold and level(steps[..last + 1]) == 0 {
-        any later: Int {
-          later <= time + stock.hold
-            and flow_before(steps, :inferred, time) <= shortage(steps, later)
-        }
+      if steps[batch].count is none
+          and steps[last].at - steps[batch].at <= stock.hold
+          and runs_out(steps, last) {
+        is_needed(stock, time)
       }
     } by {
       level_through(steps, last)
+      change_at(steps, last, :inferred)
       spec later = steps[last].at + 1
       prove flow_before(steps, :inferred, time) <= flow_before(steps, :inferred, later)
+      prove last == batch
+        or flow_before(steps, :inferred, time) <= flow_before(steps, :inferred, steps[last].at)
+      prove flow_before(steps, :inferred, time) <= shortage(steps, later)
     }
   } else {
     prove shortage(steps, min(time, -(1 << 40))) == 0
+  }
+}
+
+pub spec fn is_needed(stock: Stock, time: Int) -> Bool {
+  inferred = flow_before(stock.steps, :inferred, time)
+  any later: Int {
+    later <= time + stock.hold and inferred <= shortage(stock.steps, later)
+  }
+    or stock.steps.any(step => {
+      step.count is not none
+        and step.at < time
+        and inferred == flow_before(stock.steps, :inferred, step.at + 1)
+    })
+}
+
+// The case is counted or empty after this step, so every story has cooked what's inferred by then.
+pub spec fn is_settled(steps: [Step], index: Int) -> Bool {
+  require 0 <= index < steps.size
+
+  steps[index].count is not none or level(steps[..index + 1]) == 0
+}
+
+// The time of a step, or a time after them all.
+pub spec fn Stock.time_of(self, index: Int) -> Int {
+  if 0 <= index < @steps.size { @steps[index].at } else { 1 << 41 }
+}
+
+// Nothing is inferred between the last settled step and a count that finds pieces missing, or the
+// end.
+pub proof fn none_is_inferred_since(stock: Stock, first: Int, last: Int) {
+  require 0 <= first <= last <= stock.steps.size
+  require last == stock.steps.size or stock.steps[last].change.missing > 0
+  require every i in first..last { not is_settled(stock.steps, i) }
+  claim flow_before(stock.steps, :inferred, stock.time_of(first))
+    == flow_before(stock.steps, :inferred, stock.time_of(last) + 1)
+
+  prove last == stock.steps.size or meets_count(stock.steps, last)
+  prove every i in first..last { stock.steps[i].change.inferred == 0 } by {
+    prove is_used_up(stock.steps, stock.hold, i, stock.steps.size)
   }
 }
 
@@ -35,31 +76,6 @@ pub proof fn level_through(steps: [Step], index: Int) {
 
   prove every flow: Flow {
     flow_before(steps, flow, time) == steps[..index + 1].sum(step => step.change.count(flow))
-  }
-}
-
-// The inferred pieces are just enough for the records' worst shortage.
-pub proof fn fewest_are_inferred(stock: Stock) {
-  spec inferred = stock.steps.sum(step => step.change.inferred)
-  claim every time: Int { shortage(stock.steps, time) <= inferred }
-  claim any time: Int { shortage(stock.steps, time) == inferred }
-
-  prove every time: Int { shortage(stock.steps, time) <= inferred } by {
-    shortage_is_covered(stock, time)
-  }
-
-  inferred_is_needed(stock, 1 << 41)
-}
-
-pub proof fn shortage_is_covered(stock: Stock, time: Int) {
-  claim shortage(stock.steps, time) <= flow_before(stock.steps, :inferred, time)
-
-  if stock.steps.find_last_where(step => step.at < time) is some(last) {
-    level_through(stock.steps, last)
-    prove every flow: Flow {
-      flow_before(stock.steps, flow, time)
-        == flow_before(stock.steps, flow, stock.steps[last].at + 1)
-    }
   }
 }
 
@@ -94,11 +110,28 @@ pub proof fn total_near(stock: Stock, index: Int, time: Int) {
   }
 }
 
+spec fn lists_counts(times: [Time], steps: [Step]) -> Bool {
+  times.is_sorted()
+    and every time in times { is_counted_at(steps, time) }
+    and every step in steps { step.count is none or times.has(step.at) }
+}
+
+spec fn is_as_logged(step: Step) -> Bool { step.change.inferred == 0 and step.change.missing == 0 }
+
+spec fn is_from(step: Step, logged: [Step], emptying: Emptying) -> Bool {
+  logged.has(step)
+    or step.count == 0
+      and step.at.floor_mod(daily.day) == emptying.at
+      and (step.at <= emptying.end or logged.any(other => other.at == step.at))
+}
+
 spec fn are_steps_of(steps: [Step], records: [Record]) -> Bool {
   is_in_order(steps)
     and every time: Int { agrees(steps, records, time) }
+    and has_counts(steps, records)
+    and every step in steps { step.has_record and has_true_count(step, records, none) }
     and every step in steps {
-      step.change.inferred == 0 and records.any(record => record.at == step.at)
+      is_as_logged(step) and records.any(record => record.at == step.at)
     }
     and every record in records { steps.any(step => step.at == record.at) }
 }
@@ -123,18 +156,34 @@ proof fn steps_are_unique(steps: [Step], others: [Step], records: [Record], shuf
     change_at(steps, i, :cooked)
     change_at(steps, i, :sold)
     change_at(steps, i, :discarded)
+    change_at(steps, i, :missing)
 
     // The other step's counts are the same differences of the same sums.
     change_at(others, i, :cooked)
     change_at(others, i, :sold)
     change_at(others, i, :discarded)
+    change_at(others, i, :missing)
   }
 }
 
-proof fn change_at(steps: [Step], index: Int, flow: Flow) {
+pub proof fn change_at(steps: [Step], index: Int, flow: Flow) {
   require is_in_order(steps), 0 <= index < steps.size
 
   spec at = steps[index].at
   claim steps[index].change.count(flow)
     == flow_before(steps, flow, at + 1) - flow_before(steps, flow, at)
+}
+
+proof fn reconciled_keeps_records(steps: [Step], logged: [Step], records: [Record]) {
+  require same_but_for_unlogged(steps, logged), every step in logged { is_as_logged(step) }
+  require has_counts(logged, records), every time: Int { agrees(logged, records, time) }
+  claim has_counts(steps, records)
+  claim every time: Int { agrees(steps, records, time) } by {
+    prove agrees(logged, records, time) and flow_before(logged, :missing, time) == 0
+    spec discards = steps.sum(step => {
+      if step.at < time { step.change.discarded - step.change.missing } else { 0 }
+    })
+
+    prove discards == flow_before(logged, :discarded, time)
+  }
 }

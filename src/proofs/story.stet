@@ -21,6 +21,22 @@ pub proof fn old_batches_are_spent(story: [Lot], stock: Stock, end: Int, time: T
   claim added <= spent_by(story, stock.hold, time)
 
   inferred_is_needed(stock, cutoff)
+  prove every step in stock.steps {
+    if step.count is not none and step.at < cutoff {
+      flow_before(stock.steps, :inferred, step.at + 1) <= cooked_before(story, :inferred, cutoff)
+    }
+  } by {
+    count_fixes_unlogged(story, stock, end, step.at)
+  }
+
+  prove every later: Int {
+    if later <= time {
+      flow_before(stock.steps, :cooked, cutoff) + shortage(stock.steps, later)
+        <= spent_by(story, stock.hold, time)
+    }
+  } by {
+    prove has_records(story, stock, later) and has_records(story, stock, cutoff)
+  }
 }
 
 pub spec fn departed_lots(assignment: Assignment) -> [Lot] {
@@ -38,15 +54,19 @@ pub spec fn departed_lot(assignment: Assignment, index: Int) -> Lot {
     cooked_at: batch.cooked_at,
     ending: if removal.fate == :sold { :sold } else { :discarded },
     left_at: removal.at,
+    vanished_at: if removal.fate == :missing { removal.at } else { none },
   }
 }
 
 // What's left of the first `count` batches.
 pub spec fn remaining_lots(assignment: Assignment, end: Time, count: Int) -> [Lot] {
   claim every lot in result {
-    lot.ending == :remaining and lot.left_at == end and any batch in 0..assignment.batches.size {
-      assignment.remaining[batch] > 0 and assignment.batches[batch].cooked_at == lot.cooked_at
-    }
+    lot.ending == :remaining
+      and lot.left_at == end
+      and lot.vanished_at is none
+      and any batch in 0..assignment.batches.size {
+        assignment.remaining[batch] > 0 and assignment.batches[batch].cooked_at == lot.cooked_at
+      }
   }
 
   claim if count <= assignment.batches.size {
@@ -107,11 +127,16 @@ proof fn story_has_removals(assignment: Assignment, end: Time, time: Int) {
   claim left_before(story, :sold, time) == removed_before(assignment.removals, :sold, time)
   claim left_before(story, :discarded, time)
     == removed_before(assignment.removals, :discarded, time)
+      + removed_before(assignment.removals, :missing, time)
+  claim missing_before(story, time) == removed_before(assignment.removals, :missing, time)
 
   prove left_before(departed_lots(assignment), :sold, time)
     == removed_before(assignment.removals, :sold, time)
   prove left_before(departed_lots(assignment), :discarded, time)
     == removed_before(assignment.removals, :discarded, time)
+      + removed_before(assignment.removals, :missing, time)
+  prove missing_before(departed_lots(assignment), time)
+    == removed_before(assignment.removals, :missing, time)
 }
 
 proof fn story_has_batches(assignment: Assignment, end: Time, origin: Origin, time: Int) {
