@@ -6,7 +6,7 @@ import ./overlap { Overlap }
 import ./spells { EmptySpell, Overstay, has_overstay }
 import ./stock {
   Record, Seconds, Stock, Time, agrees, flow_before, rebuild, recorded_in_all, recorded_before,
-  Emptying, Event, Flow, has_counts, has_true_count,
+  Emptying, Event, Flow, has_counts, has_true_count, is_emptied,
 }
 import ./story { Lot, is_as_shown, is_possible, is_within }
 import ./waits { Waits }
@@ -35,6 +35,7 @@ pub type History {
   // Its counts, which the stock equals, are just the records' and the emptyings'.
   claim has_counts(@stock.steps, @records)
   claim every step in @stock.steps { has_true_count(step, @records, @emptying) }
+  claim if @emptying is some(rule) { is_emptied(@stock.steps, @records, rule) }
   // The evidence for each window is the stock's, with the inferred pieces kept apart.
   claim every window in @overdue_windows { is_counted(window, @stock, @lookback) }
   // Whatever really happened, it had the overdue sales and the too-old periods that are asserted.

@@ -223,7 +223,10 @@ spec fn shows_removals(shown: [Removal], assignment: Assignment, zone: Zone) -> 
 spec fn shows_departures(shown: [Departure], history: History, zone: Zone) -> Bool {
   shown.size == history.waits.departures.size
     and every index, departure in history.waits.departures {
-      shown[index].at == zone.format(departure.at) and shown[index].wait_seconds == departure.wait
+      shown[index].at == zone.format(departure.at)
+        and shown[index].discarded == departure.discarded
+        and shown[index].missing == departure.missing
+        and shown[index].wait_seconds == departure.wait
     }
 }
 

@@ -7,7 +7,7 @@ import ./history { History }
 import ./input { BadInput, Log }
 import ./json_report
 import ./overdue
-import ./stock { Seconds }
+import ./stock { Emptying, Seconds }
 import ./text_report
 import ./times { Zone }
 
@@ -43,8 +43,8 @@ const invalid_input = 1
 const unreadable_input = 2
 const lost_output = 3
 
-// Each report is of one product's records in the log that was read. Its holding time and lookback
-// are those that were found, and finding them is only tested.
+// Each report is of one product's records in the log that was read. Its holding time, lookback and
+// emptying are those that were found, and finding them is only tested.
 claim before text_report.render(history, zone) { is_from_the_input(history, zone) }
 claim before json_report.render(history, zone) { is_from_the_input(history, zone) }
 
@@ -57,6 +57,10 @@ spec fn is_from_the_input(history: History, zone: Zone) -> Bool {
   }
     and any holding_times(_, _) returned holds { holds.get(history.product) == history.stock.hold }
     and any lookback_of(_) returned lookback { lookback == history.lookback }
+    and any routine_of(_, given) returned routine {
+      given == zone
+        and history.emptying == routine.emptied.map(at => Emptying { at, end: history.end })
+    }
 }
 
 fn main() -> u8 {

@@ -155,6 +155,20 @@ pub spec fn has_counts(steps: [Step], records: [Record]) -> Bool {
   }
 }
 
+// At each emptying from the first record on, the case is empty, unless a record counts it then.
+pub spec fn is_emptied(steps: [Step], records: [Record], emptying: Emptying) -> Bool {
+  every time: Time {
+    if emptying.is_due(time) and records.any(record => record.at <= time) {
+      records.any(record => record.event == :count and record.at == time)
+        or flow_before(steps, :inferred, time + 1) == shortage(steps, time + 1)
+    }
+  }
+}
+
+pub spec fn Emptying.is_due(self, time: Int) -> Bool {
+  time.floor_mod(daily.day) == @at and time <= @end
+}
+
 // If the step has a count, a record or an emptying gave it.
 pub spec fn has_true_count(step: Step, records: [Record], emptying: Emptying?) -> Bool {
   count = step.count else return true
@@ -196,17 +210,23 @@ pub fn rebuild(records: [Record], hold: Seconds, emptying: Emptying? = none) -> 
   claim every time: Int { agrees(result.steps, records, time) }
   claim has_counts(result.steps, records)
   claim every step in result.steps { has_true_count(step, records, emptying) }
+  claim if emptying is some(rule) { is_emptied(result.steps, records, rule) }
   claim result.hold == hold
   claim every step in result.steps {
     records.any(record => record.at == step.at) or emptying is some(rule) and step.at <= rule.end
   }
 
   var steps = logged_steps(records)
+  spec recorded = steps
   if emptying is some(rule) { steps = with_emptyings(steps, rule) }
   spec logged = steps
   prove has_counts(logged, records) and every time: Int { agrees(logged, records, time) }
   reconcile(edit steps, hold)
   proof reconciled_keeps_records(steps, logged, records)
+  if emptying is some(rule) {
+    proof emptyings_are_met(steps, logged, recorded, records, rule)
+  }
+
   totals = running_totals(steps)
   Stock { hold, totals, counted_at: count_times(steps), steps }
 }
@@ -280,6 +300,12 @@ fn with_emptyings(logged: [Step], emptying: Emptying) -> List<Step> {
   claim is_in_order(result)
   claim every step in result { is_as_logged(step) and is_from(step, logged, emptying) }
   claim every step in logged { step.count is none or result.has(step) }
+  claim every time: Time {
+    if emptying.is_due(time) and logged.size > 0 and logged[0].at <= time {
+      is_covered(result, time)
+    }
+  }
+
   claim every flow: Flow, time: Int {
     flow_before(result, flow, time) == flow_before(logged, flow, time)
   }
@@ -293,6 +319,12 @@ fn with_emptyings(logged: [Step], emptying: Emptying) -> List<Step> {
     }
 
     invariant every i in 0..index { logged[i].count is none or steps.has(logged[i]) }
+    invariant every time: Time {
+      is_done =
+        index > 0 and logged[0].at <= time and (index == logged.size or time < logged[index].at)
+      if emptying.is_due(time) and is_done { is_covered(steps, time) }
+    }
+
     invariant every flow: Flow, time: Int {
       flow_before(steps, flow, time) == flow_before(logged[..index], flow, time)
     }

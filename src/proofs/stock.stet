@@ -187,3 +187,53 @@ proof fn reconciled_keeps_records(steps: [Step], logged: [Step], records: [Recor
     prove discards == flow_before(logged, :discarded, time)
   }
 }
+
+// The last step through `time` is a count at that time, or an earlier count of 0.
+spec fn is_covered(steps: [Step], time: Int) -> Bool {
+  any i in 0..steps.size {
+    steps[i].at <= time
+      and (steps[i].count == 0 or steps[i].count is not none and steps[i].at == time)
+      and every j in i + 1..steps.size { time < steps[j].at }
+  }
+}
+
+proof fn emptyings_are_met(
+  steps: [Step],
+  logged: [Step],
+  recorded: [Step],
+  records: [Record],
+  rule: Emptying,
+) {
+  require are_steps_of(recorded, records), is_in_order(logged), same_but_for_unlogged(steps, logged)
+  require every step in logged { is_from(step, recorded, rule) }
+  require every i in 0..steps.size { meets_count(steps, i) }
+  require every time: Time {
+    if rule.is_due(time) and recorded.size > 0 and recorded[0].at <= time {
+      is_covered(logged, time)
+    }
+  }
+
+  claim is_emptied(steps, records, rule)
+
+  prove every time: Time {
+    if rule.is_due(time) and records.any(record => record.at <= time) {
+      records.any(record => record.event == :count and record.at == time)
+        or flow_before(steps, :inferred, time + 1) == shortage(steps, time + 1)
+    }
+  } by {
+    prove is_covered(logged, time)
+    prove every i in 0..steps.size {
+      if steps[i].at <= time
+          and steps[i].count == 0
+          and every j in i + 1..steps.size { time < steps[j].at } {
+        flow_before(steps, :inferred, time + 1) == shortage(steps, time + 1)
+      }
+    } by {
+      prove meets_count(steps, i)
+      level_through(steps, i)
+      prove every flow: Flow {
+        flow_before(steps, flow, time + 1) == flow_before(steps, flow, steps[i].at + 1)
+      }
+    }
+  }
+}
