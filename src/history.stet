@@ -5,8 +5,8 @@ import ./overdue { bears_out, is_counted, overdue_in }
 import ./overlap { Overlap }
 import ./spells { EmptySpell, Overstay, has_overstay }
 import ./stock {
-  Record, Seconds, Stock, Time, agrees, flow_before, rebuild, recorded_in_all, recorded_before,
-  Emptying, Event, Flow, has_counts, has_true_count, is_emptied,
+  Emptying, Record, Seconds, Stock, Time, agrees, has_counts, has_true_count, is_emptied, rebuild,
+  recorded_in_all,
 }
 import ./story { Lot, is_as_shown, is_possible, is_within }
 import ./waits { Waits }

@@ -8,8 +8,8 @@ import ./stock {
   Flow, Seconds, Step, Stock, Time, change_at, flow_before, is_counted_at, total_near,
 }
 import ./story {
-  Lot, cooked_before, has_records, is_possible, is_within, left_before, old_batches_are_spent,
-  spent_by, unlogged, count_fixes_unlogged,
+  Lot, cooked_before, count_fixes_unlogged, has_records, is_possible, is_within, left_before,
+  old_batches_are_spent, spent_by, unlogged,
 }
 
 // A lookback is how much earlier an inferred batch may really have been cooked. This one is longer
@@ -71,8 +71,6 @@ fn count_window(stock: Stock, from: Time, to: Time, lookback: Seconds) -> Window
   // What's inferred after a count excuses no sale up to it, so those sales are also counted alone.
   if stock.next_count(from) is none { return window }
   for step in stock.steps[stock.steps.partition_point(step => step.at < from)..] {
-    invariant window.from == from and window.to == to and is_counted(window, stock, lookback)
-
     if not (stock.next_count(step.at) is some(count) and count < to) { break }
     window.by_count = max(window.by_count, count_span(stock, from, step.at, lookback).overdue())
   }
@@ -161,7 +159,6 @@ pub fn fewest(stock: Stock, lookback: Seconds) -> Int {
   }
 
   var tally = Tally {}
-  proof starts_unbeaten(tally, stock, lookback, stock.time_of(0))
   for index in 0..stock.steps.size {
     invariant is_unbeaten(tally, stock, lookback, stock.time_of(index))
 
@@ -214,7 +211,6 @@ fn Tally.add(edit self, stock: Stock, index: Size, lookback: Seconds) {
 
   proof total_near(stock, index + 1, at + 1)
   proof change_at(stock.steps, index, :sold)
-  prove step.count is none or unlogged == through.inferred
   proof stays_unbeaten(before, self, stock, lookback, index, spent)
 }
 

@@ -3,12 +3,12 @@ part proofs/spells
 
 import ./daily { Hours }
 import ./stock {
-  Stock, Time, change_at, flow_before, is_counted_at, is_settled, meets_count,
-  none_is_inferred_since, total_near, level, level_through, Flow,
+  Flow, Stock, Time, change_at, flow_before, is_settled, level, level_through,
+  none_is_inferred_since, total_near,
 }
 import ./story {
-  Lot, has_records, is_possible, left_before, old_batches_are_spent, spent_by, cooked_before,
-  count_fixes_unlogged, in_case, is_missed_in_turn, missing_before, only_counts_miss,
+  Lot, cooked_before, count_fixes_unlogged, in_case, is_missed_in_turn, is_possible, missing_before,
+  old_batches_are_spent,
 }
 
 pub type Ending = logged_batch | inferred_batch | end_of_log | closing
@@ -79,7 +79,6 @@ pub fn overstays(stock: Stock, end: Time) -> List<Overstay> {
     from = max(step.at, stock.steps[oldest].at + stock.hold)
     proof total_near(stock, oldest, to - stock.hold)
     proof total_near(stock, index + 1, to)
-    prove from < to
     prove every time in from + 1..=to { is_too_old(stock, end, time, 1) } by {
       total_near(stock, index + 1, time)
       total_near(stock, oldest + 1, time - stock.hold)
@@ -95,7 +94,6 @@ pub fn overstays(stock: Stock, end: Time) -> List<Overstay> {
     }
   }
 
-  proof every_story_has(periods, stock, end)
   periods
 }
 
@@ -105,12 +103,9 @@ fn missing_early(stock: Stock) -> List<Int> {
   claim result.size == stock.steps.size
   claim every i, pieces in result { bounds_vanished(stock, i + 1, pieces) }
 
-  proof none_vanishes_at_the_end(stock)
   var early = List.filled(stock.steps.size, 0)
   var pieces = 0
   for index, step in reverse stock.steps {
-    invariant early.size == stock.steps.size
-    invariant every i in index..early.size { bounds_vanished(stock, i + 1, early[i]) }
     invariant bounds_vanished(stock, index, pieces) and (pieces == 0 or awaits_count(stock, index))
 
     if pieces > 0 {
@@ -120,7 +115,6 @@ fn missing_early(stock: Stock) -> List<Int> {
     prove stock.level_after(index) == level(stock.steps[..index + 1])
     pieces = min(pieces, stock.level_after(index))
     proof step_back(stock, index, pieces)
-    proof still_awaits_count(stock, index)
     early[index] = pieces
     if step.count is not none { pieces = step.change.missing }
   }

@@ -220,7 +220,6 @@ pub fn rebuild(records: [Record], hold: Seconds, emptying: Emptying? = none) -> 
   spec recorded = steps
   if emptying is some(rule) { steps = with_emptyings(steps, rule) }
   spec logged = steps
-  prove has_counts(logged, records) and every time: Int { agrees(logged, records, time) }
   reconcile(edit steps, hold)
   proof reconciled_keeps_records(steps, logged, records)
   if emptying is some(rule) {
@@ -312,13 +311,8 @@ fn with_emptyings(logged: [Step], emptying: Emptying) -> List<Step> {
 
   var steps = List<Step>()
   for index, step in logged {
-    invariant is_in_order(steps)
     invariant index == logged.size or every earlier in steps { earlier.at < logged[index].at }
-    invariant every earlier in steps {
-      is_as_logged(earlier) and is_from(earlier, logged, emptying)
-    }
 
-    invariant every i in 0..index { logged[i].count is none or steps.has(logged[i]) }
     invariant every time: Time {
       is_done =
         index > 0 and logged[0].at <= time and (index == logged.size or time < logged[index].at)

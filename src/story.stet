@@ -6,8 +6,8 @@ import ./assignment {
   Assignment, Origin, Removal, added_before, assign, removed_before, removed_from,
 }
 import ./stock {
-  Flow, Seconds, Step, Stock, Time, change_at, flow_before, inferred_is_needed, is_counted_at,
-  is_settled, level_through, meets_count, none_is_inferred_since, shortage, total_near,
+  Flow, Seconds, Step, Stock, Time, flow_before, inferred_is_needed, is_counted_at, is_settled,
+  level_through, meets_count, none_is_inferred_since, shortage,
 }
 
 pub type Ending = sold | discarded | remaining
@@ -136,7 +136,6 @@ pub proof fn none_has_fewer(story: [Lot], stock: Stock, end: Int) {
   claim is_possible(story, stock, end) == (missing(story) <= shown_missing)
 
   surplus_was_cooked(story, stock, end, stock.steps.size)
-  prove surplus(story, stock, 1 << 41) == missing(story) - shown_missing
   prove every time: Int {
     0 <= surplus(story, stock, time) <= surplus(story, stock, 1 << 41)
   } by {
@@ -150,8 +149,7 @@ pub proof fn needed_pieces_were_cooked(story: [Lot], stock: Stock, end: Int, ste
   claim cooked_before(story, :inferred, step.at + 1)
     >= flow_before(stock.steps, :inferred, step.at) + stock.needed_at(step)
 
-  covers_shortage(story, stock, end, step.at + 1)
-  if stock.steps.find(step) is some(index) { change_at(stock.steps, index, :inferred) }
+  covers_shortage(story, stock, end, step.at + 1)  // This is the reason where there's no count.
   if step.count is not none { count_fixes_unlogged(story, stock, end, step.at) }
 }
 

@@ -16,8 +16,6 @@ pub proof fn count_fixes_unlogged(story: [Lot], stock: Stock, end: Int, at: Time
   require is_possible(story, stock, end), is_counted_at(stock.steps, at)
   claim cooked_before(story, :inferred, at + 1) == flow_before(stock.steps, :inferred, at + 1)
 
-  prove has_records(story, stock, at + 1)
-
   if stock.steps.find_where(step => step.at == at and step.count is not none) is some(index) {
     prove meets_count(stock.steps, index)
     level_through(stock.steps, index)
@@ -33,12 +31,10 @@ proof fn surplus_is_covered(story: [Lot], stock: Stock, end: Int, index: Int) {
   claim stock.steps[index].count is none
     or surplus(story, stock, time) == excess(story, stock, time)
 
-  prove has_logged(story, stock, time) and meets_count(stock.steps, index)
-  prove in_case(story, time) >= 0
   level_through(stock.steps, index)
 }
 
-pub proof fn only_counts_miss(story: [Lot], stock: Stock, from: Int, to: Int) {
+proof fn only_counts_miss(story: [Lot], stock: Stock, from: Int, to: Int) {
   require meets_counts(story, stock)
   require every step in stock.steps { step.count is none or not from <= step.at < to }
   claim every lot in story { lot.vanished_at is none or not from <= lot.left_at < to }
@@ -83,11 +79,8 @@ proof fn surplus_never_falls(story: [Lot], stock: Stock, end: Int, from: Int, to
   if from < to {
     surplus_never_falls(story, stock, end, from + 1, to)
     if stock.steps.find_where(step => step.at == from and step.change.missing > 0) is some(index) {
-      prove meets_count(stock.steps, index)
       surplus_was_cooked(story, stock, end, index)
       surplus_is_covered(story, stock, end, index)
-    } else {
-      prove flow_before(stock.steps, :missing, from) == flow_before(stock.steps, :missing, from + 1)
     }
   }
 }
@@ -97,8 +90,6 @@ proof fn surplus_is_bounded(story: [Lot], stock: Stock, end: Int, time: Int) {
   claim 0 <= surplus(story, stock, time) <= surplus(story, stock, 1 << 41)
 
   spec near = max(-(1 << 41), min(time, 1 << 41))
-  prove surplus(story, stock, time) == surplus(story, stock, near)
-  prove surplus(story, stock, -(1 << 41)) == 0
   surplus_never_falls(story, stock, end, -(1 << 41), near)
   surplus_never_falls(story, stock, end, near, 1 << 41)
 }
@@ -114,7 +105,6 @@ proof fn assignment_meets_counts(assignment: Assignment, stock: Stock, end: Time
   prove every index, step in stock.steps {
     if step.count is some(count) { in_case(story, step.at + 1) == count }
   } by {
-    prove meets_count(stock.steps, index) and has_records(story, stock, step.at + 1)
     level_through(stock.steps, index)
   }
 
@@ -124,8 +114,5 @@ proof fn assignment_meets_counts(assignment: Assignment, stock: Stock, end: Time
     spec at = lot.left_at
     prove has_records(story, stock, at) and has_records(story, stock, at + 1)
     prove missing_before(story, at) < missing_before(story, at + 1)
-    prove stock.steps.any(step => step.at == at and step.change.missing > 0)
   }
-
-  prove every lot in story { is_missed_in_turn(lot, stock) }
 }

@@ -35,8 +35,6 @@ proof fn window_is_unavoidable(
   } by {
     span_is_unavoidable(story, stock, end, lookback, window.from, last)
   }
-
-  span_is_unavoidable(story, stock, end, lookback, window.from, window.to)
 }
 
 proof fn span_is_unavoidable(
@@ -69,10 +67,7 @@ proof fn unlogged_is_in_reach(story: [Lot], stock: Stock, end: Int, lookback: Se
   spec last = horizon(stock.steps, at, lookback)
   claim cooked_before(story, :inferred, at + 1) <= flow_before(stock.steps, :inferred, last + 1)
 
-  if last != at + lookback {
-    count_fixes_unlogged(story, stock, end, last)
-    prove cooked_before(story, :inferred, at + 1) <= cooked_before(story, :inferred, last + 1)
-  }
+  if last != at + lookback { count_fixes_unlogged(story, stock, end, last) }
 }
 
 proof fn windows_add_up(story: [Lot], hold: Int, windows: [Window]) {
@@ -131,13 +126,6 @@ spec fn always_loses(story: [Lot], hold: Int, time: Int, first: Int, pieces: Int
 
 spec fn overdue_before(story: [Lot], hold: Int, time: Int) -> Int {
   story.sum(lot => if is_overdue(lot, hold) and lot.left_at < time { lot.pieces } else { 0 })
-}
-
-proof fn starts_unbeaten(tally: Tally, stock: Stock, lookback: Int, time: Int) {
-  require tally == Tally {}
-  claim is_unbeaten(tally, stock, lookback, time)
-
-  prove every story: List<Lot> { is_no_better(story, stock.hold, time, tally) }
 }
 
 // What the tally does at a step, given the dated pieces that are `spent` before its sales.
@@ -205,9 +193,6 @@ proof fn waiting_is_no_better(story: [Lot], hold: Seconds, time: Int, later: Int
   prove every cutoff: Int {
     lost(story, hold, time, cutoff) <= lost(story, hold, later, cutoff)
   }
-
-  prove overdue_before(story, hold, time) <= overdue_before(story, hold, later)
-  prove spent_by(story, hold, time) <= spent_by(story, hold, later)
 }
 
 proof fn gets_no_better(
@@ -231,19 +216,8 @@ proof fn gets_no_better(
   spec now_used = next.overdue + next.undated
   one_second(story, stock, end, at)
   unlogged_is_in_reach(story, stock, end, lookback, at)
-  prove overdue_before(story, hold, at) >= tally.overdue
-  prove lost(story, hold, at, at - hold) >= used
-  prove overdue_before(story, hold, at) + spent_by(story, hold, at) >= used + spent
-  prove overdue_before(story, hold, at + 1) + spent_in(story, hold, at)
-    >= used + spent + flow_between(stock.steps, :sold, at, at)
-  prove spent_in(story, hold, at)
-    <= flow_before(stock.steps, :cooked, at + 1)
-      + flow_before(stock.steps, :inferred, horizon(stock.steps, at, lookback) + 1)
-  prove lost(story, hold, at, at + 1) >= used + tally.found()
   prove lost(story, hold, at, at + 1)
     == overdue_before(story, hold, at) + cooked_before(story, :inferred, at + 1)
-  prove overdue_before(story, hold, at + 1) >= next.overdue
-  prove overdue_before(story, hold, at + 1) + spent_by(story, hold, at + 1) >= now_used + next.spent
 
   // The tally only takes an undated piece once every dated one is spent.
   prove now_used <= used or now_used + tally.found() <= least_lost(story, hold, at)
@@ -256,13 +230,6 @@ proof fn gets_no_better(
     loses_more(story, hold, at, cutoff)
   }
 
-  prove always_loses(story, hold, at + 1, at + 1 - hold, now_used)
-  prove every find in tally.finds {
-    always_loses(story, hold, at + 1, find.at + 1, now_used + find.pieces)
-  } by {
-    prove always_loses(story, hold, at, find.at + 1, used + find.pieces)
-  }
-
   if next.finds != tally.finds {
     count_fixes_unlogged(story, stock, end, at)
     prove every cutoff: Int {
@@ -271,13 +238,7 @@ proof fn gets_no_better(
           >= overdue_before(story, hold, at + 1) + cooked_before(story, :inferred, at + 1)
       }
     }
-
-    prove always_loses(story, hold, at + 1, at + 1, now_used + next.found())
   }
-
-  prove next.finds.all(
-    find => always_loses(story, hold, at + 1, find.at + 1, now_used + find.pieces)
-  )
 }
 
 // The pieces that were too old for the second `at`, or are gone after it.

@@ -21,15 +21,6 @@ spec fn is_certain(period: Overstay, stock: Stock, end: Int) -> Bool {
     and any time in period.from + 1..=period.to { is_too_old(stock, end, time, period.pieces) }
 }
 
-proof fn every_story_has(periods: [Overstay], stock: Stock, end: Time) {
-  require every period in periods { is_certain(period, stock, end) }
-  claim every story: List<Lot> {
-    if is_possible(story, stock, end) {
-      periods.all(period => has_overstay(story, stock.hold, period))
-    }
-  }
-}
-
 proof fn counts_show_too_old(
   stock: Stock,
   end: Time,
@@ -56,12 +47,6 @@ proof fn story_has_too_old(story: [Lot], stock: Stock, end: Int, time: Time) {
   claim too_old_at(story, stock.hold, time) >= too_old_as_shown(stock, time) - vanished(story, time)
 
   old_batches_are_spent(story, stock, end, time)
-  prove has_records(story, stock, time)
-  prove spent_by(story, stock.hold, time)
-    <= too_old_at(story, stock.hold, time)
-      + vanished(story, time)
-      + left_before(story, :sold, time)
-      + left_before(story, :discarded, time)
 }
 
 // The pieces that have left before `time`, though no count has missed them yet.
@@ -88,16 +73,10 @@ spec fn awaits_count(stock: Stock, first: Int) -> Bool {
   }
 }
 
-proof fn none_vanishes_at_the_end(stock: Stock) {
-  claim bounds_vanished(stock, stock.steps.size, 0)
-}
-
 proof fn more_vanish(story: [Lot], stock: Stock, end: Int, from: Int, to: Int) {
   require is_possible(story, stock, end), from <= to
   require every step in stock.steps { step.count is none or not from <= step.at < to }
   claim vanished(story, from) <= vanished(story, to)
-
-  only_counts_miss(story, stock, from, to)
 }
 
 proof fn step_back(stock: Stock, index: Int, pieces: Int) {
@@ -110,18 +89,12 @@ proof fn step_back(stock: Stock, index: Int, pieces: Int) {
   prove every story: List<Lot>, end: Time {
     if is_possible(story, stock, end) { vanished(story, step.at) <= most }
   } by {
-    if step.count is none {
-      more_vanish(story, stock, end, step.at, stock.time_of(index + 1))
-    } else {
+    if step.count is not none {
       // This count misses them all.
       prove every lot in story { is_missed_in_turn(lot, stock) }
-      prove every lot in story {
-        if lot.vanished_at is some(at) { not at < step.at < lot.left_at }
-      }
 
       prove vanished(story, step.at)
         <= missing_before(story, step.at + 1) - missing_before(story, step.at)
-      prove has_records(story, stock, step.at) and has_records(story, stock, step.at + 1)
       change_at(stock.steps, index, :missing)
     }
   }
@@ -134,7 +107,6 @@ proof fn only_spare_pieces_vanish(stock: Stock, index: Int) {
   spec time = stock.time_of(index + 1)
   claim bounds_vanished(stock, index + 1, level(stock.steps[..index + 1]))
 
-  total_near(stock, index + 1, time)
   level_through(stock.steps, index)
   prove every flow: Flow {
     flow_before(stock.steps, flow, time)
@@ -151,22 +123,10 @@ proof fn only_spare_pieces_vanish(stock: Stock, index: Int) {
       }
     } by {
       spec at = stock.steps[last].at
-      prove meets_count(stock.steps, last)
       none_is_inferred_since(stock, index + 1, last)
       count_fixes_unlogged(story, stock, end, at)
-      prove cooked_before(story, :inferred, time) <= cooked_before(story, :inferred, at + 1)
     }
 
-    prove every lot in story { is_missed_in_turn(lot, stock) }
     prove vanished(story, time) <= in_case(story, time)
-    prove has_records(story, stock, time)
-  }
-}
-
-proof fn still_awaits_count(stock: Stock, index: Int) {
-  require 0 <= index < stock.steps.size
-  claim if stock.steps[index].change.missing > 0 { awaits_count(stock, index) }
-  claim if awaits_count(stock, index + 1) and not is_settled(stock.steps, index) {
-    awaits_count(stock, index)
   }
 }

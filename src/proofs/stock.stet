@@ -17,11 +17,8 @@ pub proof fn inferred_is_needed(stock: Stock, time: Int) {
     } by {
       level_through(steps, last)
       change_at(steps, last, :inferred)
-      spec later = steps[last].at + 1
-      prove flow_before(steps, :inferred, time) <= flow_before(steps, :inferred, later)
       prove last == batch
         or flow_before(steps, :inferred, time) <= flow_before(steps, :inferred, steps[last].at)
-      prove flow_before(steps, :inferred, time) <= shortage(steps, later)
     }
   } else {
     prove shortage(steps, min(time, -(1 << 40))) == 0
@@ -60,11 +57,6 @@ pub proof fn none_is_inferred_since(stock: Stock, first: Int, last: Int) {
   require every i in first..last { not is_settled(stock.steps, i) }
   claim flow_before(stock.steps, :inferred, stock.time_of(first))
     == flow_before(stock.steps, :inferred, stock.time_of(last) + 1)
-
-  prove last == stock.steps.size or meets_count(stock.steps, last)
-  prove every i in first..last { stock.steps[i].change.inferred == 0 } by {
-    prove is_used_up(stock.steps, stock.hold, i, stock.steps.size)
-  }
 }
 
 // The level after a step is what was inferred by its time, less the shortage then.
@@ -101,12 +93,6 @@ pub proof fn total_near(stock: Stock, index: Int, time: Int) {
           + flow_before(stock.steps[index..], flow, time)
       and flow_before(stock.steps[index..], flow, time) >= 0
       and flow_before(stock.steps[..index], flow, time) <= stock.totals[index].count(flow)
-  }
-
-  if index == 0 or stock.steps[index - 1].at < time {
-    prove every flow: Flow {
-      flow_before(stock.steps[..index], flow, time) == stock.totals[index].count(flow)
-    }
   }
 }
 
@@ -180,11 +166,6 @@ proof fn reconciled_keeps_records(steps: [Step], logged: [Step], records: [Recor
   claim has_counts(steps, records)
   claim every time: Int { agrees(steps, records, time) } by {
     prove agrees(logged, records, time) and flow_before(logged, :missing, time) == 0
-    spec discards = steps.sum(step => {
-      if step.at < time { step.change.discarded - step.change.missing } else { 0 }
-    })
-
-    prove discards == flow_before(logged, :discarded, time)
   }
 }
 
@@ -221,7 +202,6 @@ proof fn emptyings_are_met(
         or flow_before(steps, :inferred, time + 1) == shortage(steps, time + 1)
     }
   } by {
-    prove is_covered(logged, time)
     prove every i in 0..steps.size {
       if steps[i].at <= time
           and steps[i].count == 0
@@ -229,7 +209,6 @@ proof fn emptyings_are_met(
         flow_before(steps, :inferred, time + 1) == shortage(steps, time + 1)
       }
     } by {
-      prove meets_count(steps, i)
       level_through(steps, i)
       prove every flow: Flow {
         flow_before(steps, flow, time + 1) == flow_before(steps, flow, steps[i].at + 1)

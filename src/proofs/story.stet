@@ -34,8 +34,6 @@ pub proof fn old_batches_are_spent(story: [Lot], stock: Stock, end: Int, time: T
       flow_before(stock.steps, :cooked, cutoff) + shortage(stock.steps, later)
         <= spent_by(story, stock.hold, time)
     }
-  } by {
-    prove has_records(story, stock, later) and has_records(story, stock, cutoff)
   }
 }
 
