@@ -1,7 +1,7 @@
 # Life in the Hot Case
 
-`hotcase` rebuilds the shelf history of hot counter food from cooking, sale and disposal records.
-Pieces carry no labels, so it gives bounds that hold whichever piece was sold.
+`hotcase` rebuilds the shelf history of hot counter food from cooking, sale and disposal records,
+and any stock counts. Pieces carry no labels, so it gives bounds that hold whichever piece was sold.
 
 ## Running it
 Build it with `stet build`, which writes tmp/main. Then:
@@ -38,25 +38,34 @@ and other columns are ignored, though no two columns may have the same name.
 |-|-|
 | `time` | `2027-01-09 07:00`, with optional seconds. Either every row has a UTC offset, as in `2027-01-09T07:00:00+09:00`, or none does. Use offsets if the clocks change during the log. |
 | `product` | Any name |
-| `event` | `cook`, `sale` or `discard` |
+| `event` | `cook`, `sale`, `discard` or `count`. A count gives the pieces in the case after that second's other records. A product's counts in one second have to be equal. |
 | `quantity` | A whole number of pieces, 0 or more |
 
 | Option | What it does |
 |-|-|
 | `--holds FILE` | Reads holding times from a CSV file with the columns `product` and `hold`. |
 | `--hold 2h` | Sets the holding time of every other product. |
-| `--lookback 6h` | Assumes that no inferred batch was cooked more than this much earlier than shown. By default there's no limit, so in a long log, many windows will only be suspect. |
+| `--lookback 6h` | Assumes that no inferred batch was cooked more than this much earlier than shown. By default there's no limit but the count before, so in a long log without counts, many windows will only be suspect. |
+| `--emptied 23:00` | Acts as a count of 0 at that time each day, from each product's first record through the log's end. A product's own count in that second wins. |
+| `--open 06:00-22:00` | Cuts empty spells to those hours, which may pass midnight. It changes nothing else. |
 | `--json` | Prints each product's whole history, as one line of JSON. |
 
-It exits with 0 whatever it finds, with 1 for an invalid file or a missing holding time, with 2 for a
-wrong option or an unreadable file, with 3 if output was lost, and with 141 if its reader went away,
-as after `| head`. A million records take about a second.
+Daily times are HH:MM, from 00:00 to 23:59, in the UTC offset that the report prints.
+
+It exits with 0 whatever it finds, with 1 for an invalid file or a missing holding time, with 2 for
+a wrong option or an unreadable file, with 3 if output was lost, and with 141 if its reader went
+away, as after `| head`. A million records take about a second.
 
 ## What it reports
 - **inferred:** More left the case than was logged as cooked. The batch is as small as it can be,
   and is shown when the stock ran short, though it may have been cooked earlier. Later shortages
-  within its holding time join it. Those pieces may have been cooked later, so the line then says how
-  many were needed by the time shown.
+  within its holding time join it. Those pieces may have been cooked later, so the line then says
+  how many were needed by the time shown. A count that finds extra pieces also infers a batch.
+  Nothing joins a batch across a count, and a batch that's inferred after a count was cooked after
+  it.
+- **missing:** A count or an emptying found fewer pieces than the records leave. They're discards
+  that nobody logged, and are included wherever discards are added up. They may have left at any
+  moment since the count before, and overdue sales and "too old" periods hold whenever they did.
 - **overdue:** More was sold in a window of time than was cooked within the holding time for it. No
   assignment avoids this, even if the inferred batches were cooked earlier than shown.
 - **suspect:** The same, except that a batch that's inferred later could explain it.
@@ -64,14 +73,28 @@ as after `| head`. A million records take about a second.
   excuse only one sale, so this may be more than the overdue lines add up to. The difference is said
   to be "at no certain time". The suspect ones are the rest of what those lines list.
 - **too old:** Something in the case was past its holding time, even if it was never sold.
-- **empty:** The case had none of the product.
-- **overlap:** A batch went in while older pieces were still good, lost sales to them, and was partly
-  thrown out. This is an estimate, from selling the oldest fresh piece first.
+- **empty:** The case had none of the product. With `--open`, a spell across a night is two.
+- **overlap:** A batch went in while older pieces were still good, lost sales to them, and was
+  partly thrown out. This is an estimate, from selling the oldest fresh piece first.
 - **Waits** are the least and the most that any assignment gives.
 
-Waits, empty spells and overlaps take each inferred batch to have been cooked when it's shown.
-Everything assumes that the sales and discards are complete, and that no more was cooked than is
-logged or inferred.
+## Limits
+- Everything assumes that the sales and counts are right, that no more was cooked than is logged or
+  inferred, and that no more was thrown out than is logged or missing.
+- Waits, empty spells and overlaps follow the rebuilt history. They take each inferred batch to have
+  been cooked when it's shown, and each missing piece to have been discarded when it's shown. So an
+  empty spell may be wrong if a later inferred batch was already in the case.
+- `--lookback` has no default, so an inferred batch can excuse a sale as far back as the count
+  before.
+- With `--lookback`, a window may assert too few overdue sales, but never too many. The total isn't
+  affected.
+- Times are whole seconds, and any fraction is dropped. So a sale at 10:30:00.1 can take a piece
+  that was cooked at 10:30:00.9.
+- Product names have to match exactly. "Karaage" and "karaage" are two products, as are names that
+  differ only in their Unicode form. One that doesn't match `--holds` gets `--hold`, if that's
+  given.
+- Daily times don't follow clock changes. `--emptied` and `--open` use one UTC offset for the whole
+  log, which is that of its latest record.
 
 ## JSON
     tmp/main examples/day.csv --hold 2h --json
@@ -79,58 +102,68 @@ logged or inferred.
 | Field | What it holds |
 |-|-|
 | `product`, `hold_seconds` | The name and the holding time |
-| `totals` | `cooked`, `inferred`, `sold`, `discarded`, `remaining`, `overdue`, `suspect` and `overlap_waste`, in pieces. `overdue` is the summary's, so it may be more than the windows' sum. |
+| `totals` | `cooked`, `inferred`, `sold`, `discarded`, `missing`, `remaining`, `overdue`, `suspect` and `overlap_waste`, in pieces. `discarded` includes `missing`. `overdue` is the summary's, so it may be more than the windows' sum. |
 | `mean_wait_until_sold_seconds`, `longest_stay_seconds` | `least` and `most`, or null if there were no such pieces |
 | `batches` | `id`, `origin` (`logged` or `inferred`), `cooked_at`, `pieces`, and what's `remaining` in the example assignment |
-| `stock` | The `pieces` in the case after each time `at` that has a record |
-| `departures` | What was `sold` and `discarded` `at` each time, and the `least` and `most` `wait_seconds` of any of those pieces |
-| `example_assignment` | One possible history, with the fewest overdue sales: `at`, `fate`, `pieces`, `batch`, `origin` and `wait_seconds`. A long wait here isn't evidence against that sale. |
+| `stock` | The `pieces` in the case after each time `at` that has a record, such as a count, or an emptying that finds pieces missing |
+| `departures` | What was `sold` and `discarded` `at` each time, how many of those discards were `missing`, and the `least` and `most` `wait_seconds` of any of those pieces |
+| `example_assignment` | One possible history, with the fewest overdue sales: `at`, `fate` (`sold`, `discarded` or `missing`), `pieces`, `batch`, `origin` and `wait_seconds`. A long wait here isn't evidence against that sale. |
 | `overdue_windows` | `from`, `to`, what was `sold`, the fresh pieces `cooked` and `inferred`, and how many sales were `overdue` or `suspect` |
-| `empty_spells` | `from`, `to` and `ended_by` (`logged_batch`, `inferred_batch` or `end_of_log`) |
+| `empty_spells` | `from`, `to` and `ended_by` (`logged_batch`, `inferred_batch`, `closing` or `end_of_log`) |
 | `overstays` | The "too old" periods: `from`, `to`, and the `pieces` that were too old at the peak |
 | `overlaps` | `at`, `batch`, the `older_pieces` in the case, and the pieces `wasted` |
 
 ## What's proved, and what's only tested
-A *story* is any account of each piece that has just the logged batches, sales and discards, and in
-which nothing leaves before it's cooked (src/story.stet). Every log is proved to have a story that
-meets all the conditions below, and the example assignment is one.
+A *story* is any account of each piece that has just the logged batches, sales and discards, that
+agrees with every count, and in which nothing leaves before it's cooked (src/story.stet). It has no
+more missing pieces than are shown, and each may have left at any moment since the count before. The
+first emptying after each record is a count too, and the rest find nothing. Every log is proved to
+have a story that meets all the conditions below, and the example assignment is one.
 
 Proved about each product's history, for any records:
 - Pieces cooked or inferred equal pieces sold, discarded or remaining, in total and for each batch.
 - No piece is sold or discarded before its batch is cooked, and the stock is never below zero.
 - The history has just the recorded sales and discards, at their times. The batches that are labeled
-  as logged hold just the recorded pieces, so any other piece is labeled as inferred.
-- No story has fewer unlogged pieces than are inferred. By each inferred batch's time, every story
-  has cooked the pieces that its line says were, as well as those of the earlier inferred batches.
+  as logged hold just the recorded pieces, so any other piece is labeled as inferred. Any other
+  discard is labeled as missing, and is shown at a count or an emptying.
+- The stock equals every count. It's 0 after every emptying, unless the product is counted then.
+- No account that agrees with the records has fewer unlogged pieces than are inferred, or fewer
+  missing pieces than are shown. By each inferred batch's time, every story has cooked the pieces
+  that its line says were, as well as those of the earlier inferred batches.
 - Every story has at least the overdue sales that are asserted, in each window and in total. That's
   for stories with no more unlogged pieces than are inferred, each cooked later than it's shown, at
   that time, or earlier within the lookback. The default lookback allows any time.
 - Every story has something too old all through each "too old" period, and at some moment as many
   pieces as the peak, however many unlogged pieces it has and whenever they were cooked.
 - If the unlogged pieces are just the inferred batches, cooked when they're shown, then every story
-  is within the bounds on each departure's wait, on the mean wait and on the longest stay.
-- The order of a product's records doesn't change its stock or its inferred batches.
+  is within the bounds on each departure's wait, on the mean wait and on the longest stay. A
+  missing piece's wait runs until it's shown.
+- The order of a product's records doesn't change its stock, its inferred batches or its missing
+  pieces.
 
 Proved about the reports:
 - Each is made from its product's records as they were read, and that log's end and UTC offset.
-- The JSON's counts of pieces cooked, sold and discarded are the records', and its totals balance.
-  It has the history's batches and example assignment, with their labels, and its overdue counts,
-  "too old" periods and bounds on waiting. Each overdue window counts the inferred pieces apart
-  from the logged ones.
+- The JSON's counts of pieces cooked, sold and discarded are the records', apart from the missing
+  ones, and its totals balance. It has the history's batches and example assignment, with their
+  labels, and its overdue counts, "too old" periods and bounds on waiting. Each overdue window
+  counts the inferred pieces apart from the logged ones.
 - The text has the history's "Pieces" line, and an "inferred" line for each inferred batch.
 
 Where the proofs stop:
 - They show that what's asserted is true, and not that nothing more could be. Tests against a model,
-  which lists every story of a log of up to six pieces, show that the bounds on waiting and the "too
-  old" periods are exact, that so is the total of overdue sales, that each window's count is exact
-  under the default lookback, and that the example assignment has the fewest overdue sales.
+  which lists every story of a log of up to six pieces (five if it has counts), show that the bounds
+  on waiting and the "too old" periods are exact, that so is the total of overdue sales, that each
+  window's count is exact under the default lookback, and that the example assignment has the fewest
+  overdue sales.
 - Tested on examples and generated logs: that the windows miss no overdue sale, and so that "every
-  sale can have been in time" is true; the suspect counts; the empty spells and overlaps; that rows
-  become the right records; that each product is printed once; that shuffling the rows changes
-  nothing that's printed; the JSON's `stock`; and the text's overdue counts and caveats.
-- Tested on examples: the options and holding times, refusing bad input, how times are written, and
-  the rest of both reports.
+  sale can have been in time" is true; the suspect counts; the empty spells, their cutting to
+  opening hours, and the overlaps; that rows become the right records; that each product is printed
+  once; that shuffling the rows changes nothing that's printed; that `--emptied` prints what daily
+  counts of 0 would, in the report's offset; the JSON's `stock` and each departure's pieces; and the
+  text's "missing" lines, overdue counts and caveats.
+- Tested on examples: the options and holding times, which shortages join a batch, refusing bad
+  input such as unequal counts, how times are written, and the rest of both reports.
 
-Checked at run time: that there's a batch to take each piece from, that indexes are in range, that no
-number overflows, and that no range's least is above its most. The proofs are about runs that pass
-those checks.
+Checked at run time: that there's a batch to take each piece from, that indexes are in range, that
+no number overflows, that a second's counts are equal, and that no range's least is above its most.
+The proofs are about runs that pass those checks.
