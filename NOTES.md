@@ -1,17 +1,20 @@
 # Notes
 
 ## Open questions
-- **Should a window end at a count?** It doesn't: stale sales on both sides of a count can be one
-  window. A batch that's inferred after the count then only makes the later ones suspect.
-- **Are a shortage and a count's extra pieces in the same second one batch?** They are, unless the
-  shortage joins an earlier batch. It comes before the count, so it still may.
+- **Should `--receipts` also show the sales that may have been the overdue ones?** Its ticket asks
+  for all the overdue sales that the summary counts, but the records don't always say which those
+  were. In examples/day.csv a croquette was overdue at 11:30 or at 12:10, and either sale could have
+  been in time. A row for either would break rule 3 and SPEC.md, so there's none, and standard error
+  says how many pieces are left out. To refund those customers too, the list would need a way to
+  mark a sale as only possibly overdue.
 
 ## Rules that must always hold
 1. Pieces cooked or inferred always equal pieces sold, discarded or remaining. The discarded ones
    include those that are missing, but a missing piece never passes for a logged discard.
 2. Nothing is sold, or discarded, before it's cooked.
 3. A sale is only called overdue if no assignment of the pieces avoids it. The total is the fewest
-   that any assignment has.
+   that any assignment has. A row of `--receipts` has only the pieces that were overdue in its own
+   second under every assignment, even if the rows then add up to less than the total.
 4. An inferred batch is always labeled, and no more pieces are inferred than the records need. No
    more are said to have been cooked by a time than had to be.
 5. Something is only said to have stayed too long if it did so under every assignment.
@@ -20,6 +23,8 @@
 8. The rebuilt stock equals every count, and no more pieces are missing than the records need.
 9. An assignment agrees with every count, and has no more missing pieces than are shown. Rules 3 and
    5 hold whenever those left, since the count before. Rule 6 takes them as discarded when shown.
+10. No row of `--receipts` has more pieces than were sold of that product in that second, and no sale
+    is listed twice.
 
 ## Other rules
 - Within a second, cooking comes first, then sales, discards and the count. A missing piece may have
@@ -28,6 +33,9 @@
 - A piece whose wait equals the holding time is still in time.
 - Shortages join one inferred batch until its holding time ends, another batch is logged or the case
   is counted or emptied. A count's extra pieces join no earlier batch.
+- A shortage and a count's extra pieces in one second are one batch, unless the shortage joins an
+  earlier one.
+- An overdue window doesn't end at a count.
 - A later inferred batch counts in favor of every sale in each window that its lookback reaches,
   apart from those up to a count that came before the batch.
 - An emptying is a count of 0, even if it finds nothing. One in the second of a product's first
@@ -43,3 +51,4 @@
 - The longest stay includes pieces that are discarded or remain. The mean wait's bounds are rounded
   outward to whole seconds.
 - Only overlaps that wasted something are listed, and an inferred batch is never blamed for one.
+- In `--receipts`, a line break in a name is a line feed or a carriage return.
