@@ -61,6 +61,20 @@ pub fn find(stock: Stock, lookback: Seconds) -> List<Window> {
   windows
 }
 
+// The seconds that had overdue sales under every assignment, each as a window of its own. These can
+// add up to less than `fewest`, since a fresh piece counts in favor of every second that it could
+// have been sold in.
+pub fn certain_seconds(stock: Stock, lookback: Seconds) -> List<Window> {
+  var seconds = List<Window>()
+  for step in stock.steps {
+    if step.change.sold == 0 { continue }
+    second = count_span(stock, step.at, step.at, lookback)
+    if second.overdue() > 0 { seconds.push(second) }
+  }
+
+  seconds
+}
+
 fn count_window(stock: Stock, from: Time, to: Time, lookback: Seconds) -> Window {
   require from <= to
   claim result.from == from and result.to == to

@@ -216,3 +216,64 @@ test "with a lookback, it's the least of any story within it" (seed: u64, hold: 
     expect history.overdue == fewest_overdue(stories, hold)
   }
 }
+
+// Each second that's certain to have had overdue sales, and how many.
+fn certain(
+  records: [Record],
+  hold: Seconds = 60,
+  lookback: Seconds = unlimited_lookback,
+) -> List<(Int, Int)> {
+  certain_seconds(stock.rebuild(records, hold), lookback)
+    .map(second => (Int(second.from), second.overdue()))
+}
+
+test "a second is certain to have the sales that all its fresh pieces can't cover" {
+  expect certain([cook(0, 4), sale(60, 1), sale(61, 1), sale(70, 2)]) == [(61, 1), (70, 2)]
+  expect certain([cook(0, 2), cook(100, 2), sale(110, 3)]) == [(110, 1)]
+}
+
+test "a fresh piece counts for each second that could have had it" {
+  either = [cook(0, 1), cook(100, 1), sale(110, 1), sale(120, 1)]
+  expect (certain(either), total(either)) == ([], 1)
+
+  both = [cook(0, 4), cook(100, 1), sale(110, 2), sale(120, 3)]
+  expect (certain(both), total(both)) == ([(110, 1), (120, 2)], 4)
+}
+
+test "so does a piece that's inferred later, unless a count comes between" {
+  records = [cook(0, 2), sale(100, 1), sale(200, 1), discard(500, 1)]
+  expect (certain(records), total(records)) == ([], 1)
+  expect certain(records + [count(150, 1)]) == [(100, 1)]
+}
+
+test "a second can be certain in a window that's only suspect" {
+  records = [cook(0, 2), sale(100, 1), sale(110, 1), sale(120, 2)]
+  expect certain(records, lookback: 10) == [(100, 1)]
+}
+
+fn certain_in(stories: [List<model.Piece>], hold: Int) -> List<(Int, Int)> {
+  var found = List<(Int, Int)>()
+  for at in 0..=model.last_time {
+    pieces = model.least(stories, story => {
+      story.count(piece => piece.is_overdue(hold) and piece.left_at == at)
+    })
+
+    if pieces > 0 { found.push((at, pieces)) }
+  }
+
+  found
+}
+
+test "a second has just the overdue sales that every story has in it" (seed: u64, hold: SmallHold) {
+  for records in logs(seed, hold) {
+    expect certain(records, hold) == certain_in(model.stories_with_any_timing(records), hold)
+  }
+}
+
+test "with a lookback, it has those of every story within it" (seed: u64, hold: SmallHold) {
+  records = each(doubtful_log(seed, hold), doubtful_counted_log(seed, hold))
+  for lookback in 0..=model.last_time {
+    stories = model.stories_within(records, stock.rebuild(records, hold), lookback)
+    expect certain(records, hold, lookback) == certain_in(stories, hold)
+  }
+}
