@@ -1,4 +1,5 @@
-// The command: reads its options and files, and prints each product's history.
+// The command: reads its options and files, and prints each product's history, or the overdue
+// sales.
 import cli
 import io
 import system
@@ -7,6 +8,7 @@ import ./history { History }
 import ./input { BadInput, Log }
 import ./json_report
 import ./overdue
+import ./receipts
 import ./stock { Emptying, Seconds }
 import ./text_report
 import ./times { Zone }
@@ -31,7 +33,8 @@ data Options {
   emptied: Emptied?,    // when the case is emptied each day, such as 23:00
   open: Open?,          // the opening hours, which empty spells are cut to, such as 06:00-22:00
   json: Bool,           // print each product's whole history, as one line of JSON
-}
+  receipts: Bool,       // print the overdue sales as CSV, in place of the report
+} where not (json and receipts), "--receipts can't be used with --json"
 
 Options is cli.Cli {
   log as "LOG", emptied as "--emptied HH:MM", open as "--open HH:MM-HH:MM"
@@ -79,6 +82,12 @@ fn run(options: Options) {
   lookback = lookback_of(options)
   routine = routine_of(options, log.zone)
   io.with_stdout(add => {
+    if options.receipts {
+      add(receipts.header)
+      for row in receipts.list(log, holds, lookback, routine.emptied) { add(row.line(log.zone)) }
+      return
+    }
+
     for index, product in log.products.keys().sorted() {
       end = log.end else panic("a log with a product has a latest record")
       history = History(product, log.products[product], holds[product], end, lookback, routine)

@@ -397,15 +397,103 @@ test "--help explains each option" with scenarios {
   with_tool(() => {
     help = run_command("--help").stdout
     options = help.lines().filter(line => line.starts_with("  --"))
-    expect options.size == 6 and options.all(line => line.words().count() > 5)
+    expect options.size == 7 and options.all(line => line.words().count() > 5)
   })
 }
 
 test "a reader that goes away ends the tool with 141" with scenarios {
   with_tool(() => {
-    process = start_command("log.csv --hold 1h")
+    process = start_command("log.csv --hold 1h{each("", " --receipts")}")
     process.close_output()
     expect process.wait_for_exit(1m) == 141
+  })
+}
+
+// The list of overdue sales
+
+fn listed(rows: [Str]) -> CommandResult {
+  CommandResult { stdout: "time,product,pieces\n" + rows.map(row => "2027-01-09T{row}\n").join("") }
+}
+
+test "--receipts lists each second's overdue sales" with scenarios {
+  with_tool(() => {
+    log = log_of([
+      "10:00,karaage,cook,6", "11:00,karaage,sale,1", "12:00,karaage,sale,1",
+      "12:00:01,karaage,sale,1", "12:10,karaage,sale,2", "12:30,karaage,discard,1",
+    ])
+    expect run_command("- --hold 2h --receipts", input: log)
+      == listed(["12:00:01,karaage,1", "12:10:00,karaage,2"])
+  })
+}
+
+test "a row leaves out the pieces that can have been fresh" with scenarios {
+  with_tool(() => {
+    log = log_of(["08:00,karaage,cook,2", "11:00,karaage,cook,2", "11:30,karaage,sale,3"])
+    expect run_command("- --hold 2h --receipts", input: log) == listed(["11:30:00,karaage,1"])
+  })
+}
+
+test "the header is printed even if no row follows" with scenarios {
+  with_tool(() => {
+    in_time = log_of([
+      "08:00,karaage,cook,3", "09:00,karaage,sale,1", "11:00,karaage,cook,2",
+      "11:30,karaage,sale,2", "12:00,karaage,discard,2",
+    ])
+    expect run_command("- --hold 2h --receipts", input: each(in_time, log_of([]))) == listed([])
+  })
+}
+
+test "rows are by time and then by product, whatever the opening hours" with scenarios {
+  with_tool(() => {
+    write_file("holds.csv", "product,hold\ncroquette,3h\n")
+    log = log_of([
+      `12:00,"wings, ""hot""",sale,1`,
+      "12:00,croquette,sale,1",
+      "08:00,croquette,cook,5",
+      `08:00,"wings, ""hot""",cook,2`,
+      "10:30,croquette,sale,1",
+      `10:30,"wings, ""hot""",sale,1`,
+      "12:00,croquette,sale,2",
+    ])
+    expect run_command("- --holds holds.csv --hold 2h --receipts --open 06:00-11:00", input: log)
+      == listed([
+        `10:30:00,"wings, ""hot""",1`,
+        "12:00:00,croquette,3",
+        `12:00:00,"wings, ""hot""",1`,
+      ])
+  })
+}
+
+test "a suspect sale is left out, unless --emptied or --lookback makes it overdue" with scenarios {
+  with_tool(() => {
+    write_file(
+      "log.csv",
+      header + """
+        2027-01-09T08:00:00+09:00,karaage,cook,2
+        2027-01-09T09:00:00+09:00,karaage,sale,1
+        2027-01-09T02:00:00Z,karaage,sale,1
+        2027-01-10T09:00:00+09:00,karaage,discard,1
+        """,
+    )
+    expect run_command("log.csv --hold 2h --receipts") == listed([])
+    expect run_command("log.csv --hold 2h --receipts {each("--emptied 23:00", "--lookback 6h")}")
+      == listed(["11:00:00+09:00,karaage,1"])
+  })
+}
+
+test "--receipts with --json is a wrong option" with scenarios {
+  with_tool(() => {
+    run = run_command("- --hold 2h --receipts --json", input: log_of(["08:00,karaage,cook,2"]))
+    expect (run.exit_code, run.stdout) == (2, "")
+    expect run.stderr.contains("--receipts can't be used with --json")
+  })
+}
+
+test "--receipts refuses what the report does, and prints no header" with scenarios {
+  with_tool(() => {
+    command = each("log.csv", "holds.csv --hold 1h", "missing.csv", "log.csv --hold 1h --open 6-22")
+    run = run_command("{command} --receipts")
+    expect run == run_command(command) and run.exit_code != 0 and run.stdout == ""
   })
 }
 

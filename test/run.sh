@@ -35,5 +35,8 @@ expect_text err 'no such file or folder'
 expect_exit 3 sh -c '"$PROGRAM" log.csv --hold 1h > /dev/full'
 expect_text err 'the output is incomplete'
 
+expect_exit 3 sh -c '"$PROGRAM" log.csv --hold 1m --receipts > /dev/full'
+expect_text err 'the output is incomplete'
+
 expect_exit 0 "$PROGRAM" --help
 expect_text out usage
