@@ -8,7 +8,7 @@ import ./history { History }
 import ./input { BadInput, Log }
 import ./json_report
 import ./overdue
-import ./receipts
+import ./receipts { Receipts }
 import ./stock { Emptying, Seconds }
 import ./text_report
 import ./times { Zone }
@@ -81,13 +81,12 @@ fn run(options: Options) {
   holds = holding_times(log, options)
   lookback = lookback_of(options)
   routine = routine_of(options, log.zone)
-  io.with_stdout(add => {
-    if options.receipts {
-      add(receipts.header)
-      for row in receipts.list(log, holds, lookback, routine.emptied) { add(row.line(log.zone)) }
-      return
-    }
+  if options.receipts {
+    print_receipts(receipts.find(log, holds, lookback, routine.emptied), log.zone)
+    return
+  }
 
+  io.with_stdout(add => {
     for index, product in log.products.keys().sorted() {
       end = log.end else panic("a log with a product has a latest record")
       history = History(product, log.products[product], holds[product], end, lookback, routine)
@@ -99,8 +98,23 @@ fn run(options: Options) {
       }
     }
   }) catch e {
-    fail Failure { exit_code: lost_output, message: "the output is incomplete: {e}" }
+    fail incomplete(e)
   }
+}
+
+fn print_receipts(found: Receipts, zone: Zone) {
+  io.with_stdout(add => {
+    add(receipts.header)
+    for row in found.rows { add(row.line(zone)) }
+  }) catch e {
+    fail incomplete(e)
+  }
+
+  for sales in found.unlisted { io.print_error("hotcase: {sales.message()}") }
+}
+
+fn incomplete(error: io.Error) -> Failure {
+  Failure { exit_code: lost_output, message: "the output is incomplete: {error}" }
 }
 
 // Finds a holding time for every product in the log, before anything is printed.

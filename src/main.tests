@@ -1,4 +1,5 @@
 // These tests run the real main on a simulated machine.
+import csv
 import json { Json }
 import random
 import server/scenarios { CommandResult, run_command, start_command, write_file }
@@ -481,6 +482,29 @@ test "a suspect sale is left out, unless --emptied or --lookback makes it overdu
   })
 }
 
+fn left_out(sales: Str, product: Str) -> Text {
+  "hotcase: the list leaves out {sales} of \"{product}\", at no certain second: see the report\n"
+}
+
+test "a sale that can have been in time isn't listed, though the summary counts it" with scenarios {
+  with_tool(() => {
+    write_file("log.csv", example_log)
+    write_file("holds.csv", example_holds)
+    expect run_command("log.csv --holds holds.csv --receipts")
+      == CommandResult { ..listed([]), stderr: left_out("1 overdue sale", "croquette") }
+
+    // Either sale of wings could have had the fresh pieces, and either pie the unlogged one.
+    log = log_of([
+      "08:00,wings,cook,4", "10:00,wings,cook,2", "10:10,wings,sale,3", "10:20,wings,sale,3",
+      "08:00,pies,cook,2", "10:00,pies,sale,1", "12:00,pies,sale,1", "14:00,pies,discard,1",
+    ])
+    expect run_command("- --hold 1h --receipts", input: log) == CommandResult {
+      ..listed(["10:10:00,wings,1", "10:20:00,wings,1"]),
+      stderr: left_out("1 overdue sale", "pies") + left_out("2 overdue sales", "wings"),
+    }
+  })
+}
+
 test "--receipts with --json is a wrong option" with scenarios {
   with_tool(() => {
     run = run_command("- --hold 2h --receipts --json", input: log_of(["08:00,karaage,cook,2"]))
@@ -512,13 +536,17 @@ fn Row.text(self, has_offset: Bool) -> Text {
   "{time},{@product.name},{@sample.event.name},{@sample.pieces}"
 }
 
-fn printed(rows: [Row], options: Str, has_offsets: Bool = false) -> Text {
+fn run_on(rows: [Row], options: Str, has_offsets: Bool = false) -> CommandResult {
   lines = rows
     .filter(row => not rows.any(other => {
       other.product == row.product and row.sample.gives_way_to(other.sample)
     }))
     .map(row => row.text(has_offsets))
-  run = run_command("- {options}", input: log_of(lines.map(line => line[..])))
+  run_command("- {options}", input: log_of(lines.map(line => line[..])))
+}
+
+fn printed(rows: [Row], options: Str, has_offsets: Bool = false) -> Text {
+  run = run_on(rows, options, has_offsets)
   expect (run.exit_code, run.stderr) == (0, "")
   run.stdout
 }
@@ -535,6 +563,9 @@ test "shuffling the rows changes nothing that's printed" (
     for options in ["--hold {hold}m", "--hold {hold}m --lookback 2m --json"] {
       expect printed(shuffled, options, has_offsets) == printed(rows, options, has_offsets)
     }
+
+    list = "--hold {hold}m --lookback 2m --receipts"
+    expect run_on(shuffled, list, has_offsets) == run_on(rows, list, has_offsets)
   })
 }
 
@@ -735,6 +766,42 @@ test "the unlogged pieces that are said to be cooked by a time are those that th
       expect stated > 0 and earlier + stated == needed(records, minute).cooked
       earlier += batch
     }
+  })
+}
+
+data Receipt is csv.Csv { time: Text, product: Text, pieces: Int }
+
+test "the rows are in order, were sold, and make up each summary with what's left out" (
+  rows: Rows,
+  hold: SmallHold,
+  lookback: SmallHold,
+) with scenarios {
+  with_tool(() => {
+    options = "--hold {hold}m{each("", " --lookback {lookback}m", " --emptied 10:08")}"
+    run = run_on(rows, "{options} --receipts")
+    list = csv.decode<Receipt>(run.stdout, ',')
+    for index, receipt in list {
+      sales = rows.filter(row => {
+        row.product.name == receipt.product
+          and row.sample.event == :sale
+          and row.sample.at == minute_of(receipt.time)
+      })
+
+      expect 0 < receipt.pieces <= sales.sum(row => Int(row.sample.pieces))
+      expect index == 0
+        or (list[index - 1].time, list[index - 1].product) < (receipt.time, receipt.product)
+    }
+
+    var notes = ""
+    for report in reports(rows, options) {
+      own = list.filter(receipt => receipt.product == report.product)
+      unlisted = report.totals.overdue - own.sum(receipt => receipt.pieces)
+      if unlisted != 0 {
+        notes.add(left_out(unlisted.with_noun("overdue sale", "overdue sales"), report.product))
+      }
+    }
+
+    expect (run.exit_code, run.stderr) == (0, notes)
   })
 }
 

@@ -7,3 +7,7 @@ test "a name is quoted only if it has a comma, a double quote or a line break" {
   plain = each("hot wings", "からあげ", "a\tb;'c'", "=wings", "\u{feff}wings")
   expect cell(plain) == plain
 }
+
+test "a name can't add a line to the message about what's left out" {
+  expect Unlisted { product: "hot\nwings", pieces: 1 }.message().lines().size == 1
+}
