@@ -1,7 +1,15 @@
 #!/bin/sh
-# Runs a million records of one product through both reports, with and without counts, and then the
-# largest quantities over the longest time.
+# Runs a million records of one product through both reports and the list, with and without counts,
+# then a list of nearly a million rows, and then the largest quantities over the longest time.
 set -e
+
+# Checks that the list and what it leaves out add up to the summary in the file out.
+expect_whole_list() {
+  "$PROGRAM" "$@" --receipts > list 2> notes
+  listed=$(awk -F, 'NR > 1 { total += $3 } END { print total + 0 }' list)
+  unlisted=$(tr -d , < notes | awk '{ total += $6 } END { print total + 0 }')
+  grep -qE "Overdue sales: at least $((listed + unlisted))( |,|$)" out
+}
 
 # Random records, a minute apart, with more cooked than removed, so that old batches pile up.
 awk 'BEGIN {
@@ -22,6 +30,7 @@ awk 'BEGIN {
 
 "$PROGRAM" log.csv --hold 20m > out
 grep -q -f expected out
+expect_whole_list log.csv --hold 20m
 "$PROGRAM" log.csv --hold 20m --json > out
 test "$(wc -l < out)" -eq 1
 
@@ -29,8 +38,23 @@ test "$(wc -l < out)" -eq 1
 sed 's/,discard,/,count,/' log.csv > counts.csv
 "$PROGRAM" counts.csv --hold 20m --emptied 23:00 --open 06:00-22:00 > out
 grep -q '^  Pieces: .* \([0-9]*\) discarded (\1 missing)' out
+expect_whole_list counts.csv --hold 20m --emptied 23:00 --open 06:00-22:00
 "$PROGRAM" counts.csv --hold 20m --emptied 23:00 --open 06:00-22:00 --json > out
 test "$(wc -l < out)" -eq 1
+
+# A thousand products each sell a stale piece in each of the same 999 seconds.
+awk 'BEGIN {
+  print "time,product,event,quantity"
+  print "time,product,pieces" > "expected"
+  for (product = 0; product < 1000; product++) printf "2027-01-09 08:00,%03d,cook,999\n", product
+  for (i = 0; i < 999000; i++) {
+    time = sprintf("2027-01-09T12:%02d:%02d", int(i / 60000), int(i / 1000) % 60)
+    printf "%s,%03d,sale,1\n", time, i * 7 % 1000
+    printf "%s,%03d,1\n", time, i % 1000 > "expected"
+  }
+}' > log.csv
+"$PROGRAM" log.csv --hold 2h --receipts > out
+cmp out expected
 
 cat > log.csv <<'END'
 time,product,event,quantity
@@ -40,6 +64,8 @@ END
 "$PROGRAM" log.csv --hold 1s > out
 grep -qF '4000000000000000000 cooked + 1223372036854775807 inferred' out
 grep -qF 'Overdue sales: at least 4000000000000000000' out
+"$PROGRAM" log.csv --hold 1s --receipts > out
+grep -qxF '9999-12-31T23:59:00,wings,4000000000000000000' out
 
 cat > log.csv <<'END'
 time,product,event,quantity
