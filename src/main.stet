@@ -66,6 +66,20 @@ spec fn is_from_the_input(history: History, zone: Zone) -> Bool {
     }
 }
 
+// So is the list of overdue sales.
+claim before print_receipts(found, zone) {
+  any receipts.find(log, holds, lookback, emptied) returned given {
+    given == found
+      and log.zone == zone
+      and any read_csv<Log>(_, _, _) returned input_log { input_log == log }
+      and any holding_times(_, _) returned times_found { times_found == holds }
+      and any lookback_of(_) returned seconds_found { seconds_found == lookback }
+      and any routine_of(_, given_zone) returned routine {
+        given_zone == zone and routine.emptied == emptied
+      }
+  }
+}
+
 fn main() -> u8 {
   options = cli.read<Options>("hotcase") catch e { return cli.report(e) }
   run(options) catch failure {
@@ -103,6 +117,10 @@ fn run(options: Options) {
 }
 
 fn print_receipts(found: Receipts, zone: Zone) {
+  claim if succeeds {
+    io.printed() == receipts.header.bytes + found.rows.flat_map(row => row.line(zone).bytes)
+  }
+
   io.with_stdout(add => {
     add(receipts.header)
     for row in found.rows { add(row.line(zone)) }

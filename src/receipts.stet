@@ -2,8 +2,9 @@
 import printf
 import ./daily { TimeOfDay }
 import ./input { Log }
-import ./overdue
-import ./stock { Emptying, Seconds, Time, rebuild }
+import ./overdue { flow_between, overdue_between }
+import ./stock { Emptying, Seconds, Time, rebuild, Stock, agrees }
+import ./story { Lot, is_possible, is_within }
 import ./times { Zone }
 
 // That many of the product's pieces that were sold in this second were overdue.
@@ -24,22 +25,59 @@ pub fn find(
   lookback: Seconds,
   emptied: TimeOfDay?,
 ) -> Receipts {
+  claim every row in result.rows { was_sold(row, log) }
+  claim every row in result.rows { is_unavoidable(row, log, holds, lookback, emptied) }
+
+  claim are_in_order(result.rows)
+
   var rows = List<Row>(), unlisted = List<Unlisted>()
   for product, records in log.products {
+    invariant every row in rows { was_sold(row, log) and not _rest.has(row.product) }
+    invariant every row in rows { is_unavoidable(row, log, holds, lookback, emptied) }
+    invariant are_distinct(rows)
+
     end = log.end else panic("a log with a product has a latest record")
     stock = rebuild(records, holds[product], emptied.map(at => Emptying { at, end }))
-    seconds = overdue.certain_seconds(stock, lookback)
-    for second in seconds {
-      rows.push(Row { at: second.from, product, pieces: second.overdue() })
+    own = rows_of(product, stock, lookback)
+    prove every row in own { was_sold(row, log) } by {
+      prove agrees(stock.steps, records, row.at) and agrees(stock.steps, records, row.at + 1)
     }
 
-    pieces = overdue.fewest(stock, lookback) - seconds.sum(second => second.overdue())
+    prove every row in own { is_unavoidable(row, log, holds, lookback, emptied) }
+    rows.extend(own)
+
+    pieces = overdue.fewest(stock, lookback) - own.sum(row => row.pieces)
     if pieces > 0 { unlisted.push(Unlisted { product, pieces }) }
   }
 
-  rows.sort_by(row => (row.at, row.product))
+  put_in_order(edit rows)
   unlisted.sort_by(sales => sales.product)
   Receipts { rows, unlisted }
+}
+
+fn rows_of(product: Str, stock: Stock, lookback: Seconds) -> List<Row> {
+  claim are_distinct(result)
+  claim every row in result {
+    row.product == product and 0 < row.pieces <= flow_between(stock.steps, :sold, row.at, row.at)
+  }
+
+  claim every row in result {
+    every story: List<Lot>, end: Time {
+      if is_possible(story, stock, end) and is_within(story, stock, lookback) {
+        overdue_between(story, stock.hold, row.at, row.at) >= row.pieces
+      }
+    }
+  }
+
+  overdue.certain_seconds(stock, lookback)
+    .map(second => Row { at: second.from, product, pieces: second.overdue() })
+}
+
+fn put_in_order(edit rows: List<Row>) {
+  proved require are_distinct(rows)
+  claim are_in_order(rows) and is_permutation(rows, old rows)
+
+  rows.sort_by(row => (row.at, row.product))
 }
 
 pub fn Unlisted.message(self) -> Text {
@@ -58,3 +96,50 @@ fn cell(name: Str) -> Text {
 }
 
 const needs_quotes = ascii_set(",\"\r\n")
+
+// What's promised
+
+// The row has some pieces, and no more than the log has as sold in its second.
+spec fn was_sold(row: Row, log: Log) -> Bool {
+  records = log.products.get(row.product) else return false
+  0 < row.pieces <= records.sum(record => {
+    if record.event == :sale and record.at == row.at { record.pieces } else { 0 }
+  })
+}
+
+// Whatever really happened, that many of the pieces that were sold in its second were overdue.
+spec fn is_unavoidable(
+  row: Row,
+  log: Log,
+  holds: Map<Text, Seconds>,
+  lookback: Seconds,
+  emptied: TimeOfDay?,
+) -> Bool {
+  records = log.products.get(row.product) else return false
+  hold = holds.get(row.product) else return false
+  end = log.end else return false
+  if rebuild(records, hold, emptied.map(at => Emptying { at, end })) returns stock {
+    every story: List<Lot> {
+      if is_possible(story, stock, end) and is_within(story, stock, lookback) {
+        overdue_between(story, hold, row.at, row.at) >= row.pieces
+      }
+    }
+  }
+}
+
+// They're by time and then by product, and no two are for the same sales.
+spec fn are_in_order(rows: [Row]) -> Bool {
+  every i in 0..rows.size {
+    every j in 0..i {
+      (rows[j].at, rows[j].product) < (rows[i].at, rows[i].product)
+    }
+  }
+}
+
+spec fn are_distinct(rows: [Row]) -> Bool {
+  every i in 0..rows.size {
+    every j in 0..i {
+      rows[j].at != rows[i].at or rows[j].product != rows[i].product
+    }
+  }
+}
