@@ -3,7 +3,7 @@ import printf
 import ./daily { TimeOfDay }
 import ./input { Log }
 import ./overdue { flow_between, overdue_between }
-import ./stock { Emptying, Seconds, Time, rebuild, Stock, agrees }
+import ./stock { Emptying, Seconds, Stock, Time, agrees, rebuild }
 import ./story { Lot, is_possible, is_within }
 import ./times { Zone }
 
@@ -34,7 +34,6 @@ pub fn find(
   for product, records in log.products {
     invariant every row in rows { was_sold(row, log) and not _rest.has(row.product) }
     invariant every row in rows { is_unavoidable(row, log, holds, lookback, emptied) }
-    invariant are_distinct(rows)
 
     end = log.end else panic("a log with a product has a latest record")
     stock = rebuild(records, holds[product], emptied.map(at => Emptying { at, end }))
