@@ -49,6 +49,7 @@ and other columns are ignored, though no two columns may have the same name.
 | `--emptied 23:00` | Acts as a count of 0 at that time each day, from each product's first record through the log's end. A product's own count in that second wins. |
 | `--open 06:00-22:00` | Cuts empty spells to those hours, which may pass midnight. It changes nothing else. |
 | `--json` | Prints each product's whole history, as one line of JSON. |
+| `--receipts` | Prints the overdue sales as CSV, in place of the report. It can't be used with `--json`. |
 
 Daily times are HH:MM, from 00:00 to 23:59, in the UTC offset that the report prints.
 
@@ -113,6 +114,28 @@ away, as after `| head`. A million records take about a second.
 | `overstays` | The "too old" periods: `from`, `to`, and the `pieces` that were too old at the peak |
 | `overlaps` | `at`, `batch`, the `older_pieces` in the case, and the pieces `wasted` |
 
+## The list of overdue sales
+    tmp/main examples/day.csv --hold 1h --receipts
+
+    time,product,pieces
+    2027-01-09T08:15:00,croquette,2
+    2027-01-09T12:10:00,croquette,1
+
+There's a row for each second in which a product had overdue sales under every assignment, with the
+fewest of that second's pieces that can have been overdue. Suspect sales are left out. Rows are in
+time order, and then in the report's order of products. Holding times, `--lookback`, `--emptied` and
+the exit codes work as they do for the report, and `--open` changes nothing.
+
+**The rows can add up to less than the summary.** In the first example a croquette was overdue at
+11:30 or at 12:10, but either sale could have been in time, so neither is listed. Standard error
+then has a line for that product, and the exit code is still 0:
+
+    hotcase: the list leaves out 1 overdue sale of "croquette", at no certain second: see the report
+
+The header is always printed, and each line ends with a line feed. A name is put in double quotes
+only if it has a comma, a double quote or a line break, and a double quote in it is doubled. Nothing
+else in a name is changed, so a spreadsheet may take one that starts with `=` for a formula.
+
 ## What's proved, and what's only tested
 A *story* is any account of each piece that has just the logged batches, sales and discards, that
 agrees with every count, and in which nothing leaves before it's cooked (src/story.stet). It has no
@@ -149,20 +172,29 @@ Proved about the reports:
   counts the inferred pieces apart from the logged ones.
 - The text has the history's "Pieces" line, and an "inferred" line for each inferred batch.
 
+Proved about the list of overdue sales:
+- It's made from the log as it was read, and is printed as the header and a line for each row.
+- Each row has at least one piece, and no more than were sold of that product in that second.
+- The rows are in order of time and then of name, and no two are for the same product and second.
+- Every story has at least a row's overdue sales in that row's second. That's for the same stories
+  as the windows and the total.
+
 Where the proofs stop:
 - They show that what's asserted is true, and not that nothing more could be. Tests against a model,
   which lists every story of a log of up to six pieces (five if it has counts), show that the bounds
   on waiting and the "too old" periods are exact, that so is the total of overdue sales, that each
-  window's count is exact under the default lookback, and that the example assignment has the fewest
-  overdue sales.
+  window's count is exact under the default lookback, that the example assignment has the fewest
+  overdue sales, and that the list has all the overdue sales that a second is certain to have.
 - Tested on examples and generated logs: that the windows miss no overdue sale, and so that "every
   sale can have been in time" is true; the suspect counts; the empty spells, their cutting to
   opening hours, and the overlaps; that rows become the right records; that each product is printed
   once; that shuffling the rows changes nothing that's printed; that `--emptied` prints what daily
-  counts of 0 would, in the report's offset; the JSON's `stock` and each departure's pieces; and the
-  text's "missing" lines, overdue counts and caveats.
+  counts of 0 would, in the report's offset; the JSON's `stock` and each departure's pieces; the
+  text's "missing" lines, overdue counts and caveats; and that the list and what it's said to leave
+  out add up to each summary.
 - Tested on examples: the options and holding times, which shortages join a batch, refusing bad
-  input such as unequal counts, how times are written, and the rest of both reports.
+  input such as unequal counts, how times and the list's lines are written, and the rest of both
+  reports.
 
 Checked at run time: that there's a batch to take each piece from, that indexes are in range, that
 no number overflows, that a second's counts are equal, and that no range's least is above its most.
