@@ -137,64 +137,78 @@ only if it has a comma, a double quote or a line break, and a double quote in it
 else in a name is changed, so a spreadsheet may take one that starts with `=` for a formula.
 
 ## What's proved, and what's only tested
-A *story* is any account of each piece that has just the logged batches, sales and discards, that
-agrees with every count, and in which nothing leaves before it's cooked (src/story.stet). It has no
-more missing pieces than are shown, and each may have left at any moment since the count before. The
-first emptying after each record is a count too, and the rest find nothing. Every log is proved to
-have a story that meets all the conditions below, and the example assignment is one.
+A *story* is one way that things could really have gone: when each piece was cooked, and when and
+how it left (src/story.stet). It has just the logged batches, sales and discards, and agrees with
+every count and emptying. Nothing in it leaves before it's cooked. It may also have unlogged pieces.
+It has no more missing pieces than the report shows, and each may have left at any moment since the
+count before.
+
+So the proofs don't cover mistakes that cancel out. If staff threw out an old batch and cooked a new
+one, and logged neither, then fresh pieces can be called overdue or too old, even if every count is
+right.
 
 Proved about each product's history, for any records:
 - Pieces cooked or inferred equal pieces sold, discarded or remaining, in total and for each batch.
 - No piece is sold or discarded before its batch is cooked, and the stock is never below zero.
-- The history has just the recorded sales and discards, at their times. The batches that are labeled
-  as logged hold just the recorded pieces, so any other piece is labeled as inferred. Any other
-  discard is labeled as missing, and is shown at a count or an emptying.
+- The logged batches, sales and discards are just the recorded ones, at their times. Any other batch
+  is labeled as inferred. Any other discard is labeled as missing, and is shown at a count or an
+  emptying.
 - The stock equals every count. It's 0 after every emptying, unless the product is counted then.
-- No account that agrees with the records has fewer unlogged pieces than are inferred, or fewer
-  missing pieces than are shown. By each inferred batch's time, every story has cooked the pieces
-  that its line says were, as well as those of the earlier inferred batches.
-- Every story has at least the overdue sales that are asserted, in each window and in total. That's
-  for stories with no more unlogged pieces than are inferred, each cooked later than it's shown, at
-  that time, or earlier within the lookback. The default lookback allows any time.
-- Every story has something too old all through each "too old" period, and at some moment as many
-  pieces as the peak, however many unlogged pieces it has and whenever they were cooked.
-- If the unlogged pieces are just the inferred batches, cooked when they're shown, then every story
-  is within the bounds on each departure's wait, on the mean wait and on the longest stay. A
+- No more pieces are inferred, or shown as missing, than the records need.
+- When an "inferred" line says that some pieces were cooked by its time, that's so in every story,
+  on top of the earlier inferred batches.
+- Every story has at least the overdue sales that are reported, in each window and in total. This
+  assumes no more unlogged pieces than are inferred. With `--lookback`, it also assumes that none
+  was cooked more than that much earlier than shown.
+- In every story, something is too old all through each "too old" period, and at some moment as many
+  pieces as the peak. That's so whenever the unlogged pieces were cooked.
+- Every story is within the bounds on each departure's wait, on the mean wait and on the longest
+  stay. This assumes that the unlogged pieces are just the inferred batches, cooked when shown. A
   missing piece's wait runs until it's shown.
+- The example assignment is a story that meets all these assumptions, so every log has one.
 - The order of a product's records doesn't change its stock, its inferred batches or its missing
   pieces.
 
 Proved about the reports:
 - Each is made from its product's records as they were read, and that log's end and UTC offset.
-- The JSON's counts of pieces cooked, sold and discarded are the records', apart from the missing
-  ones, and its totals balance. It has the history's batches and example assignment, with their
-  labels, and its overdue counts, "too old" periods and bounds on waiting. Each overdue window
-  counts the inferred pieces apart from the logged ones.
+- The JSON's totals balance, and have just the recorded pieces, apart from those that are labeled as
+  inferred or missing.
+- The JSON has the history's batches and example assignment, with their labels, and its overdue
+  counts, "too old" periods and bounds on waiting. Each overdue window counts the inferred pieces
+  apart from the logged ones.
 - The text has the history's "Pieces" line, and an "inferred" line for each inferred batch.
 
 Proved about the list of overdue sales:
 - It's made from the log as it was read, and is printed as the header and a line for each row.
 - Each row has at least one piece, and no more than were sold of that product in that second.
 - The rows are in order of time and then of name, and no two are for the same product and second.
-- Every story has at least a row's overdue sales in that row's second. That's for the same stories
-  as the windows and the total.
+- In every story, at least a row's pieces were sold overdue in its second. This has the same
+  assumptions as the report's overdue sales.
 
-Where the proofs stop:
-- They show that what's asserted is true, and not that nothing more could be. Tests against a model,
-  which lists every story of a log of up to six pieces (five if it has counts), show that the bounds
-  on waiting and the "too old" periods are exact, that so is the total of overdue sales, that each
-  window's count is exact under the default lookback, that the example assignment has the fewest
-  overdue sales, and that the list has all the overdue sales that a second is certain to have.
-- Tested on examples and generated logs: that the windows miss no overdue sale, and so that "every
-  sale can have been in time" is true; the suspect counts; the empty spells, their cutting to
-  opening hours, and the overlaps; that rows become the right records; that each product is printed
-  once; that shuffling the rows changes nothing that's printed; that `--emptied` prints what daily
-  counts of 0 would, in the report's offset; the JSON's `stock` and each departure's pieces; the
-  text's "missing" lines, overdue counts and caveats; and that the list and what it's said to leave
-  out add up to each summary.
-- Tested on examples: the options and holding times, which shortages join a batch, refusing bad
-  input such as unequal counts, how times and the list's lines are written, and the rest of both
-  reports.
+**It isn't proved that everything is found.** A report or a list that missed an overdue sale, or gave
+bounds that were too wide, would still meet the proofs. That's tested against a model, which lists
+every story of a log of up to six pieces (five if it has counts). On those logs:
+- The total of overdue sales, the "too old" periods and the bounds on waiting are exact. So is each
+  window's count, without `--lookback`.
+- The list has all the overdue sales that a second is certain to have.
+- The example assignment has the fewest overdue sales.
+
+Only tested, on examples and generated logs:
+- That the log's rows become the right records, that their order changes nothing that's printed, and
+  that each product is printed once.
+- That "every sale can have been in time" is true, and that the windows miss no overdue sale.
+- The suspect counts, the overlaps, and the empty spells and their cutting to opening hours.
+- That `--emptied` prints what daily counts of 0 would, in the report's UTC offset.
+- The JSON's `stock` and each departure's pieces, and the text's overdue counts, "missing" lines and
+  caveats.
+- That the list and what it's said to leave out add up to each summary.
+
+Only tested, on examples:
+- Reading the options, and giving each product the right holding time. The proofs take these as
+  given.
+- Refusing bad input, such as unequal counts.
+- Which shortages join one batch.
+- How times and the list's lines are written, and the rest of both reports.
 
 Checked at run time: that there's a batch to take each piece from, that indexes are in range, that
 no number overflows, that a second's counts are equal, and that no range's least is above its most.
