@@ -48,3 +48,55 @@ last. The examples are for one product, with `--hold 2h`.
 8. **A name that starts with `=` goes into the list unchanged,** so a spreadsheet may run it.
 9. **Only the last `--holds` is read.** With `--holds a.csv --holds b.csv --hold 9h`, the products in
    a.csv silently get 9h.
+
+## 2027-01-09, at 78169d1 (a second look at the same code)
+**No bug was found.** The gaps below are new, and are numbered on from those above.
+
+### What was tried
+- 24,000 random product histories of up to 45 records and 91 pieces, twelve products to a log, with
+  `--holds`, offsets, counts and the other options. A separate model matched the single pieces of
+  each rebuilt history. The bounds on the mean wait, the longest stay and a sampled departure were
+  exact. The example assignment had the fewest overdue sales, no sale outside the windows had to be
+  overdue, and the waste from overlaps was the most that the example's lost sales can account for.
+- On the same logs, the text agreed with the JSON. Multiplying one product's quantities up to the
+  64-bit limit multiplied its JSON's pieces and its rows in the list, and left its times alone.
+- Repeated, empty and misspelled options, stray quotes, ragged rows, other line endings, control
+  characters, leap seconds, and file names that aren't UTF-8.
+- Signals while reading and writing, closed streams, and pipes that stall for 35 s. None gave a
+  cut-short report or list with exit 0.
+- A million records with 204 columns (2.2 s), and a header of 200,000 columns.
+
+### For the owner to decide
+Each of these was seen, and exits with 0 and no warning. The examples are for one product, with
+`--hold 2h`.
+
+10. **With `--emptied`, one forgotten cook record can get fresh sales refunded.** Cook 4 at 08:00,
+    cook 4 more at 11:00 without logging them, and sell 2 of those at 11:30. With `--emptied 23:00`
+    and a log that runs past it, both sales are listed. If the 6 leftovers are logged as discarded,
+    neither is. README.md says that mistakes which cancel out aren't covered, but here the second
+    "mistake" is only the unlogged emptying that the option is for. Should the list mark a sale that
+    has missing pieces at its next count?
+11. **One record in UTC can move `--emptied` by many hours.** Cook 2 at 07:00+09:00 and sell 2 at
+    10:00+09:00, with `--emptied 23:00`: both are listed. Add another product's record at 03:00Z, and
+    the list is empty, as the case is now emptied at 08:00 on the store's clock. This is the rule of
+    gap 1, but needs no clock change. If the till and the fryer write different offsets, the answer
+    depends on which wrote last. Should there be an option for the store's offset?
+12. **A batch that's cooked in the minute of a count or an emptying goes missing at once.** Count 0
+    and then cook 4, both logged as 06:00, and sell 4 at 09:00. The report has 4 missing, 4 inferred
+    and "every sale can have been in time", and the list is empty. So does `--emptied 06:00` in place
+    of the count, while `--emptied 05:59` lists all 4. The rule is the owner's, but in a log without
+    seconds it covers a whole minute, and counting just before refilling is natural.
+13. **A second `--emptied` or `--open` replaces the first,** as in gap 9. For a store that empties the
+    case twice a day, cook 2 at 12:00 and sell 2 at 17:00. `--emptied 14:00 --emptied 23:00` lists
+    both, and the other order lists neither. Should a repeated option be refused?
+14. **Ditto marks in a column of notes swallow records.** If two rows have just `"` in their last
+    cell, CSV makes one cell of all that's between them. Cook 2 at 08:00, discard 1 at 11:00 (`"`),
+    cook 2 at 11:01 (`"`) and sell 1 at 11:30: the second batch is lost, and the sale is listed.
+15. **A log of two hot cases is read as one,** since a column such as `store` is ignored. A cooks 2
+    at 08:00 and sells them at 11:00, and B cooks 2 at 10:30: the list is empty.
+16. **One wrong year stretches every product's history.** With `--open 06:00-22:00`, a record in 2207
+    gives a sold-out product over 65,000 "empty" lines. With one at 9999-12-31, a log of 41 records
+    and 21 products printed 3.3 GB, in 14 s.
+17. **If standard error can't be written, a short list passes for a whole one.** The first example in
+    README.md, with `--receipts 2>/dev/full`, prints only the header. The line about the sale that's
+    left out is lost, and the exit code isn't the 3 of lost output.
