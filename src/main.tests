@@ -386,6 +386,40 @@ test "bad input is refused before anything is printed" with scenarios {
   })
 }
 
+fn mixed_offsets(west: Str, east: Str) -> CommandResult {
+  refused(
+    1,
+    "standard input has the UTC offsets {west} and {east}, but --emptied and --open need just one: "
+      + "write the log in one offset, or split it at the clock change",
+  )
+}
+
+test "a record after the clock change can't move --emptied" with scenarios {
+  log = header + """
+    2026-03-07T19:00-05:00,karaage,cook,2
+    2026-03-07T22:30-05:00,karaage,sale,2
+    """
+  later = "{log}\n2026-03-09T08:00-04:00,karaage,cook,1\n"
+  with_tool(() => {
+    command = "- --hold 2h --emptied 23:00 --receipts"
+    expect run_command(command, input: log)
+      == CommandResult { stdout: "time,product,pieces\n2026-03-07T22:30:00-05:00,karaage,2\n" }
+    expect run_command(command, input: later) == mixed_offsets("-05:00", "-04:00")
+  })
+}
+
+test "Z and +00:00 are one offset" with scenarios {
+  log = header + """
+    2027-01-09T19:00Z,karaage,cook,2
+    2027-01-09T22:30+00:00,karaage,sale,2
+    2027-01-10T08:00Z,karaage,discard,1
+    """
+  with_tool(() => {
+    expect run_command("- --hold 2h --emptied 23:00 --receipts", input: log)
+      == listed(["22:30:00Z,karaage,2"])
+  })
+}
+
 test "a daily time in any other form is a wrong option" with scenarios {
   with_tool(() => {
     option = each("--emptied 24:00", "--emptied 9:00", "--open 06:00-06:00", "--open 6-22")
