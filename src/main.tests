@@ -915,3 +915,53 @@ test "--open changes nothing but the empty spells" (
       == texts[1].lines().filter(line => not line.contains("  empty  "))
   })
 }
+
+// Logs whose rows each have an offset. These are in order from west to east.
+
+table Suffix | written: Str | offset: Str {
+  west       | "-03:30"     | "-03:30"
+  just_west  | "-00:30"     | "-00:30"
+  zulu       | "Z"          | "+00:00"
+  zero       | "+00:00"     | "+00:00"
+  minus_zero | "-00:00"     | "+00:00"
+  east       | "+09:00"     | "+09:00"
+}
+
+test "daily times are on the clock of every row, or else the log is refused in any order" (
+  rows: Rows,
+  usual: Suffix,
+  others: List<Suffix>,
+  hold: SmallHold,
+) with scenarios {
+  // Counts are left out, as two could land in one second and be refused for that.
+  kept = rows.filter(row => row.sample.event != :count)
+  suffixes = List.filled_by(kept.size, index => others.get(index) else usual)
+  var local = List<Text>(), zoned = List<Text>()
+  for index, row in kept {
+    local.push("2027-01-09 {row.text(false)}\n")
+    zoned.push(
+      local[index].replace(",{row.product.name}", "{suffixes[index].written},{row.product.name}")
+    )
+  }
+
+  west = (suffixes.min_by(suffix => Int(suffix)) else usual).offset
+  east = (suffixes.max_by(suffix => Int(suffix)) else usual).offset
+  with_tool(() => {
+    command = "- --hold {hold}m{each("", " --json", " --receipts")}"
+    expect run_command(command, input: header + zoned.join("")).exit_code == 0
+
+    daily_command = "{command} {each("--emptied 10:08", "--open 10:03-10:11")}"
+    run = run_command(daily_command, input: header + zoned.join(""))
+    expect run_command(daily_command, input: header + zoned.reversed().join("")) == run
+    if west != east {
+      expect run == mixed_offsets(west, east)
+      return
+    }
+
+    // It says just what it would of the same clock times, with no offset.
+    printed_offset = if west == "+00:00" { "Z" } else { west }
+    expect CommandResult { ..run, stdout: run.stdout.replace(printed_offset, "") }
+      == run_command(daily_command, input: header + local.join(""))
+    expect run.exit_code == 0
+  })
+}
