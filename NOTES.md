@@ -19,12 +19,14 @@
    more are said to have been cooked by a time than had to be.
 5. Something is only said to have stayed too long if it did so under every assignment.
 6. The bounds on waiting hold for every assignment of the rebuilt batches.
-7. The order of the log's rows never changes the answer.
+7. The order of the log's rows never changes the answer, or whether the log is refused.
 8. The rebuilt stock equals every count, and no more pieces are missing than the records need.
 9. An assignment agrees with every count, and has no more missing pieces than are shown. Rules 3 and
    5 hold whenever those left, since the count before. Rule 6 takes them as discarded when shown.
 10. No row of `--receipts` has more pieces than were sold of that product in that second, and no sale
     is listed twice.
+11. A refused run prints nothing on standard output.
+12. `--emptied` and `--open` are only applied to a log whose rows are all on one clock.
 
 ## Other rules
 - Within a second, cooking comes first, then sales, discards and the count. A missing piece may have
@@ -45,6 +47,8 @@
 - A product's history starts at its own first record, and ends at the last record of any product.
   A count, or a row with a quantity of 0, can extend either end.
 - Times are printed with the UTC offset of the log's latest record, if it has one.
+- A log that's refused for its offsets is told the westmost and the eastmost, with UTC as `+00:00`.
+  `-00:00` is UTC too. `--open` gets it refused even with `--receipts`, which doesn't use the hours.
 - Spaces of any kind around a product's name are ignored. Column names and events may be in any case.
 - A negative quantity, such as a refund, is refused. So is a log whose quantities add up to more than
   a 64-bit integer holds, counts included.

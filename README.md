@@ -36,7 +36,7 @@ and other columns are ignored, though no two columns may have the same name.
 
 | Column | What it holds |
 |-|-|
-| `time` | `2027-01-09 07:00`, with optional seconds. Either every row has a UTC offset, as in `2027-01-09T07:00:00+09:00`, or none does. Use offsets if the clocks change during the log. |
+| `time` | `2027-01-09 07:00`, with optional seconds. Either every row has a UTC offset, as in `2027-01-09T07:00:00+09:00`, or none does. Use offsets if the clocks change during the log. With `--emptied` or `--open`, every row has to have the same offset. |
 | `product` | Any name |
 | `event` | `cook`, `sale`, `discard` or `count`. A count gives the pieces in the case after that second's other records. A product's counts in one second have to be equal. |
 | `quantity` | A whole number of pieces, 0 or more |
@@ -51,7 +51,7 @@ and other columns are ignored, though no two columns may have the same name.
 | `--json` | Prints each product's whole history, as one line of JSON. |
 | `--receipts` | Prints the overdue sales as CSV, in place of the report. It can't be used with `--json`. |
 
-Daily times are HH:MM, from 00:00 to 23:59, in the UTC offset that the report prints.
+Daily times are HH:MM, from 00:00 to 23:59, in the log's UTC offset.
 
 It exits with 0 whatever it finds, with 1 for an invalid file or a missing holding time, with 2 for
 a wrong option or an unreadable file, with 3 if output was lost, and with 141 if its reader went
@@ -94,8 +94,10 @@ away, as after `| head`. A million records take about a second.
 - Product names have to match exactly. "Karaage" and "karaage" are two products, as are names that
   differ only in their Unicode form. One that doesn't match `--holds` gets `--hold`, if that's
   given.
-- Daily times don't follow clock changes. `--emptied` and `--open` use one UTC offset for the whole
-  log, which is that of its latest record.
+- Daily times don't follow clock changes, and a log can't say which of its UTC offsets is the
+  store's. So with `--emptied` or `--open`, a log that has more than one is refused, with exit code 1.
+  Write it in one offset, or split it at the clock change. `Z` and `+00:00` are one offset. Daily
+  times are read in that offset, so for a log that's all in UTC, give them in UTC.
 
 ## JSON
     tmp/main examples/day.csv --hold 2h --json
@@ -124,7 +126,7 @@ away, as after `| head`. A million records take about a second.
 There's a row for each second in which a product had overdue sales under every assignment, with the
 fewest of that second's pieces that can have been overdue. Suspect sales are left out. Rows are in
 time order, and then in the report's order of products. Holding times, `--lookback`, `--emptied` and
-the exit codes work as they do for the report, and `--open` changes nothing.
+the exit codes work as they do for the report, and `--open` changes no row.
 
 **The rows can add up to less than the summary.** In the first example a croquette was overdue at
 11:30 or at 12:10, but either sale could have been in time, so neither is listed. Standard error
@@ -198,7 +200,8 @@ Only tested, on examples and generated logs:
   that each product is printed once.
 - That "every sale can have been in time" is true, and that the windows miss no overdue sale.
 - The suspect counts, the overlaps, and the empty spells and their cutting to opening hours.
-- That `--emptied` prints what daily counts of 0 would, in the report's UTC offset.
+- That `--emptied` prints what daily counts of 0 would.
+- That daily times are in every row's UTC offset, or else the log is refused.
 - The JSON's `stock` and each departure's pieces, and the text's overdue counts, "missing" lines and
   caveats.
 - That the list and what it's said to leave out add up to each summary.

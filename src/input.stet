@@ -9,8 +9,9 @@ pub data BadInput { line: Int, message: Text }
 
 pub type Log {
   pub readonly products: Map<Text, List<Record>> = Map(),
-  pub readonly end: Time? = none,         // The time of the latest record, of any product.
-  pub readonly zone: Zone = :wall_clock,  // The zone of that record.
+  pub readonly end: Time? = none,                  // The time of the latest record, of any product.
+  pub readonly zone: Zone = :wall_clock,           // The zone of that record.
+  pub readonly offsets: Set<time.Offset> = Set(),  // The UTC offsets of all the records.
 }
   claim every _, records in @products {
     @end is some(end) and records.all(record => record.at <= end)
@@ -52,6 +53,7 @@ fn parse_pieces(text: Str) -> Pieces? { Pieces.of(try text.to_int()) }
 
 fn Log.add(edit self, product: Str, record: Record, zone: Zone) {
   @extend_to(record.at, zone)
+  if zone is :offset(minutes) { @offsets.add(minutes) }
   @products.get_or_insert(product, []).push(record)
 }
 

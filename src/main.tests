@@ -302,7 +302,7 @@ test "missing pieces are shown at their counts, but may have left earlier" with 
 
 test "emptying is in the report's zone, and goes on until the log ends" with scenarios {
   with_tool(() => {
-    rows = ["13:00Z,wings,cook,2", "23:00+09:00,rolls,count,1", "23:00+09:00,pies,cook,3"]
+    rows = ["22:00+09:00,wings,cook,2", "23:00+09:00,rolls,count,1", "23:00+09:00,pies,cook,3"]
     expect lines_with("left the case", rows, "--emptied 23:00") == [
       "2027-01-09T23:00:00+09:00  missing   3 pieces left the case unlogged by this time",
       "2027-01-09T23:00:00+09:00  missing   2 pieces left the case unlogged by this time",
@@ -338,8 +338,8 @@ test "the night is left out of empty spells, and emptying keeps the days apart" 
 
 test "opening hours are in the report's zone, and may pass midnight" with scenarios {
   log = header + """
-    2027-01-09T08:00:00Z,karaage,cook,2
-    2027-01-09T08:30:00Z,karaage,sale,2
+    2027-01-09T17:00:00+09:00,karaage,cook,2
+    2027-01-09T17:30:00+09:00,karaage,sale,2
     2027-01-10T19:00:00+09:00,karaage,cook,1
     2027-01-10T19:30:00+09:00,karaage,sale,1
     2027-01-10T20:00:00+09:00,karaage,count,0
@@ -358,6 +358,10 @@ test "opening hours are in the report's zone, and may pass midnight" with scenar
     expect_report(log, "--open 18:00-02:00", report)
     expect run_command("- --hold 2h --open 18:00-02:00 --json", input: log).stdout
       .contains(`"to":"2027-01-10T02:00:00+09:00","ended_by":"closing"`)
+
+    mixed = log.replace("17:00:00+09:00", "08:00:00Z").replace("17:30:00+09:00", "08:30:00Z")
+    expect run_command("- --hold 2h --open 18:00-02:00", input: mixed)
+      == mixed_offsets("+00:00", "+09:00")
   })
 }
 
@@ -500,19 +504,21 @@ test "rows are by time and then by product, whatever the opening hours" with sce
 }
 
 test "a suspect sale is left out, unless --emptied or --lookback makes it overdue" with scenarios {
+  mixed = header + """
+    2027-01-09T08:00:00+09:00,karaage,cook,2
+    2027-01-09T09:00:00+09:00,karaage,sale,1
+    2027-01-09T02:00:00Z,karaage,sale,1
+    2027-01-10T09:00:00+09:00,karaage,discard,1
+    """
+  local = mixed.replace("02:00:00Z", "11:00:00+09:00")
   with_tool(() => {
-    write_file(
-      "log.csv",
-      header + """
-        2027-01-09T08:00:00+09:00,karaage,cook,2
-        2027-01-09T09:00:00+09:00,karaage,sale,1
-        2027-01-09T02:00:00Z,karaage,sale,1
-        2027-01-10T09:00:00+09:00,karaage,discard,1
-        """,
-    )
-    expect run_command("log.csv --hold 2h --receipts") == listed([])
-    expect run_command("log.csv --hold 2h --receipts {each("--emptied 23:00", "--lookback 6h")}")
-      == listed(["11:00:00+09:00,karaage,1"])
+    command = "- --hold 2h --receipts"
+    overdue = listed(["11:00:00+09:00,karaage,1"])
+    expect run_command(command, input: mixed) == listed([])
+    expect run_command("{command} --lookback 6h", input: mixed) == overdue
+    expect run_command("{command} --emptied 23:00", input: local) == overdue
+    expect run_command("{command} --emptied 23:00", input: mixed)
+      == mixed_offsets("+00:00", "+09:00")
   })
 }
 

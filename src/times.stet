@@ -38,6 +38,12 @@ pub fn Zone.format(self, at: Time) -> Text {
   }
 }
 
+// Writes an offset such as +09:00 or -03:30.
+pub fn format_offset(minutes: time.Offset) -> Text {
+  sign = if minutes < 0 { "-" } else { "+" }
+  "{sign}{(minutes.abs() / 60).zero_pad(2)}:{(minutes.abs() % 60).zero_pad(2)}"
+}
+
 // Returns none unless the duration is a whole number of seconds, and not negative.
 pub fn whole_seconds(duration: Duration) -> Seconds? {
   if Duration.from_seconds(duration.seconds()) != duration { return none }
