@@ -432,6 +432,24 @@ test "a daily time in any other form is a wrong option" with scenarios {
   })
 }
 
+test "an option that's given twice is a wrong option" with scenarios {
+  (name, first, second) = each(
+    ("--emptied", "14:00", "23:00"),
+    ("--holds", "holds.csv", "other.csv"),
+    ("--hold", "2h", "9h"),
+    ("--lookback", "1h", "6h"),
+    ("--open", "06:00-11:00", "12:00-22:00"),
+  )
+  log = log_of(["12:00,karaage,cook,2", "17:00,karaage,sale,2"])
+  with_tool(() => {
+    write_file("other.csv", "product,hold\ncroquette,3h\n")
+    hold = if name == "--hold" { "" } else { " --hold 2h" }
+    again = each("{name} {second}", "{name} {first}", "{name}={second}")
+    run = run_command("-{hold} {name} {first} --receipts {again}", input: log)
+    expect (run.exit_code, run.stdout) == (2, "") and run.stderr.contains("{name} was given twice")
+  })
+}
+
 test "--help explains each option" with scenarios {
   with_tool(() => {
     help = run_command("--help").stdout
