@@ -49,6 +49,7 @@
 - Times are printed with the UTC offset of the log's latest record, if it has one.
 - A log that's refused for its offsets is told the westmost and the eastmost, with UTC as `+00:00`.
   `-00:00` is UTC too. `--open` gets it refused even with `--receipts`, which doesn't use the hours.
+- `--json` and `--receipts` may be repeated, as they take no value.
 - Spaces of any kind around a product's name are ignored. Column names and events may be in any case.
 - A negative quantity, such as a refund, is refused. So is a log whose quantities add up to more than
   a 64-bit integer holds, counts included.

@@ -51,6 +51,8 @@ and other columns are ignored, though no two columns may have the same name.
 | `--json` | Prints each product's whole history, as one line of JSON. |
 | `--receipts` | Prints the overdue sales as CSV, in place of the report. It can't be used with `--json`. |
 
+An option that takes a value can't be given twice.
+
 Daily times are HH:MM, from 00:00 to 23:59, in the log's UTC offset.
 
 It exits with 0 whatever it finds, with 1 for an invalid file or a missing holding time, with 2 for

@@ -81,7 +81,7 @@ claim before print_receipts(found, zone) {
 }
 
 fn main() -> u8 {
-  options = cli.read<Options>("hotcase") catch e { return cli.report(e) }
+  options = cli.read<Options>("hotcase", reject_repeats: true) catch e { return cli.report(e) }
   run(options) catch failure {
     return io.report(failure.exit_code, "hotcase: {system.unquoted_line(failure.message)}")
   }
