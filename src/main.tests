@@ -563,6 +563,22 @@ test "a sale that can have been in time isn't listed, though the summary counts 
   })
 }
 
+fn suspect_left_out(sales: Str, product: Str) -> Text {
+  "hotcase: the list leaves out {sales} of \"{product}\": see the report\n"
+}
+
+test "a list that leaves out suspect sales says so" with scenarios {
+  log = header + """
+    2027-01-09 08:00,karaage,cook,1
+    2027-01-09 14:00,karaage,sale,1
+    2027-02-09 14:00,karaage,discard,1
+    """
+  with_tool(() => {
+    expect run_command("- --hold 2h --receipts", input: log)
+      == CommandResult { ..listed([]), stderr: suspect_left_out("1 suspect sale", "karaage") }
+  })
+}
+
 test "--receipts with --json is a wrong option" with scenarios {
   with_tool(() => {
     run = run_command("- --hold 2h --receipts --json", input: log_of(["08:00,karaage,cook,2"]))
