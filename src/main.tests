@@ -873,6 +873,11 @@ test "the rows are in order, were sold, and make up each summary with what's lef
       if unlisted != 0 {
         notes.add(left_out(unlisted.with_noun("overdue sale", "overdue sales"), report.product))
       }
+
+      suspect = report.totals.suspect
+      if suspect != 0 {
+        notes.add(suspect_left_out(suspect.with_noun("suspect sale"), report.product))
+      }
     }
 
     expect (run.exit_code, run.stderr) == (0, notes)

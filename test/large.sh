@@ -3,12 +3,18 @@
 # then a list of nearly a million rows, and then the largest quantities over the longest time.
 set -e
 
+# Adds up the sales of one kind that the file notes says are left out.
+left_out() {
+  tr -d , < notes | awk -v kind="$1" '$7 == kind { total += $6 } END { print total + 0 }'
+}
+
 # Checks that the list and what it leaves out add up to the summary in the file out.
 expect_whole_list() {
   "$PROGRAM" "$@" --receipts > list 2> notes
   listed=$(awk -F, 'NR > 1 { total += $3 } END { print total + 0 }' list)
-  unlisted=$(tr -d , < notes | awk '{ total += $6 } END { print total + 0 }')
-  grep -qE "Overdue sales: at least $((listed + unlisted))( |,|$)" out
+  grep -qE "Overdue sales: at least $((listed + $(left_out overdue)))( |,|$)" out
+  suspect=$(sed -n 's/^  Overdue sales: .*, and \([0-9]*\) suspect$/\1/p' out)
+  test "$(left_out suspect)" -eq "${suspect:-0}"
 }
 
 # Random records, a minute apart, with more cooked than removed, so that old batches pile up.
