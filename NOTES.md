@@ -1,12 +1,7 @@
 # Notes
 
 ## Open questions
-- **Should `--receipts` also show the sales that may have been the overdue ones?** Its ticket asks
-  for all the overdue sales that the summary counts, but the records don't always say which those
-  were. In examples/day.csv a croquette was overdue at 11:30 or at 12:10, and either sale could have
-  been in time. A row for either would break rule 3 and SPEC.md, so there's none, and standard error
-  says how many pieces are left out. To refund those customers too, the list would need a way to
-  mark a sale as only possibly overdue.
+None.
 
 ## Rules that must always hold
 1. Pieces cooked or inferred always equal pieces sold, discarded or remaining. The discarded ones
@@ -27,6 +22,8 @@
     is listed twice.
 11. A refused run prints nothing on standard output.
 12. `--emptied` and `--open` are only applied to a log whose rows are all on one clock.
+13. For each product, the list and what it's said to leave out add up to the summary's overdue and
+    suspect sales.
 
 ## Other rules
 - Within a second, cooking comes first, then sales, discards and the count. A missing piece may have
@@ -56,4 +53,5 @@
 - The longest stay includes pieces that are discarded or remain. The mean wait's bounds are rounded
   outward to whole seconds.
 - Only overlaps that wasted something are listed, and an inferred batch is never blamed for one.
+- The numbers of sales that the list leaves out are written with commas, as in "1,200 suspect sales".
 - In `--receipts`, a line break in a name is a line feed or a carriage return.

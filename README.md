@@ -136,6 +136,11 @@ then has a line for that product, and the exit code is still 0:
 
     hotcase: the list leaves out 1 overdue sale of "croquette", at no certain second: see the report
 
+A product whose summary has suspect sales gets a line with their number, after any line about its
+overdue ones. So the rows and these lines add up to the summary's overdue and suspect sales.
+
+    hotcase: the list leaves out 1 suspect sale of "karaage": see the report
+
 The header is always printed, and each line ends with a line feed. A name is put in double quotes
 only if it has a comma, a double quote or a line break, and a double quote in it is doubled. Nothing
 else in a name is changed, so a spreadsheet may take one that starts with `=` for a formula.
@@ -206,7 +211,7 @@ Only tested, on examples and generated logs:
 - That daily times are in every row's UTC offset, or else the log is refused.
 - The JSON's `stock` and each departure's pieces, and the text's overdue counts, "missing" lines and
   caveats.
-- That the list and what it's said to leave out add up to each summary.
+- That the list and what it's said to leave out add up to each summary's overdue and suspect sales.
 
 Only tested, on examples:
 - Reading the options, and giving each product the right holding time. The proofs take these as

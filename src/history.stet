@@ -93,10 +93,7 @@ pub fn History.new(
   }
 }
 
-// The further sales that were overdue if each inferred batch was cooked when it's shown.
-pub fn History.suspect(self) -> Int {
-  @overdue_windows.sum(window => window.shortfall()) - @overdue
-}
+pub fn History.suspect(self) -> Int { overdue.suspect(@overdue_windows, @overdue) }
 
 pub fn History.overlap_waste(self) -> Int { @overlaps.sum(overlap => overlap.wasted) }
 

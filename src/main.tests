@@ -532,7 +532,8 @@ test "a suspect sale is left out, unless --emptied or --lookback makes it overdu
   with_tool(() => {
     command = "- --hold 2h --receipts"
     overdue = listed(["11:00:00+09:00,karaage,1"])
-    expect run_command(command, input: mixed) == listed([])
+    expect run_command(command, input: mixed)
+      == CommandResult { ..listed([]), stderr: suspect_left_out("1 suspect sale", "karaage") }
     expect run_command("{command} --lookback 6h", input: mixed) == overdue
     expect run_command("{command} --emptied 23:00", input: local) == overdue
     expect run_command("{command} --emptied 23:00", input: mixed)
@@ -558,7 +559,9 @@ test "a sale that can have been in time isn't listed, though the summary counts 
     ])
     expect run_command("- --hold 1h --receipts", input: log) == CommandResult {
       ..listed(["10:10:00,wings,1", "10:20:00,wings,1"]),
-      stderr: left_out("1 overdue sale", "pies") + left_out("2 overdue sales", "wings"),
+      stderr: left_out("1 overdue sale", "pies")
+        + suspect_left_out("1 suspect sale", "pies")
+        + left_out("2 overdue sales", "wings"),
     }
   })
 }
@@ -576,6 +579,8 @@ test "a list that leaves out suspect sales says so" with scenarios {
   with_tool(() => {
     expect run_command("- --hold 2h --receipts", input: log)
       == CommandResult { ..listed([]), stderr: suspect_left_out("1 suspect sale", "karaage") }
+    expect run_command("- --hold 2h --receipts", input: log.replace(",1", ",1200")).stderr
+      == suspect_left_out("1,200 suspect sales", "karaage")
   })
 }
 

@@ -196,6 +196,12 @@ pub fn fewest(stock: Stock, lookback: Seconds) -> Int {
   tally.overdue
 }
 
+// The further sales that were overdue if each inferred batch was cooked when it's shown. The
+// arguments are what `find` and `fewest` return.
+pub fn suspect(windows: [Window], overdue: Int) -> Int {
+  windows.sum(window => window.shortfall()) - overdue
+}
+
 data Tally {
   overdue: Int = 0,
   undated: Int = 0,        // The unlogged pieces that left the case before any count found them.

@@ -10,13 +10,14 @@ import ./times { Zone }
 // That many of the product's pieces that were sold in this second were overdue.
 pub data Row { at: Time, product: Str, pieces: Int }
 
-// That many of the overdue sales in the product's summary are in no row, as no one second is
-// certain to have them.
-pub data Unlisted { product: Str, pieces: Int }
+// That many of the sales in the product's summary are in no row. They're overdue, though no one
+// second is certain to have them, or they're only suspect.
+pub data Unlisted { product: Str, verdict: Verdict, pieces: Int }
+pub type Verdict = overdue | suspect
 
 pub data Receipts {
   rows: List<Row>,           // By time, and then by product.
-  unlisted: List<Unlisted>,  // By product.
+  unlisted: List<Unlisted>,  // By product, with the overdue sales first.
 }
 
 pub fn find(
@@ -45,8 +46,16 @@ pub fn find(
     prove every row in own { is_unavoidable(row, log, holds, lookback, emptied) }
     rows.extend(own)
 
-    pieces = overdue.fewest(stock, lookback) - own.sum(row => row.pieces)
-    if pieces > 0 { unlisted.push(Unlisted { product, pieces }) }
+    fewest = overdue.fewest(stock, lookback)
+    untimed = fewest - own.sum(row => row.pieces)
+    if untimed > 0 {
+      unlisted.push(Unlisted { product, verdict: :overdue, pieces: untimed })
+    }
+
+    suspect = overdue.suspect(overdue.find(stock, lookback), fewest)
+    if suspect > 0 {
+      unlisted.push(Unlisted { product, verdict: :suspect, pieces: suspect })
+    }
   }
 
   put_in_order(edit rows)
@@ -80,9 +89,10 @@ fn put_in_order(edit rows: List<Row>) {
 }
 
 pub fn Unlisted.message(self) -> Text {
-  sales = @pieces.with_noun("overdue sale", "overdue sales")
+  sales = @pieces.with_noun("{@verdict.name} sale")
   name = printf.replace_control_chars(@product)
-  "the list leaves out {sales} of \"{name}\", at no certain second: see the report"
+  reason = if @verdict == :overdue { ", at no certain second" } else { "" }
+  "the list leaves out {sales} of \"{name}\"{reason}: see the report"
 }
 
 pub const header = "time,product,pieces\n"

@@ -9,5 +9,6 @@ test "a name is quoted only if it has a comma, a double quote or a line break" {
 }
 
 test "a name can't add a line to the message about what's left out" {
-  expect Unlisted { product: "hot\nwings", pieces: 1 }.message().lines().size == 1
+  sales = Unlisted { product: "hot\nwings", verdict: each(Verdict.all), pieces: 1 }
+  expect sales.message().lines().size == 1
 }
