@@ -424,6 +424,33 @@ test "Z and +00:00 are one offset" with scenarios {
   })
 }
 
+test "a log of two stores is refused" with scenarios {
+  log = """
+    Store,time,product,event,quantity
+    Ueno,2027-01-09 08:00,karaage,cook,2
+    Kanda,2027-01-09 10:30,karaage,cook,2
+    Ueno,2027-01-09 11:00,karaage,sale,2
+    """
+  message = `the log has two stores, "Ueno" and "Kanda": give each a log of its own`
+  with_tool(() => {
+    expect run_command("- --hold 2h{each(" --receipts", " --json", "")}", input: log)
+      == refused(1, "standard input, line 3: {message}")
+  })
+}
+
+test "spaces and blank cells don't make a second store, and nor do other columns" with scenarios {
+  log = """
+    time,product,event,quantity,store,till
+    2027-01-09T07:00+09:00,karaage,cook,2,Ueno,1
+    2027-01-09T10:00+09:00,karaage,sale,2, Ueno ,2
+    2027-01-10T07:00+09:00,karaage,discard,1,,3
+    """
+  with_tool(() => {
+    expect run_command("- --hold 2h --emptied 23:00 --receipts", input: log)
+      == listed(["10:00:00+09:00,karaage,2"])
+  })
+}
+
 test "a daily time in any other form is a wrong option" with scenarios {
   with_tool(() => {
     option = each("--emptied 24:00", "--emptied 9:00", "--open 06:00-06:00", "--open 6-22")
