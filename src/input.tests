@@ -1,4 +1,4 @@
-import ./samples { cook, count, discard, sale }
+import ./samples { Sample, cook, count, discard, sale }
 
 const header = "time,product,event,quantity\n"
 
@@ -79,4 +79,38 @@ test "holding times are read by product" {
   }
 
   expect read_holds("product,hold\nwings,2h\nwings,3h") fails BadInput { line: 3, .. }
+}
+
+// Ways to fill a cell of the store column, and the store that each names.
+table StoreCell | written: Str  | store: Str {
+  empty         | ""            | ""
+  spaces        | " \u{3000}"   | ""
+  ueno          | "Ueno"        | "Ueno"
+  padded        | "\u{a0}Ueno " | "Ueno"
+  quoted        | `"Ueno"`      | "Ueno"
+  lowercase     | "ueno"        | "ueno"
+  longer        | "Ueno 2"      | "Ueno 2"
+}
+
+test "a log is read as one hot case just when its rows name at most one store" (
+  rows: List<(StoreCell, Sample)>,
+) {
+  var plain: Text = header, text = "{each("store", "STORE", " Store ")},{header}"
+  for index, (cell, sample) in rows {
+    // Each row has a product of its own, since stores needn't sell the same things.
+    row = "1970-01-01 00:{sample.at.zero_pad(2)},p{index},{sample.event.name},{sample.pieces}\n"
+    plain.add(row)
+    text.add("{cell.written},{row}")
+  }
+
+  stores = rows.map(((cell, _)) => cell.store)
+  named = Set.of(stores.filter(store => store != "")).keys()
+  if named.size <= 1 {
+    expect read_log(text) == read_log(plain)
+    return
+  }
+
+  line = 2 + (stores.find(named[1]) else panic("a row named it"))
+  expect refusal(text)
+    .starts_with("{line}: the log has two stores, \"{named[0]}\" and \"{named[1]}\"")
 }
