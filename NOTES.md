@@ -24,6 +24,7 @@ None.
 12. `--emptied` and `--open` are only applied to a log whose rows are all on one clock.
 13. For each product, the list and what it's said to leave out add up to the summary's overdue and
     suspect sales.
+14. A log whose `store` column names two stores is never read as one hot case.
 
 ## Other rules
 - Within a second, cooking comes first, then sales, discards and the count. A missing piece may have
@@ -47,7 +48,10 @@ None.
 - A log that's refused for its offsets is told the westmost and the eastmost, with UTC as `+00:00`.
   `-00:00` is UTC too. `--open` gets it refused even with `--receipts`, which doesn't use the hours.
 - `--json` and `--receipts` may be repeated, as they take no value.
-- Spaces of any kind around a product's name are ignored. Column names and events may be in any case.
+- Spaces of any kind around a product's or a store's name are ignored. Column names and events may be
+  in any case.
+- A log of two stores is refused at the first row of the second. A `store` column in `--holds` is
+  ignored.
 - A negative quantity, such as a refund, is refused. So is a log whose quantities add up to more than
   a 64-bit integer holds, counts included.
 - The longest stay includes pieces that are discarded or remain. The mean wait's bounds are rounded

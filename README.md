@@ -40,6 +40,7 @@ and other columns are ignored, though no two columns may have the same name.
 | `product` | Any name |
 | `event` | `cook`, `sale`, `discard` or `count`. A count gives the pieces in the case after that second's other records. A product's counts in one second have to be equal. |
 | `quantity` | A whole number of pieces, 0 or more |
+| `store` | Optional. Every cell that isn't blank has to name the same store. |
 
 | Option | What it does |
 |-|-|
@@ -96,6 +97,10 @@ away, as after `| head`. A million records take about a second.
 - Product names have to match exactly. "Karaage" and "karaage" are two products, as are names that
   differ only in their Unicode form. One that doesn't match `--holds` gets `--hold`, if that's
   given.
+- A log is of one hot case, so one whose `store` column has two different values is refused, with
+  exit code 1. Values have to match exactly, apart from spaces around them, and blank cells are
+  skipped. Stores in a column of another name, such as `shop`, aren't noticed, and are read as one
+  hot case.
 - Daily times don't follow clock changes, and a log can't say which of its UTC offsets is the
   store's. So with `--emptied` or `--open`, a log that has more than one is refused, with exit code 1.
   Write it in one offset, or split it at the clock change. `Z` and `+00:00` are one offset. Daily
@@ -208,6 +213,7 @@ Only tested, on examples and generated logs:
 - That "every sale can have been in time" is true, and that the windows miss no overdue sale.
 - The suspect counts, the overlaps, and the empty spells and their cutting to opening hours.
 - That `--emptied` prints what daily counts of 0 would.
+- That a log is refused if its `store` column names two stores.
 - That daily times are in every row's UTC offset, or else the log is refused.
 - The JSON's `stock` and each departure's pieces, and the text's overdue counts, "missing" lines and
   caveats.

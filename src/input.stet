@@ -19,7 +19,17 @@ pub type Log {
 
 pub fn read_log(text: Str) -> Log {
   var log = Log {}, all_pieces = 0, counts = Map<(Text, Time), Pieces>()
+  var first_store: Text? = none
   each_row(text, ["time", "product", "event", "quantity"], row => {
+    if row.store() is some(store) {
+      if first_store is none { first_store = store }
+      if first_store is some(first) and first != store {
+        fail row.problem(
+          "the log has two stores, \"{first}\" and \"{store}\": give each a log of its own"
+        )
+      }
+    }
+
     (at, zone) = times.parse(row.cell("time"))
       else fail row.bad_cell("time", "a time such as 2027-01-09 10:30")
     event = Event.from_name(row.cell("event").lower_ascii())
@@ -93,6 +103,12 @@ fn Row.product(self) -> Str {
   name = @cell("product")
   if name.is_empty() { fail @problem("the product is blank") }
   name
+}
+
+// Returns none if there's no such column, or the cell is blank.
+fn Row.store(self) -> Str? {
+  name = unicode.trim(try @reader.get("store"))
+  if name.is_empty() { none } else { name }
 }
 
 fn Row.problem(self, message: Str) -> BadInput { BadInput { line: @reader.line, message } }
