@@ -365,6 +365,31 @@ test "opening hours are in the report's zone, and may pass midnight" with scenar
   })
 }
 
+test "a spell that an inferred batch ends is uncertain at closing, back to a count" with scenarios {
+  log = header + """
+    2027-01-09 08:00,croquette,cook,2
+    2027-01-09 09:00,croquette,sale,2
+    2027-01-11 12:00,croquette,discard,2
+    2027-01-09 22:00,croquette,count,0
+    2027-01-09 08:00,karaage,cook,2
+    2027-01-09 09:00,karaage,sale,2
+    2027-01-11 12:00,karaage,discard,2
+    """
+  sections = [("croquette", "13h"), ("karaage", "up to 13h")].map(((product, first_day)) => """
+    {product} (holding time 2h)
+      Pieces: 2 cooked + 2 inferred = 2 sold + 2 discarded + 0 remaining
+      Mean wait until sold: 1h, if the inferred batches were cooked when shown
+      Longest stay: 1h, if the inferred batches were cooked when shown
+      Overdue sales: none, as every sale can have been in time
+      Waste from overlaps: an estimated 0 of 2 discarded
+      2027-01-09T09:00:00  empty     for {first_day}, until closing
+      2027-01-10T06:00:00  empty     for up to 16h, until closing
+      2027-01-11T06:00:00  empty     for up to 6h, until an inferred batch
+      2027-01-11T12:00:00  inferred  an unlogged batch of 2 pieces was cooked by this time
+    """)
+  with_tool(() => expect_report(log, "--open 06:00-22:00", sections.join("\n\n")))
+}
+
 test "a log with no records has nothing to report" with scenarios {
   with_tool(() => { expect run_command("-", input: header) == CommandResult {} })
 }
