@@ -709,6 +709,7 @@ data Report is Json {
   departures: List<Departure>,
   example_assignment: List<Removal>,
   overdue_windows: List<Window>,
+  empty_spells: List<Spell>,
 }
 
 data Totals {
@@ -727,6 +728,7 @@ data Level { at: Text, pieces: Int }
 data Departure { at: Text, discarded: Int, missing: Int }
 data Removal { at: Text, fate: Text, pieces: Int, batch: Int, origin: Text, wait_seconds: Int }
 data Window { from: Text, to: Text, overdue: Int, suspect: Int }
+data Spell { from: Text, to: Text, ended_by: Text }
 
 fn reports(rows: [Row], options: Str) -> List<Report> {
   printed(rows, "{options} --json").lines().map(line => json.decode<Report>(line))
@@ -1016,6 +1018,62 @@ test "--open changes nothing but the empty spells" (
     expect texts[0].lines().filter(line => not line.contains("  empty  "))
       == texts[1].lines().filter(line => not line.contains("  empty  "))
   })
+}
+
+type Eighth = Int where 0 <= it <= 7
+
+// The hours from the start of a log of several days.
+fn hour_of(time: Str) -> Int {
+  (day, some(rest)) = time.trim_prefix("2027-01-1").cut('T') else panic("{time} has no T")
+  24 * (day.to_int() else panic("no day")) + (rest.cut(':').0.to_int() else panic("no hour"))
+}
+
+test "an empty line says \"up to\" just if the batch that ends its spell may have been there" (
+  samples: List<Sample>,
+  opens: Eighth,
+  closes: Eighth,
+  quarter: Quarter,
+  zone: ZoneIndex,
+) with scenarios {
+  if opens == closes { return }
+  records = records_of(samples)
+  is_emptied = each(false, true)
+  checked_hours = List
+    .filled_by(last_quarter, at => at)
+    .filter(at => counted(records, at) is not none or (is_emptied and at % 4 == quarter))
+    .map(at => 6 * at)
+  with_tool(() => {
+    write_file("log.csv", log_of_days(records, zone))
+    whole = "log.csv --hold 3h{if is_emptied { " --emptied {time_of_day(quarter)}" } else { "" }}"
+    cut = "{whole} --open {(3 * opens).zero_pad(2)}:00-{(3 * closes).zero_pad(2)}:00"
+    spells = last_spells(whole)
+    for command in [whole, cut] {
+      var expected = List<Text>()
+      for part in last_spells(command) {
+        from = hour_of(part.from)
+        to = hour_of(part.to)
+        spell = spells.last_where(spell => hour_of(spell.from) <= from) else panic("no such spell")
+        is_unsure = spell.ended_by == "inferred_batch"
+          and not checked_hours.any(hour => to <= hour < hour_of(spell.to))
+        expected.push(
+          "  {part.from}  empty     for {if is_unsure { "up to " } else { "" }}{to - from}h"
+        )
+      }
+
+      text = run_command(command).stdout
+      section = text.split_text("\n\n").last() else panic("nothing was printed")
+      expect section.lines()
+          .filter(line => line.contains("  empty  "))
+          .map(line => "{line.cut(',').0}")
+        == expected
+    }
+  })
+}
+
+// The empty spells of the product that's printed last.
+fn last_spells(command: Str) -> List<Spell> {
+  output = run_command("{command} --json").stdout
+  json.decode<Report>(output.lines().last() else panic("nothing was printed")).empty_spells
 }
 
 // Logs whose rows each have an offset. These are in order from west to east.
