@@ -41,6 +41,8 @@ None.
 - An emptying is a count of 0, even if it finds nothing. One in the second of a product's first
   record, or of the log's end, counts too.
 - An empty spell that ends just at closing time isn't cut short, so it keeps its own ending.
+- A spell that ends in a second with both a logged and an inferred batch is ended by the logged one,
+  so it doesn't say "up to". `--lookback` never changes which lines do.
 - Pieces that were in the case before the log began show up as an inferred batch.
 - A product's history starts at its own first record, and ends at the last record of any product.
   A count, or a row with a quantity of 0, can extend either end.

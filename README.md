@@ -77,7 +77,10 @@ away, as after `| head`. A million records take about a second.
   excuse only one sale, so this may be more than the overdue lines add up to. The difference is said
   to be "at no certain time". The suspect ones are the rest of what those lines list.
 - **too old:** Something in the case was past its holding time, even if it was never sold.
-- **empty:** The case had none of the product. With `--open`, a spell across a night is two.
+- **empty:** The case had none of the product. With `--open`, a spell across a night is two. A spell
+  that ends in an inferred batch lasted "up to" its length, as the batch may have been there earlier.
+  So did each part of it that's cut at closing, unless there was a count or an emptying at or after
+  that part's end, and before the batch's second.
 - **overlap:** A batch went in while older pieces were still good, lost sales to them, and was
   partly thrown out. This is an estimate, from selling the oldest fresh piece first.
 - **Waits** are the least and the most that any assignment gives.
@@ -211,7 +214,8 @@ Only tested, on examples and generated logs:
 - That the log's rows become the right records, that their order changes nothing that's printed, and
   that each product is printed once.
 - That "every sale can have been in time" is true, and that the windows miss no overdue sale.
-- The suspect counts, the overlaps, and the empty spells and their cutting to opening hours.
+- The suspect counts, the overlaps, and the empty spells and their cutting to opening hours,
+  including which lines say "up to".
 - That `--emptied` prints what daily counts of 0 would.
 - That a log is refused if its `store` column names two stores.
 - That daily times are in every row's UTC offset, or else the log is refused.

@@ -71,7 +71,7 @@ pub fn History.new(
   emptying = routine.emptied.map(at => Emptying { at, end })
   stock = rebuild(records, hold, emptying)
   assignment = assign(stock, :fewest_overdue)
-  var empty_spells = spells.empty_spells(stock, end)
+  var empty_spells = spells.empty_spells(stock, end, routine.emptied)
   if routine.open is some(hours) {
     empty_spells = empty_spells.flat_map(spell => spell.during(hours))
   }

@@ -390,6 +390,22 @@ test "a spell that an inferred batch ends is uncertain at closing, back to a cou
   with_tool(() => expect_report(log, "--open 06:00-22:00", sections.join("\n\n")))
 }
 
+test "every emptying before the inferred batch's second makes a day certain" with scenarios {
+  log = header + """
+    2027-01-09 08:00,karaage,cook,2
+    2027-01-09 09:00,karaage,sale,2
+    2027-01-11 23:00,karaage,discard,2
+    """
+  with_tool(() => {
+    run = run_command("- --hold 2h --emptied 23:00 --open 06:00-22:00", input: log)
+    expect run.stdout.lines().filter(line => line.contains("  empty  ")) == [
+      "  2027-01-09T09:00:00  empty     for 13h, until closing",
+      "  2027-01-10T06:00:00  empty     for 16h, until closing",
+      "  2027-01-11T06:00:00  empty     for up to 16h, until closing",
+    ]
+  })
+}
+
 test "a log with no records has nothing to report" with scenarios {
   with_tool(() => { expect run_command("-", input: header) == CommandResult {} })
 }

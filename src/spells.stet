@@ -1,7 +1,7 @@
 // Finds the periods when the case was empty, and those when it held something too old.
 part proofs/spells
 
-import ./daily { Hours }
+import ./daily { Hours, TimeOfDay }
 import ./stock {
   Flow, Stock, Time, change_at, flow_before, is_settled, level, level_through,
   none_is_inferred_since, total_near,
@@ -12,16 +12,32 @@ import ./story {
 }
 
 pub type Ending = logged_batch | inferred_batch | end_of_log | closing
-pub data EmptySpell { from: Time, to: Time, ended_by: Ending }
+
+pub data EmptySpell {
+  from: Time,
+  to: Time,
+  ended_by: Ending,
+
+  // If an inferred batch ends the whole spell, it may have been in the case from this time on.
+  unsure_from: Time? = none,
+}
+
+pub fn EmptySpell.may_be_shorter(self) -> Bool { @unsure_from is some(time) and time < @to }
 
 // `end` is when the log ends.
-pub fn empty_spells(stock: Stock, end: Time) -> List<EmptySpell> {
+pub fn empty_spells(stock: Stock, end: Time, emptied: TimeOfDay? = none) -> List<EmptySpell> {
   var spells = List<EmptySpell>()
   var empty_since: Time? = none
   for index, step in stock.steps {
     if step.change.added() > 0 and empty_since.take() is some(from) {
-      ended_by: Ending = if step.change.cooked > 0 { :logged_batch } else { :inferred_batch }
-      spells.push(EmptySpell { from, to: step.at, ended_by })
+      spells.push(
+        if step.change.cooked > 0 {
+          EmptySpell { from, to: step.at, ended_by: :logged_batch }
+        } else {
+          unsure_from = last_seen_empty(stock, from, step.at, emptied)
+          EmptySpell { from, to: step.at, ended_by: :inferred_batch, unsure_from }
+        }
+      )
     }
 
     if stock.level_after(index) == 0 and empty_since is none { empty_since = step.at }
@@ -34,13 +50,21 @@ pub fn empty_spells(stock: Stock, end: Time) -> List<EmptySpell> {
   spells
 }
 
+// A spell's last count or emptying before the second `to`, or else its start. The stock has no step
+// for most emptyings of a case that's already empty, so those are found by the time of day.
+fn last_seen_empty(stock: Stock, from: Time, to: Time, emptied: TimeOfDay?) -> Time {
+  count = stock.counted_at.get(stock.counted_at.partition_point(at => at < to) - 1) else from
+  emptying = emptied.map(at => daily.next(at, to - daily.day)) else from
+  max(from, max(count, emptying))
+}
+
 // The parts of a spell when the store is open.
 pub fn EmptySpell.during(self, hours: Hours) -> List<EmptySpell> {
   var parts = List<EmptySpell>()
   var closes = daily.next(hours.closes, @from + 1)
   while closes < @to {
     from = max(@from, closes - hours.length())
-    parts.push(EmptySpell { from, to: closes, ended_by: :closing })
+    parts.push(EmptySpell { ..self, from, to: closes, ended_by: :closing })
     closes += daily.day
   }
 

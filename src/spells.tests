@@ -5,7 +5,7 @@ test "an empty spell lasts until a batch goes in, or the log ends" {
   rebuilt = stock.rebuild([cook(0, 1), sale(10, 1), cook(30, 1), discard(40, 1), sale(50, 1)], 60)
   expect empty_spells(rebuilt, 90) == [
     EmptySpell { from: 10, to: 30, ended_by: :logged_batch },
-    EmptySpell { from: 40, to: 50, ended_by: :inferred_batch },
+    EmptySpell { from: 40, to: 50, ended_by: :inferred_batch, unsure_from: 40 },
     EmptySpell { from: 50, to: 90, ended_by: :end_of_log },
   ]
 }
@@ -22,6 +22,19 @@ test "empty spells cover just the seconds with no stock" (samples: List<Sample>,
     is_empty =
       samples.any(sample => sample.at <= time) and rebuilt.before(time + 1).remaining() == 0
     expect spells.count(spell => spell.from <= time < spell.to) == Int(is_empty)
+  }
+}
+
+test "no story has a piece in the case before a spell turns unsure" (seed: u64, hold: SmallHold) {
+  // The last discard often needs an inferred batch.
+  records = model.counted_log(seed) + [discard(model.last_time, 1)]
+  for spell in empty_spells(stock.rebuild(records, hold), model.last_time) {
+    unsure_from = spell.unsure_from else continue
+    if unsure_from == spell.from { continue }
+    stories = model.stories_with_any_timing(records)
+    for time in spell.from..unsure_from {
+      expect stories.all(story => not story.any(piece => piece.cooked_at <= time < piece.left_at))
+    }
   }
 }
 

@@ -118,10 +118,11 @@ fn missing_finding(step: Step) -> Finding {
 }
 
 fn empty_finding(spell: EmptySpell) -> Finding {
-  length = format_length(spell.to - spell.from)
+  bound = if spell.may_be_shorter() { "up to " } else { "" }
+  length = "{bound}{format_length(spell.to - spell.from)}"
   detail = match spell.ended_by {
     :logged_batch => "for {length}"
-    :inferred_batch => "for up to {length}, until an inferred batch"
+    :inferred_batch => "for {length}, until an inferred batch"
     :end_of_log => "for {length}, until the log ends"
     :closing => "for {length}, until closing"
   }
