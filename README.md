@@ -48,7 +48,7 @@ and other columns are ignored, though no two columns may have the same name.
 | `--hold 2h` | Sets the holding time of every other product. |
 | `--lookback 6h` | Assumes that no inferred batch was cooked more than this much earlier than shown. By default there's no limit but the count before, so in a long log without counts, many windows will only be suspect. |
 | `--emptied 23:00` | Acts as a count of 0 at that time each day, from each product's first record through the log's end. A product's own count in that second wins. |
-| `--open 06:00-22:00` | Cuts empty spells to those hours, which may pass midnight. It changes nothing else. |
+| `--open 06:00-22:00` | Cuts empty spells to those hours, which may pass midnight. It changes nothing else in the report. |
 | `--json` | Prints each product's whole history, as one line of JSON. |
 | `--receipts` | Prints the overdue sales as CSV, in place of the report. It can't be used with `--json`. |
 
@@ -226,7 +226,7 @@ Only tested, on examples and generated logs:
 Only tested, on examples:
 - Reading the options, and giving each product the right holding time. The proofs take these as
   given.
-- Refusing bad input, such as unequal counts.
+- Refusing bad input, such as unequal counts or a repeated option, before anything is printed.
 - Which shortages join one batch.
 - How times and the list's lines are written, and the rest of both reports.
 

@@ -1,4 +1,7 @@
 # Reviews
+Each review describes the program at its own commit. Gaps 2, 7, 9 and 13 have since been mended, and
+the owner has settled gap 3: the list has only certain sales. The logs of gaps 1 and 11 are refused
+with `--emptied` or `--open`, and that of gap 15 if its column is named `store`.
 
 ## 2027-01-09, at ab02b87 (after `--receipts`)
 **No bug was found.** The gaps below are for the owner to decide.

@@ -1,6 +1,7 @@
 #!/bin/sh
 # Runs a million records of one product through both reports and the list, with and without counts,
-# then a list of nearly a million rows, and then the largest quantities over the longest time.
+# and with a store and an offset. Then it runs a list of nearly a million rows, and the largest
+# quantities over the longest time.
 set -e
 
 # Adds up the sales of one kind that the file notes says are left out.
@@ -47,6 +48,20 @@ grep -q '^  Pieces: .* \([0-9]*\) discarded (\1 missing)' out
 expect_whole_list counts.csv --hold 20m --emptied 23:00 --open 06:00-22:00
 "$PROGRAM" counts.csv --hold 20m --emptied 23:00 --open 06:00-22:00 --json > out
 test "$(wc -l < out)" -eq 1
+
+# The same, with a store and an offset. One more row with another of either gets it refused.
+sed '1s/$/,store/; 1!s/,\(.*\)/+09:00,\1,Ueno/' counts.csv > store.csv
+"$PROGRAM" store.csv --hold 20m --emptied 23:00 --receipts 2> notes | sed 's/+09:00//' | cmp - list
+
+expect_refused() {
+  code=0
+  echo "$1" | cat store.csv - | "$PROGRAM" - --hold 20m --emptied 23:00 > out 2> notes || code=$?
+  test "$code" -eq 1
+  test ! -s out
+  grep -qF -- "$2" notes
+}
+expect_refused '2027-01-01 00:00+09:00,wings,cook,1,Kanda' 'line 1000002: the log has two stores'
+expect_refused '2027-01-01 00:00Z,wings,cook,1,Ueno' 'offsets +00:00 and +09:00'
 
 # A thousand products each sell a stale piece in each of the same 999 seconds.
 awk 'BEGIN {
