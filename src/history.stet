@@ -17,6 +17,7 @@ pub type History {
   pub readonly assignment: Assignment,  // One believable account of which pieces went where.
   pub readonly waits: Waits,
   pub readonly overdue: Int,  // In all. It includes any that no window is certain to have.
+  pub readonly suspect: Int,  // The further sales that an inferred batch might explain.
   pub readonly overdue_windows: List<overdue.Window>,
   pub readonly empty_spells: List<EmptySpell>,
   pub readonly overstays: List<Overstay>,
@@ -76,10 +77,12 @@ pub fn History.new(
     empty_spells = empty_spells.flat_map(spell => spell.during(hours))
   }
 
+  fewest = overdue.fewest(stock, lookback)
   History {
     product,
     waits: waits.bound(stock, end),
-    overdue: overdue.fewest(stock, lookback),
+    overdue: fewest,
+    suspect: overdue.suspect(stock, fewest),
     overdue_windows: overdue.find(stock, lookback),
     empty_spells,
     overstays: spells.overstays(stock, end),
@@ -92,8 +95,6 @@ pub fn History.new(
     emptying: proof_only(emptying),
   }
 }
-
-pub fn History.suspect(self) -> Int { overdue.suspect(@overdue_windows, @overdue) }
 
 pub fn History.overlap_waste(self) -> Int { @overlaps.sum(overlap => overlap.wasted) }
 

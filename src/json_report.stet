@@ -120,7 +120,7 @@ fn totals(history: History) -> Totals {
     missing: total.missing,
     remaining: total.remaining(),
     overdue: history.overdue,
-    suspect: history.suspect(),
+    suspect: history.suspect,
     overlap_waste: history.overlap_waste(),
   }
 }

@@ -56,7 +56,7 @@ pub fn find(stock: Stock, lookback: Seconds) -> List<Window> {
     }
   }
 
-  windows = short_spans(stock).map(((from, to)) => count_window(stock, from, to, lookback))
+  windows = short_spans(stock).times.map(((from, to)) => count_window(stock, from, to, lookback))
   proof no_story_avoids(stock, lookback, windows)
   windows
 }
@@ -127,13 +127,14 @@ fn count_span(stock: Stock, from: Time, to: Time, lookback: Seconds) -> Window {
 // Chooses the separate spans whose shortfalls add up to the most. By Hall's theorem, that sum is
 // also the fewest overdue sales in any assignment. One pass is enough, since a span's shortfall is
 // a term for its start plus a term for its end.
-fn short_spans(stock: Stock) -> List<(Time, Time)> {
-  claim every i in 1..result.size { result[i - 1].1 < result[i].0 }
+fn short_spans(stock: Stock) -> Spans {
+  claim every i in 1..result.times.size { result.times[i - 1].1 < result.times[i].0 }
 
   var spans = List<(Time, Time)>()
   var found = 0  // The shortfalls of `spans`.
   var start: Start? = none
   var previous_was_short = false
+  var first_fresh = 0  // The first step within the holding time of this one.
   for index, step in stock.steps {
     invariant if spans.last() is some((from, to)) {
       index > 0
@@ -144,7 +145,8 @@ fn short_spans(stock: Stock) -> List<(Time, Time)> {
 
     if step.change.sold == 0 { continue }
     through = stock.totals[index + 1]
-    too_old = stock.before(step.at - stock.hold).added()
+    while stock.steps[first_fresh].at < step.at - stock.hold { first_fresh += 1 }
+    too_old = stock.totals[first_fresh].added()
     here = Start { at: step.at, score: i128(found) + too_old - stock.totals[index].sold }
 
     // A tie goes to the later start, for the narrowest span, except that a string of sales with
@@ -167,8 +169,10 @@ fn short_spans(stock: Stock) -> List<(Time, Time)> {
     }
   }
 
-  spans
+  Spans { times: spans, shortfall: found }
 }
+
+data Spans { times: List<(Time, Time)>, shortfall: Int }
 
 // A sale that a span could start at. `score` is the start's term, plus the shortfalls before it.
 data Start { at: Time, score: i128 }
@@ -196,11 +200,9 @@ pub fn fewest(stock: Stock, lookback: Seconds) -> Int {
   tally.overdue
 }
 
-// The further sales that were overdue if each inferred batch was cooked when it's shown. The
-// arguments are what `find` and `fewest` return.
-pub fn suspect(windows: [Window], overdue: Int) -> Int {
-  windows.sum(window => window.shortfall()) - overdue
-}
+// The further sales that were overdue if each inferred batch was cooked when it's shown.
+// `overdue` is what `fewest` returns.
+pub fn suspect(stock: Stock, overdue: Int) -> Int { short_spans(stock).shortfall - overdue }
 
 data Tally {
   overdue: Int = 0,

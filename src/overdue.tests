@@ -204,7 +204,7 @@ test "the overdue total is the least of any story, and the rest as shown are sus
     history = History("wings", records, hold, model.last_time, unlimited_lookback)
     as_shown = model.stories_as_shown(records, history.stock)
     expect history.overdue == fewest_overdue(model.stories_with_any_timing(records), hold)
-    expect history.overdue + history.suspect() == fewest_overdue(as_shown, hold)
+    expect history.overdue + history.suspect == fewest_overdue(as_shown, hold)
   }
 }
 

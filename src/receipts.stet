@@ -52,7 +52,7 @@ pub fn find(
       unlisted.push(Unlisted { product, verdict: :overdue, pieces: untimed })
     }
 
-    suspect = overdue.suspect(overdue.find(stock, lookback), fewest)
+    suspect = overdue.suspect(stock, fewest)
     if suspect > 0 {
       unlisted.push(Unlisted { product, verdict: :suspect, pieces: suspect })
     }

@@ -82,7 +82,7 @@ fn overdue_summary(history: History) -> Text {
   var text = if history.overdue > 0 { "at least {history.overdue}" } else { "none for certain" }
   untimed = history.overdue - history.overdue_windows.sum(window => window.overdue())
   if untimed > 0 { text.add(" ({untimed} at no certain time)") }
-  if history.suspect() > 0 { text.add(", and {history.suspect()} suspect") }
+  if history.suspect > 0 { text.add(", and {history.suspect} suspect") }
   text
 }
 
