@@ -50,8 +50,8 @@ None.
 - A log that's refused for its offsets is told the westmost and the eastmost, with UTC as `+00:00`.
   `-00:00` is UTC too. `--open` gets it refused even with `--receipts`, which doesn't use the hours.
 - `--json` and `--receipts` may be repeated, as they take no value.
-- Spaces of any kind around a product's or a store's name are ignored. Column names and events may be
-  in any case.
+- Spaces of any kind around a product's or a store's name are ignored. Column names and events may
+  be in any case.
 - A log of two stores is refused at the first row of the second. A `store` column in `--holds` is
   ignored.
 - A negative quantity, such as a refund, is refused. So is a log whose quantities add up to more than
@@ -59,5 +59,5 @@ None.
 - The longest stay includes pieces that are discarded or remain. The mean wait's bounds are rounded
   outward to whole seconds.
 - Only overlaps that wasted something are listed, and an inferred batch is never blamed for one.
-- The numbers of sales that the list leaves out are written with commas, as in "1,200 suspect sales".
+- The numbers of sales that the list leaves out have commas, as in "1,200 suspect sales".
 - In `--receipts`, a line break in a name is a line feed or a carriage return.

@@ -78,9 +78,9 @@ away, as after `| head`. A million records take about a second.
   to be "at no certain time". The suspect ones are the rest of what those lines list.
 - **too old:** Something in the case was past its holding time, even if it was never sold.
 - **empty:** The case had none of the product. With `--open`, a spell across a night is two. A spell
-  that ends in an inferred batch lasted "up to" its length, as the batch may have been there earlier.
-  So did each part of it that's cut at closing, unless there was a count or an emptying at or after
-  that part's end, and before the batch's second.
+  that ends in an inferred batch lasted "up to" its length, as the batch may have been there
+  earlier. So did each part of it that's cut at closing, unless there was a count or an emptying at
+  or after that part's end, and before the batch's second.
 - **overlap:** A batch went in while older pieces were still good, lost sales to them, and was
   partly thrown out. This is an estimate, from selling the oldest fresh piece first.
 - **Waits** are the least and the most that any assignment gives.
@@ -105,7 +105,7 @@ away, as after `| head`. A million records take about a second.
   skipped. Stores in a column of another name, such as `shop`, aren't noticed, and are read as one
   hot case.
 - Daily times don't follow clock changes, and a log can't say which of its UTC offsets is the
-  store's. So with `--emptied` or `--open`, a log that has more than one is refused, with exit code 1.
+  store's. So with `--emptied` or `--open`, a log that has more than one is refused (exit code 1).
   Write it in one offset, or split it at the clock change. `Z` and `+00:00` are one offset. Daily
   times are read in that offset, so for a log that's all in UTC, give them in UTC.
 
