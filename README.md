@@ -108,6 +108,14 @@ away, as after `| head`. A million records take about a second.
   store's. So with `--emptied` or `--open`, a log that has more than one is refused (exit code 1).
   Write it in one offset, or split it at the clock change. `Z` and `+00:00` are one offset. Daily
   times are read in that offset, so for a log that's all in UTC, give them in UTC.
+- `--emptied` should be well after the last discard and before the first cook. A discard that's
+  logged just after it counts twice, and a batch that's cooked in the second of an emptying or a
+  count of 0 goes missing at once.
+- With `--emptied`, one forgotten cook record can put fresh sales on the list.
+- With `--lookback`, the report can call a sale suspect that the list rightly has.
+- A lone `"` in two rows makes one cell of the records between them.
+- With `--open`, a mistyped year prints an "empty" line for every day between.
+- Lines that can't be written to standard error are lost, and the exit code is still 0.
 
 ## JSON
     tmp/main examples/day.csv --hold 2h --json
