@@ -18,11 +18,23 @@ fn with_tool(scene: fn()) {
 // Writes a log from rows such as "10:00,wings,cook,6", which are all on one day.
 fn log_of(rows: [Str]) -> Text { header + rows.map(row => "2027-01-09 {row}\n").join("") }
 
-// The report's lines that contain `word`, under a holding time of one hour.
-fn lines_with(word: Str, rows: [Str], options: Str = "") -> List<Text> {
-  run = run_command("- --hold 1h {options}".trim(), input: log_of(rows))
+// Runs the tool with the log on its standard input.
+fn run_on(log: Str, options: Str) -> CommandResult { run_command("- {options}", input: log) }
+
+// The output of a run that has to succeed, with nothing on standard error.
+fn printed(log: Str, options: Str) -> Text {
+  run = run_on(log, options)
   expect (run.exit_code, run.stderr) == (0, "")
-  run.stdout.lines().filter(line => line.contains(word)).map(line => "{line.trim()}")
+  run.stdout
+}
+
+fn expect_report(log: Str, options: Str, report: Str) {
+  expect printed(log, options) == "{report}\n"
+}
+
+// The lines that contain `word`, without their indentation.
+fn lines_with(word: Str, output: Str) -> List<Text> {
+  output.lines().filter(line => line.contains(word)).map(line => "{line.trim()}")
 }
 
 const example_log: [u8] = embed "../examples/day.csv"
@@ -43,7 +55,7 @@ test "the totals balance, and an inferred batch is labeled" with scenarios {
     rows = [
       "10:00,wings,cook,2", "10:30,wings,sale,3", "11:00,wings,cook,4", "11:05,wings,discard,1",
     ]
-    expect lines_with("inferred", rows) == [
+    expect lines_with("inferred", printed(log_of(rows), "--hold 1h")) == [
       "Pieces: 6 cooked + 1 inferred = 3 sold + 1 discarded + 3 remaining",
       "Mean wait until sold: 20m, if the inferred batches were cooked when shown",
       "Longest stay: 30m, if the inferred batches were cooked when shown",
@@ -54,7 +66,8 @@ test "the totals balance, and an inferred batch is labeled" with scenarios {
 
 test "only the pieces that were needed at a time are said to be cooked by then" with scenarios {
   with_tool(() => {
-    expect lines_with("unlogged", ["10:00,wings,sale,1", "10:50,wings,sale,5"]) == [
+    log = log_of(["10:00,wings,sale,1", "10:50,wings,sale,5"])
+    expect lines_with("unlogged", printed(log, "--hold 1h")) == [
       "2027-01-09T10:00:00  inferred  an unlogged batch of 6 pieces, with at least 1 cooked by this time",
     ]
   })
@@ -63,7 +76,7 @@ test "only the pieces that were needed at a time are said to be cooked by then" 
 test "products come in order, each with its own holding time" with scenarios {
   with_tool(() => {
     rows = ["10:00,wings,cook,2", "10:00,rolls\u{1b},cook,1"]
-    expect lines_with("(holding time", rows, "--holds holds.csv")
+    expect lines_with("(holding time", printed(log_of(rows), "--hold 1h --holds holds.csv"))
       == ["rolls\u{fffd} (holding time 1h)", "wings (holding time 1h30m)"]
   })
 }
@@ -77,17 +90,21 @@ test "an overdue sale is asserted only if no inferred batch could explain it" wi
       "Overdue sales: at least 2",
       "2027-01-09T11:10:00  overdue   {evidence}: at least 2 overdue",
     ]
-    expect lines_with("verdue", rows) == asserted
-    expect lines_with("verdue", rows + ["15:00,wings,discard,1"]) == [
+    expect lines_with("verdue", printed(log_of(rows), "--hold 1h")) == asserted
+
+    one_inferred = log_of(rows + ["15:00,wings,discard,1"])
+    expect lines_with("verdue", printed(one_inferred, "--hold 1h")) == [
       "Overdue sales: at least 1, and 1 suspect",
       "2027-01-09T11:10:00  overdue   {evidence}: at least 1 overdue, and 1 more {excuse}",
     ]
-    expect lines_with("verdue", rows + ["15:00,wings,discard,2"]) == [
+
+    two_inferred = log_of(rows + ["15:00,wings,discard,2"])
+    expect lines_with("verdue", printed(two_inferred, "--hold 1h")) == [
       "Overdue sales: none for certain, and 2 suspect",
       "2027-01-09T11:10:00  suspect   {evidence}: 2 overdue, {excuse}",
     ]
-    expect lines_with("verdue", rows + ["15:00,wings,discard,2"], "--lookback 3h") == asserted
-    expect lines_with("verdue", rows[..1])
+    expect lines_with("verdue", printed(two_inferred, "--hold 1h --lookback 3h")) == asserted
+    expect lines_with("verdue", printed(log_of(rows[..1]), "--hold 1h"))
       == ["Overdue sales: none, as every sale can have been in time"]
   })
 }
@@ -98,18 +115,20 @@ test "one inferred piece excuses only one sale" with scenarios {
       "08:00,wings,cook,1", "10:00,wings,sale,1", "11:00,wings,cook,1", "13:00,wings,sale,1",
       "14:00,wings,cook,1", "16:00,wings,sale,1", "18:00,wings,discard,1",
     ]
-    expect lines_with("Overdue", rows)
+    expect lines_with("Overdue", printed(log_of(rows), "--hold 1h"))
       == ["Overdue sales: at least 2 (2 at no certain time), and 1 suspect"]
 
     // Whichever sale had the unlogged piece, the other had the stale one.
-    expect lines_with("Overdue", ["10:00,wings,cook,1", "12:00,wings,sale,1", "18:00,wings,sale,1"])
+    log = log_of(["10:00,wings,cook,1", "12:00,wings,sale,1", "18:00,wings,sale,1"])
+    expect lines_with("Overdue", printed(log, "--hold 1h"))
       == ["Overdue sales: at least 1 (1 at no certain time)"]
   })
 }
 
 test "an inferred piece is labeled in the evidence for an overdue sale" with scenarios {
   with_tool(() => {
-    expect lines_with("fresh", ["10:00,wings,cook,1", "12:00,wings,sale,3"]) == [
+    log = log_of(["10:00,wings,cook,1", "12:00,wings,sale,3"])
+    expect lines_with("fresh", printed(log, "--hold 1h")) == [
       "2027-01-09T12:00:00  overdue   3 sold, with 0 + 2 inferred fresh to sell: at least 1 overdue",
     ]
   })
@@ -118,7 +137,7 @@ test "an inferred piece is labeled in the evidence for an overdue sale" with sce
 test "empty spells and overstays run to the last record of any product" with scenarios {
   with_tool(() => {
     rows = ["10:00,wings,cook,2", "10:20,wings,sale,2", "10:30,rolls,cook,3", "12:00,pies,cook,1"]
-    expect lines_with(" for ", rows) == [
+    expect lines_with(" for ", printed(log_of(rows), "--hold 1h")) == [
       "2027-01-09T11:30:00  too old   for 30m, something was past the holding time (peak: at least 3 pieces)",
       "2027-01-09T10:20:00  empty     for 1h40m, until the log ends",
     ]
@@ -131,7 +150,8 @@ test "an empty spell is in the latest record's zone, and a logged batch ends it"
       "01:00Z,wings,cook,1", "01:10Z,wings,sale,1", "11:00+09:00,wings,cook,1",
       "02:00Z,wings,sale,2",
     ]
-    expect lines_with("empty", rows) == ["2027-01-09T10:10:00+09:00  empty     for 50m"]
+    expect lines_with("empty", printed(log_of(rows), "--hold 1h"))
+      == ["2027-01-09T10:10:00+09:00  empty     for 50m"]
   })
 }
 
@@ -140,8 +160,9 @@ test "waits are given as ranges" with scenarios {
     rows = [
       "10:00,wings,cook,1", "10:30,wings,cook,1", "10:40,wings,sale,1", "10:50,wings,discard,1",
     ]
-    expect lines_with("Mean", rows) == ["Mean wait until sold: 10m to 40m"]
-    expect lines_with("Longest", rows) == ["Longest stay: 40m to 50m"]
+    expect lines_with("Mean", printed(log_of(rows), "--hold 1h"))
+      == ["Mean wait until sold: 10m to 40m"]
+    expect lines_with("Longest", printed(log_of(rows), "--hold 1h")) == ["Longest stay: 40m to 50m"]
   })
 }
 
@@ -150,7 +171,7 @@ test "waste from an overlap is reported" with scenarios {
     rows = [
       "10:00,wings,cook,2", "10:20,wings,cook,6", "10:30,wings,sale,5", "11:20,wings,discard,3",
     ]
-    expect lines_with("overlap", rows) == [
+    expect lines_with("overlap", printed(log_of(rows), "--hold 1h")) == [
       "Waste from overlaps: an estimated 2 of 3 discarded",
       "2027-01-09T10:20:00  overlap   a batch went in on top of 2 pieces, wasting about 2",
     ]
@@ -199,7 +220,7 @@ test "--json gives the whole history" with scenarios {
     "overlaps":[\{"at":"10:20","batch":1,"older_pieces":1,"wasted":1}]}
     """
   with_tool(() => {
-    lines = lines_with("product", rows, "--json")
+    lines = lines_with("product", printed(log_of(rows), "--hold 1h --json"))
     expect lines.size == 2
 
     // The date and the seconds are left out, to keep the expected text short.
@@ -232,15 +253,9 @@ test "--json labels the missing pieces, and includes them in the discards" with 
     "overlaps":[\{"at":"09:00","batch":1,"older_pieces":2,"wasted":1}]}
     """
   with_tool(() => {
-    line = run_command("- --hold 2h --json", input: log_of(rows)).stdout
+    line = run_on(log_of(rows), "--hold 2h --json").stdout
     expect line.replace("2027-01-09T", "").replace(`:00"`, `"`) == expected.replace("\n", "") + "\n"
   })
-}
-
-// Checks the whole text of a report, under a holding time of two hours.
-fn expect_report(log: Str, options: Str, report: Str) {
-  expect run_command("- --hold 2h {options}".trim(), input: log)
-    == CommandResult { stdout: "{report}\n" }
 }
 
 test "a count's extra pieces are reported as an inferred batch" with scenarios {
@@ -256,7 +271,7 @@ test "a count's extra pieces are reported as an inferred batch" with scenarios {
       2027-01-09T10:30:00  inferred  an unlogged batch of 2 pieces was cooked by this time
       2027-01-09T11:00:00  inferred  an unlogged batch of 1 piece was cooked by this time
     """
-  with_tool(() => expect_report(log, "", report))
+  with_tool(() => expect_report(log, "--hold 2h", report))
 }
 
 test "a sale before a count is overdue, whatever is inferred after it" with scenarios {
@@ -276,7 +291,7 @@ test "a sale before a count is overdue, whatever is inferred after it" with scen
       2027-01-09T11:00:00  empty     for up to 4h, until an inferred batch
       2027-01-09T15:00:00  inferred  an unlogged batch of 2 pieces was cooked by this time
     """
-  with_tool(() => expect_report(log, each("", "--lookback 24h"), report))
+  with_tool(() => expect_report(log, "--hold 2h{each("", " --lookback 24h")}", report))
 }
 
 test "missing pieces are shown at their counts, but may have left earlier" with scenarios {
@@ -297,17 +312,19 @@ test "missing pieces are shown at their counts, but may have left earlier" with 
       2027-01-09T12:00:00  missing   3 pieces left the case unlogged by this time
       2027-01-09T12:00:00  empty     for 1h
     """
-  with_tool(() => expect_report(log, "", report))
+  with_tool(() => expect_report(log, "--hold 2h", report))
 }
 
 test "emptying is in the report's zone, and goes on until the log ends" with scenarios {
   with_tool(() => {
     rows = ["22:00+09:00,wings,cook,2", "23:00+09:00,rolls,count,1", "23:00+09:00,pies,cook,3"]
-    expect lines_with("left the case", rows, "--emptied 23:00") == [
+    expect lines_with("left the case", printed(log_of(rows), "--hold 1h --emptied 23:00")) == [
       "2027-01-09T23:00:00+09:00  missing   3 pieces left the case unlogged by this time",
       "2027-01-09T23:00:00+09:00  missing   2 pieces left the case unlogged by this time",
     ]
-    expect lines_with("left the case", rows, "--emptied {each("23:01", "14:00")}") == []
+    too_late = each("23:01", "14:00")
+    expect lines_with("left the case", printed(log_of(rows), "--hold 1h --emptied {too_late}"))
+      == []
   })
 }
 
@@ -333,7 +350,7 @@ test "the night is left out of empty spells, and emptying keeps the days apart" 
       2027-01-10T07:00:00  inferred  an unlogged batch of 1 piece was cooked by this time
       2027-01-10T07:00:00  empty     for 1h
     """
-  with_tool(() => expect_report(log, "--emptied 23:00 --open 06:00-22:00", report))
+  with_tool(() => expect_report(log, "--hold 2h --emptied 23:00 --open 06:00-22:00", report))
 }
 
 test "opening hours are in the report's zone, and may pass midnight" with scenarios {
@@ -355,13 +372,12 @@ test "opening hours are in the report's zone, and may pass midnight" with scenar
       2027-01-10T19:30:00+09:00  empty     for 30m, until the log ends
     """
   with_tool(() => {
-    expect_report(log, "--open 18:00-02:00", report)
-    expect run_command("- --hold 2h --open 18:00-02:00 --json", input: log).stdout
+    expect_report(log, "--hold 2h --open 18:00-02:00", report)
+    expect run_on(log, "--hold 2h --open 18:00-02:00 --json").stdout
       .contains(`"to":"2027-01-10T02:00:00+09:00","ended_by":"closing"`)
 
     mixed = log.replace("17:00:00+09:00", "08:00:00Z").replace("17:30:00+09:00", "08:30:00Z")
-    expect run_command("- --hold 2h --open 18:00-02:00", input: mixed)
-      == mixed_offsets("+00:00", "+09:00")
+    expect run_on(mixed, "--hold 2h --open 18:00-02:00") == mixed_offsets("+00:00", "+09:00")
   })
 }
 
@@ -387,7 +403,7 @@ test "a spell that an inferred batch ends is uncertain at closing, back to a cou
       2027-01-11T06:00:00  empty     for up to 6h, until an inferred batch
       2027-01-11T12:00:00  inferred  an unlogged batch of 2 pieces was cooked by this time
     """)
-  with_tool(() => expect_report(log, "--open 06:00-22:00", sections.join("\n\n")))
+  with_tool(() => expect_report(log, "--hold 2h --open 06:00-22:00", sections.join("\n\n")))
 }
 
 test "every emptying before the inferred batch's second makes a day certain" with scenarios {
@@ -397,7 +413,7 @@ test "every emptying before the inferred batch's second makes a day certain" wit
     2027-01-11 23:00,karaage,discard,2
     """
   with_tool(() => {
-    run = run_command("- --hold 2h --emptied 23:00 --open 06:00-22:00", input: log)
+    run = run_on(log, "--hold 2h --emptied 23:00 --open 06:00-22:00")
     expect run.stdout.lines().filter(line => line.contains("  empty  ")) == [
       "  2027-01-09T09:00:00  empty     for 13h, until closing",
       "  2027-01-10T06:00:00  empty     for 16h, until closing",
@@ -407,7 +423,7 @@ test "every emptying before the inferred batch's second makes a day certain" wit
 }
 
 test "a log with no records has nothing to report" with scenarios {
-  with_tool(() => { expect run_command("-", input: header) == CommandResult {} })
+  with_tool(() => { expect run_on(header, "") == CommandResult {} })
 }
 
 fn refused(exit_code: u8, message: Str) -> CommandResult {
@@ -418,11 +434,11 @@ test "bad input is refused before anything is printed" with scenarios {
   with_tool(() => {
     expect run_command("log.csv")
       == refused(1, `"wings" has no holding time: give --hold, or list it in --holds`)
-    expect run_command("- --hold 1h", input: log_of(["10:00,wings,cook,1", "10:01,,sale,1"]))
+    expect run_on(log_of(["10:00,wings,cook,1", "10:01,,sale,1"]), "--hold 1h")
       == refused(1, "standard input, line 3: the product is blank")
     expect run_command("log.csv --holds log.csv")
       == refused(1, `log.csv, line 1: the header has no "hold" column`)
-    expect run_command("- --hold 1h", input: log_of(["10:00,wings,count,3", "10:00,wings,count,2"]))
+    expect run_on(log_of(["10:00,wings,count,3", "10:00,wings,count,2"]), "--hold 1h")
       == refused(1, `standard input, line 3: "wings" is counted as both 3 and 2 in one second`)
     write_file("latin.csv", [u8(0xe9)])
     expect run_command("latin.csv") == refused(1, "latin.csv isn't UTF-8")
@@ -446,10 +462,10 @@ test "a record after the clock change can't move --emptied" with scenarios {
     """
   later = "{log}\n2026-03-09T08:00-04:00,karaage,cook,1\n"
   with_tool(() => {
-    command = "- --hold 2h --emptied 23:00 --receipts"
-    expect run_command(command, input: log)
+    options = "--hold 2h --emptied 23:00 --receipts"
+    expect run_on(log, options)
       == CommandResult { stdout: "time,product,pieces\n2026-03-07T22:30:00-05:00,karaage,2\n" }
-    expect run_command(command, input: later) == mixed_offsets("-05:00", "-04:00")
+    expect run_on(later, options) == mixed_offsets("-05:00", "-04:00")
   })
 }
 
@@ -460,8 +476,7 @@ test "Z and +00:00 are one offset" with scenarios {
     2027-01-10T08:00Z,karaage,discard,1
     """
   with_tool(() => {
-    expect run_command("- --hold 2h --emptied 23:00 --receipts", input: log)
-      == listed(["22:30:00Z,karaage,2"])
+    expect run_on(log, "--hold 2h --emptied 23:00 --receipts") == listed(["22:30:00Z,karaage,2"])
   })
 }
 
@@ -474,7 +489,7 @@ test "a log of two stores is refused" with scenarios {
     """
   message = `the log has two stores, "Ueno" and "Kanda": give each a log of its own`
   with_tool(() => {
-    expect run_command("- --hold 2h{each(" --receipts", " --json", "")}", input: log)
+    expect run_on(log, "--hold 2h{each(" --receipts", " --json", "")}")
       == refused(1, "standard input, line 3: {message}")
   })
 }
@@ -487,7 +502,7 @@ test "spaces and blank cells don't make a second store, and nor do other columns
     2027-01-10T07:00+09:00,karaage,discard,1,,3
     """
   with_tool(() => {
-    expect run_command("- --hold 2h --emptied 23:00 --receipts", input: log)
+    expect run_on(log, "--hold 2h --emptied 23:00 --receipts")
       == listed(["10:00:00+09:00,karaage,2"])
   })
 }
@@ -511,9 +526,9 @@ test "an option that's given twice is a wrong option" with scenarios {
   log = log_of(["12:00,karaage,cook,2", "17:00,karaage,sale,2"])
   with_tool(() => {
     write_file("other.csv", "product,hold\ncroquette,3h\n")
-    hold = if name == "--hold" { "" } else { " --hold 2h" }
+    hold = if name == "--hold" { "" } else { "--hold 2h" }
     again = each("{name} {second}", "{name} {first}", "{name}={second}")
-    run = run_command("-{hold} {name} {first} --receipts {again}", input: log)
+    run = run_on(log, "{hold} {name} {first} --receipts {again}")
     expect (run.exit_code, run.stdout) == (2, "") and run.stderr.contains("{name} was given twice")
   })
 }
@@ -546,7 +561,7 @@ test "--receipts lists each second's overdue sales" with scenarios {
       "10:00,karaage,cook,6", "11:00,karaage,sale,1", "12:00,karaage,sale,1",
       "12:00:01,karaage,sale,1", "12:10,karaage,sale,2", "12:30,karaage,discard,1",
     ])
-    expect run_command("- --hold 2h --receipts", input: log)
+    expect run_on(log, "--hold 2h --receipts")
       == listed(["12:00:01,karaage,1", "12:10:00,karaage,2"])
   })
 }
@@ -554,7 +569,7 @@ test "--receipts lists each second's overdue sales" with scenarios {
 test "a row leaves out the pieces that can have been fresh" with scenarios {
   with_tool(() => {
     log = log_of(["08:00,karaage,cook,2", "11:00,karaage,cook,2", "11:30,karaage,sale,3"])
-    expect run_command("- --hold 2h --receipts", input: log) == listed(["11:30:00,karaage,1"])
+    expect run_on(log, "--hold 2h --receipts") == listed(["11:30:00,karaage,1"])
   })
 }
 
@@ -564,7 +579,7 @@ test "the header is printed even if no row follows" with scenarios {
       "08:00,karaage,cook,3", "09:00,karaage,sale,1", "11:00,karaage,cook,2",
       "11:30,karaage,sale,2", "12:00,karaage,discard,2",
     ])
-    expect run_command("- --hold 2h --receipts", input: each(in_time, log_of([]))) == listed([])
+    expect run_on(each(in_time, log_of([])), "--hold 2h --receipts") == listed([])
   })
 }
 
@@ -580,12 +595,11 @@ test "rows are by time and then by product, whatever the opening hours" with sce
       `10:30,"wings, ""hot""",sale,1`,
       "12:00,croquette,sale,2",
     ])
-    expect run_command("- --holds holds.csv --hold 2h --receipts --open 06:00-11:00", input: log)
-      == listed([
-        `10:30:00,"wings, ""hot""",1`,
-        "12:00:00,croquette,3",
-        `12:00:00,"wings, ""hot""",1`,
-      ])
+    expect run_on(log, "--holds holds.csv --hold 2h --receipts --open 06:00-11:00") == listed([
+      `10:30:00,"wings, ""hot""",1`,
+      "12:00:00,croquette,3",
+      `12:00:00,"wings, ""hot""",1`,
+    ])
   })
 }
 
@@ -598,14 +612,13 @@ test "a suspect sale is left out, unless --emptied or --lookback makes it overdu
     """
   local = mixed.replace("02:00:00Z", "11:00:00+09:00")
   with_tool(() => {
-    command = "- --hold 2h --receipts"
+    options = "--hold 2h --receipts"
     overdue = listed(["11:00:00+09:00,karaage,1"])
-    expect run_command(command, input: mixed)
+    expect run_on(mixed, options)
       == CommandResult { ..listed([]), stderr: suspect_left_out("1 suspect sale", "karaage") }
-    expect run_command("{command} --lookback 6h", input: mixed) == overdue
-    expect run_command("{command} --emptied 23:00", input: local) == overdue
-    expect run_command("{command} --emptied 23:00", input: mixed)
-      == mixed_offsets("+00:00", "+09:00")
+    expect run_on(mixed, "{options} --lookback 6h") == overdue
+    expect run_on(local, "{options} --emptied 23:00") == overdue
+    expect run_on(mixed, "{options} --emptied 23:00") == mixed_offsets("+00:00", "+09:00")
   })
 }
 
@@ -625,7 +638,7 @@ test "a sale that can have been in time isn't listed, though the summary counts 
       "08:00,wings,cook,4", "10:00,wings,cook,2", "10:10,wings,sale,3", "10:20,wings,sale,3",
       "08:00,pies,cook,2", "10:00,pies,sale,1", "12:00,pies,sale,1", "14:00,pies,discard,1",
     ])
-    expect run_command("- --hold 1h --receipts", input: log) == CommandResult {
+    expect run_on(log, "--hold 1h --receipts") == CommandResult {
       ..listed(["10:10:00,wings,1", "10:20:00,wings,1"]),
       stderr: left_out("1 overdue sale", "pies")
         + suspect_left_out("1 suspect sale", "pies")
@@ -645,16 +658,16 @@ test "a list that leaves out suspect sales says so" with scenarios {
     2027-02-09 14:00,karaage,discard,1
     """
   with_tool(() => {
-    expect run_command("- --hold 2h --receipts", input: log)
+    expect run_on(log, "--hold 2h --receipts")
       == CommandResult { ..listed([]), stderr: suspect_left_out("1 suspect sale", "karaage") }
-    expect run_command("- --hold 2h --receipts", input: log.replace(",1", ",1200")).stderr
+    expect run_on(log.replace(",1", ",1200"), "--hold 2h --receipts").stderr
       == suspect_left_out("1,200 suspect sales", "karaage")
   })
 }
 
 test "--receipts with --json is a wrong option" with scenarios {
   with_tool(() => {
-    run = run_command("- --hold 2h --receipts --json", input: log_of(["08:00,karaage,cook,2"]))
+    run = run_on(log_of(["08:00,karaage,cook,2"]), "--hold 2h --receipts --json")
     expect (run.exit_code, run.stdout) == (2, "")
     expect run.stderr.contains("--receipts can't be used with --json")
   })
@@ -683,19 +696,13 @@ fn Row.text(self, has_offset: Bool) -> Text {
   "{time},{@product.name},{@sample.event.name},{@sample.pieces}"
 }
 
-fn run_on(rows: [Row], options: Str, has_offsets: Bool = false) -> CommandResult {
+fn log_of_rows(rows: [Row], has_offsets: Bool = false) -> Text {
   lines = rows
     .filter(row => not rows.any(other => {
       other.product == row.product and row.sample.gives_way_to(other.sample)
     }))
     .map(row => row.text(has_offsets))
-  run_command("- {options}", input: log_of(lines.map(line => line[..])))
-}
-
-fn printed(rows: [Row], options: Str, has_offsets: Bool = false) -> Text {
-  run = run_on(rows, options, has_offsets)
-  expect (run.exit_code, run.stderr) == (0, "")
-  run.stdout
+  log_of(lines.map(line => line[..]))
 }
 
 test "shuffling the rows changes nothing that's printed" (
@@ -706,13 +713,15 @@ test "shuffling the rows changes nothing that's printed" (
 ) with scenarios {
   var shuffled = copy rows, rng = random.new(seed)
   rng.shuffle(edit shuffled)
+  log = log_of_rows(rows, has_offsets)
+  shuffled_log = log_of_rows(shuffled, has_offsets)
   with_tool(() => {
     for options in ["--hold {hold}m", "--hold {hold}m --lookback 2m --json"] {
-      expect printed(shuffled, options, has_offsets) == printed(rows, options, has_offsets)
+      expect printed(shuffled_log, options) == printed(log, options)
     }
 
     list = "--hold {hold}m --lookback 2m --receipts"
-    expect run_on(shuffled, list, has_offsets) == run_on(rows, list, has_offsets)
+    expect run_on(shuffled_log, list) == run_on(log, list)
   })
 }
 
@@ -746,8 +755,8 @@ data Removal { at: Text, fate: Text, pieces: Int, batch: Int, origin: Text, wait
 data Window { from: Text, to: Text, overdue: Int, suspect: Int }
 data Spell { from: Text, to: Text, ended_by: Text }
 
-fn reports(rows: [Row], options: Str) -> List<Report> {
-  printed(rows, "{options} --json").lines().map(line => json.decode<Report>(line))
+fn reports(log: Str, options: Str) -> List<Report> {
+  printed(log, "{options} --json").lines().map(line => json.decode<Report>(line))
 }
 
 fn minute_of(time: Str) -> Int {
@@ -825,7 +834,7 @@ test "the JSON has just each product's recorded pieces, and labels the rest as i
   hold: SmallHold,
 ) with scenarios {
   with_tool(() => {
-    found = reports(rows, "--hold {hold}m")
+    found = reports(log_of_rows(rows), "--hold {hold}m")
     products = Product.all.filter(product => rows.any(row => row.product == product))
     expect found.map(report => report.product) == products.map(product => "{product.name}")
     for index, report in found {
@@ -849,8 +858,9 @@ test "the text has the JSON's totals, unlogged pieces and overdue sales" (
 ) with scenarios {
   with_tool(() => {
     options = "--hold {hold}m --lookback {lookback}m"
-    text = printed(rows, options)
-    for index, report in reports(rows, options) {
+    log = log_of_rows(rows)
+    text = printed(log, options)
+    for index, report in reports(log, options) {
       section = text.split_text("\n\n").get(index) else panic("{report.product} is left out")
       lines = section.lines().map(line => line.trim())
       Totals { cooked, inferred, sold, discarded, missing, remaining, overdue, suspect } =
@@ -905,8 +915,8 @@ test "the unlogged pieces that are said to be cooked by a time are those that th
 ) with scenarios {
   records = records_of(samples)
   with_tool(() => {
-    text =
-      printed(samples.map(sample => Row { product: :wings, sample, offset: 0 }), "--hold {hold}m")
+    rows = samples.map(sample => Row { product: :wings, sample, offset: 0 })
+    text = printed(log_of_rows(rows), "--hold {hold}m")
     var earlier = 0
     for line in text.lines().filter(line => line.contains("  inferred  ")) {
       minute = minute_of(line.trim().cut(' ').0)
@@ -927,7 +937,8 @@ test "the rows are in order, were sold, and make up each summary with what's lef
 ) with scenarios {
   with_tool(() => {
     options = "--hold {hold}m{each("", " --lookback {lookback}m", " --emptied 10:08")}"
-    run = run_on(rows, "{options} --receipts")
+    log = log_of_rows(rows)
+    run = run_on(log, "{options} --receipts")
     list = csv.decode<Receipt>(run.stdout, ',')
     for index, receipt in list {
       sales = rows.filter(row => {
@@ -942,7 +953,7 @@ test "the rows are in order, were sold, and make up each summary with what's lef
     }
 
     var notes = ""
-    for report in reports(rows, options) {
+    for report in reports(log, options) {
       own = list.filter(receipt => receipt.product == report.product)
       unlisted = report.totals.overdue - own.sum(receipt => receipt.pieces)
       if unlisted != 0 {
@@ -1123,12 +1134,12 @@ test "daily times are on the clock of every row, or else the log is refused in a
   west = (suffixes.min_by(suffix => Int(suffix)) else usual).offset
   east = (suffixes.max_by(suffix => Int(suffix)) else usual).offset
   with_tool(() => {
-    command = "- --hold {hold}m{each("", " --json", " --receipts")}"
-    expect run_command(command, input: header + zoned.join("")).exit_code == 0
+    options = "--hold {hold}m{each("", " --json", " --receipts")}"
+    expect run_on(header + zoned.join(""), options).exit_code == 0
 
-    daily_command = "{command} {each("--emptied 10:08", "--open 10:03-10:11")}"
-    run = run_command(daily_command, input: header + zoned.join(""))
-    expect run_command(daily_command, input: header + zoned.reversed().join("")) == run
+    daily_options = "{options} {each("--emptied 10:08", "--open 10:03-10:11")}"
+    run = run_on(header + zoned.join(""), daily_options)
+    expect run_on(header + zoned.reversed().join(""), daily_options) == run
     if west != east {
       expect run == mixed_offsets(west, east)
       return
@@ -1137,7 +1148,7 @@ test "daily times are on the clock of every row, or else the log is refused in a
     // It says just what it would of the same clock times, with no offset.
     printed_offset = if west == "+00:00" { "Z" } else { west }
     expect CommandResult { ..run, stdout: run.stdout.replace(printed_offset, "") }
-      == run_command(daily_command, input: header + local.join(""))
+      == run_on(header + local.join(""), daily_options)
     expect run.exit_code == 0
   })
 }
