@@ -5,7 +5,7 @@ import random
 import server/scenarios { CommandResult, run_command, start_command, write_file }
 import ./overdue { fewest, unlimited_lookback }
 import ./samples { Sample, SmallHold, count, counted, needed, recorded, records_of }
-import ./stock { Record }
+import ./stock { Event, Record }
 
 const header = "time,product,event,quantity\n"
 
@@ -15,8 +15,35 @@ fn with_tool(scene: fn()) {
   scenarios.run(main, autostart: false, files: [("log.csv", log), ("holds.csv", holds)], scene)
 }
 
-// Writes a log from rows such as "10:00,wings,cook,6", which are all on one day.
-fn log_of(rows: [Str]) -> Text { header + rows.map(row => "2027-01-09 {row}\n").join("") }
+// Writes a log from Lines, or from rows such as "10:00,wings,cook,6". A row that gives no date is
+// on 2027-01-09.
+fn log_of<T: Shown>(rows: [T]) -> Text {
+  header
+    + rows
+      .map(row => "{row}")
+      .map(row => if row.find(':') == 2 { "2027-01-09 {row}\n" } else { "{row}\n" })
+      .join("")
+}
+
+// A row of a generated log. `minute` is its clock time, counted from the start of 2027-01-09.
+data Line { minute: Int, offset: Text = "", product: Text, event: Event, pieces: Int }
+
+Line is Shown {
+  fn text(self) -> Text {
+    "{time_at(@minute)}{@offset},{@product},{@event.name},{@pieces}"
+  }
+}
+
+const hour = 60
+const day = 24 * hour
+
+fn time_at(minute: Int) -> Text {
+  "2027-01-{(9 + minute / day).zero_pad(2)}T{time_of_day(minute)}"
+}
+
+fn time_of_day(minute: Int) -> Text {
+  "{(minute % day / hour).zero_pad(2)}:{(minute % hour).zero_pad(2)}"
+}
 
 // Runs the tool with the log on its standard input.
 fn run_on(log: Str, options: Str) -> CommandResult { run_command("- {options}", input: log) }
@@ -92,13 +119,13 @@ test "an overdue sale is asserted only if no inferred batch could explain it" wi
     ]
     expect lines_with("verdue", printed(log_of(rows), "--hold 1h")) == asserted
 
-    one_inferred = log_of(rows + ["15:00,wings,discard,1"])
+    one_inferred = log_of(rows[..] + ["15:00,wings,discard,1"])
     expect lines_with("verdue", printed(one_inferred, "--hold 1h")) == [
       "Overdue sales: at least 1, and 1 suspect",
       "2027-01-09T11:10:00  overdue   {evidence}: at least 1 overdue, and 1 more {excuse}",
     ]
 
-    two_inferred = log_of(rows + ["15:00,wings,discard,2"])
+    two_inferred = log_of(rows[..] + ["15:00,wings,discard,2"])
     expect lines_with("verdue", printed(two_inferred, "--hold 1h")) == [
       "Overdue sales: none for certain, and 2 suspect",
       "2027-01-09T11:10:00  suspect   {evidence}: 2 overdue, {excuse}",
@@ -329,13 +356,13 @@ test "emptying is in the report's zone, and goes on until the log ends" with sce
 }
 
 test "the night is left out of empty spells, and emptying keeps the days apart" with scenarios {
-  log = header + """
-    2027-01-09 17:00,karaage,cook,4
-    2027-01-09 20:00,karaage,sale,2
-    2027-01-10 07:00,karaage,sale,1
-    2027-01-10 08:00,karaage,cook,2
-    2027-01-10 08:30,karaage,sale,1
-    """
+  log = log_of([
+    "2027-01-09 17:00,karaage,cook,4",
+    "2027-01-09 20:00,karaage,sale,2",
+    "2027-01-10 07:00,karaage,sale,1",
+    "2027-01-10 08:00,karaage,cook,2",
+    "2027-01-10 08:30,karaage,sale,1",
+  ])
   report = """
     karaage (holding time 2h)
       Pieces: 6 cooked + 1 inferred = 4 sold + 2 discarded (2 missing) + 1 remaining
@@ -354,13 +381,13 @@ test "the night is left out of empty spells, and emptying keeps the days apart" 
 }
 
 test "opening hours are in the report's zone, and may pass midnight" with scenarios {
-  log = header + """
-    2027-01-09T17:00:00+09:00,karaage,cook,2
-    2027-01-09T17:30:00+09:00,karaage,sale,2
-    2027-01-10T19:00:00+09:00,karaage,cook,1
-    2027-01-10T19:30:00+09:00,karaage,sale,1
-    2027-01-10T20:00:00+09:00,karaage,count,0
-    """
+  log = log_of([
+    "2027-01-09T17:00:00+09:00,karaage,cook,2",
+    "2027-01-09T17:30:00+09:00,karaage,sale,2",
+    "2027-01-10T19:00:00+09:00,karaage,cook,1",
+    "2027-01-10T19:30:00+09:00,karaage,sale,1",
+    "2027-01-10T20:00:00+09:00,karaage,count,0",
+  ])
   report = """
     karaage (holding time 2h)
       Pieces: 3 cooked + 0 inferred = 3 sold + 0 discarded + 0 remaining
@@ -382,15 +409,15 @@ test "opening hours are in the report's zone, and may pass midnight" with scenar
 }
 
 test "a spell that an inferred batch ends is uncertain at closing, back to a count" with scenarios {
-  log = header + """
-    2027-01-09 08:00,croquette,cook,2
-    2027-01-09 09:00,croquette,sale,2
-    2027-01-11 12:00,croquette,discard,2
-    2027-01-09 22:00,croquette,count,0
-    2027-01-09 08:00,karaage,cook,2
-    2027-01-09 09:00,karaage,sale,2
-    2027-01-11 12:00,karaage,discard,2
-    """
+  log = log_of([
+    "2027-01-09 08:00,croquette,cook,2",
+    "2027-01-09 09:00,croquette,sale,2",
+    "2027-01-11 12:00,croquette,discard,2",
+    "2027-01-09 22:00,croquette,count,0",
+    "2027-01-09 08:00,karaage,cook,2",
+    "2027-01-09 09:00,karaage,sale,2",
+    "2027-01-11 12:00,karaage,discard,2",
+  ])
   sections = [("croquette", "13h"), ("karaage", "up to 13h")].map(((product, first_day)) => """
     {product} (holding time 2h)
       Pieces: 2 cooked + 2 inferred = 2 sold + 2 discarded + 0 remaining
@@ -407,11 +434,11 @@ test "a spell that an inferred batch ends is uncertain at closing, back to a cou
 }
 
 test "every emptying before the inferred batch's second makes a day certain" with scenarios {
-  log = header + """
-    2027-01-09 08:00,karaage,cook,2
-    2027-01-09 09:00,karaage,sale,2
-    2027-01-11 23:00,karaage,discard,2
-    """
+  log = log_of([
+    "2027-01-09 08:00,karaage,cook,2",
+    "2027-01-09 09:00,karaage,sale,2",
+    "2027-01-11 23:00,karaage,discard,2",
+  ])
   with_tool(() => {
     run = run_on(log, "--hold 2h --emptied 23:00 --open 06:00-22:00")
     expect run.stdout.lines().filter(line => line.contains("  empty  ")) == [
@@ -456,11 +483,11 @@ fn mixed_offsets(west: Str, east: Str) -> CommandResult {
 }
 
 test "a record after the clock change can't move --emptied" with scenarios {
-  log = header + """
-    2026-03-07T19:00-05:00,karaage,cook,2
-    2026-03-07T22:30-05:00,karaage,sale,2
-    """
-  later = "{log}\n2026-03-09T08:00-04:00,karaage,cook,1\n"
+  log = log_of([
+    "2026-03-07T19:00-05:00,karaage,cook,2",
+    "2026-03-07T22:30-05:00,karaage,sale,2",
+  ])
+  later = "{log}2026-03-09T08:00-04:00,karaage,cook,1\n"
   with_tool(() => {
     options = "--hold 2h --emptied 23:00 --receipts"
     expect run_on(log, options)
@@ -470,11 +497,11 @@ test "a record after the clock change can't move --emptied" with scenarios {
 }
 
 test "Z and +00:00 are one offset" with scenarios {
-  log = header + """
-    2027-01-09T19:00Z,karaage,cook,2
-    2027-01-09T22:30+00:00,karaage,sale,2
-    2027-01-10T08:00Z,karaage,discard,1
-    """
+  log = log_of([
+    "2027-01-09T19:00Z,karaage,cook,2",
+    "2027-01-09T22:30+00:00,karaage,sale,2",
+    "2027-01-10T08:00Z,karaage,discard,1",
+  ])
   with_tool(() => {
     expect run_on(log, "--hold 2h --emptied 23:00 --receipts") == listed(["22:30:00Z,karaage,2"])
   })
@@ -579,7 +606,7 @@ test "the header is printed even if no row follows" with scenarios {
       "08:00,karaage,cook,3", "09:00,karaage,sale,1", "11:00,karaage,cook,2",
       "11:30,karaage,sale,2", "12:00,karaage,discard,2",
     ])
-    expect run_on(each(in_time, log_of([])), "--hold 2h --receipts") == listed([])
+    expect run_on(each(in_time, header), "--hold 2h --receipts") == listed([])
   })
 }
 
@@ -604,12 +631,12 @@ test "rows are by time and then by product, whatever the opening hours" with sce
 }
 
 test "a suspect sale is left out, unless --emptied or --lookback makes it overdue" with scenarios {
-  mixed = header + """
-    2027-01-09T08:00:00+09:00,karaage,cook,2
-    2027-01-09T09:00:00+09:00,karaage,sale,1
-    2027-01-09T02:00:00Z,karaage,sale,1
-    2027-01-10T09:00:00+09:00,karaage,discard,1
-    """
+  mixed = log_of([
+    "2027-01-09T08:00:00+09:00,karaage,cook,2",
+    "2027-01-09T09:00:00+09:00,karaage,sale,1",
+    "2027-01-09T02:00:00Z,karaage,sale,1",
+    "2027-01-10T09:00:00+09:00,karaage,discard,1",
+  ])
   local = mixed.replace("02:00:00Z", "11:00:00+09:00")
   with_tool(() => {
     options = "--hold 2h --receipts"
@@ -652,11 +679,11 @@ fn suspect_left_out(sales: Str, product: Str) -> Text {
 }
 
 test "a list that leaves out suspect sales says so" with scenarios {
-  log = header + """
-    2027-01-09 08:00,karaage,cook,1
-    2027-01-09 14:00,karaage,sale,1
-    2027-02-09 14:00,karaage,discard,1
-    """
+  log = log_of([
+    "2027-01-09 08:00,karaage,cook,1",
+    "2027-01-09 14:00,karaage,sale,1",
+    "2027-02-09 14:00,karaage,discard,1",
+  ])
   with_tool(() => {
     expect run_on(log, "--hold 2h --receipts")
       == CommandResult { ..listed([]), stderr: suspect_left_out("1 suspect sale", "karaage") }
@@ -690,19 +717,23 @@ type Offset = Int where 0 <= it <= 2  // In hours.
 data Row { product: Product, sample: Sample, offset: Offset }
 type Rows = List<Row> where it.size <= 40
 
-fn Row.text(self, has_offset: Bool) -> Text {
-  minute = @sample.at.zero_pad(2)
-  time = if has_offset { "{10 + @offset}:{minute}+0{@offset}:00" } else { "10:{minute}" }
-  "{time},{@product.name},{@sample.event.name},{@sample.pieces}"
+fn Row.line(self) -> Line {
+  Sample { at, event, pieces } = @sample
+  Line { minute: 10 * hour + at, product: @product.name, event, pieces }
+}
+
+// The same moment, on the clock of the row's own offset.
+fn Row.line_with_offset(self) -> Line {
+  line = @line()
+  Line { ..line, minute: line.minute + @offset * hour, offset: "+0{@offset}:00" }
 }
 
 fn log_of_rows(rows: [Row], has_offsets: Bool = false) -> Text {
-  lines = rows
-    .filter(row => not rows.any(other => {
-      other.product == row.product and row.sample.gives_way_to(other.sample)
-    }))
-    .map(row => row.text(has_offsets))
-  log_of(lines.map(line => line[..]))
+  kept = rows.filter(row => not rows.any(other => {
+    other.product == row.product and row.sample.gives_way_to(other.sample)
+  }))
+
+  log_of(kept.map(row => if has_offsets { row.line_with_offset() } else { row.line() }))
 }
 
 test "shuffling the rows changes nothing that's printed" (
@@ -975,20 +1006,22 @@ test "the rows are in order, were sold, and make up each summary with what's lef
 type Quarter = Int where 0 <= it <= 3
 type ZoneIndex = Int where 0 <= it <= 2
 
-fn time_of_day(quarter: Int) -> Text { "{(6 * quarter).zero_pad(2)}:00" }
+const last_quarter = 16
+
+// They start on 2027-01-10.
+fn minute_at(quarter: Int) -> Int { day + 6 * hour * quarter }
 
 fn log_of_days(records: [Record], zone: ZoneIndex) -> Text {
-  suffix = ["", "+09:00", "-03:30"][zone]
-  rows = records.map(record => {
-    time = "2027-01-1{record.at / 4}T{time_of_day(record.at % 4)}{suffix}"
-    "{time},wings,{record.event.name},{record.pieces}\n"
+  offset = ["", "+09:00", "-03:30"][zone]
+  lines = records.map(record => {
+    Record { at, event, pieces } = record
+    Line { minute: minute_at(at), offset, product: "wings", event, pieces }
   })
 
   // Another product ends the log.
-  header + rows.join("") + "2027-01-14T00:00{suffix},rolls,cook,0\n"
+  end = Line { minute: minute_at(last_quarter), offset, product: "rolls", event: :cook, pieces: 0 }
+  log_of(lines + [end])
 }
-
-const last_quarter = 16
 
 // The JSON before `stock`, its entries, and the JSON after it, for the product that's printed last.
 fn around_stock(output: Str) -> (Text, List<Level>, Text) {
@@ -1014,14 +1047,14 @@ test "--emptied is a count of 0 each day, which only shows if it finds something
     with_counts.push(count(at, 0))
     finds_nothing = needed(with_counts, at).missing == needed(with_counts, at - 1).missing
     if finds_nothing and records.all(record => record.at != at) {
-      hidden.push("2027-01-1{at / 4}T{time_of_day(quarter)}")
+      hidden.push(time_at(minute_at(at)))
     }
   }
 
   with_tool(() => {
     write_file("log.csv", log_of_days(records, zone))
     write_file("counts.csv", log_of_days(with_counts, zone))
-    emptied = "log.csv --hold {3 * hold}h --emptied {time_of_day(quarter)}"
+    emptied = "log.csv --hold {3 * hold}h --emptied {time_of_day(minute_at(quarter))}"
     explicit = "counts.csv --hold {3 * hold}h"
     expect run_command(emptied) == CommandResult { stdout: run_command(explicit).stdout }
 
@@ -1051,8 +1084,8 @@ type Eighth = Int where 0 <= it <= 7
 
 // The hours from the start of a log of several days.
 fn hour_of(time: Str) -> Int {
-  (day, some(rest)) = time.trim_prefix("2027-01-1").cut('T') else panic("{time} has no T")
-  24 * (day.to_int() else panic("no day")) + (rest.cut(':').0.to_int() else panic("no hour"))
+  (days, some(rest)) = time.trim_prefix("2027-01-1").cut('T') else panic("{time} has no T")
+  24 * (days.to_int() else panic("no day")) + (rest.cut(':').0.to_int() else panic("no hour"))
 }
 
 test "an empty line says \"up to\" just if the batch that ends its spell may have been there" (
@@ -1071,8 +1104,9 @@ test "an empty line says \"up to\" just if the batch that ends its spell may hav
     .map(at => 6 * at)
   with_tool(() => {
     write_file("log.csv", log_of_days(records, zone))
-    whole = "log.csv --hold 3h{if is_emptied { " --emptied {time_of_day(quarter)}" } else { "" }}"
-    cut = "{whole} --open {(3 * opens).zero_pad(2)}:00-{(3 * closes).zero_pad(2)}:00"
+    emptied = if is_emptied { " --emptied {time_of_day(minute_at(quarter))}" } else { "" }
+    whole = "log.csv --hold 3h{emptied}"
+    cut = "{whole} --open {time_of_day(3 * hour * opens)}-{time_of_day(3 * hour * closes)}"
     spells = last_spells(whole)
     for command in [whole, cut] {
       var expected = List<Text>()
@@ -1081,7 +1115,7 @@ test "an empty line says \"up to\" just if the batch that ends its spell may hav
         to = hour_of(part.to)
         spell = spells.last_where(spell => hour_of(spell.from) <= from) else panic("no such spell")
         is_unsure = spell.ended_by == "inferred_batch"
-          and not checked_hours.any(hour => to <= hour < hour_of(spell.to))
+          and not checked_hours.any(checked => to <= checked < hour_of(spell.to))
         expected.push(
           "  {part.from}  empty     for {if is_unsure { "up to " } else { "" }}{to - from}h"
         )
@@ -1123,23 +1157,18 @@ test "daily times are on the clock of every row, or else the log is refused in a
   // Counts are left out, as two could land in one second and be refused for that.
   kept = rows.filter(row => row.sample.event != :count)
   suffixes = List.filled_by(kept.size, index => others.get(index) else usual)
-  var local = List<Text>(), zoned = List<Text>()
-  for index, row in kept {
-    local.push("2027-01-09 {row.text(false)}\n")
-    zoned.push(
-      local[index].replace(",{row.product.name}", "{suffixes[index].written},{row.product.name}")
-    )
-  }
-
+  local = kept.map(row => row.line())
+  zoned =
+    List.filled_by(kept.size, index => Line { ..local[index], offset: suffixes[index].written })
   west = (suffixes.min_by(suffix => Int(suffix)) else usual).offset
   east = (suffixes.max_by(suffix => Int(suffix)) else usual).offset
   with_tool(() => {
     options = "--hold {hold}m{each("", " --json", " --receipts")}"
-    expect run_on(header + zoned.join(""), options).exit_code == 0
+    expect run_on(log_of(zoned), options).exit_code == 0
 
     daily_options = "{options} {each("--emptied 10:08", "--open 10:03-10:11")}"
-    run = run_on(header + zoned.join(""), daily_options)
-    expect run_on(header + zoned.reversed().join(""), daily_options) == run
+    run = run_on(log_of(zoned), daily_options)
+    expect run_on(log_of(zoned.reversed()), daily_options) == run
     if west != east {
       expect run == mixed_offsets(west, east)
       return
@@ -1148,7 +1177,7 @@ test "daily times are on the clock of every row, or else the log is refused in a
     // It says just what it would of the same clock times, with no offset.
     printed_offset = if west == "+00:00" { "Z" } else { west }
     expect CommandResult { ..run, stdout: run.stdout.replace(printed_offset, "") }
-      == run_on(header + local.join(""), daily_options)
+      == run_on(log_of(local), daily_options)
     expect run.exit_code == 0
   })
 }
