@@ -642,15 +642,17 @@ test "a suspect sale is left out, unless --emptied or --lookback makes it overdu
     options = "--hold 2h --receipts"
     overdue = listed(["11:00:00+09:00,karaage,1"])
     expect run_on(mixed, options)
-      == CommandResult { ..listed([]), stderr: suspect_left_out("1 suspect sale", "karaage") }
+      == CommandResult { ..listed([]), stderr: left_out("1 suspect sale", "karaage") }
     expect run_on(mixed, "{options} --lookback 6h") == overdue
     expect run_on(local, "{options} --emptied 23:00") == overdue
     expect run_on(mixed, "{options} --emptied 23:00") == mixed_offsets("+00:00", "+09:00")
   })
 }
 
+// The line on standard error about sales such as "2 overdue sales" or "1 suspect sale".
 fn left_out(sales: Str, product: Str) -> Text {
-  "hotcase: the list leaves out {sales} of \"{product}\", at no certain second: see the report\n"
+  reason = if sales.contains("overdue") { ", at no certain second" } else { "" }
+  "hotcase: the list leaves out {sales} of \"{product}\"{reason}: see the report\n"
 }
 
 test "a sale that can have been in time isn't listed, though the summary counts it" with scenarios {
@@ -668,14 +670,10 @@ test "a sale that can have been in time isn't listed, though the summary counts 
     expect run_on(log, "--hold 1h --receipts") == CommandResult {
       ..listed(["10:10:00,wings,1", "10:20:00,wings,1"]),
       stderr: left_out("1 overdue sale", "pies")
-        + suspect_left_out("1 suspect sale", "pies")
+        + left_out("1 suspect sale", "pies")
         + left_out("2 overdue sales", "wings"),
     }
   })
-}
-
-fn suspect_left_out(sales: Str, product: Str) -> Text {
-  "hotcase: the list leaves out {sales} of \"{product}\": see the report\n"
 }
 
 test "a list that leaves out suspect sales says so" with scenarios {
@@ -686,9 +684,9 @@ test "a list that leaves out suspect sales says so" with scenarios {
   ])
   with_tool(() => {
     expect run_on(log, "--hold 2h --receipts")
-      == CommandResult { ..listed([]), stderr: suspect_left_out("1 suspect sale", "karaage") }
+      == CommandResult { ..listed([]), stderr: left_out("1 suspect sale", "karaage") }
     expect run_on(log.replace(",1", ",1200"), "--hold 2h --receipts").stderr
-      == suspect_left_out("1,200 suspect sales", "karaage")
+      == left_out("1,200 suspect sales", "karaage")
   })
 }
 
@@ -786,8 +784,10 @@ data Removal { at: Text, fate: Text, pieces: Int, batch: Int, origin: Text, wait
 data Window { from: Text, to: Text, overdue: Int, suspect: Int }
 data Spell { from: Text, to: Text, ended_by: Text }
 
-fn reports(log: Str, options: Str) -> List<Report> {
-  printed(log, "{options} --json").lines().map(line => json.decode<Report>(line))
+fn reports_in(output: Str) -> List<Report> { output.lines().map(line => json.decode<Report>(line)) }
+
+fn last_report(output: Str) -> Report {
+  reports_in(output).last() else panic("nothing was printed")
 }
 
 fn minute_of(time: Str) -> Int {
@@ -865,7 +865,7 @@ test "the JSON has just each product's recorded pieces, and labels the rest as i
   hold: SmallHold,
 ) with scenarios {
   with_tool(() => {
-    found = reports(log_of_rows(rows), "--hold {hold}m")
+    found = reports_in(printed(log_of_rows(rows), "--hold {hold}m --json"))
     products = Product.all.filter(product => rows.any(row => row.product == product))
     expect found.map(report => report.product) == products.map(product => "{product.name}")
     for index, report in found {
@@ -891,7 +891,7 @@ test "the text has the JSON's totals, unlogged pieces and overdue sales" (
     options = "--hold {hold}m --lookback {lookback}m"
     log = log_of_rows(rows)
     text = printed(log, options)
-    for index, report in reports(log, options) {
+    for index, report in reports_in(printed(log, "{options} --json")) {
       section = text.split_text("\n\n").get(index) else panic("{report.product} is left out")
       lines = section.lines().map(line => line.trim())
       Totals { cooked, inferred, sold, discarded, missing, remaining, overdue, suspect } =
@@ -984,7 +984,7 @@ test "the rows are in order, were sold, and make up each summary with what's lef
     }
 
     var notes = ""
-    for report in reports(log, options) {
+    for report in reports_in(printed(log, "{options} --json")) {
       own = list.filter(receipt => receipt.product == report.product)
       unlisted = report.totals.overdue - own.sum(receipt => receipt.pieces)
       if unlisted != 0 {
@@ -993,7 +993,7 @@ test "the rows are in order, were sold, and make up each summary with what's lef
 
       suspect = report.totals.suspect
       if suspect != 0 {
-        notes.add(suspect_left_out(suspect.with_noun("suspect sale"), report.product))
+        notes.add(left_out(suspect.with_noun("suspect sale"), report.product))
       }
     }
 
@@ -1023,14 +1023,11 @@ fn log_of_days(records: [Record], zone: ZoneIndex) -> Text {
   log_of(lines + [end])
 }
 
-// The JSON before `stock`, its entries, and the JSON after it, for the product that's printed last.
-fn around_stock(output: Str) -> (Text, List<Level>, Text) {
-  line = output.lines().last() else panic("nothing was printed")
-  (
-    line.cut_text(`"stock":`).0,
-    json.decode<Report>(line).stock,
-    line.cut_text(`"departures":`).1 else "",
-  )
+// Each product's JSON, before its `stock` and after it.
+fn around_stock(output: Str) -> List<(Text, Text)> {
+  output.lines().map(line => {
+    ("{line.cut_text(`"stock":`).0}", "{line.cut_text(`"departures":`).1 else ""}")
+  })
 }
 
 test "--emptied is a count of 0 each day, which only shows if it finds something" (
@@ -1058,9 +1055,11 @@ test "--emptied is a count of 0 each day, which only shows if it finds something
     explicit = "counts.csv --hold {3 * hold}h"
     expect run_command(emptied) == CommandResult { stdout: run_command(explicit).stdout }
 
-    (before, levels, after) = around_stock(run_command("{explicit} --json").stdout)
-    shown = levels.filter(level => not hidden.any(time => level.at.starts_with(time)))
-    expect around_stock(run_command("{emptied} --json").stdout) == (before, shown, after)
+    emptied_json = run_command("{emptied} --json").stdout
+    explicit_json = run_command("{explicit} --json").stdout
+    expect around_stock(emptied_json) == around_stock(explicit_json)
+    expect last_report(emptied_json).stock == last_report(explicit_json).stock
+      .filter(level => not hidden.any(time => level.at.starts_with(time)))
   })
 }
 
@@ -1107,10 +1106,10 @@ test "an empty line says \"up to\" just if the batch that ends its spell may hav
     emptied = if is_emptied { " --emptied {time_of_day(minute_at(quarter))}" } else { "" }
     whole = "log.csv --hold 3h{emptied}"
     cut = "{whole} --open {time_of_day(3 * hour * opens)}-{time_of_day(3 * hour * closes)}"
-    spells = last_spells(whole)
+    spells = last_report(run_command("{whole} --json").stdout).empty_spells
     for command in [whole, cut] {
       var expected = List<Text>()
-      for part in last_spells(command) {
+      for part in last_report(run_command("{command} --json").stdout).empty_spells {
         from = hour_of(part.from)
         to = hour_of(part.to)
         spell = spells.last_where(spell => hour_of(spell.from) <= from) else panic("no such spell")
@@ -1129,12 +1128,6 @@ test "an empty line says \"up to\" just if the batch that ends its spell may hav
         == expected
     }
   })
-}
-
-// The empty spells of the product that's printed last.
-fn last_spells(command: Str) -> List<Spell> {
-  output = run_command("{command} --json").stdout
-  json.decode<Report>(output.lines().last() else panic("nothing was printed")).empty_spells
 }
 
 // Logs whose rows each have an offset. These are in order from west to east.

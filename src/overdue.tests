@@ -14,30 +14,34 @@ fn windows(
     .map(window => (Int(window.from), Int(window.to), window.overdue(), window.suspect()))
 }
 
-// A log with counts, an inferred batch and sales that look overdue.
-fn doubtful_counted_log(seed: u64, hold: SmallHold) -> List<Record> {
+// The first of the logs that `generate` makes whose stock `is_doubtful`. Few are by chance.
+fn search(
+  seed: u64,
+  hold: SmallHold,
+  generate: fn(u64) -> List<Record>,
+  is_doubtful: fn(Stock) -> Bool,
+) -> List<Record> {
   var rng = random.new(seed)
   loop {
-    records = model.counted_log(u64(rng.below(1 << 40)))
-    rebuilt = stock.rebuild(records, hold)
-    if rebuilt.total().inferred > 0 and find(rebuilt, 0).sum(window => window.sold) > 1 {
-      return records
-    }
+    records = generate(u64(rng.below(1 << 40)))
+    if is_doubtful(stock.rebuild(records, hold)) { return records }
   }
 }
 
-// A tiny log in which an inferred batch might excuse a sale. Few are like that by chance.
-fn doubtful_log(seed: u64, hold: SmallHold) -> List<Record> {
-  var rng = random.new(seed)
-  loop {
-    records = model.tiny_log(u64(rng.below(1 << 40)))
-    windows = find(stock.rebuild(records, hold), unlimited_lookback)
-    if windows.any(window => window.inferred_later > 0) { return records }
-  }
+// Two logs in which an inferred batch might excuse a sale, one without counts and one with them.
+fn doubtful_logs(seed: u64, hold: SmallHold) -> List<List<Record>> {
+  [
+    search(seed, hold, model.tiny_log, rebuilt => {
+      find(rebuilt, unlimited_lookback).any(window => window.inferred_later > 0)
+    }),
+    search(seed, hold, model.counted_log, rebuilt => {
+      rebuilt.total().inferred > 0 and find(rebuilt, 0).sum(window => window.sold) > 1
+    }),
+  ]
 }
 
 fn logs(seed: u64, hold: SmallHold) -> List<List<Record>> {
-  model.logs(seed) + [doubtful_log(seed, hold), doubtful_counted_log(seed, hold)]
+  model.logs(seed) + doubtful_logs(seed, hold)
 }
 
 test "a sale at the holding time is in time, and one just after it is overdue" {
@@ -209,7 +213,7 @@ test "the overdue total is the least of any story, and the rest as shown are sus
 }
 
 test "with a lookback, it's the least of any story within it" (seed: u64, hold: SmallHold) {
-  records = each(doubtful_log(seed, hold), doubtful_counted_log(seed, hold))
+  records = each(doubtful_logs(seed, hold))
   for lookback in 0..=model.last_time {
     history = History("wings", records, hold, model.last_time, lookback)
     stories = model.stories_within(records, history.stock, lookback)
@@ -271,7 +275,7 @@ test "a second has just the overdue sales that every story has in it" (seed: u64
 }
 
 test "with a lookback, it has those of every story within it" (seed: u64, hold: SmallHold) {
-  records = each(doubtful_log(seed, hold), doubtful_counted_log(seed, hold))
+  records = each(doubtful_logs(seed, hold))
   for lookback in 0..=model.last_time {
     stories = model.stories_within(records, stock.rebuild(records, hold), lookback)
     expect certain(records, hold, lookback) == certain_in(stories, hold)
