@@ -1,4 +1,5 @@
-// These tests run the real main on a simulated machine.
+// The helpers for the tests in command/, which has a file for each subject. Those tests run the
+// real main on a simulated machine.
 import csv
 import json { Json }
 import random
@@ -7,17 +8,37 @@ import ./overdue { fewest, unlimited_lookback }
 import ./samples { Sample, SmallHold, count, counted, needed, recorded, records_of }
 import ./stock { Event, Record }
 
-const header = "time,product,event,quantity\n"
+// Running the tool
 
-fn with_tool(scene: fn()) {
+// Runs a scene on a machine that has the tool, and a small log.csv and holds.csv.
+pub fn with_tool(scene: fn()) {
   log = log_of(["10:00,wings,cook,2", "10:30,wings,sale,2"])
   holds = "product,hold\nwings,90m\n"
   scenarios.run(main, autostart: false, files: [("log.csv", log), ("holds.csv", holds)], scene)
 }
 
+// Runs the tool with the log on its standard input.
+pub fn run_on(log: Str, options: Str) -> CommandResult { run_command("- {options}", input: log) }
+
+// The output of a run that has to succeed, with nothing on standard error.
+pub fn printed(log: Str, options: Str) -> Text {
+  run = run_on(log, options)
+  expect (run.exit_code, run.stderr) == (0, "")
+  run.stdout
+}
+
+// Checks the whole text of a report.
+pub fn expect_report(log: Str, options: Str, report: Str) {
+  expect printed(log, options) == "{report}\n"
+}
+
+// Writing logs
+
+pub const header = "time,product,event,quantity\n"
+
 // Writes a log from Lines, or from rows such as "10:00,wings,cook,6". A row that gives no date is
 // on 2027-01-09.
-fn log_of<T: Shown>(rows: [T]) -> Text {
+pub fn log_of<T: Shown>(rows: [T]) -> Text {
   header
     + rows
       .map(row => "{row}")
@@ -26,7 +47,7 @@ fn log_of<T: Shown>(rows: [T]) -> Text {
 }
 
 // A row of a generated log. `minute` is its clock time, counted from the start of 2027-01-09.
-data Line { minute: Int, offset: Text = "", product: Text, event: Event, pieces: Int }
+pub data Line { minute: Int, offset: Text = "", product: Text, event: Event, pieces: Int }
 
 Line is Shown {
   fn text(self) -> Text {
@@ -34,175 +55,187 @@ Line is Shown {
   }
 }
 
-const hour = 60
-const day = 24 * hour
+pub const hour = 60
+pub const day = 24 * hour
 
-fn time_at(minute: Int) -> Text {
+pub fn time_at(minute: Int) -> Text {
   "2027-01-{(9 + minute / day).zero_pad(2)}T{time_of_day(minute)}"
 }
 
-fn time_of_day(minute: Int) -> Text {
+pub fn time_of_day(minute: Int) -> Text {
   "{(minute % day / hour).zero_pad(2)}:{(minute % hour).zero_pad(2)}"
 }
 
-// Runs the tool with the log on its standard input.
-fn run_on(log: Str, options: Str) -> CommandResult { run_command("- {options}", input: log) }
+pub type Product = pies | rolls | wings
+pub type Offset = Int where 0 <= it <= 2  // In hours.
 
-// The output of a run that has to succeed, with nothing on standard error.
-fn printed(log: Str, options: Str) -> Text {
-  run = run_on(log, options)
-  expect (run.exit_code, run.stderr) == (0, "")
-  run.stdout
+// A row for a test to draw. Its time is in minutes after 10:00 UTC.
+pub data Row { product: Product, sample: Sample, offset: Offset }
+
+pub type Rows = List<Row> where it.size <= 40
+
+pub fn Row.line(self) -> Line {
+  Sample { at, event, pieces } = @sample
+  Line { minute: 10 * hour + at, product: @product.name, event, pieces }
 }
 
-fn expect_report(log: Str, options: Str, report: Str) {
-  expect printed(log, options) == "{report}\n"
+// The same moment, on the clock of the row's own offset.
+fn Row.line_with_offset(self) -> Line {
+  line = @line()
+  Line { ..line, minute: line.minute + @offset * hour, offset: "+0{@offset}:00" }
 }
+
+pub fn log_of_rows(rows: [Row], has_offsets: Bool = false) -> Text {
+  kept = rows.filter(row => not rows.any(other => {
+    other.product == row.product and row.sample.gives_way_to(other.sample)
+  }))
+
+  log_of(kept.map(row => if has_offsets { row.line_with_offset() } else { row.line() }))
+}
+
+pub const example_log: [u8] = embed "../examples/day.csv"
+pub const example_holds: [u8] = embed "../examples/holds.csv"
+pub const example_report: [u8] = embed "../examples/report.txt"
+
+// What the tool should print
+
+pub fn refused(exit_code: u8, message: Str) -> CommandResult {
+  CommandResult { exit_code, stderr: "hotcase: {message}\n" }
+}
+
+pub fn mixed_offsets(west: Str, east: Str) -> CommandResult {
+  refused(
+    1,
+    "standard input has the UTC offsets {west} and {east}, but --emptied and --open need just one: "
+      + "write the log in one offset, or split it at the clock change",
+  )
+}
+
+// A successful run of --receipts that lists these rows, which are all on 2027-01-09.
+pub fn listed(rows: [Str]) -> CommandResult {
+  CommandResult { stdout: "time,product,pieces\n" + rows.map(row => "2027-01-09T{row}\n").join("") }
+}
+
+// The line on standard error about sales such as "2 overdue sales" or "1 suspect sale".
+pub fn left_out(sales: Str, product: Str) -> Text {
+  reason = if sales.contains("overdue") { ", at no certain second" } else { "" }
+  "hotcase: the list leaves out {sales} of \"{product}\"{reason}: see the report\n"
+}
+
+// Reading what it printed
 
 // The lines that contain `word`, without their indentation.
-fn lines_with(word: Str, output: Str) -> List<Text> {
+pub fn lines_with(word: Str, output: Str) -> List<Text> {
   output.lines().filter(line => line.contains(word)).map(line => "{line.trim()}")
 }
 
-const example_log: [u8] = embed "../examples/day.csv"
-const example_holds: [u8] = embed "../examples/holds.csv"
-const example_report: [u8] = embed "../examples/report.txt"
-
-test "the README's example" with scenarios {
-  with_tool(() => {
-    write_file("log.csv", example_log)
-    write_file("holds.csv", example_holds)
-    expect run_command("log.csv --holds holds.csv")
-      == CommandResult { stdout: example_report.utf8_lossy() }
-  })
+// The minutes after 10:00 of a time that was printed for a log of Rows.
+pub fn minute_of(time: Str) -> Int {
+  time.trim_prefix("2027-01-09T10:").trim_suffix(":00").to_int() else panic("{time} isn't 10:MM")
 }
 
-test "the totals balance, and an inferred batch is labeled" with scenarios {
-  with_tool(() => {
-    rows = [
-      "10:00,wings,cook,2", "10:30,wings,sale,3", "11:00,wings,cook,4", "11:05,wings,discard,1",
-    ]
-    expect lines_with("inferred", printed(log_of(rows), "--hold 1h")) == [
-      "Pieces: 6 cooked + 1 inferred = 3 sold + 1 discarded + 3 remaining",
-      "Mean wait until sold: 20m, if the inferred batches were cooked when shown",
-      "Longest stay: 30m, if the inferred batches were cooked when shown",
-      "2027-01-09T10:30:00  inferred  an unlogged batch of 1 piece was cooked by this time",
-    ]
-  })
+// The parts of README.md's format that these tests read.
+pub data Report is Json {
+  product: Text,
+  totals: Totals,
+  batches: List<Batch>,
+  stock: List<Level>,
+  departures: List<Departure>,
+  example_assignment: List<Removal>,
+  overdue_windows: List<Window>,
+  empty_spells: List<Spell>,
 }
 
-test "only the pieces that were needed at a time are said to be cooked by then" with scenarios {
-  with_tool(() => {
-    log = log_of(["10:00,wings,sale,1", "10:50,wings,sale,5"])
-    expect lines_with("unlogged", printed(log, "--hold 1h")) == [
-      "2027-01-09T10:00:00  inferred  an unlogged batch of 6 pieces, with at least 1 cooked by this time",
-    ]
-  })
+pub data Totals {
+  cooked: Int,
+  inferred: Int,
+  sold: Int,
+  discarded: Int,
+  missing: Int,
+  remaining: Int,
+  overdue: Int,
+  suspect: Int,
 }
 
-test "products come in order, each with its own holding time" with scenarios {
-  with_tool(() => {
-    rows = ["10:00,wings,cook,2", "10:00,rolls\u{1b},cook,1"]
-    expect lines_with("(holding time", printed(log_of(rows), "--hold 1h --holds holds.csv"))
-      == ["rolls\u{fffd} (holding time 1h)", "wings (holding time 1h30m)"]
-  })
+pub data Batch { id: Int, origin: Text, cooked_at: Text, pieces: Int, remaining: Int }
+pub data Level { at: Text, pieces: Int }
+pub data Departure { at: Text, discarded: Int, missing: Int }
+pub data Removal { at: Text, fate: Text, pieces: Int, batch: Int, origin: Text, wait_seconds: Int }
+pub data Window { from: Text, to: Text, overdue: Int, suspect: Int }
+pub data Spell { from: Text, to: Text, ended_by: Text }
+
+pub fn reports_in(output: Str) -> List<Report> {
+  output.lines().map(line => json.decode<Report>(line))
 }
 
-test "an overdue sale is asserted only if no inferred batch could explain it" with scenarios {
-  with_tool(() => {
-    rows = ["10:00,wings,cook,2", "11:10,wings,sale,1", "11:20,wings,sale,1"]
-    evidence = "2 sold through 2027-01-09T11:20:00, with 0 fresh to sell"
-    excuse = "unless a later inferred batch was cooked by then"
-    asserted = [
-      "Overdue sales: at least 2",
-      "2027-01-09T11:10:00  overdue   {evidence}: at least 2 overdue",
-    ]
-    expect lines_with("verdue", printed(log_of(rows), "--hold 1h")) == asserted
-
-    one_inferred = log_of(rows[..] + ["15:00,wings,discard,1"])
-    expect lines_with("verdue", printed(one_inferred, "--hold 1h")) == [
-      "Overdue sales: at least 1, and 1 suspect",
-      "2027-01-09T11:10:00  overdue   {evidence}: at least 1 overdue, and 1 more {excuse}",
-    ]
-
-    two_inferred = log_of(rows[..] + ["15:00,wings,discard,2"])
-    expect lines_with("verdue", printed(two_inferred, "--hold 1h")) == [
-      "Overdue sales: none for certain, and 2 suspect",
-      "2027-01-09T11:10:00  suspect   {evidence}: 2 overdue, {excuse}",
-    ]
-    expect lines_with("verdue", printed(two_inferred, "--hold 1h --lookback 3h")) == asserted
-    expect lines_with("verdue", printed(log_of(rows[..1]), "--hold 1h"))
-      == ["Overdue sales: none, as every sale can have been in time"]
-  })
+pub fn last_report(output: Str) -> Report {
+  reports_in(output).last() else panic("nothing was printed")
 }
 
-test "one inferred piece excuses only one sale" with scenarios {
-  with_tool(() => {
-    rows = [
-      "08:00,wings,cook,1", "10:00,wings,sale,1", "11:00,wings,cook,1", "13:00,wings,sale,1",
-      "14:00,wings,cook,1", "16:00,wings,sale,1", "18:00,wings,discard,1",
-    ]
-    expect lines_with("Overdue", printed(log_of(rows), "--hold 1h"))
-      == ["Overdue sales: at least 2 (2 at no certain time), and 1 suspect"]
+const last_minute = 15
 
-    // Whichever sale had the unlogged piece, the other had the stale one.
-    log = log_of(["10:00,wings,cook,1", "12:00,wings,sale,1", "18:00,wings,sale,1"])
-    expect lines_with("Overdue", printed(log, "--hold 1h"))
-      == ["Overdue sales: at least 1 (1 at no certain time)"]
-  })
+fn Report.added(self, origin: Str, last: Int) -> Int {
+  @batches
+    .filter(batch => batch.origin == origin and minute_of(batch.cooked_at) <= last)
+    .sum(batch => batch.pieces)
 }
 
-test "an inferred piece is labeled in the evidence for an overdue sale" with scenarios {
-  with_tool(() => {
-    log = log_of(["10:00,wings,cook,1", "12:00,wings,sale,3"])
-    expect lines_with("fresh", printed(log, "--hold 1h")) == [
-      "2027-01-09T12:00:00  overdue   3 sold, with 0 + 2 inferred fresh to sell: at least 1 overdue",
-    ]
-  })
+fn Report.removed(self, fate: Str, last: Int) -> Int {
+  @example_assignment
+    .filter(removal => removal.fate == fate and minute_of(removal.at) <= last)
+    .sum(removal => removal.pieces)
 }
 
-test "empty spells and overstays run to the last record of any product" with scenarios {
-  with_tool(() => {
-    rows = ["10:00,wings,cook,2", "10:20,wings,sale,2", "10:30,rolls,cook,3", "12:00,pies,cook,1"]
-    expect lines_with(" for ", printed(log_of(rows), "--hold 1h")) == [
-      "2027-01-09T11:30:00  too old   for 30m, something was past the holding time (peak: at least 3 pieces)",
-      "2027-01-09T10:20:00  empty     for 1h40m, until the log ends",
-    ]
-  })
+fn expect_recorded_pieces(report: Report, records: [Record], hold: SmallHold) {
+  for minute in 0..=last_minute {
+    cooked = recorded(records, :cook, minute)
+    sold = recorded(records, :sale, minute)
+    discarded = recorded(records, :discard, minute)
+    missing = needed(records, minute).missing
+    expect report.added("logged", minute) == cooked
+    expect report.removed("sold", minute) == sold
+    expect report.removed("discarded", minute) == discarded
+    expect report.removed("missing", minute) == missing
+
+    departures = report.departures.filter(departure => minute_of(departure.at) <= minute)
+    expect departures.sum(departure => departure.discarded) == discarded + missing
+    expect departures.sum(departure => departure.missing) == missing
+
+    in_case = cooked + report.added("inferred", minute) - sold - discarded - missing
+    expect in_case == (counted(records, minute) else in_case)
+    expect (report.stock.last_where(level => minute_of(level.at) <= minute)?.pieces else 0)
+      == in_case
+  }
+
+  expect report.stock.map(level => minute_of(level.at))
+    == Set.of(records.map(record => Int(record.at))).keys().sorted()
+
+  unlogged = needed(records, last_minute)
+  expect report.added("inferred", last_minute) == unlogged.cooked
+  overdue = fewest(stock.rebuild(records, hold), unlimited_lookback)
+  expect report.totals == Totals {
+    cooked: report.added("logged", last_minute),
+    inferred: unlogged.cooked,
+    sold: report.removed("sold", last_minute),
+    discarded: report.removed("discarded", last_minute) + unlogged.missing,
+    missing: unlogged.missing,
+    remaining: report.batches.sum(batch => batch.remaining),
+    overdue,
+    suspect: report.overdue_windows.sum(window => window.overdue + window.suspect) - overdue,
+  }
 }
 
-test "an empty spell is in the latest record's zone, and a logged batch ends it" with scenarios {
-  with_tool(() => {
-    rows = [
-      "01:00Z,wings,cook,1", "01:10Z,wings,sale,1", "11:00+09:00,wings,cook,1",
-      "02:00Z,wings,sale,2",
-    ]
-    expect lines_with("empty", printed(log_of(rows), "--hold 1h"))
-      == ["2027-01-09T10:10:00+09:00  empty     for 50m"]
-  })
-}
-
-test "waits are given as ranges" with scenarios {
-  with_tool(() => {
-    rows = [
-      "10:00,wings,cook,1", "10:30,wings,cook,1", "10:40,wings,sale,1", "10:50,wings,discard,1",
-    ]
-    expect lines_with("Mean", printed(log_of(rows), "--hold 1h"))
-      == ["Mean wait until sold: 10m to 40m"]
-    expect lines_with("Longest", printed(log_of(rows), "--hold 1h")) == ["Longest stay: 40m to 50m"]
-  })
-}
-
-test "waste from an overlap is reported" with scenarios {
-  with_tool(() => {
-    rows = [
-      "10:00,wings,cook,2", "10:20,wings,cook,6", "10:30,wings,sale,5", "11:20,wings,discard,3",
-    ]
-    expect lines_with("overlap", printed(log_of(rows), "--hold 1h")) == [
-      "Waste from overlaps: an estimated 2 of 3 discarded",
-      "2027-01-09T10:20:00  overlap   a batch went in on top of 2 pieces, wasting about 2",
-    ]
-  })
+fn expect_balanced_batches(report: Report) {
+  for index, batch in report.batches {
+    removals = report.example_assignment.filter(removal => removal.batch == batch.id)
+    expect batch.id == index and batch.remaining >= 0
+    expect batch.pieces == batch.remaining + removals.sum(removal => removal.pieces)
+    for removal in removals {
+      minutes = minute_of(removal.at) - minute_of(batch.cooked_at)
+      expect minutes >= 0 and removal.wait_seconds == 60 * minutes
+      expect removal.origin == batch.origin
+    }
+  }
 }
 
 test "--json gives the whole history" with scenarios {
@@ -285,62 +318,219 @@ test "--json labels the missing pieces, and includes them in the discards" with 
   })
 }
 
-test "a count's extra pieces are reported as an inferred batch" with scenarios {
-  log = log_of(["10:00,karaage,sale,1", "10:30,karaage,count,2", "11:00,karaage,sale,3"])
-  report = """
-    karaage (holding time 2h)
-      Pieces: 0 cooked + 4 inferred = 4 sold + 0 discarded + 0 remaining
-      Mean wait until sold: 15m, if the inferred batches were cooked when shown
-      Longest stay: 30m, if the inferred batches were cooked when shown
-      Overdue sales: none, as every sale can have been in time
-      2027-01-09T10:00:00  inferred  an unlogged batch of 1 piece was cooked by this time
-      2027-01-09T10:00:00  empty     for up to 30m, until an inferred batch
-      2027-01-09T10:30:00  inferred  an unlogged batch of 2 pieces was cooked by this time
-      2027-01-09T11:00:00  inferred  an unlogged batch of 1 piece was cooked by this time
-    """
-  with_tool(() => expect_report(log, "--hold 2h", report))
+test "the JSON has just each product's recorded pieces, and labels the rest as inferred" (
+  rows: Rows,
+  hold: SmallHold,
+) with scenarios {
+  with_tool(() => {
+    found = reports_in(printed(log_of_rows(rows), "--hold {hold}m --json"))
+    products = Product.all.filter(product => rows.any(row => row.product == product))
+    expect found.map(report => report.product) == products.map(product => "{product.name}")
+    for index, report in found {
+      samples = rows.filter(row => row.product == products[index]).map(row => row.sample)
+      expect_recorded_pieces(report, records_of(samples), hold)
+      expect_balanced_batches(report)
+    }
+  })
 }
 
-test "a sale before a count is overdue, whatever is inferred after it" with scenarios {
-  log = log_of([
-    "08:00,karaage,cook,2", "11:00,karaage,sale,2", "12:00,karaage,count,0",
-    "15:00,karaage,discard,2",
-  ])
-  report = """
-    karaage (holding time 2h)
-      Pieces: 2 cooked + 2 inferred = 2 sold + 2 discarded + 0 remaining
-      Mean wait until sold: 3h, if the inferred batches were cooked when shown
-      Longest stay: 3h, if the inferred batches were cooked when shown
-      Overdue sales: at least 2
-      Waste from overlaps: an estimated 0 of 2 discarded
-      2027-01-09T10:00:00  too old   for 1h, something was past the holding time (peak: at least 2 pieces)
-      2027-01-09T11:00:00  overdue   2 sold, with 0 fresh to sell: at least 2 overdue
-      2027-01-09T11:00:00  empty     for up to 4h, until an inferred batch
-      2027-01-09T15:00:00  inferred  an unlogged batch of 2 pieces was cooked by this time
-    """
-  with_tool(() => expect_report(log, "--hold 2h{each("", " --lookback 24h")}", report))
+data Receipt is csv.Csv { time: Text, product: Text, pieces: Int }
+
+test "--receipts lists each second's overdue sales" with scenarios {
+  with_tool(() => {
+    log = log_of([
+      "10:00,karaage,cook,6", "11:00,karaage,sale,1", "12:00,karaage,sale,1",
+      "12:00:01,karaage,sale,1", "12:10,karaage,sale,2", "12:30,karaage,discard,1",
+    ])
+    expect run_on(log, "--hold 2h --receipts")
+      == listed(["12:00:01,karaage,1", "12:10:00,karaage,2"])
+  })
 }
 
-test "missing pieces are shown at their counts, but may have left earlier" with scenarios {
-  log = log_of([
-    "08:00,karaage,cook,6", "08:30,karaage,sale,2", "11:00,karaage,count,3",
-    "12:00,karaage,count,0", "13:00,karaage,cook,2", "13:30,karaage,count,1",
-    "13:30,karaage,sale,1", "13:30,karaage,count,1",
-  ])
-  report = """
-    karaage (holding time 2h)
-      Pieces: 8 cooked + 0 inferred = 3 sold + 4 discarded (4 missing) + 1 remaining
-      Mean wait until sold: 30m
-      Longest stay: 4h, if the missing pieces left when shown
-      Overdue sales: none, as every sale can have been in time
-      Waste from overlaps: an estimated 0 of 4 discarded
-      2027-01-09T10:00:00  too old   for 1h, something was past the holding time (peak: at least 3 pieces)
-      2027-01-09T11:00:00  missing   1 piece left the case unlogged by this time
-      2027-01-09T12:00:00  missing   3 pieces left the case unlogged by this time
-      2027-01-09T12:00:00  empty     for 1h
-    """
-  with_tool(() => expect_report(log, "--hold 2h", report))
+test "a row leaves out the pieces that can have been fresh" with scenarios {
+  with_tool(() => {
+    log = log_of(["08:00,karaage,cook,2", "11:00,karaage,cook,2", "11:30,karaage,sale,3"])
+    expect run_on(log, "--hold 2h --receipts") == listed(["11:30:00,karaage,1"])
+  })
 }
+
+test "the header is printed even if no row follows" with scenarios {
+  with_tool(() => {
+    in_time = log_of([
+      "08:00,karaage,cook,3", "09:00,karaage,sale,1", "11:00,karaage,cook,2",
+      "11:30,karaage,sale,2", "12:00,karaage,discard,2",
+    ])
+    expect run_on(each(in_time, header), "--hold 2h --receipts") == listed([])
+  })
+}
+
+test "rows are by time and then by product, whatever the opening hours" with scenarios {
+  with_tool(() => {
+    write_file("holds.csv", "product,hold\ncroquette,3h\n")
+    log = log_of([
+      `12:00,"wings, ""hot""",sale,1`,
+      "12:00,croquette,sale,1",
+      "08:00,croquette,cook,5",
+      `08:00,"wings, ""hot""",cook,2`,
+      "10:30,croquette,sale,1",
+      `10:30,"wings, ""hot""",sale,1`,
+      "12:00,croquette,sale,2",
+    ])
+    expect run_on(log, "--holds holds.csv --hold 2h --receipts --open 06:00-11:00") == listed([
+      `10:30:00,"wings, ""hot""",1`,
+      "12:00:00,croquette,3",
+      `12:00:00,"wings, ""hot""",1`,
+    ])
+  })
+}
+
+test "a suspect sale is left out, unless --emptied or --lookback makes it overdue" with scenarios {
+  mixed = log_of([
+    "2027-01-09T08:00:00+09:00,karaage,cook,2",
+    "2027-01-09T09:00:00+09:00,karaage,sale,1",
+    "2027-01-09T02:00:00Z,karaage,sale,1",
+    "2027-01-10T09:00:00+09:00,karaage,discard,1",
+  ])
+  local = mixed.replace("02:00:00Z", "11:00:00+09:00")
+  with_tool(() => {
+    options = "--hold 2h --receipts"
+    overdue = listed(["11:00:00+09:00,karaage,1"])
+    expect run_on(mixed, options)
+      == CommandResult { ..listed([]), stderr: left_out("1 suspect sale", "karaage") }
+    expect run_on(mixed, "{options} --lookback 6h") == overdue
+    expect run_on(local, "{options} --emptied 23:00") == overdue
+    expect run_on(mixed, "{options} --emptied 23:00") == mixed_offsets("+00:00", "+09:00")
+  })
+}
+
+test "a sale that can have been in time isn't listed, though the summary counts it" with scenarios {
+  with_tool(() => {
+    write_file("log.csv", example_log)
+    write_file("holds.csv", example_holds)
+    expect run_command("log.csv --holds holds.csv --receipts")
+      == CommandResult { ..listed([]), stderr: left_out("1 overdue sale", "croquette") }
+
+    // Either sale of wings could have had the fresh pieces, and either pie the unlogged one.
+    log = log_of([
+      "08:00,wings,cook,4", "10:00,wings,cook,2", "10:10,wings,sale,3", "10:20,wings,sale,3",
+      "08:00,pies,cook,2", "10:00,pies,sale,1", "12:00,pies,sale,1", "14:00,pies,discard,1",
+    ])
+    expect run_on(log, "--hold 1h --receipts") == CommandResult {
+      ..listed(["10:10:00,wings,1", "10:20:00,wings,1"]),
+      stderr: left_out("1 overdue sale", "pies")
+        + left_out("1 suspect sale", "pies")
+        + left_out("2 overdue sales", "wings"),
+    }
+  })
+}
+
+test "a list that leaves out suspect sales says so" with scenarios {
+  log = log_of([
+    "2027-01-09 08:00,karaage,cook,1",
+    "2027-01-09 14:00,karaage,sale,1",
+    "2027-02-09 14:00,karaage,discard,1",
+  ])
+  with_tool(() => {
+    expect run_on(log, "--hold 2h --receipts")
+      == CommandResult { ..listed([]), stderr: left_out("1 suspect sale", "karaage") }
+    expect run_on(log.replace(",1", ",1200"), "--hold 2h --receipts").stderr
+      == left_out("1,200 suspect sales", "karaage")
+  })
+}
+
+test "--receipts refuses what the report does, and prints no header" with scenarios {
+  with_tool(() => {
+    command = each("log.csv", "holds.csv --hold 1h", "missing.csv", "log.csv --hold 1h --open 6-22")
+    run = run_command("{command} --receipts")
+    expect run == run_command(command) and run.exit_code != 0 and run.stdout == ""
+  })
+}
+
+test "the rows are in order, were sold, and make up each summary with what's left out" (
+  rows: Rows,
+  hold: SmallHold,
+  lookback: SmallHold,
+) with scenarios {
+  with_tool(() => {
+    options = "--hold {hold}m{each("", " --lookback {lookback}m", " --emptied 10:08")}"
+    log = log_of_rows(rows)
+    run = run_on(log, "{options} --receipts")
+    list = csv.decode<Receipt>(run.stdout, ',')
+    for index, receipt in list {
+      sales = rows.filter(row => {
+        row.product.name == receipt.product
+          and row.sample.event == :sale
+          and row.sample.at == minute_of(receipt.time)
+      })
+
+      expect 0 < receipt.pieces <= sales.sum(row => Int(row.sample.pieces))
+      expect index == 0
+        or (list[index - 1].time, list[index - 1].product) < (receipt.time, receipt.product)
+    }
+
+    var notes = ""
+    for report in reports_in(printed(log, "{options} --json")) {
+      own = list.filter(receipt => receipt.product == report.product)
+      unlisted = report.totals.overdue - own.sum(receipt => receipt.pieces)
+      if unlisted != 0 {
+        notes.add(left_out(unlisted.with_noun("overdue sale", "overdue sales"), report.product))
+      }
+
+      suspect = report.totals.suspect
+      if suspect != 0 {
+        notes.add(left_out(suspect.with_noun("suspect sale"), report.product))
+      }
+    }
+
+    expect (run.exit_code, run.stderr) == (0, notes)
+  })
+}
+
+type Quarter = Int where 0 <= it <= 3
+type Eighth = Int where 0 <= it <= 7
+type ZoneIndex = Int where 0 <= it <= 2
+
+const last_quarter = 16
+
+// In a log of several days, a sample's time is in quarters of a day, from the start of 2027-01-10.
+fn minute_at(quarter: Int) -> Int { day + 6 * hour * quarter }
+
+// The hours from the start of a log of several days.
+fn hour_of(time: Str) -> Int {
+  (days, some(rest)) = time.trim_prefix("2027-01-1").cut('T') else panic("{time} has no T")
+  24 * (days.to_int() else panic("no day")) + (rest.cut(':').0.to_int() else panic("no hour"))
+}
+
+fn log_of_days(records: [Record], zone: ZoneIndex) -> Text {
+  offset = ["", "+09:00", "-03:30"][zone]
+  lines = records.map(record => {
+    Record { at, event, pieces } = record
+    Line { minute: minute_at(at), offset, product: "wings", event, pieces }
+  })
+
+  // Another product ends the log.
+  end = Line { minute: minute_at(last_quarter), offset, product: "rolls", event: :cook, pieces: 0 }
+  log_of(lines + [end])
+}
+
+// Each product's JSON, before its `stock` and after it.
+fn around_stock(output: Str) -> List<(Text, Text)> {
+  output.lines().map(line => {
+    ("{line.cut_text(`"stock":`).0}", "{line.cut_text(`"departures":`).1 else ""}")
+  })
+}
+
+// Ways to write an offset, in order from west to east.
+table Suffix | written: Str | offset: Str {
+  west       | "-03:30"     | "-03:30"
+  just_west  | "-00:30"     | "-00:30"
+  zulu       | "Z"          | "+00:00"
+  zero       | "+00:00"     | "+00:00"
+  minus_zero | "-00:00"     | "+00:00"
+  east       | "+09:00"     | "+09:00"
+}
+
+// Emptying
 
 test "emptying is in the report's zone, and goes on until the log ends" with scenarios {
   with_tool(() => {
@@ -379,6 +569,41 @@ test "the night is left out of empty spells, and emptying keeps the days apart" 
     """
   with_tool(() => expect_report(log, "--hold 2h --emptied 23:00 --open 06:00-22:00", report))
 }
+
+test "--emptied is a count of 0 each day, which only shows if it finds something" (
+  samples: List<Sample>,
+  hold: SmallHold,
+  quarter: Quarter,
+  zone: ZoneIndex,
+) with scenarios {
+  records = records_of(samples)
+  first = records.map(record => record.at).min() else return
+  var with_counts = copy records, hidden = List<Text>()
+  for at in first..=last_quarter {
+    if at % 4 != quarter or counted(records, at) is not none { continue }
+    with_counts.push(count(at, 0))
+    finds_nothing = needed(with_counts, at).missing == needed(with_counts, at - 1).missing
+    if finds_nothing and records.all(record => record.at != at) {
+      hidden.push(time_at(minute_at(at)))
+    }
+  }
+
+  with_tool(() => {
+    write_file("log.csv", log_of_days(records, zone))
+    write_file("counts.csv", log_of_days(with_counts, zone))
+    emptied = "log.csv --hold {3 * hold}h --emptied {time_of_day(minute_at(quarter))}"
+    explicit = "counts.csv --hold {3 * hold}h"
+    expect run_command(emptied) == CommandResult { stdout: run_command(explicit).stdout }
+
+    emptied_json = run_command("{emptied} --json").stdout
+    explicit_json = run_command("{explicit} --json").stdout
+    expect around_stock(emptied_json) == around_stock(explicit_json)
+    expect last_report(emptied_json).stock == last_report(explicit_json).stock
+      .filter(level => not hidden.any(time => level.at.starts_with(time)))
+  })
+}
+
+// Opening hours
 
 test "opening hours are in the report's zone, and may pass midnight" with scenarios {
   log = log_of([
@@ -449,620 +674,6 @@ test "every emptying before the inferred batch's second makes a day certain" wit
   })
 }
 
-test "a log with no records has nothing to report" with scenarios {
-  with_tool(() => { expect run_on(header, "") == CommandResult {} })
-}
-
-fn refused(exit_code: u8, message: Str) -> CommandResult {
-  CommandResult { exit_code, stderr: "hotcase: {message}\n" }
-}
-
-test "bad input is refused before anything is printed" with scenarios {
-  with_tool(() => {
-    expect run_command("log.csv")
-      == refused(1, `"wings" has no holding time: give --hold, or list it in --holds`)
-    expect run_on(log_of(["10:00,wings,cook,1", "10:01,,sale,1"]), "--hold 1h")
-      == refused(1, "standard input, line 3: the product is blank")
-    expect run_command("log.csv --holds log.csv")
-      == refused(1, `log.csv, line 1: the header has no "hold" column`)
-    expect run_on(log_of(["10:00,wings,count,3", "10:00,wings,count,2"]), "--hold 1h")
-      == refused(1, `standard input, line 3: "wings" is counted as both 3 and 2 in one second`)
-    write_file("latin.csv", [u8(0xe9)])
-    expect run_command("latin.csv") == refused(1, "latin.csv isn't UTF-8")
-    expect run_command("missing.csv") == refused(2, `"missing.csv": no such file or folder`)
-    expect run_command("log.csv --hold {each("0s", "1.5s", "120")}").exit_code == 2
-  })
-}
-
-fn mixed_offsets(west: Str, east: Str) -> CommandResult {
-  refused(
-    1,
-    "standard input has the UTC offsets {west} and {east}, but --emptied and --open need just one: "
-      + "write the log in one offset, or split it at the clock change",
-  )
-}
-
-test "a record after the clock change can't move --emptied" with scenarios {
-  log = log_of([
-    "2026-03-07T19:00-05:00,karaage,cook,2",
-    "2026-03-07T22:30-05:00,karaage,sale,2",
-  ])
-  later = "{log}2026-03-09T08:00-04:00,karaage,cook,1\n"
-  with_tool(() => {
-    options = "--hold 2h --emptied 23:00 --receipts"
-    expect run_on(log, options)
-      == CommandResult { stdout: "time,product,pieces\n2026-03-07T22:30:00-05:00,karaage,2\n" }
-    expect run_on(later, options) == mixed_offsets("-05:00", "-04:00")
-  })
-}
-
-test "Z and +00:00 are one offset" with scenarios {
-  log = log_of([
-    "2027-01-09T19:00Z,karaage,cook,2",
-    "2027-01-09T22:30+00:00,karaage,sale,2",
-    "2027-01-10T08:00Z,karaage,discard,1",
-  ])
-  with_tool(() => {
-    expect run_on(log, "--hold 2h --emptied 23:00 --receipts") == listed(["22:30:00Z,karaage,2"])
-  })
-}
-
-test "a log of two stores is refused" with scenarios {
-  log = """
-    Store,time,product,event,quantity
-    Ueno,2027-01-09 08:00,karaage,cook,2
-    Kanda,2027-01-09 10:30,karaage,cook,2
-    Ueno,2027-01-09 11:00,karaage,sale,2
-    """
-  message = `the log has two stores, "Ueno" and "Kanda": give each a log of its own`
-  with_tool(() => {
-    expect run_on(log, "--hold 2h{each(" --receipts", " --json", "")}")
-      == refused(1, "standard input, line 3: {message}")
-  })
-}
-
-test "spaces and blank cells don't make a second store, and nor do other columns" with scenarios {
-  log = """
-    time,product,event,quantity,store,till
-    2027-01-09T07:00+09:00,karaage,cook,2,Ueno,1
-    2027-01-09T10:00+09:00,karaage,sale,2, Ueno ,2
-    2027-01-10T07:00+09:00,karaage,discard,1,,3
-    """
-  with_tool(() => {
-    expect run_on(log, "--hold 2h --emptied 23:00 --receipts")
-      == listed(["10:00:00+09:00,karaage,2"])
-  })
-}
-
-test "a daily time in any other form is a wrong option" with scenarios {
-  with_tool(() => {
-    option = each("--emptied 24:00", "--emptied 9:00", "--open 06:00-06:00", "--open 6-22")
-    run = run_command("log.csv --hold 1h {option}")
-    expect (run.exit_code, run.stdout) == (2, "") and run.stderr.contains("HH:MM")
-  })
-}
-
-test "an option that's given twice is a wrong option" with scenarios {
-  (name, first, second) = each(
-    ("--emptied", "14:00", "23:00"),
-    ("--holds", "holds.csv", "other.csv"),
-    ("--hold", "2h", "9h"),
-    ("--lookback", "1h", "6h"),
-    ("--open", "06:00-11:00", "12:00-22:00"),
-  )
-  log = log_of(["12:00,karaage,cook,2", "17:00,karaage,sale,2"])
-  with_tool(() => {
-    write_file("other.csv", "product,hold\ncroquette,3h\n")
-    hold = if name == "--hold" { "" } else { "--hold 2h" }
-    again = each("{name} {second}", "{name} {first}", "{name}={second}")
-    run = run_on(log, "{hold} {name} {first} --receipts {again}")
-    expect (run.exit_code, run.stdout) == (2, "") and run.stderr.contains("{name} was given twice")
-  })
-}
-
-test "--help explains each option" with scenarios {
-  with_tool(() => {
-    help = run_command("--help").stdout
-    options = help.lines().filter(line => line.starts_with("  --"))
-    expect options.size == 7 and options.all(line => line.words().count() > 5)
-  })
-}
-
-test "a reader that goes away ends the tool with 141" with scenarios {
-  with_tool(() => {
-    process = start_command("log.csv --hold 1h{each("", " --receipts")}")
-    process.close_output()
-    expect process.wait_for_exit(1m) == 141
-  })
-}
-
-// The list of overdue sales
-
-fn listed(rows: [Str]) -> CommandResult {
-  CommandResult { stdout: "time,product,pieces\n" + rows.map(row => "2027-01-09T{row}\n").join("") }
-}
-
-test "--receipts lists each second's overdue sales" with scenarios {
-  with_tool(() => {
-    log = log_of([
-      "10:00,karaage,cook,6", "11:00,karaage,sale,1", "12:00,karaage,sale,1",
-      "12:00:01,karaage,sale,1", "12:10,karaage,sale,2", "12:30,karaage,discard,1",
-    ])
-    expect run_on(log, "--hold 2h --receipts")
-      == listed(["12:00:01,karaage,1", "12:10:00,karaage,2"])
-  })
-}
-
-test "a row leaves out the pieces that can have been fresh" with scenarios {
-  with_tool(() => {
-    log = log_of(["08:00,karaage,cook,2", "11:00,karaage,cook,2", "11:30,karaage,sale,3"])
-    expect run_on(log, "--hold 2h --receipts") == listed(["11:30:00,karaage,1"])
-  })
-}
-
-test "the header is printed even if no row follows" with scenarios {
-  with_tool(() => {
-    in_time = log_of([
-      "08:00,karaage,cook,3", "09:00,karaage,sale,1", "11:00,karaage,cook,2",
-      "11:30,karaage,sale,2", "12:00,karaage,discard,2",
-    ])
-    expect run_on(each(in_time, header), "--hold 2h --receipts") == listed([])
-  })
-}
-
-test "rows are by time and then by product, whatever the opening hours" with scenarios {
-  with_tool(() => {
-    write_file("holds.csv", "product,hold\ncroquette,3h\n")
-    log = log_of([
-      `12:00,"wings, ""hot""",sale,1`,
-      "12:00,croquette,sale,1",
-      "08:00,croquette,cook,5",
-      `08:00,"wings, ""hot""",cook,2`,
-      "10:30,croquette,sale,1",
-      `10:30,"wings, ""hot""",sale,1`,
-      "12:00,croquette,sale,2",
-    ])
-    expect run_on(log, "--holds holds.csv --hold 2h --receipts --open 06:00-11:00") == listed([
-      `10:30:00,"wings, ""hot""",1`,
-      "12:00:00,croquette,3",
-      `12:00:00,"wings, ""hot""",1`,
-    ])
-  })
-}
-
-test "a suspect sale is left out, unless --emptied or --lookback makes it overdue" with scenarios {
-  mixed = log_of([
-    "2027-01-09T08:00:00+09:00,karaage,cook,2",
-    "2027-01-09T09:00:00+09:00,karaage,sale,1",
-    "2027-01-09T02:00:00Z,karaage,sale,1",
-    "2027-01-10T09:00:00+09:00,karaage,discard,1",
-  ])
-  local = mixed.replace("02:00:00Z", "11:00:00+09:00")
-  with_tool(() => {
-    options = "--hold 2h --receipts"
-    overdue = listed(["11:00:00+09:00,karaage,1"])
-    expect run_on(mixed, options)
-      == CommandResult { ..listed([]), stderr: left_out("1 suspect sale", "karaage") }
-    expect run_on(mixed, "{options} --lookback 6h") == overdue
-    expect run_on(local, "{options} --emptied 23:00") == overdue
-    expect run_on(mixed, "{options} --emptied 23:00") == mixed_offsets("+00:00", "+09:00")
-  })
-}
-
-// The line on standard error about sales such as "2 overdue sales" or "1 suspect sale".
-fn left_out(sales: Str, product: Str) -> Text {
-  reason = if sales.contains("overdue") { ", at no certain second" } else { "" }
-  "hotcase: the list leaves out {sales} of \"{product}\"{reason}: see the report\n"
-}
-
-test "a sale that can have been in time isn't listed, though the summary counts it" with scenarios {
-  with_tool(() => {
-    write_file("log.csv", example_log)
-    write_file("holds.csv", example_holds)
-    expect run_command("log.csv --holds holds.csv --receipts")
-      == CommandResult { ..listed([]), stderr: left_out("1 overdue sale", "croquette") }
-
-    // Either sale of wings could have had the fresh pieces, and either pie the unlogged one.
-    log = log_of([
-      "08:00,wings,cook,4", "10:00,wings,cook,2", "10:10,wings,sale,3", "10:20,wings,sale,3",
-      "08:00,pies,cook,2", "10:00,pies,sale,1", "12:00,pies,sale,1", "14:00,pies,discard,1",
-    ])
-    expect run_on(log, "--hold 1h --receipts") == CommandResult {
-      ..listed(["10:10:00,wings,1", "10:20:00,wings,1"]),
-      stderr: left_out("1 overdue sale", "pies")
-        + left_out("1 suspect sale", "pies")
-        + left_out("2 overdue sales", "wings"),
-    }
-  })
-}
-
-test "a list that leaves out suspect sales says so" with scenarios {
-  log = log_of([
-    "2027-01-09 08:00,karaage,cook,1",
-    "2027-01-09 14:00,karaage,sale,1",
-    "2027-02-09 14:00,karaage,discard,1",
-  ])
-  with_tool(() => {
-    expect run_on(log, "--hold 2h --receipts")
-      == CommandResult { ..listed([]), stderr: left_out("1 suspect sale", "karaage") }
-    expect run_on(log.replace(",1", ",1200"), "--hold 2h --receipts").stderr
-      == left_out("1,200 suspect sales", "karaage")
-  })
-}
-
-test "--receipts with --json is a wrong option" with scenarios {
-  with_tool(() => {
-    run = run_on(log_of(["08:00,karaage,cook,2"]), "--hold 2h --receipts --json")
-    expect (run.exit_code, run.stdout) == (2, "")
-    expect run.stderr.contains("--receipts can't be used with --json")
-  })
-}
-
-test "--receipts refuses what the report does, and prints no header" with scenarios {
-  with_tool(() => {
-    command = each("log.csv", "holds.csv --hold 1h", "missing.csv", "log.csv --hold 1h --open 6-22")
-    run = run_command("{command} --receipts")
-    expect run == run_command(command) and run.exit_code != 0 and run.stdout == ""
-  })
-}
-
-// Generated logs
-
-type Product = pies | rolls | wings
-type Offset = Int where 0 <= it <= 2  // In hours.
-
-// The sample's time is in minutes after 10:00 UTC.
-data Row { product: Product, sample: Sample, offset: Offset }
-type Rows = List<Row> where it.size <= 40
-
-fn Row.line(self) -> Line {
-  Sample { at, event, pieces } = @sample
-  Line { minute: 10 * hour + at, product: @product.name, event, pieces }
-}
-
-// The same moment, on the clock of the row's own offset.
-fn Row.line_with_offset(self) -> Line {
-  line = @line()
-  Line { ..line, minute: line.minute + @offset * hour, offset: "+0{@offset}:00" }
-}
-
-fn log_of_rows(rows: [Row], has_offsets: Bool = false) -> Text {
-  kept = rows.filter(row => not rows.any(other => {
-    other.product == row.product and row.sample.gives_way_to(other.sample)
-  }))
-
-  log_of(kept.map(row => if has_offsets { row.line_with_offset() } else { row.line() }))
-}
-
-test "shuffling the rows changes nothing that's printed" (
-  rows: Rows,
-  hold: SmallHold,
-  has_offsets: Bool,
-  seed: u64,
-) with scenarios {
-  var shuffled = copy rows, rng = random.new(seed)
-  rng.shuffle(edit shuffled)
-  log = log_of_rows(rows, has_offsets)
-  shuffled_log = log_of_rows(shuffled, has_offsets)
-  with_tool(() => {
-    for options in ["--hold {hold}m", "--hold {hold}m --lookback 2m --json"] {
-      expect printed(shuffled_log, options) == printed(log, options)
-    }
-
-    list = "--hold {hold}m --lookback 2m --receipts"
-    expect run_on(shuffled_log, list) == run_on(log, list)
-  })
-}
-
-// The parts of README.md's format that these tests read.
-data Report is Json {
-  product: Text,
-  totals: Totals,
-  batches: List<Batch>,
-  stock: List<Level>,
-  departures: List<Departure>,
-  example_assignment: List<Removal>,
-  overdue_windows: List<Window>,
-  empty_spells: List<Spell>,
-}
-
-data Totals {
-  cooked: Int,
-  inferred: Int,
-  sold: Int,
-  discarded: Int,
-  missing: Int,
-  remaining: Int,
-  overdue: Int,
-  suspect: Int,
-}
-
-data Batch { id: Int, origin: Text, cooked_at: Text, pieces: Int, remaining: Int }
-data Level { at: Text, pieces: Int }
-data Departure { at: Text, discarded: Int, missing: Int }
-data Removal { at: Text, fate: Text, pieces: Int, batch: Int, origin: Text, wait_seconds: Int }
-data Window { from: Text, to: Text, overdue: Int, suspect: Int }
-data Spell { from: Text, to: Text, ended_by: Text }
-
-fn reports_in(output: Str) -> List<Report> { output.lines().map(line => json.decode<Report>(line)) }
-
-fn last_report(output: Str) -> Report {
-  reports_in(output).last() else panic("nothing was printed")
-}
-
-fn minute_of(time: Str) -> Int {
-  time.trim_prefix("2027-01-09T10:").trim_suffix(":00").to_int() else panic("{time} isn't 10:MM")
-}
-
-fn Report.added(self, origin: Str, last: Int) -> Int {
-  @batches
-    .filter(batch => batch.origin == origin and minute_of(batch.cooked_at) <= last)
-    .sum(batch => batch.pieces)
-}
-
-fn Report.removed(self, fate: Str, last: Int) -> Int {
-  @example_assignment
-    .filter(removal => removal.fate == fate and minute_of(removal.at) <= last)
-    .sum(removal => removal.pieces)
-}
-
-const last_minute = 15
-
-fn expect_recorded_pieces(report: Report, records: [Record], hold: SmallHold) {
-  for minute in 0..=last_minute {
-    cooked = recorded(records, :cook, minute)
-    sold = recorded(records, :sale, minute)
-    discarded = recorded(records, :discard, minute)
-    missing = needed(records, minute).missing
-    expect report.added("logged", minute) == cooked
-    expect report.removed("sold", minute) == sold
-    expect report.removed("discarded", minute) == discarded
-    expect report.removed("missing", minute) == missing
-
-    departures = report.departures.filter(departure => minute_of(departure.at) <= minute)
-    expect departures.sum(departure => departure.discarded) == discarded + missing
-    expect departures.sum(departure => departure.missing) == missing
-
-    in_case = cooked + report.added("inferred", minute) - sold - discarded - missing
-    expect in_case == (counted(records, minute) else in_case)
-    expect (report.stock.last_where(level => minute_of(level.at) <= minute)?.pieces else 0)
-      == in_case
-  }
-
-  expect report.stock.map(level => minute_of(level.at))
-    == Set.of(records.map(record => Int(record.at))).keys().sorted()
-
-  unlogged = needed(records, last_minute)
-  expect report.added("inferred", last_minute) == unlogged.cooked
-  overdue = fewest(stock.rebuild(records, hold), unlimited_lookback)
-  expect report.totals == Totals {
-    cooked: report.added("logged", last_minute),
-    inferred: unlogged.cooked,
-    sold: report.removed("sold", last_minute),
-    discarded: report.removed("discarded", last_minute) + unlogged.missing,
-    missing: unlogged.missing,
-    remaining: report.batches.sum(batch => batch.remaining),
-    overdue,
-    suspect: report.overdue_windows.sum(window => window.overdue + window.suspect) - overdue,
-  }
-}
-
-fn expect_balanced_batches(report: Report) {
-  for index, batch in report.batches {
-    removals = report.example_assignment.filter(removal => removal.batch == batch.id)
-    expect batch.id == index and batch.remaining >= 0
-    expect batch.pieces == batch.remaining + removals.sum(removal => removal.pieces)
-    for removal in removals {
-      minutes = minute_of(removal.at) - minute_of(batch.cooked_at)
-      expect minutes >= 0 and removal.wait_seconds == 60 * minutes
-      expect removal.origin == batch.origin
-    }
-  }
-}
-
-test "the JSON has just each product's recorded pieces, and labels the rest as inferred" (
-  rows: Rows,
-  hold: SmallHold,
-) with scenarios {
-  with_tool(() => {
-    found = reports_in(printed(log_of_rows(rows), "--hold {hold}m --json"))
-    products = Product.all.filter(product => rows.any(row => row.product == product))
-    expect found.map(report => report.product) == products.map(product => "{product.name}")
-    for index, report in found {
-      samples = rows.filter(row => row.product == products[index]).map(row => row.sample)
-      expect_recorded_pieces(report, records_of(samples), hold)
-      expect_balanced_batches(report)
-    }
-  })
-}
-
-// The number that follows `words` in a line, or 0 if the line doesn't have them.
-fn number_after(words: Str, line: Str) -> Int {
-  (_, some(rest)) = line.cut_text(words) else return 0
-  rest.cut(' ').0.replace(",", "").to_int() else panic("no number follows {words} in {line}")
-}
-
-test "the text has the JSON's totals, unlogged pieces and overdue sales" (
-  rows: Rows,
-  hold: SmallHold,
-  lookback: SmallHold,
-) with scenarios {
-  with_tool(() => {
-    options = "--hold {hold}m --lookback {lookback}m"
-    log = log_of_rows(rows)
-    text = printed(log, options)
-    for index, report in reports_in(printed(log, "{options} --json")) {
-      section = text.split_text("\n\n").get(index) else panic("{report.product} is left out")
-      lines = section.lines().map(line => line.trim())
-      Totals { cooked, inferred, sold, discarded, missing, remaining, overdue, suspect } =
-        report.totals
-      note = if missing > 0 { " ({missing} missing)" } else { "" }
-      expect lines[0] == "{report.product} (holding time {hold}m)"
-      expect lines[1]
-        == "Pieces: {cooked} cooked + {inferred} inferred"
-          + " = {sold} sold + {discarded} discarded{note} + {remaining} remaining"
-
-      expect lines
-          .filter(line => line.contains("  inferred  "))
-          .map(line => ("{line.cut(' ').0}", number_after("batch of ", line)))
-        == report.batches
-          .filter(batch => batch.origin == "inferred")
-          .map(batch => (batch.cooked_at, batch.pieces))
-      expect lines
-          .filter(line => line.contains("  missing  "))
-          .map(line => ("{line.cut(' ').0}", number_after("missing   ", line)))
-        == report.departures
-          .filter(departure => departure.missing > 0)
-          .map(departure => (departure.at, departure.missing))
-      for line in lines.filter(line => line.starts_with("Mean") or line.starts_with("Longest")) {
-        var caveats = List<Str>()
-        if inferred > 0 { caveats.push("the inferred batches were cooked when shown") }
-        if missing > 0 and line.starts_with("Longest") {
-          caveats.push("the missing pieces left when shown")
-        }
-
-        expect (line.cut_text(", if ").1 else "") == caveats.join(" and ")
-      }
-
-      headline = lines.first_where(line => line.starts_with("Overdue")) else panic("no headline")
-      expect number_after("at least ", headline) == overdue
-      expect number_after("(", headline)
-        == overdue - report.overdue_windows.sum(window => window.overdue)
-      expect number_after(", and ", headline) == suspect
-      expect headline.contains("can have been in time") == (overdue + suspect == 0)
-      expect lines
-          .filter(line => line.contains("  overdue  "))
-          .map(line => ("{line.cut(' ').0}", number_after("at least ", line)))
-        == report.overdue_windows
-          .filter(window => window.overdue > 0)
-          .map(window => (window.from, window.overdue))
-    }
-  })
-}
-
-test "the unlogged pieces that are said to be cooked by a time are those that the records need" (
-  samples: List<Sample>,
-  hold: SmallHold,
-) with scenarios {
-  records = records_of(samples)
-  with_tool(() => {
-    rows = samples.map(sample => Row { product: :wings, sample, offset: 0 })
-    text = printed(log_of_rows(rows), "--hold {hold}m")
-    var earlier = 0
-    for line in text.lines().filter(line => line.contains("  inferred  ")) {
-      minute = minute_of(line.trim().cut(' ').0)
-      batch = number_after("batch of ", line)
-      stated = if line.contains("at least ") { number_after("at least ", line) } else { batch }
-      expect stated > 0 and earlier + stated == needed(records, minute).cooked
-      earlier += batch
-    }
-  })
-}
-
-data Receipt is csv.Csv { time: Text, product: Text, pieces: Int }
-
-test "the rows are in order, were sold, and make up each summary with what's left out" (
-  rows: Rows,
-  hold: SmallHold,
-  lookback: SmallHold,
-) with scenarios {
-  with_tool(() => {
-    options = "--hold {hold}m{each("", " --lookback {lookback}m", " --emptied 10:08")}"
-    log = log_of_rows(rows)
-    run = run_on(log, "{options} --receipts")
-    list = csv.decode<Receipt>(run.stdout, ',')
-    for index, receipt in list {
-      sales = rows.filter(row => {
-        row.product.name == receipt.product
-          and row.sample.event == :sale
-          and row.sample.at == minute_of(receipt.time)
-      })
-
-      expect 0 < receipt.pieces <= sales.sum(row => Int(row.sample.pieces))
-      expect index == 0
-        or (list[index - 1].time, list[index - 1].product) < (receipt.time, receipt.product)
-    }
-
-    var notes = ""
-    for report in reports_in(printed(log, "{options} --json")) {
-      own = list.filter(receipt => receipt.product == report.product)
-      unlisted = report.totals.overdue - own.sum(receipt => receipt.pieces)
-      if unlisted != 0 {
-        notes.add(left_out(unlisted.with_noun("overdue sale", "overdue sales"), report.product))
-      }
-
-      suspect = report.totals.suspect
-      if suspect != 0 {
-        notes.add(left_out(suspect.with_noun("suspect sale"), report.product))
-      }
-    }
-
-    expect (run.exit_code, run.stderr) == (0, notes)
-  })
-}
-
-// Logs of several days, in which a sample's time is in steps of six hours.
-
-type Quarter = Int where 0 <= it <= 3
-type ZoneIndex = Int where 0 <= it <= 2
-
-const last_quarter = 16
-
-// They start on 2027-01-10.
-fn minute_at(quarter: Int) -> Int { day + 6 * hour * quarter }
-
-fn log_of_days(records: [Record], zone: ZoneIndex) -> Text {
-  offset = ["", "+09:00", "-03:30"][zone]
-  lines = records.map(record => {
-    Record { at, event, pieces } = record
-    Line { minute: minute_at(at), offset, product: "wings", event, pieces }
-  })
-
-  // Another product ends the log.
-  end = Line { minute: minute_at(last_quarter), offset, product: "rolls", event: :cook, pieces: 0 }
-  log_of(lines + [end])
-}
-
-// Each product's JSON, before its `stock` and after it.
-fn around_stock(output: Str) -> List<(Text, Text)> {
-  output.lines().map(line => {
-    ("{line.cut_text(`"stock":`).0}", "{line.cut_text(`"departures":`).1 else ""}")
-  })
-}
-
-test "--emptied is a count of 0 each day, which only shows if it finds something" (
-  samples: List<Sample>,
-  hold: SmallHold,
-  quarter: Quarter,
-  zone: ZoneIndex,
-) with scenarios {
-  records = records_of(samples)
-  first = records.map(record => record.at).min() else return
-  var with_counts = copy records, hidden = List<Text>()
-  for at in first..=last_quarter {
-    if at % 4 != quarter or counted(records, at) is not none { continue }
-    with_counts.push(count(at, 0))
-    finds_nothing = needed(with_counts, at).missing == needed(with_counts, at - 1).missing
-    if finds_nothing and records.all(record => record.at != at) {
-      hidden.push(time_at(minute_at(at)))
-    }
-  }
-
-  with_tool(() => {
-    write_file("log.csv", log_of_days(records, zone))
-    write_file("counts.csv", log_of_days(with_counts, zone))
-    emptied = "log.csv --hold {3 * hold}h --emptied {time_of_day(minute_at(quarter))}"
-    explicit = "counts.csv --hold {3 * hold}h"
-    expect run_command(emptied) == CommandResult { stdout: run_command(explicit).stdout }
-
-    emptied_json = run_command("{emptied} --json").stdout
-    explicit_json = run_command("{explicit} --json").stdout
-    expect around_stock(emptied_json) == around_stock(explicit_json)
-    expect last_report(emptied_json).stock == last_report(explicit_json).stock
-      .filter(level => not hidden.any(time => level.at.starts_with(time)))
-  })
-}
-
 test "--open changes nothing but the empty spells" (
   samples: List<Sample>,
   hold: SmallHold,
@@ -1077,14 +688,6 @@ test "--open changes nothing but the empty spells" (
     expect texts[0].lines().filter(line => not line.contains("  empty  "))
       == texts[1].lines().filter(line => not line.contains("  empty  "))
   })
-}
-
-type Eighth = Int where 0 <= it <= 7
-
-// The hours from the start of a log of several days.
-fn hour_of(time: Str) -> Int {
-  (days, some(rest)) = time.trim_prefix("2027-01-1").cut('T') else panic("{time} has no T")
-  24 * (days.to_int() else panic("no day")) + (rest.cut(':').0.to_int() else panic("no hour"))
 }
 
 test "an empty line says \"up to\" just if the batch that ends its spell may have been there" (
@@ -1130,15 +733,31 @@ test "an empty line says \"up to\" just if the batch that ends its spell may hav
   })
 }
 
-// Logs whose rows each have an offset. These are in order from west to east.
+// UTC offsets
 
-table Suffix | written: Str | offset: Str {
-  west       | "-03:30"     | "-03:30"
-  just_west  | "-00:30"     | "-00:30"
-  zulu       | "Z"          | "+00:00"
-  zero       | "+00:00"     | "+00:00"
-  minus_zero | "-00:00"     | "+00:00"
-  east       | "+09:00"     | "+09:00"
+test "a record after the clock change can't move --emptied" with scenarios {
+  log = log_of([
+    "2026-03-07T19:00-05:00,karaage,cook,2",
+    "2026-03-07T22:30-05:00,karaage,sale,2",
+  ])
+  later = "{log}2026-03-09T08:00-04:00,karaage,cook,1\n"
+  with_tool(() => {
+    options = "--hold 2h --emptied 23:00 --receipts"
+    expect run_on(log, options)
+      == CommandResult { stdout: "time,product,pieces\n2026-03-07T22:30:00-05:00,karaage,2\n" }
+    expect run_on(later, options) == mixed_offsets("-05:00", "-04:00")
+  })
+}
+
+test "Z and +00:00 are one offset" with scenarios {
+  log = log_of([
+    "2027-01-09T19:00Z,karaage,cook,2",
+    "2027-01-09T22:30+00:00,karaage,sale,2",
+    "2027-01-10T08:00Z,karaage,discard,1",
+  ])
+  with_tool(() => {
+    expect run_on(log, "--hold 2h --emptied 23:00 --receipts") == listed(["22:30:00Z,karaage,2"])
+  })
 }
 
 test "daily times are on the clock of every row, or else the log is refused in any order" (
@@ -1172,5 +791,125 @@ test "daily times are on the clock of every row, or else the log is refused in a
     expect CommandResult { ..run, stdout: run.stdout.replace(printed_offset, "") }
       == run_on(log_of(local), daily_options)
     expect run.exit_code == 0
+  })
+}
+
+// The log
+
+test "bad input is refused before anything is printed" with scenarios {
+  with_tool(() => {
+    expect run_command("log.csv")
+      == refused(1, `"wings" has no holding time: give --hold, or list it in --holds`)
+    expect run_on(log_of(["10:00,wings,cook,1", "10:01,,sale,1"]), "--hold 1h")
+      == refused(1, "standard input, line 3: the product is blank")
+    expect run_command("log.csv --holds log.csv")
+      == refused(1, `log.csv, line 1: the header has no "hold" column`)
+    expect run_on(log_of(["10:00,wings,count,3", "10:00,wings,count,2"]), "--hold 1h")
+      == refused(1, `standard input, line 3: "wings" is counted as both 3 and 2 in one second`)
+    write_file("latin.csv", [u8(0xe9)])
+    expect run_command("latin.csv") == refused(1, "latin.csv isn't UTF-8")
+    expect run_command("missing.csv") == refused(2, `"missing.csv": no such file or folder`)
+    expect run_command("log.csv --hold {each("0s", "1.5s", "120")}").exit_code == 2
+  })
+}
+
+test "a log of two stores is refused" with scenarios {
+  log = """
+    Store,time,product,event,quantity
+    Ueno,2027-01-09 08:00,karaage,cook,2
+    Kanda,2027-01-09 10:30,karaage,cook,2
+    Ueno,2027-01-09 11:00,karaage,sale,2
+    """
+  message = `the log has two stores, "Ueno" and "Kanda": give each a log of its own`
+  with_tool(() => {
+    expect run_on(log, "--hold 2h{each(" --receipts", " --json", "")}")
+      == refused(1, "standard input, line 3: {message}")
+  })
+}
+
+test "spaces and blank cells don't make a second store, and nor do other columns" with scenarios {
+  log = """
+    time,product,event,quantity,store,till
+    2027-01-09T07:00+09:00,karaage,cook,2,Ueno,1
+    2027-01-09T10:00+09:00,karaage,sale,2, Ueno ,2
+    2027-01-10T07:00+09:00,karaage,discard,1,,3
+    """
+  with_tool(() => {
+    expect run_on(log, "--hold 2h --emptied 23:00 --receipts")
+      == listed(["10:00:00+09:00,karaage,2"])
+  })
+}
+
+test "shuffling the rows changes nothing that's printed" (
+  rows: Rows,
+  hold: SmallHold,
+  has_offsets: Bool,
+  seed: u64,
+) with scenarios {
+  var shuffled = copy rows, rng = random.new(seed)
+  rng.shuffle(edit shuffled)
+  log = log_of_rows(rows, has_offsets)
+  shuffled_log = log_of_rows(shuffled, has_offsets)
+  with_tool(() => {
+    for options in ["--hold {hold}m", "--hold {hold}m --lookback 2m --json"] {
+      expect printed(shuffled_log, options) == printed(log, options)
+    }
+
+    list = "--hold {hold}m --lookback 2m --receipts"
+    expect run_on(shuffled_log, list) == run_on(log, list)
+  })
+}
+
+// The options
+
+test "a daily time in any other form is a wrong option" with scenarios {
+  with_tool(() => {
+    option = each("--emptied 24:00", "--emptied 9:00", "--open 06:00-06:00", "--open 6-22")
+    run = run_command("log.csv --hold 1h {option}")
+    expect (run.exit_code, run.stdout) == (2, "") and run.stderr.contains("HH:MM")
+  })
+}
+
+test "an option that's given twice is a wrong option" with scenarios {
+  (name, first, second) = each(
+    ("--emptied", "14:00", "23:00"),
+    ("--holds", "holds.csv", "other.csv"),
+    ("--hold", "2h", "9h"),
+    ("--lookback", "1h", "6h"),
+    ("--open", "06:00-11:00", "12:00-22:00"),
+  )
+  log = log_of(["12:00,karaage,cook,2", "17:00,karaage,sale,2"])
+  with_tool(() => {
+    write_file("other.csv", "product,hold\ncroquette,3h\n")
+    hold = if name == "--hold" { "" } else { "--hold 2h" }
+    again = each("{name} {second}", "{name} {first}", "{name}={second}")
+    run = run_on(log, "{hold} {name} {first} --receipts {again}")
+    expect (run.exit_code, run.stdout) == (2, "") and run.stderr.contains("{name} was given twice")
+  })
+}
+
+test "--receipts with --json is a wrong option" with scenarios {
+  with_tool(() => {
+    run = run_on(log_of(["08:00,karaage,cook,2"]), "--hold 2h --receipts --json")
+    expect (run.exit_code, run.stdout) == (2, "")
+    expect run.stderr.contains("--receipts can't be used with --json")
+  })
+}
+
+test "--help explains each option" with scenarios {
+  with_tool(() => {
+    help = run_command("--help").stdout
+    options = help.lines().filter(line => line.starts_with("  --"))
+    expect options.size == 7 and options.all(line => line.words().count() > 5)
+  })
+}
+
+// The output
+
+test "a reader that goes away ends the tool with 141" with scenarios {
+  with_tool(() => {
+    process = start_command("log.csv --hold 1h{each("", " --receipts")}")
+    process.close_output()
+    expect process.wait_for_exit(1m) == 141
   })
 }
