@@ -1,11 +1,9 @@
 // The helpers for the tests in command/, which has a file for each subject. Those tests run the
 // real main on a simulated machine.
-import csv
 import json { Json }
 import random
 import server/scenarios { CommandResult, run_command, start_command, write_file }
-import ./overdue { fewest, unlimited_lookback }
-import ./samples { Sample, SmallHold, count, counted, needed, recorded, records_of }
+import ./samples { Sample, SmallHold, count, counted, needed, records_of }
 import ./stock { Event, Record }
 
 // Running the tool
@@ -170,320 +168,6 @@ pub fn reports_in(output: Str) -> List<Report> {
 
 pub fn last_report(output: Str) -> Report {
   reports_in(output).last() else panic("nothing was printed")
-}
-
-const last_minute = 15
-
-fn Report.added(self, origin: Str, last: Int) -> Int {
-  @batches
-    .filter(batch => batch.origin == origin and minute_of(batch.cooked_at) <= last)
-    .sum(batch => batch.pieces)
-}
-
-fn Report.removed(self, fate: Str, last: Int) -> Int {
-  @example_assignment
-    .filter(removal => removal.fate == fate and minute_of(removal.at) <= last)
-    .sum(removal => removal.pieces)
-}
-
-fn expect_recorded_pieces(report: Report, records: [Record], hold: SmallHold) {
-  for minute in 0..=last_minute {
-    cooked = recorded(records, :cook, minute)
-    sold = recorded(records, :sale, minute)
-    discarded = recorded(records, :discard, minute)
-    missing = needed(records, minute).missing
-    expect report.added("logged", minute) == cooked
-    expect report.removed("sold", minute) == sold
-    expect report.removed("discarded", minute) == discarded
-    expect report.removed("missing", minute) == missing
-
-    departures = report.departures.filter(departure => minute_of(departure.at) <= minute)
-    expect departures.sum(departure => departure.discarded) == discarded + missing
-    expect departures.sum(departure => departure.missing) == missing
-
-    in_case = cooked + report.added("inferred", minute) - sold - discarded - missing
-    expect in_case == (counted(records, minute) else in_case)
-    expect (report.stock.last_where(level => minute_of(level.at) <= minute)?.pieces else 0)
-      == in_case
-  }
-
-  expect report.stock.map(level => minute_of(level.at))
-    == Set.of(records.map(record => Int(record.at))).keys().sorted()
-
-  unlogged = needed(records, last_minute)
-  expect report.added("inferred", last_minute) == unlogged.cooked
-  overdue = fewest(stock.rebuild(records, hold), unlimited_lookback)
-  expect report.totals == Totals {
-    cooked: report.added("logged", last_minute),
-    inferred: unlogged.cooked,
-    sold: report.removed("sold", last_minute),
-    discarded: report.removed("discarded", last_minute) + unlogged.missing,
-    missing: unlogged.missing,
-    remaining: report.batches.sum(batch => batch.remaining),
-    overdue,
-    suspect: report.overdue_windows.sum(window => window.overdue + window.suspect) - overdue,
-  }
-}
-
-fn expect_balanced_batches(report: Report) {
-  for index, batch in report.batches {
-    removals = report.example_assignment.filter(removal => removal.batch == batch.id)
-    expect batch.id == index and batch.remaining >= 0
-    expect batch.pieces == batch.remaining + removals.sum(removal => removal.pieces)
-    for removal in removals {
-      minutes = minute_of(removal.at) - minute_of(batch.cooked_at)
-      expect minutes >= 0 and removal.wait_seconds == 60 * minutes
-      expect removal.origin == batch.origin
-    }
-  }
-}
-
-test "--json gives the whole history" with scenarios {
-  rows = [
-    "10:00,wings,cook,1",
-    "10:20,wings,cook,3",
-    "10:30,wings,sale,2",
-    "11:30,wings,sale,1",
-    "11:40,wings,discard,1",
-    "12:00,wings,sale,1",
-    "12:00,rolls,cook,0",
-  ]
-  expected = """
-    \{"product":"rolls","hold_seconds":3600,"totals":\{"cooked":0,"inferred":0,"sold":0,
-    "discarded":0,"missing":0,"remaining":0,"overdue":0,"suspect":0,"overlap_waste":0},
-    "mean_wait_until_sold_seconds":null,"longest_stay_seconds":null,"batches":[],
-    "stock":[\{"at":"12:00","pieces":0}],"departures":[],"example_assignment":[],
-    "overdue_windows":[],"empty_spells":[],"overstays":[],"overlaps":[]}
-    \{"product":"wings","hold_seconds":3600,"totals":\{"cooked":4,"inferred":1,"sold":4,
-    "discarded":1,"missing":0,"remaining":0,"overdue":1,"suspect":0,"overlap_waste":1},
-    "mean_wait_until_sold_seconds":\{"least":1350,"most":1650},
-    "longest_stay_seconds":\{"least":4800,"most":6000},
-    "batches":[\{"id":0,"origin":"logged","cooked_at":"10:00","pieces":1,"remaining":0},
-    \{"id":1,"origin":"logged","cooked_at":"10:20","pieces":3,"remaining":0},
-    \{"id":2,"origin":"inferred","cooked_at":"12:00","pieces":1,"remaining":0}],
-    "stock":[\{"at":"10:00","pieces":1},\{"at":"10:20","pieces":4},\{"at":"10:30","pieces":2},
-    \{"at":"11:30","pieces":1},\{"at":"11:40","pieces":0},\{"at":"12:00","pieces":0}],
-    "departures":[\{"at":"10:30","sold":2,"discarded":0,"missing":0,"wait_seconds":\{"least":600,"most":1800}},
-    \{"at":"11:30","sold":1,"discarded":0,"missing":0,"wait_seconds":\{"least":4200,"most":5400}},
-    \{"at":"11:40","sold":0,"discarded":1,"missing":0,"wait_seconds":\{"least":4800,"most":6000}},
-    \{"at":"12:00","sold":1,"discarded":0,"missing":0,"wait_seconds":\{"least":0,"most":0}}],
-    "example_assignment":[
-    \{"at":"10:30","fate":"sold","pieces":1,"batch":0,"origin":"logged","wait_seconds":1800},
-    \{"at":"10:30","fate":"sold","pieces":1,"batch":1,"origin":"logged","wait_seconds":600},
-    \{"at":"11:30","fate":"sold","pieces":1,"batch":1,"origin":"logged","wait_seconds":4200},
-    \{"at":"11:40","fate":"discarded","pieces":1,"batch":1,"origin":"logged","wait_seconds":4800},
-    \{"at":"12:00","fate":"sold","pieces":1,"batch":2,"origin":"inferred","wait_seconds":0}],
-    "overdue_windows":[
-    \{"from":"11:30","to":"11:30","sold":1,"cooked":0,"inferred":0,"overdue":0,"suspect":1}],
-    "empty_spells":[\{"from":"11:40","to":"12:00","ended_by":"inferred_batch"}],
-    "overstays":[\{"from":"11:20","to":"11:40","pieces":2}],
-    "overlaps":[\{"at":"10:20","batch":1,"older_pieces":1,"wasted":1}]}
-    """
-  with_tool(() => {
-    lines = lines_with("product", printed(log_of(rows), "--hold 1h --json"))
-    expect lines.size == 2
-
-    // The date and the seconds are left out, to keep the expected text short.
-    expect lines.join("").replace("2027-01-09T", "").replace(`:00"`, `"`)
-      == expected.replace("\n", "")
-  })
-}
-
-test "--json labels the missing pieces, and includes them in the discards" with scenarios {
-  rows = [
-    "08:00,karaage,cook,2", "09:00,karaage,cook,2", "09:30,karaage,sale,1", "10:00,karaage,count,0",
-    "10:00,karaage,discard,1",
-  ]
-  expected = """
-    \{"product":"karaage","hold_seconds":7200,"totals":\{"cooked":4,"inferred":0,"sold":1,
-    "discarded":3,"missing":2,"remaining":0,"overdue":0,"suspect":0,"overlap_waste":1},
-    "mean_wait_until_sold_seconds":\{"least":1800,"most":5400},
-    "longest_stay_seconds":\{"least":7200,"most":7200},
-    "batches":[\{"id":0,"origin":"logged","cooked_at":"08:00","pieces":2,"remaining":0},
-    \{"id":1,"origin":"logged","cooked_at":"09:00","pieces":2,"remaining":0}],
-    "stock":[\{"at":"08:00","pieces":2},\{"at":"09:00","pieces":4},\{"at":"09:30","pieces":3},
-    \{"at":"10:00","pieces":0}],"departures":[
-    \{"at":"09:30","sold":1,"discarded":0,"missing":0,"wait_seconds":\{"least":1800,"most":5400}},
-    \{"at":"10:00","sold":0,"discarded":3,"missing":2,"wait_seconds":\{"least":3600,"most":7200}}],
-    "example_assignment":[
-    \{"at":"09:30","fate":"sold","pieces":1,"batch":0,"origin":"logged","wait_seconds":5400},
-    \{"at":"10:00","fate":"discarded","pieces":1,"batch":0,"origin":"logged","wait_seconds":7200},
-    \{"at":"10:00","fate":"missing","pieces":2,"batch":1,"origin":"logged","wait_seconds":3600}],
-    "overdue_windows":[],"empty_spells":[],"overstays":[],
-    "overlaps":[\{"at":"09:00","batch":1,"older_pieces":2,"wasted":1}]}
-    """
-  with_tool(() => {
-    line = run_on(log_of(rows), "--hold 2h --json").stdout
-    expect line.replace("2027-01-09T", "").replace(`:00"`, `"`) == expected.replace("\n", "") + "\n"
-  })
-}
-
-test "the JSON has just each product's recorded pieces, and labels the rest as inferred" (
-  rows: Rows,
-  hold: SmallHold,
-) with scenarios {
-  with_tool(() => {
-    found = reports_in(printed(log_of_rows(rows), "--hold {hold}m --json"))
-    products = Product.all.filter(product => rows.any(row => row.product == product))
-    expect found.map(report => report.product) == products.map(product => "{product.name}")
-    for index, report in found {
-      samples = rows.filter(row => row.product == products[index]).map(row => row.sample)
-      expect_recorded_pieces(report, records_of(samples), hold)
-      expect_balanced_batches(report)
-    }
-  })
-}
-
-data Receipt is csv.Csv { time: Text, product: Text, pieces: Int }
-
-test "--receipts lists each second's overdue sales" with scenarios {
-  with_tool(() => {
-    log = log_of([
-      "10:00,karaage,cook,6", "11:00,karaage,sale,1", "12:00,karaage,sale,1",
-      "12:00:01,karaage,sale,1", "12:10,karaage,sale,2", "12:30,karaage,discard,1",
-    ])
-    expect run_on(log, "--hold 2h --receipts")
-      == listed(["12:00:01,karaage,1", "12:10:00,karaage,2"])
-  })
-}
-
-test "a row leaves out the pieces that can have been fresh" with scenarios {
-  with_tool(() => {
-    log = log_of(["08:00,karaage,cook,2", "11:00,karaage,cook,2", "11:30,karaage,sale,3"])
-    expect run_on(log, "--hold 2h --receipts") == listed(["11:30:00,karaage,1"])
-  })
-}
-
-test "the header is printed even if no row follows" with scenarios {
-  with_tool(() => {
-    in_time = log_of([
-      "08:00,karaage,cook,3", "09:00,karaage,sale,1", "11:00,karaage,cook,2",
-      "11:30,karaage,sale,2", "12:00,karaage,discard,2",
-    ])
-    expect run_on(each(in_time, header), "--hold 2h --receipts") == listed([])
-  })
-}
-
-test "rows are by time and then by product, whatever the opening hours" with scenarios {
-  with_tool(() => {
-    write_file("holds.csv", "product,hold\ncroquette,3h\n")
-    log = log_of([
-      `12:00,"wings, ""hot""",sale,1`,
-      "12:00,croquette,sale,1",
-      "08:00,croquette,cook,5",
-      `08:00,"wings, ""hot""",cook,2`,
-      "10:30,croquette,sale,1",
-      `10:30,"wings, ""hot""",sale,1`,
-      "12:00,croquette,sale,2",
-    ])
-    expect run_on(log, "--holds holds.csv --hold 2h --receipts --open 06:00-11:00") == listed([
-      `10:30:00,"wings, ""hot""",1`,
-      "12:00:00,croquette,3",
-      `12:00:00,"wings, ""hot""",1`,
-    ])
-  })
-}
-
-test "a suspect sale is left out, unless --emptied or --lookback makes it overdue" with scenarios {
-  mixed = log_of([
-    "2027-01-09T08:00:00+09:00,karaage,cook,2",
-    "2027-01-09T09:00:00+09:00,karaage,sale,1",
-    "2027-01-09T02:00:00Z,karaage,sale,1",
-    "2027-01-10T09:00:00+09:00,karaage,discard,1",
-  ])
-  local = mixed.replace("02:00:00Z", "11:00:00+09:00")
-  with_tool(() => {
-    options = "--hold 2h --receipts"
-    overdue = listed(["11:00:00+09:00,karaage,1"])
-    expect run_on(mixed, options)
-      == CommandResult { ..listed([]), stderr: left_out("1 suspect sale", "karaage") }
-    expect run_on(mixed, "{options} --lookback 6h") == overdue
-    expect run_on(local, "{options} --emptied 23:00") == overdue
-    expect run_on(mixed, "{options} --emptied 23:00") == mixed_offsets("+00:00", "+09:00")
-  })
-}
-
-test "a sale that can have been in time isn't listed, though the summary counts it" with scenarios {
-  with_tool(() => {
-    write_file("log.csv", example_log)
-    write_file("holds.csv", example_holds)
-    expect run_command("log.csv --holds holds.csv --receipts")
-      == CommandResult { ..listed([]), stderr: left_out("1 overdue sale", "croquette") }
-
-    // Either sale of wings could have had the fresh pieces, and either pie the unlogged one.
-    log = log_of([
-      "08:00,wings,cook,4", "10:00,wings,cook,2", "10:10,wings,sale,3", "10:20,wings,sale,3",
-      "08:00,pies,cook,2", "10:00,pies,sale,1", "12:00,pies,sale,1", "14:00,pies,discard,1",
-    ])
-    expect run_on(log, "--hold 1h --receipts") == CommandResult {
-      ..listed(["10:10:00,wings,1", "10:20:00,wings,1"]),
-      stderr: left_out("1 overdue sale", "pies")
-        + left_out("1 suspect sale", "pies")
-        + left_out("2 overdue sales", "wings"),
-    }
-  })
-}
-
-test "a list that leaves out suspect sales says so" with scenarios {
-  log = log_of([
-    "2027-01-09 08:00,karaage,cook,1",
-    "2027-01-09 14:00,karaage,sale,1",
-    "2027-02-09 14:00,karaage,discard,1",
-  ])
-  with_tool(() => {
-    expect run_on(log, "--hold 2h --receipts")
-      == CommandResult { ..listed([]), stderr: left_out("1 suspect sale", "karaage") }
-    expect run_on(log.replace(",1", ",1200"), "--hold 2h --receipts").stderr
-      == left_out("1,200 suspect sales", "karaage")
-  })
-}
-
-test "--receipts refuses what the report does, and prints no header" with scenarios {
-  with_tool(() => {
-    command = each("log.csv", "holds.csv --hold 1h", "missing.csv", "log.csv --hold 1h --open 6-22")
-    run = run_command("{command} --receipts")
-    expect run == run_command(command) and run.exit_code != 0 and run.stdout == ""
-  })
-}
-
-test "the rows are in order, were sold, and make up each summary with what's left out" (
-  rows: Rows,
-  hold: SmallHold,
-  lookback: SmallHold,
-) with scenarios {
-  with_tool(() => {
-    options = "--hold {hold}m{each("", " --lookback {lookback}m", " --emptied 10:08")}"
-    log = log_of_rows(rows)
-    run = run_on(log, "{options} --receipts")
-    list = csv.decode<Receipt>(run.stdout, ',')
-    for index, receipt in list {
-      sales = rows.filter(row => {
-        row.product.name == receipt.product
-          and row.sample.event == :sale
-          and row.sample.at == minute_of(receipt.time)
-      })
-
-      expect 0 < receipt.pieces <= sales.sum(row => Int(row.sample.pieces))
-      expect index == 0
-        or (list[index - 1].time, list[index - 1].product) < (receipt.time, receipt.product)
-    }
-
-    var notes = ""
-    for report in reports_in(printed(log, "{options} --json")) {
-      own = list.filter(receipt => receipt.product == report.product)
-      unlisted = report.totals.overdue - own.sum(receipt => receipt.pieces)
-      if unlisted != 0 {
-        notes.add(left_out(unlisted.with_noun("overdue sale", "overdue sales"), report.product))
-      }
-
-      suspect = report.totals.suspect
-      if suspect != 0 {
-        notes.add(left_out(suspect.with_noun("suspect sale"), report.product))
-      }
-    }
-
-    expect (run.exit_code, run.stderr) == (0, notes)
-  })
 }
 
 type Quarter = Int where 0 <= it <= 3
