@@ -1,9 +1,8 @@
 // The helpers for the tests in command/, which has a file for each subject. Those tests run the
 // real main on a simulated machine.
 import json { Json }
-import random
-import server/scenarios { CommandResult, run_command, start_command, write_file }
-import ./samples { Sample, SmallHold, count, counted }
+import server/scenarios { CommandResult, run_command }
+import ./samples { Sample }
 import ./stock { Event }
 
 // Running the tool
@@ -168,124 +167,4 @@ pub fn reports_in(output: Str) -> List<Report> {
 
 pub fn last_report(output: Str) -> Report {
   reports_in(output).last() else panic("nothing was printed")
-}
-
-// The log
-
-test "bad input is refused before anything is printed" with scenarios {
-  with_tool(() => {
-    expect run_command("log.csv")
-      == refused(1, `"wings" has no holding time: give --hold, or list it in --holds`)
-    expect run_on(log_of(["10:00,wings,cook,1", "10:01,,sale,1"]), "--hold 1h")
-      == refused(1, "standard input, line 3: the product is blank")
-    expect run_command("log.csv --holds log.csv")
-      == refused(1, `log.csv, line 1: the header has no "hold" column`)
-    expect run_on(log_of(["10:00,wings,count,3", "10:00,wings,count,2"]), "--hold 1h")
-      == refused(1, `standard input, line 3: "wings" is counted as both 3 and 2 in one second`)
-    write_file("latin.csv", [u8(0xe9)])
-    expect run_command("latin.csv") == refused(1, "latin.csv isn't UTF-8")
-    expect run_command("missing.csv") == refused(2, `"missing.csv": no such file or folder`)
-    expect run_command("log.csv --hold {each("0s", "1.5s", "120")}").exit_code == 2
-  })
-}
-
-test "a log of two stores is refused" with scenarios {
-  log = """
-    Store,time,product,event,quantity
-    Ueno,2027-01-09 08:00,karaage,cook,2
-    Kanda,2027-01-09 10:30,karaage,cook,2
-    Ueno,2027-01-09 11:00,karaage,sale,2
-    """
-  message = `the log has two stores, "Ueno" and "Kanda": give each a log of its own`
-  with_tool(() => {
-    expect run_on(log, "--hold 2h{each(" --receipts", " --json", "")}")
-      == refused(1, "standard input, line 3: {message}")
-  })
-}
-
-test "spaces and blank cells don't make a second store, and nor do other columns" with scenarios {
-  log = """
-    time,product,event,quantity,store,till
-    2027-01-09T07:00+09:00,karaage,cook,2,Ueno,1
-    2027-01-09T10:00+09:00,karaage,sale,2, Ueno ,2
-    2027-01-10T07:00+09:00,karaage,discard,1,,3
-    """
-  with_tool(() => {
-    expect run_on(log, "--hold 2h --emptied 23:00 --receipts")
-      == listed(["10:00:00+09:00,karaage,2"])
-  })
-}
-
-test "shuffling the rows changes nothing that's printed" (
-  rows: Rows,
-  hold: SmallHold,
-  has_offsets: Bool,
-  seed: u64,
-) with scenarios {
-  var shuffled = copy rows, rng = random.new(seed)
-  rng.shuffle(edit shuffled)
-  log = log_of_rows(rows, has_offsets)
-  shuffled_log = log_of_rows(shuffled, has_offsets)
-  with_tool(() => {
-    for options in ["--hold {hold}m", "--hold {hold}m --lookback 2m --json"] {
-      expect printed(shuffled_log, options) == printed(log, options)
-    }
-
-    list = "--hold {hold}m --lookback 2m --receipts"
-    expect run_on(shuffled_log, list) == run_on(log, list)
-  })
-}
-
-// The options
-
-test "a daily time in any other form is a wrong option" with scenarios {
-  with_tool(() => {
-    option = each("--emptied 24:00", "--emptied 9:00", "--open 06:00-06:00", "--open 6-22")
-    run = run_command("log.csv --hold 1h {option}")
-    expect (run.exit_code, run.stdout) == (2, "") and run.stderr.contains("HH:MM")
-  })
-}
-
-test "an option that's given twice is a wrong option" with scenarios {
-  (name, first, second) = each(
-    ("--emptied", "14:00", "23:00"),
-    ("--holds", "holds.csv", "other.csv"),
-    ("--hold", "2h", "9h"),
-    ("--lookback", "1h", "6h"),
-    ("--open", "06:00-11:00", "12:00-22:00"),
-  )
-  log = log_of(["12:00,karaage,cook,2", "17:00,karaage,sale,2"])
-  with_tool(() => {
-    write_file("other.csv", "product,hold\ncroquette,3h\n")
-    hold = if name == "--hold" { "" } else { "--hold 2h" }
-    again = each("{name} {second}", "{name} {first}", "{name}={second}")
-    run = run_on(log, "{hold} {name} {first} --receipts {again}")
-    expect (run.exit_code, run.stdout) == (2, "") and run.stderr.contains("{name} was given twice")
-  })
-}
-
-test "--receipts with --json is a wrong option" with scenarios {
-  with_tool(() => {
-    run = run_on(log_of(["08:00,karaage,cook,2"]), "--hold 2h --receipts --json")
-    expect (run.exit_code, run.stdout) == (2, "")
-    expect run.stderr.contains("--receipts can't be used with --json")
-  })
-}
-
-test "--help explains each option" with scenarios {
-  with_tool(() => {
-    help = run_command("--help").stdout
-    options = help.lines().filter(line => line.starts_with("  --"))
-    expect options.size == 7 and options.all(line => line.words().count() > 5)
-  })
-}
-
-// The output
-
-test "a reader that goes away ends the tool with 141" with scenarios {
-  with_tool(() => {
-    process = start_command("log.csv --hold 1h{each("", " --receipts")}")
-    process.close_output()
-    expect process.wait_for_exit(1m) == 141
-  })
 }

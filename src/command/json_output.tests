@@ -5,7 +5,7 @@ import ../main {
   run_on, with_tool,
 }
 import ../overdue { fewest, unlimited_lookback }
-import ../samples { SmallHold, count, counted, needed, recorded, records_of }
+import ../samples { SmallHold, counted, needed, recorded, records_of }
 import ../stock { Record }
 
 const last_minute = 15

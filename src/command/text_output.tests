@@ -4,7 +4,7 @@ import ../main {
   Row, Rows, Totals, example_holds, example_log, example_report, expect_report, header, lines_with,
   log_of, log_of_rows, minute_of, printed, reports_in, run_on, with_tool,
 }
-import ../samples { Sample, SmallHold, count, needed, records_of }
+import ../samples { Sample, SmallHold, needed, records_of }
 
 // The number that follows `words` in a line, or 0 if the line doesn't have them.
 fn number_after(words: Str, line: Str) -> Int {
