@@ -61,6 +61,24 @@ test "a bad row is refused, with its line" {
     == "3: the quantities add up to more than 9223372036854775807"
 }
 
+test "a row with several faults is refused for the first, in a fixed order" {
+  start = "store,{header}Ueno,2027-01-09 10:30,a,count,1\n"
+  huge = Int.max_value()
+
+  // Each row mends one more of the first row's faults.
+  (row, problem) = each(
+    ("Kanda,noon,,refund,-1", "the log has two stores"),
+    ("Ueno,noon,,refund,-1", "the time is"),
+    ("Ueno,2027-01-09 10:30Z,,refund,-1", "the event is"),
+    ("Ueno,2027-01-09 10:30Z,,count,-1", "the quantity is"),
+    ("Ueno,2027-01-09 10:30Z,,count,{huge}", "the quantities add up"),
+    ("Ueno,2027-01-09 10:30Z,,count,2", "times with and without a UTC offset"),
+    ("Ueno,2027-01-09 10:30,,count,2", "the product is blank"),
+    ("Ueno,2027-01-09 10:30,a,count,2", `"a" is counted as both`),
+  )
+  expect refusal(start + row).starts_with("3: {problem}")
+}
+
 test "a product's counts in one second have to be equal" {
   first = header + "1970-01-01 00:01Z,wings,count,3\n1970-01-01 00:01Z,rolls,count,2\n"
   expect read_log(

@@ -1,8 +1,8 @@
 // --emptied and --open, and the UTC offset that their times are read in.
 import server/scenarios { CommandResult, run_command, write_file }
 import ../main {
-  Line, Rows, day, expect_report, hour, last_report, lines_with, listed, log_of, mixed_offsets,
-  printed, run_on, time_at, time_of_day, with_tool,
+  Line, Rows, day, expect_report, header, hour, last_report, lines_with, listed, log_of,
+  mixed_offsets, printed, run_on, time_at, time_of_day, with_tool,
 }
 import ../samples { Sample, SmallHold, count, counted, needed, records_of }
 import ../stock { Record }
@@ -89,6 +89,21 @@ test "the night is left out of empty spells, and emptying keeps the days apart" 
       2027-01-10T07:00:00  empty     for 1h
     """
   with_tool(() => expect_report(log, "--hold 2h --emptied 23:00 --open 06:00-22:00", report))
+}
+
+test "a discard that's logged just after an emptying counts twice" with scenarios {
+  log = log_of(["21:30,karaage,cook,4", "23:02,karaage,discard,4"])
+  report = """
+    karaage (holding time 2h)
+      Pieces: 4 cooked + 4 inferred = 0 sold + 8 discarded (4 missing) + 0 remaining
+      Longest stay: 1h30m, if the inferred batches were cooked when shown and the missing pieces left when shown
+      Overdue sales: none, as every sale can have been in time
+      Waste from overlaps: an estimated 0 of 8 discarded
+      2027-01-09T23:00:00  missing   4 pieces left the case unlogged by this time
+      2027-01-09T23:00:00  empty     for up to 2m, until an inferred batch
+      2027-01-09T23:02:00  inferred  an unlogged batch of 4 pieces was cooked by this time
+    """
+  with_tool(() => expect_report(log, "--hold 2h --emptied 23:00", report))
 }
 
 test "--emptied is a count of 0 each day, which only shows if it finds something" (
@@ -192,6 +207,42 @@ test "every emptying before the inferred batch's second makes a day certain" wit
       "  2027-01-10T06:00:00  empty     for 16h, until closing",
       "  2027-01-11T06:00:00  empty     for up to 16h, until closing",
     ]
+  })
+}
+
+test "--json shows an emptying that finds pieces, and the open parts of a spell" with scenarios {
+  log = log_of([
+    "2027-01-09 21:00,karaage,cook,2",
+    "2027-01-09 21:30,karaage,sale,1",
+    "2027-01-11 07:00,karaage,cook,1",
+  ])
+  expected = """
+    \{"product":"karaage","hold_seconds":7200,"totals":\{"cooked":3,"inferred":0,"sold":1,
+    "discarded":1,"missing":1,"remaining":1,"overdue":0,"suspect":0,"overlap_waste":0},
+    "mean_wait_until_sold_seconds":\{"least":1800,"most":1800},
+    "longest_stay_seconds":\{"least":7200,"most":7200},"batches":[\{"id":0,"origin":"logged",
+    "cooked_at":"09T21:00","pieces":2,"remaining":0},\{"id":1,"origin":"logged",
+    "cooked_at":"11T07:00","pieces":1,"remaining":1}],"stock":[\{"at":"09T21:00","pieces":2},
+    \{"at":"09T21:30","pieces":1},\{"at":"09T23:00","pieces":0},\{"at":"11T07:00","pieces":1}],
+    "departures":[\{"at":"09T21:30","sold":1,"discarded":0,"missing":0,
+    "wait_seconds":\{"least":1800,"most":1800}},\{"at":"09T23:00","sold":0,"discarded":1,
+    "missing":1,"wait_seconds":\{"least":7200,"most":7200}}],
+    "example_assignment":[\{"at":"09T21:30","fate":"sold","pieces":1,"batch":0,"origin":"logged",
+    "wait_seconds":1800},\{"at":"09T23:00","fate":"missing","pieces":1,"batch":0,
+    "origin":"logged","wait_seconds":7200}],"overdue_windows":[],
+    "empty_spells":[\{"from":"10T06:00","to":"10T22:00","ended_by":"closing"},\{"from":"11T06:00",
+    "to":"11T07:00","ended_by":"logged_batch"}],"overstays":[],"overlaps":[]}
+    """
+  with_tool(() => {
+    // The year, the month and the seconds are left out, to keep the expected text short.
+    line = printed(log, "--hold 2h --emptied 23:00 --open 06:00-22:00 --json")
+    expect line.replace("2027-01-", "").replace(`:00"`, `"`) == expected.replace("\n", "") + "\n"
+  })
+}
+
+test "daily times find nothing in a log with no records" with scenarios {
+  with_tool(() => {
+    expect printed(header, "--hold 2h --open 06:00-22:00 --emptied 23:00 --json") == ""
   })
 }
 

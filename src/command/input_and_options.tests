@@ -23,6 +23,30 @@ test "bad input is refused before anything is printed" with scenarios {
   })
 }
 
+test "a missing holding time is reported before mixed offsets" with scenarios {
+  log = log_of(["2027-01-09T08:00+09:00,karaage,cook,2", "2027-01-09T03:00Z,croquette,cook,1"])
+  with_tool(() => {
+    write_file("holds.csv", "product,hold\nkaraage,2h\n")
+    expect run_on(log, "--holds holds.csv --emptied 23:00 --receipts")
+      == refused(1, `"croquette" has no holding time: give --hold, or list it in --holds`)
+  })
+}
+
+test "an export's own columns, capitals, offsets and fractions of a second are read"
+    with scenarios {
+  log = [
+    "\u{feff}Quantity, Event ,PRODUCT,Time\r\n",
+    "3,Cook,karaage,2027-01-08T23:00:00.1Z\r\n",
+    "1,SALE, karaage ,2027-01-09T01:00:00.9Z\r\n",
+    "1,sale,karaage,2027-01-09T01:00:01Z\r\n",
+    "1,sale,karaage,2027-01-09T11:00+09:00\r\n",
+  ].join("")
+  with_tool(() => {
+    expect run_on(log, "--hold 2h --receipts")
+      == listed(["10:00:01+09:00,karaage,1", "11:00:00+09:00,karaage,1"])
+  })
+}
+
 test "a log of two stores is refused" with scenarios {
   log = """
     Store,time,product,event,quantity
@@ -74,9 +98,23 @@ test "shuffling the rows changes nothing that's printed" (
 
 test "a daily time in any other form is a wrong option" with scenarios {
   with_tool(() => {
-    option = each("--emptied 24:00", "--emptied 9:00", "--open 06:00-06:00", "--open 6-22")
-    run = run_command("log.csv --hold 1h {option}")
-    expect (run.exit_code, run.stdout) == (2, "") and run.stderr.contains("HH:MM")
+    expect run_command("log.csv --hold 1h --emptied {each("24:00", "9:00")}")
+      == refused(2, "--emptied: must be HH:MM, from 00:00 to 23:59 (see --help)")
+    expect run_command("log.csv --hold 1h --open {each("06:00-06:00", "6-22")}")
+      == refused(2, "--open: must be HH:MM-HH:MM, with two different times (see --help)")
+  })
+}
+
+test "a length of time has to have a unit, and be whole seconds" with scenarios {
+  (option, problem) = each(
+    ("--hold 0s", "--hold: must be whole seconds, and more than 0"),
+    ("--hold 1.5s", "--hold: must be whole seconds, and more than 0"),
+    ("--hold 120", "--hold has to be a length of time, such as 250ms, 30s or 1h30m"),
+    ("--lookback 1.5s", "--lookback: must be whole seconds, and not negative"),
+    ("--lookback -1h", "--lookback has to be a length of time, such as 250ms, 30s or 1h30m"),
+  )
+  with_tool(() => {
+    expect run_command("log.csv {option}") == refused(2, "{problem} (see --help)")
   })
 }
 

@@ -97,6 +97,20 @@ test "a sale that can have been in time isn't listed, though the summary counts 
   })
 }
 
+test "with --lookback, the list can have a sale that the report calls suspect" with scenarios {
+  log = log_of([
+    "08:00,karaage,cook,2", "11:00,karaage,sale,1", "18:00,karaage,sale,1", "19:00,karaage,sale,2",
+  ])
+  with_tool(() => {
+    expect run_on(log, "--hold 2h --lookback 1h --receipts") == CommandResult {
+      ..listed(["11:00:00,karaage,1"]),
+      stderr: left_out("1 overdue sale", "karaage"),
+    }
+
+    expect printed(log, "--hold 2h --lookback 1h").contains("T11:00:00  suspect ")
+  })
+}
+
 test "a list that leaves out suspect sales says so" with scenarios {
   log = log_of([
     "2027-01-09 08:00,karaage,cook,1",

@@ -141,6 +141,29 @@ test "one inferred piece excuses only one sale" with scenarios {
   })
 }
 
+test "two sales can each be suspect, though one of them was overdue" with scenarios {
+  log = log_of([
+    "08:00,karaage,cook,1", "11:00,karaage,sale,1", "12:00,karaage,cook,1", "15:00,karaage,sale,1",
+    "18:00,karaage,discard,1",
+  ])
+  report = """
+    karaage (holding time 2h)
+      Pieces: 2 cooked + 1 inferred = 2 sold + 1 discarded + 0 remaining
+      Mean wait until sold: 3h, if the inferred batches were cooked when shown
+      Longest stay: 3h, if the inferred batches were cooked when shown
+      Overdue sales: at least 1 (1 at no certain time), and 1 suspect
+      Waste from overlaps: an estimated 0 of 1 discarded
+      2027-01-09T10:00:00  too old   for 1h, something was past the holding time (peak: at least 1 piece)
+      2027-01-09T11:00:00  suspect   1 sold, with 0 fresh to sell: 1 overdue, unless a later inferred batch was cooked by then
+      2027-01-09T11:00:00  empty     for 1h
+      2027-01-09T14:00:00  too old   for 1h, something was past the holding time (peak: at least 1 piece)
+      2027-01-09T15:00:00  suspect   1 sold, with 0 fresh to sell: 1 overdue, unless a later inferred batch was cooked by then
+      2027-01-09T15:00:00  empty     for up to 3h, until an inferred batch
+      2027-01-09T18:00:00  inferred  an unlogged batch of 1 piece was cooked by this time
+    """
+  with_tool(() => expect_report(log, "--hold 2h", report))
+}
+
 test "an inferred piece is labeled in the evidence for an overdue sale" with scenarios {
   with_tool(() => {
     log = log_of(["10:00,wings,cook,1", "12:00,wings,sale,3"])
@@ -214,6 +237,25 @@ test "waste from an overlap is reported" with scenarios {
       "2027-01-09T10:20:00  overlap   a batch went in on top of 2 pieces, wasting about 2",
     ]
   })
+}
+
+test "findings of different kinds come in time order" with scenarios {
+  log = log_of([
+    "10:00,karaage,cook,2", "10:20,karaage,cook,6", "10:30,karaage,sale,5",
+    "12:20,karaage,discard,3", "13:00,karaage,sale,1", "14:00,karaage,sale,2",
+  ])
+  report = """
+    karaage (holding time 2h)
+      Pieces: 8 cooked + 3 inferred = 8 sold + 3 discarded + 0 remaining
+      Mean wait until sold: 21m15s to 26m15s, if the inferred batches were cooked when shown
+      Longest stay: 2h to 2h20m, if the inferred batches were cooked when shown
+      Overdue sales: none, as every sale can have been in time
+      Waste from overlaps: an estimated 2 of 3 discarded
+      2027-01-09T10:20:00  overlap   a batch went in on top of 2 pieces, wasting about 2
+      2027-01-09T12:20:00  empty     for up to 40m, until an inferred batch
+      2027-01-09T13:00:00  inferred  an unlogged batch of 3 pieces, with at least 1 cooked by this time
+    """
+  with_tool(() => expect_report(log, "--hold 2h", report))
 }
 
 // Generated logs
