@@ -77,12 +77,12 @@ pub fn History.new(
     empty_spells = empty_spells.flat_map(spell => spell.during(hours))
   }
 
-  fewest = overdue.fewest(stock, lookback)
+  totals = overdue.totals(stock, lookback)
   History {
     product,
     waits: waits.bound(stock, end),
-    overdue: fewest,
-    suspect: overdue.suspect(stock, fewest),
+    overdue: totals.overdue,
+    suspect: totals.suspect,
     overdue_windows: overdue.find(stock, lookback),
     empty_spells,
     overstays: spells.overstays(stock, end),

@@ -177,13 +177,29 @@ data Spans { times: List<(Time, Time)>, shortfall: Int }
 // A sale that a span could start at. `score` is the start's term, plus the shortfalls before it.
 data Start { at: Time, score: i128 }
 
+pub data Totals {
+  overdue: Int,  // The fewest overdue sales of any story within the lookback.
+  suspect: Int,  // The further ones if each inferred batch was cooked when it's shown.
+}
+
+pub fn totals(stock: Stock, lookback: Seconds) -> Totals {
+  claim every story: List<Lot>, end: Time {
+    if is_possible(story, stock, end) and is_within(story, stock, lookback) {
+      overdue_in(story, stock.hold) >= result.overdue
+    }
+  }
+
+  overdue = fewest(stock, lookback)
+  Totals { overdue, suspect: short_spans(stock).shortfall - overdue }
+}
+
 // The fewest overdue sales of any story within the lookback. That can be more than the windows
 // assert, since they each count the same later inferred pieces, and a piece excuses only one sale.
 //
 // Each sale gets the best piece that there is. That's the oldest fresh one that's dated, or else an
 // unlogged one, which may have been cooked just then. A piece is dated if it was logged, or if a
 // count found it, since at best it was cooked just before that count.
-pub fn fewest(stock: Stock, lookback: Seconds) -> Int {
+fn fewest(stock: Stock, lookback: Seconds) -> Int {
   claim every story: List<Lot>, end: Time {
     if is_possible(story, stock, end) and is_within(story, stock, lookback) {
       overdue_in(story, stock.hold) >= result
@@ -199,10 +215,6 @@ pub fn fewest(stock: Stock, lookback: Seconds) -> Int {
 
   tally.overdue
 }
-
-// The further sales that were overdue if each inferred batch was cooked when it's shown.
-// `overdue` is what `fewest` returns.
-pub fn suspect(stock: Stock, overdue: Int) -> Int { short_spans(stock).shortfall - overdue }
 
 data Tally {
   overdue: Int = 0,

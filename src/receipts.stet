@@ -46,15 +46,14 @@ pub fn find(
     prove every row in own { is_unavoidable(row, log, holds, lookback, emptied) }
     rows.extend(own)
 
-    fewest = overdue.fewest(stock, lookback)
-    untimed = fewest - own.sum(row => row.pieces)
+    totals = overdue.totals(stock, lookback)
+    untimed = totals.overdue - own.sum(row => row.pieces)
     if untimed > 0 {
       unlisted.push(Unlisted { product, verdict: :overdue, pieces: untimed })
     }
 
-    suspect = overdue.suspect(stock, fewest)
-    if suspect > 0 {
-      unlisted.push(Unlisted { product, verdict: :suspect, pieces: suspect })
+    if totals.suspect > 0 {
+      unlisted.push(Unlisted { product, verdict: :suspect, pieces: totals.suspect })
     }
   }
 

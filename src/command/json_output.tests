@@ -4,7 +4,7 @@ import ../main {
   Product, Report, Rows, Totals, lines_with, log_of, log_of_rows, minute_of, printed, reports_in,
   run_on, with_tool,
 }
-import ../overdue { fewest, unlimited_lookback }
+import ../overdue { totals, unlimited_lookback }
 import ../samples { SmallHold, counted, needed, recorded, records_of }
 import ../stock { Record }
 
@@ -48,7 +48,7 @@ fn expect_recorded_pieces(report: Report, records: [Record], hold: SmallHold) {
 
   unlogged = needed(records, last_minute)
   expect report.added("inferred", last_minute) == unlogged.cooked
-  overdue = fewest(stock.rebuild(records, hold), unlimited_lookback)
+  overdue = totals(stock.rebuild(records, hold), unlimited_lookback).overdue
   expect report.totals == Totals {
     cooked: report.added("logged", last_minute),
     inferred: unlogged.cooked,
