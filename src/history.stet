@@ -27,7 +27,6 @@ pub type History {
   pub readonly records: ProofOnly<List<Record>>,
   pub readonly end: ProofOnly<Time>,
   pub readonly lookback: ProofOnly<Seconds>,
-  pub readonly emptying: ProofOnly<Emptying?>,
 }
   // The stock and the assignment have just the recorded pieces, and label any others as inferred.
   claim every time: Int { agrees(@stock.steps, @records, time) }
@@ -35,8 +34,8 @@ pub type History {
   claim @stock.ends_by(@end)
   // Its counts, which the stock equals, are just the records' and the emptyings'.
   claim has_counts(@stock.steps, @records)
-  claim every step in @stock.steps { has_true_count(step, @records, @emptying) }
-  claim if @emptying is some(rule) { is_emptied(@stock.steps, @records, rule) }
+  claim every step in @stock.steps { has_true_count(step, @records, @stock.emptying) }
+  claim if @stock.emptying is some(rule) { is_emptied(@stock.steps, @records, rule) }
   // The evidence for each window is the stock's, with the inferred pieces kept apart.
   claim every window in @overdue_windows { is_counted(window, @stock, @lookback) }
   // Whatever really happened, it had the overdue sales and the too-old periods that are asserted.
@@ -67,12 +66,12 @@ pub fn History.new(
   proved require every record in records { record.at <= end }
   claim result.product == product and result.records == records and result.stock.hold == hold
   claim result.end == end and result.lookback == lookback
-  claim result.emptying == routine.emptied.map(at => Emptying { at, end })
+  claim result.stock.emptying == routine.emptied.map(at => Emptying { at, end })
 
   emptying = routine.emptied.map(at => Emptying { at, end })
   stock = rebuild(records, hold, emptying)
   assignment = assign(stock, :fewest_overdue)
-  var empty_spells = spells.empty_spells(stock, end, routine.emptied)
+  var empty_spells = spells.empty_spells(stock, end)
   if routine.open is some(hours) {
     empty_spells = empty_spells.flat_map(spell => spell.during(hours))
   }
@@ -92,7 +91,6 @@ pub fn History.new(
     records: proof_only(records),
     end: proof_only(end),
     lookback: proof_only(lookback),
-    emptying: proof_only(emptying),
   }
 }
 

@@ -62,7 +62,7 @@ spec fn is_from_the_input(history: History, zone: Zone) -> Bool {
     and any lookback_of(_) returned lookback { lookback == history.lookback }
     and any routine_of(_, given, _) returned routine {
       given.zone == zone
-        and history.emptying == routine.emptied.map(at => Emptying { at, end: history.end })
+        and history.stock.emptying == routine.emptied.map(at => Emptying { at, end: history.end })
     }
 }
 

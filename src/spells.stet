@@ -1,7 +1,7 @@
 // Finds the periods when the case was empty, and those when it held something too old.
 part proofs/spells
 
-import ./daily { Hours, TimeOfDay }
+import ./daily { Hours }
 import ./stock {
   Flow, Stock, Time, change_at, flow_before, is_settled, level, level_through,
   none_is_inferred_since, total_near,
@@ -25,7 +25,7 @@ pub data EmptySpell {
 pub fn EmptySpell.may_be_shorter(self) -> Bool { @unsure_from is some(time) and time < @to }
 
 // `end` is when the log ends.
-pub fn empty_spells(stock: Stock, end: Time, emptied: TimeOfDay? = none) -> List<EmptySpell> {
+pub fn empty_spells(stock: Stock, end: Time) -> List<EmptySpell> {
   var spells = List<EmptySpell>()
   var empty_since: Time? = none
   for index, step in stock.steps {
@@ -34,7 +34,7 @@ pub fn empty_spells(stock: Stock, end: Time, emptied: TimeOfDay? = none) -> List
         if step.change.cooked > 0 {
           EmptySpell { from, to: step.at, ended_by: :logged_batch }
         } else {
-          unsure_from = last_seen_empty(stock, from, step.at, emptied)
+          unsure_from = last_seen_empty(stock, from, step.at)
           EmptySpell { from, to: step.at, ended_by: :inferred_batch, unsure_from }
         }
       )
@@ -52,9 +52,9 @@ pub fn empty_spells(stock: Stock, end: Time, emptied: TimeOfDay? = none) -> List
 
 // A spell's last count or emptying before the second `to`, or else its start. The stock has no step
 // for most emptyings of a case that's already empty, so those are found by the time of day.
-fn last_seen_empty(stock: Stock, from: Time, to: Time, emptied: TimeOfDay?) -> Time {
+fn last_seen_empty(stock: Stock, from: Time, to: Time) -> Time {
   count = stock.counted_at.get(stock.counted_at.partition_point(at => at < to) - 1) else from
-  emptying = emptied.map(at => daily.next(at, to - daily.day)) else from
+  emptying = stock.emptying.map(rule => daily.next(rule.at, to - daily.day)) else from
   max(from, max(count, emptying))
 }
 

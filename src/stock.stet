@@ -76,6 +76,7 @@ fn Step.add(edit self, record: Record) {
 
 pub type Stock {
   pub readonly hold: Seconds,
+  pub readonly emptying: Emptying?,
   pub readonly steps: List<Step>,
   pub readonly totals: List<Counts>,    // totals[i] adds up the steps before steps[i].
   pub readonly counted_at: List<Time>,  // The times of the steps that have a count.
@@ -211,7 +212,7 @@ pub fn rebuild(records: [Record], hold: Seconds, emptying: Emptying? = none) -> 
   claim has_counts(result.steps, records)
   claim every step in result.steps { has_true_count(step, records, emptying) }
   claim if emptying is some(rule) { is_emptied(result.steps, records, rule) }
-  claim result.hold == hold
+  claim result.hold == hold and result.emptying == emptying
   claim every step in result.steps {
     records.any(record => record.at == step.at) or emptying is some(rule) and step.at <= rule.end
   }
@@ -227,7 +228,7 @@ pub fn rebuild(records: [Record], hold: Seconds, emptying: Emptying? = none) -> 
   }
 
   totals = running_totals(steps)
-  Stock { hold, totals, counted_at: count_times(steps), steps }
+  Stock { hold, emptying, totals, counted_at: count_times(steps), steps }
 }
 
 // The order of a product's records never changes its stock.
