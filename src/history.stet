@@ -1,11 +1,12 @@
 // Gathers all that's worked out about one product.
 import ./assignment { Assignment, assign }
 import ./daily { Routine }
+import ./log { Log }
 import ./overdue { bears_out, is_counted, overdue_in }
 import ./overlap { Overlap }
 import ./spells { EmptySpell, Overstay, has_overstay }
 import ./stock {
-  Emptying, Record, Seconds, Stock, Time, agrees, has_counts, has_true_count, is_emptied, rebuild,
+  Emptying, Record, Seconds, Stock, Time, agrees, has_counts, has_true_count, is_emptied,
   recorded_in_all,
 }
 import ./story { Lot, is_as_shown, is_possible, is_within }
@@ -54,22 +55,20 @@ pub type History {
     if is_possible(story, @stock, @end) and is_as_shown(story, @stock) { @waits.hold_for(story) }
   }
 
-// `end` is when the log ends.
 pub fn History.new(
+  log: Log,
   product: Str,
-  records: [Record],
   hold: Seconds,
-  end: Time,
   lookback: Seconds,
-  routine: Routine = Routine {},
+  routine: Routine,
 ) -> History {
-  proved require every record in records { record.at <= end }
-  claim result.product == product and result.records == records and result.stock.hold == hold
-  claim result.end == end and result.lookback == lookback
-  claim result.stock.emptying == routine.emptied.map(at => Emptying { at, end })
+  claim result.product == product and result.stock.hold == hold and result.lookback == lookback
+  claim log.products.get(product) is some(records) and result.records == records
+  claim log.end == result.end
+  claim result.stock.emptying == routine.emptied.map(at => Emptying { at, end: result.end })
 
-  emptying = routine.emptied.map(at => Emptying { at, end })
-  stock = rebuild(records, hold, emptying)
+  stock = log.stock_of(product, hold, routine.emptied)
+  end = log.ends_at()
   assignment = assign(stock, :fewest_overdue)
   var empty_spells = spells.empty_spells(stock, end)
   if routine.open is some(hours) {
@@ -88,7 +87,7 @@ pub fn History.new(
     overlaps: overlap.find(stock, assignment),
     assignment,
     stock,
-    records: proof_only(records),
+    records: proof_only(log.products[product]),
     end: proof_only(end),
     lookback: proof_only(lookback),
   }

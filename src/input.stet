@@ -2,23 +2,14 @@
 import csv
 import time
 import unicode
+import ./log { Log }
 import ./stock { Event, Pieces, Record, Seconds, Time }
 import ./times { Zone }
 
 pub data BadInput { line: Int, message: Text }
 
-pub type Log {
-  pub readonly products: Map<Text, List<Record>> = Map(),
-  pub readonly end: Time? = none,                  // The time of the latest record, of any product.
-  pub readonly zone: Zone = :wall_clock,           // The zone of that record.
-  pub readonly offsets: Set<time.Offset> = Set(),  // The UTC offsets of all the records.
-}
-  claim every _, records in @products {
-    @end is some(end) and records.all(record => record.at <= end)
-  }
-
 pub fn read_log(text: Str) -> Log {
-  var log = Log {}, all_pieces = 0, counts = Map<(Text, Time), Pieces>()
+  var log = Log(), all_pieces = 0, counts = Map<(Text, Time), Pieces>()
   var first_store: Text? = none
   each_row(text, ["time", "product", "event", "quantity"], row => {
     if row.store() is some(store) {
@@ -60,19 +51,6 @@ pub fn read_log(text: Str) -> Log {
 }
 
 fn parse_pieces(text: Str) -> Pieces? { Pieces.of(try text.to_int()) }
-
-fn Log.add(edit self, product: Str, record: Record, zone: Zone) {
-  @extend_to(record.at, zone)
-  if zone is :offset(minutes) { @offsets.add(minutes) }
-  @products.get_or_insert(product, []).push(record)
-}
-
-// A tie goes to the larger offset, so that the order of the rows doesn't matter.
-fn Log.extend_to(edit self, at: Time, zone: Zone) {
-  if @end is some(end) and (at, zone.minutes_east()) <= (end, @zone.minutes_east()) { return }
-  @end = at
-  @zone = zone
-}
 
 // Reads each product's holding time.
 pub fn read_holds(text: Str) -> Map<Text, Seconds> {

@@ -5,8 +5,9 @@ import io
 import system
 import ./daily { Hours, Routine }
 import ./history { History }
-import ./input { BadInput, Log }
+import ./input { BadInput }
 import ./json_report
+import ./log { Log }
 import ./overdue
 import ./receipts { Receipts }
 import ./stock { Emptying, Seconds }
@@ -102,8 +103,7 @@ fn run(options: Options) {
 
   io.with_stdout(add => {
     for index, product in log.products.keys().sorted() {
-      end = log.end else panic("a log with a product has a latest record")
-      history = History(product, log.products[product], holds[product], end, lookback, routine)
+      history = History(log, product, holds[product], lookback, routine)
       if options.json {
         add(json_report.render(history, log.zone))
       } else {

@@ -1,5 +1,7 @@
 import random
+import ./daily { Routine }
 import ./history { History }
+import ./log { Log }
 import ./model
 import ./samples { Sample, SmallHold, SmallTime, cook, count, discard, records_of, sale }
 import ./stock { Record }
@@ -185,6 +187,13 @@ fn fewest_overdue(stories: [List<model.Piece>], hold: Int) -> Int {
   model.least(stories, story => story.count(piece => piece.is_overdue(hold)))
 }
 
+// The history of a log that ends when the model's stories do.
+fn history_of(records: [Record], hold: Seconds, lookback: Seconds) -> History {
+  var log = Log()
+  for record in records + [cook(model.last_time, 0)] { log.add("wings", record, :wall_clock) }
+  History(log, "wings", hold, lookback, Routine {})
+}
+
 fn total(records: [Record]) -> Int { fewest(stock.rebuild(records, 60), unlimited_lookback) }
 
 test "the pieces that a count finds were cooked by then, and go stale" {
@@ -205,7 +214,7 @@ test "the overdue total is the least of any story, and the rest as shown are sus
   hold: SmallHold,
 ) {
   for records in logs(seed, hold) {
-    history = History("wings", records, hold, model.last_time, unlimited_lookback)
+    history = history_of(records, hold, unlimited_lookback)
     as_shown = model.stories_as_shown(records, history.stock)
     expect history.overdue == fewest_overdue(model.stories_with_any_timing(records), hold)
     expect history.overdue + history.suspect == fewest_overdue(as_shown, hold)
@@ -215,7 +224,7 @@ test "the overdue total is the least of any story, and the rest as shown are sus
 test "with a lookback, it's the least of any story within it" (seed: u64, hold: SmallHold) {
   records = each(doubtful_logs(seed, hold))
   for lookback in 0..=model.last_time {
-    history = History("wings", records, hold, model.last_time, lookback)
+    history = history_of(records, hold, lookback)
     stories = model.stories_within(records, history.stock, lookback)
     expect history.overdue == fewest_overdue(stories, hold)
   }

@@ -1,7 +1,7 @@
 // Lists the overdue sales of all the products, so that the store can look up their receipts.
 import printf
 import ./daily { TimeOfDay }
-import ./input { Log }
+import ./log { Log }
 import ./overdue { flow_between, overdue_between }
 import ./stock { Emptying, Seconds, Stock, Time, agrees, rebuild }
 import ./story { Lot, is_possible, is_within }
@@ -36,8 +36,7 @@ pub fn find(
     invariant every row in rows { was_sold(row, log) and not _rest.has(row.product) }
     invariant every row in rows { is_unavoidable(row, log, holds, lookback, emptied) }
 
-    end = log.end else panic("a log with a product has a latest record")
-    stock = rebuild(records, holds[product], emptied.map(at => Emptying { at, end }))
+    stock = log.stock_of(product, holds[product], emptied)
     own = rows_of(product, stock, lookback)
     prove every row in own { was_sold(row, log) } by {
       prove agrees(stock.steps, records, row.at) and agrees(stock.steps, records, row.at + 1)
