@@ -81,7 +81,7 @@ pub fn History.new(
     waits: waits.bound(stock, end),
     overdue: totals.overdue,
     suspect: totals.suspect,
-    overdue_windows: overdue.find(stock, lookback),
+    overdue_windows: overdue.find_windows(stock, lookback),
     empty_spells,
     overstays: spells.overstays(stock, end),
     overlaps: overlap.find(stock, assignment),

@@ -12,7 +12,7 @@ fn windows(
   records: [Record],
   lookback: Seconds = unlimited_lookback,
 ) -> List<(Int, Int, Int, Int)> {
-  find(stock.rebuild(records, 60), lookback)
+  find_windows(stock.rebuild(records, 60), lookback)
     .map(window => (Int(window.from), Int(window.to), window.overdue(), window.suspect()))
 }
 
@@ -34,10 +34,10 @@ fn search(
 fn doubtful_logs(seed: u64, hold: SmallHold) -> List<List<Record>> {
   [
     search(seed, hold, model.tiny_log, rebuilt => {
-      find(rebuilt, unlimited_lookback).any(window => window.inferred_later > 0)
+      find_windows(rebuilt, unlimited_lookback).any(window => window.inferred_later > 0)
     }),
     search(seed, hold, model.counted_log, rebuilt => {
-      rebuilt.total().inferred > 0 and find(rebuilt, 0).sum(window => window.sold) > 1
+      rebuilt.total().inferred > 0 and find_windows(rebuilt, 0).sum(window => window.sold) > 1
     }),
   ]
 }
@@ -74,7 +74,7 @@ test "a batch that went stale between two overdue sales excuses neither" {
 }
 
 test "fresh pieces that were inferred are counted apart" {
-  expect find(stock.rebuild([cook(0, 1), sale(100, 3)], 60), 0)
+  expect find_windows(stock.rebuild([cook(0, 1), sale(100, 3)], 60), 0)
     == [Window { from: 100, to: 100, sold: 3, cooked: 0, inferred: 2, inferred_later: 0 }]
 }
 
@@ -113,7 +113,7 @@ test "separate windows account for every overdue sale in the best assignment" (
   rebuilt = stock.rebuild(records_of(samples), hold)
   best = assignment.assign(rebuilt, :fewest_overdue)
   late = best.removals.filter(removal => removal.fate == :sold and best.wait(removal) > hold)
-  found = find(rebuilt, 0)
+  found = find_windows(rebuilt, 0)
   expect found.sum(window => window.overdue()) == late.sum(removal => removal.pieces)
   for index, window in found {
     expect window.overdue() > 0 and (index == 0 or found[index - 1].to < window.from)
@@ -125,7 +125,7 @@ test "a window asserts just what every story has, whenever its unlogged pieces w
   hold: SmallHold,
 ) {
   records = each(logs(seed, hold))
-  found = find(stock.rebuild(records, hold), unlimited_lookback)
+  found = find_windows(stock.rebuild(records, hold), unlimited_lookback)
   if found.is_empty() { return }
   stories = model.stories_with_any_timing(records)
   for window in found {
@@ -148,7 +148,7 @@ test "every story within the lookback has the sales that are asserted, by window
   records = each(logs(seed, hold))
   rebuilt = stock.rebuild(records, hold)
   for lookback in 0..=model.last_time {
-    found = find(rebuilt, lookback)
+    found = find_windows(rebuilt, lookback)
     if found.is_empty() { continue }
     earliest = model.inferred_times(rebuilt).map(shown => shown - lookback)
     stories = model.stories_within(records, rebuilt, lookback)
@@ -173,8 +173,8 @@ test "a longer lookback only turns overdue sales into suspect ones" (
   lookback: SmallTime,
 ) {
   rebuilt = stock.rebuild(records_of(samples), hold)
-  shorter = find(rebuilt, lookback)
-  longer = find(rebuilt, lookback + 1)
+  shorter = find_windows(rebuilt, lookback)
+  longer = find_windows(rebuilt, lookback + 1)
   expect shorter.size == longer.size
   for index, window in longer {
     other = shorter[index]
