@@ -37,6 +37,20 @@ fn reach(stock: Stock, at: Time, lookback: Seconds) -> Int {
   if stock.next_count(at) is some(count) { min(count, at + lookback) } else { at + lookback }
 }
 
+// The sales from `from` through `to`, less all the pieces that could have been fresh for them. If
+// that's above 0, every story has that many overdue sales in the span.
+fn unexcused_sales(stock: Stock, from: Time, to: Time, lookback: Seconds) -> Int {
+  require from <= to
+  claim result == unexcused(stock, from, to, lookback)
+
+  through = stock.before(to + 1)
+  too_old = stock.before(from - stock.hold)
+  sold = through.sold - stock.before(from).sold
+  cooked = through.cooked - too_old.cooked
+  inferred = stock.before(reach(stock, to, lookback) + 1).inferred - too_old.inferred
+  sold - cooked - inferred
+}
+
 // What's promised
 
 pub spec fn overdue_in(story: [Lot], hold: Int) -> Int {
@@ -63,7 +77,6 @@ pub spec fn horizon(steps: [Step], at: Int, lookback: Int) -> Int {
   if last.count is not none and at <= last.at { min(earlier, last.at) } else { earlier }
 }
 
-// The sales from `from` through `to`, less all the pieces that could have been fresh for them.
 pub spec fn unexcused(stock: Stock, from: Int, to: Int, lookback: Int) -> Int {
   flow_between(stock.steps, :sold, from, to)
     - flow_between(stock.steps, :cooked, from - stock.hold, to)

@@ -237,7 +237,7 @@ fn certain(
   lookback: Seconds = unlimited_lookback,
 ) -> List<(Int, Int)> {
   certain_seconds(stock.rebuild(records, hold), lookback)
-    .map(second => (Int(second.from), second.overdue()))
+    .map(second => (Int(second.at), second.overdue))
 }
 
 test "a second is certain to have the sales that all its fresh pieces can't cover" {

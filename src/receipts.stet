@@ -76,7 +76,7 @@ fn rows_of(product: Str, stock: Stock, lookback: Seconds) -> List<Row> {
   }
 
   overdue.certain_seconds(stock, lookback)
-    .map(second => Row { at: second.from, product, pieces: second.overdue() })
+    .map(second => Row { at: second.at, product, pieces: second.overdue })
 }
 
 fn put_in_order(edit rows: List<Row>) {

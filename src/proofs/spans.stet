@@ -84,3 +84,34 @@ proof fn windows_add_up(story: [Lot], hold: Int, windows: [Window]) {
 
   if windows.last() is some(last) { windows_add_up(story, hold, windows[..windows.size - 1]) }
 }
+
+proof fn no_story_avoids_seconds(stock: Stock, lookback: Seconds, seconds: [Second]) {
+  require every second in seconds { has_unexcused_sales(second, stock, lookback) }
+  require are_in_time_order(seconds)
+  claim every story: List<Lot>, end: Time {
+    if is_possible(story, stock, end) and is_within(story, stock, lookback) {
+      bears_out_seconds(story, stock.hold, seconds)
+    }
+  } by {
+    prove every second in seconds {
+      overdue_between(story, stock.hold, second.at, second.at) >= second.overdue
+    } by {
+      span_is_unavoidable(story, stock, end, lookback, second.at, second.at)
+    }
+
+    seconds_add_up(story, stock.hold, seconds)
+  }
+}
+
+proof fn seconds_add_up(story: [Lot], hold: Int, seconds: [Second]) {
+  require are_in_time_order(seconds)
+  require every second in seconds {
+    overdue_between(story, hold, second.at, second.at) >= second.overdue
+  }
+
+  claim if seconds.last() is some(last) {
+    seconds.sum(second => second.overdue) <= overdue_between(story, hold, -(1 << 40), last.at)
+  }
+
+  if seconds.last() is some(last) { seconds_add_up(story, hold, seconds[..seconds.size - 1]) }
+}
