@@ -73,9 +73,25 @@ test "a batch that went stale between two overdue sales excuses neither" {
   expect windows(records) == [(100, 100, 1, 0), (300, 300, 1, 0)]
 }
 
+test "windows are found among as many pieces as a log can have" {
+  quarter = Int.max_value() / 4
+  expect windows([cook(0, quarter), sale(100, quarter), count(200, quarter), sale(300, quarter)])
+    == [(100, 100, 0, quarter), (300, 300, quarter, 0)]
+  expect windows([sale(0, Int.max_value() - 2), cook(100, 1), sale(200, 1)]) == [(200, 200, 1, 0)]
+}
+
 test "fresh pieces that were inferred are counted apart" {
-  expect find_windows(stock.rebuild([cook(0, 1), sale(100, 3)], 60), 0)
-    == [Window { from: 100, to: 100, sold: 3, cooked: 0, inferred: 2, inferred_later: 0 }]
+  expect find_windows(stock.rebuild([cook(0, 1), sale(100, 3)], 60), 0) == [
+    Window {
+      from: 100,
+      to: 100,
+      sold: 3,
+      cooked: 0,
+      inferred: 2,
+      inferred_later: 0,
+      overdue_by_last_count: 0,
+    },
+  ]
 }
 
 test "a batch that's inferred later makes a sale only suspect, within the lookback" {

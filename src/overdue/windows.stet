@@ -9,7 +9,9 @@ pub data Window {
   cooked: Int,          // The pieces logged in time to be fresh for any of those sales.
   inferred: Int,        // The pieces inferred in time for them.
   inferred_later: Int,  // The pieces inferred after `to` that may really have been cooked by then.
-  by_count: Int = 0,    // The sales that were overdue by its last count, whatever came after that.
+
+  // The sales that were overdue by its last count of the case, whatever was inferred after that.
+  overdue_by_last_count: Int,
 }
 
 // The overdue sales if each inferred batch was cooked at the time that the stock gives it.
@@ -19,7 +21,7 @@ pub fn Window.shortfall(self) -> Int { @sold - @cooked - @inferred }
 pub fn Window.overdue(self) -> Int {
   claim result == @asserted()
 
-  max(@shortfall() - @inferred_later, max(@by_count, 0))
+  max(@shortfall() - @inferred_later, max(@overdue_by_last_count, 0))
 }
 
 // The rest of the shortfall, which an inferred batch might explain.
@@ -34,33 +36,15 @@ pub fn find_windows(stock: Stock, lookback: Seconds) -> List<Window> {
     }
   }
 
-  windows = short_spans(stock).times.map(((from, to)) => count_window(stock, from, to, lookback))
+  windows = short_spans(stock).times.map(((from, to)) => measure_window(stock, from, to, lookback))
   proof no_story_avoids(stock, lookback, windows)
   windows
 }
 
-fn count_window(stock: Stock, from: Time, to: Time, lookback: Seconds) -> Window {
+fn measure_window(stock: Stock, from: Time, to: Time, lookback: Seconds) -> Window {
   require from <= to
   claim result.from == from and result.to == to
   claim is_counted(result, stock, lookback)
-
-  var window = count_span(stock, from, to, lookback)
-
-  // What's inferred after a count excuses no sale up to it, so those sales are also counted alone.
-  if stock.next_count(from) is none { return window }
-  for step in stock.steps[stock.steps.partition_point(step => step.at < from)..] {
-    if not (stock.next_count(step.at) is some(count) and count < to) { break }
-    window.by_count = max(window.by_count, count_span(stock, from, step.at, lookback).overdue())
-  }
-
-  window
-}
-
-fn count_span(stock: Stock, from: Time, to: Time, lookback: Seconds) -> Window {
-  require from <= to
-  claim result.from == from and result.to == to
-  claim is_counted(result, stock, lookback)
-  claim result.asserted() == max(unexcused(stock, from, to, lookback), 0)
 
   through = stock.before(to + 1)
   too_old = stock.before(from - stock.hold)
@@ -71,12 +55,29 @@ fn count_span(stock: Stock, from: Time, to: Time, lookback: Seconds) -> Window {
     cooked: through.cooked - too_old.cooked,
     inferred: through.inferred - too_old.inferred,
     inferred_later: stock.before(reach(stock, to, lookback) + 1).inferred - through.inferred,
+    overdue_by_last_count: overdue_by_last_count(stock, from, to, lookback),
   }
+}
+
+// What's inferred after a count excuses no sale up to it, so those sales are also judged alone.
+// Returns 0 if the case isn't counted from `from` until before `to`.
+fn overdue_by_last_count(stock: Stock, from: Time, to: Time, lookback: Seconds) -> Int {
+  claim result == 0 or any last in from..=to { result == unexcused(stock, from, last, lookback) }
+
+  if stock.next_count(from) is none { return 0 }
+  var most = 0
+  for step in stock.steps[stock.steps.partition_point(step => step.at < from)..] {
+    if not (stock.next_count(step.at) is some(count) and count < to) { break }
+    most = max(most, unexcused_sales(stock, from, step.at, lookback))
+  }
+
+  most
 }
 
 // Chooses the separate spans whose shortfalls add up to the most. By Hall's theorem, that sum is
 // also the fewest overdue sales in any assignment. One pass is enough, since a span's shortfall is
-// a term for its start plus a term for its end.
+// a term for its start plus a term for its end. Each term is the difference of two numbers of
+// pieces, so the parentheses keep it within an Int.
 fn short_spans(stock: Stock) -> Spans {
   claim every i in 1..result.times.size { result.times[i - 1].1 < result.times[i].0 }
 
@@ -97,7 +98,7 @@ fn short_spans(stock: Stock) -> Spans {
     through = stock.totals[index + 1]
     while stock.steps[first_fresh].at < step.at - stock.hold { first_fresh += 1 }
     too_old = stock.totals[first_fresh].added()
-    here = Start { at: step.at, score: i128(found) + too_old - stock.totals[index].sold }
+    here = Start { at: step.at, score: too_old - (stock.totals[index].sold - found) }
 
     // A tie goes to the later start, for the narrowest span, except that a string of sales with
     // nothing fresh to sell stays together.
@@ -110,12 +111,12 @@ fn short_spans(stock: Stock) -> Spans {
 
     start = best
 
-    total = best.score + through.sold - through.added()
+    total = best.score + (through.sold - through.added())
     previous_was_short = total > found
     if previous_was_short {
       if spans.last() is some((from, _)) and from == best.at { spans.pop() }
       spans.push((best.at, step.at))
-      found = Int(total)
+      found = total
     }
   }
 
@@ -125,7 +126,7 @@ fn short_spans(stock: Stock) -> Spans {
 data Spans { times: List<(Time, Time)>, shortfall: Int }
 
 // A sale that a span could start at. `score` is the start's term, plus the shortfalls before it.
-data Start { at: Time, score: i128 }
+data Start { at: Time, score: Int }
 
 // What's promised
 
@@ -136,7 +137,7 @@ pub spec fn bears_out(story: [Lot], hold: Int, windows: [Window]) -> Bool {
 }
 
 pub spec fn Window.asserted(self) -> Int {
-  max(@sold - @cooked - @inferred - @inferred_later, max(@by_count, 0))
+  max(@sold - @cooked - @inferred - @inferred_later, max(@overdue_by_last_count, 0))
 }
 
 pub spec fn are_separate(windows: [Window]) -> Bool {
@@ -155,7 +156,7 @@ pub spec fn is_counted(window: Window, stock: Stock, lookback: Int) -> Bool {
       window.to + 1,
       horizon(stock.steps, window.to, lookback),
     )
-    and (window.by_count == 0 or any last in window.from..=window.to {
-      window.by_count == unexcused(stock, window.from, last, lookback)
+    and (window.overdue_by_last_count == 0 or any last in window.from..=window.to {
+      window.overdue_by_last_count == unexcused(stock, window.from, last, lookback)
     })
 }
