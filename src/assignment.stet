@@ -174,7 +174,7 @@ fn Assignment.remove(
   edit case: Case,
   at: Time,
   fate: Fate,
-  count: Pieces,
+  quantity: Pieces,
   policy: Policy,
 ) {
   proved require every batch in @batches { batch.cooked_at <= at }
@@ -183,20 +183,20 @@ fn Assignment.remove(
   claim @obeys(policy) and case.holds(@remaining)
   claim every removal in @removals { removal.at <= at }
   claim @batches == old @batches
-  claim @remaining.sum() == (old @remaining).sum() - count
+  claim @remaining.sum() == (old @remaining).sum() - quantity
   claim every kind: Fate, time: Int {
     removed_before(@removals, kind, time)
       == removed_before(old @removals, kind, time)
-        + if kind == fate and at < time { count } else { 0 }
+        + if kind == fate and at < time { quantity } else { 0 }
   }
 
-  var wanted = count
+  var wanted = quantity
   while wanted > 0 {
     invariant every removal in @removals { removal.at <= at }
-    invariant @remaining.sum() == (old @remaining).sum() - (count - wanted)
+    invariant @remaining.sum() == (old @remaining).sum() - (quantity - wanted)
     invariant every kind: Fate, time: Int {
       removed_before(@removals, kind, time) - removed_before(old @removals, kind, time)
-        == if kind == fate and at < time { count - wanted } else { 0 }
+        == if kind == fate and at < time { quantity - wanted } else { 0 }
     }
 
     batch = case.choose(policy.pick(fate), @remaining) else panic("the stock is never below zero")

@@ -2,7 +2,7 @@
 import ./assignment { Assignment, assign }
 import ./daily { Routine }
 import ./log { Log }
-import ./overdue { bears_out, is_counted, overdue_in }
+import ./overdue { bears_out, matches_stock, overdue_in }
 import ./overlap { Overlap }
 import ./spells { EmptySpell, Overstay, has_overstay }
 import ./stock {
@@ -38,7 +38,7 @@ pub type History {
   claim every step in @stock.steps { has_true_count(step, @records, @stock.emptying) }
   claim if @stock.emptying is some(rule) { is_emptied(@stock.steps, @records, rule) }
   // The evidence for each window is the stock's, with the inferred pieces kept apart.
-  claim every window in @overdue_windows { is_counted(window, @stock, @lookback) }
+  claim every window in @overdue_windows { matches_stock(window, @stock, @lookback) }
   // Whatever really happened, it had the overdue sales and the too-old periods that are asserted.
   claim every story: List<Lot> {
     if is_possible(story, @stock, @end) and is_within(story, @stock, @lookback) {

@@ -92,7 +92,7 @@ pub fn overstays(stock: Stock, end: Time) -> List<Overstay> {
   for index, step in stock.steps {
     invariant every period in periods { is_certain(period, stock, end) }
 
-    // Nothing comes out between steps, so the count is highest just before the next one.
+    // Nothing comes out between steps, so the number is highest just before the next one.
     to = if stock.steps.get(index + 1) is some(next) { next.at } else { end }
     removed = stock.totals[index + 1].removed() + early[index]
     pieces = stock.before(to - stock.hold).added() - removed
@@ -106,10 +106,10 @@ pub fn overstays(stock: Stock, end: Time) -> List<Overstay> {
     prove every time in from + 1..=to { is_too_old(stock, end, time, 1) } by {
       total_near(stock, index + 1, time)
       total_near(stock, oldest + 1, time - stock.hold)
-      counts_show_too_old(stock, end, index, early[index], time, 1)
+      totals_show_too_old(stock, end, index, early[index], time, 1)
     }
 
-    proof counts_show_too_old(stock, end, index, early[index], to, pieces)
+    proof totals_show_too_old(stock, end, index, early[index], to, pieces)
 
     if edit periods.last() is some(last) and last.to == from {
       last = Overstay { from: last.from, to, pieces: max(last.pieces, pieces) }

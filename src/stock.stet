@@ -1,5 +1,5 @@
 // Rebuilds one product's stock from its records, with the batches and discards that nobody logged.
-// Everything here is counted, so none of it depends on which piece was sold.
+// Everything here is a number of pieces, so none of it depends on which piece was sold.
 part proofs/stock
 
 import ./daily { TimeOfDay }
@@ -11,8 +11,9 @@ pub type Pieces = Int where it >= 0
 pub type Event = cook | sale | discard | count
 pub data Record { at: Time, event: Event, pieces: Pieces }
 
-// `cooked` is only what was logged. It never includes `inferred`.
-pub data Counts {
+// The pieces that went into the case and out of it. `cooked` is only what was logged. It never
+// includes `inferred`.
+pub data Flows {
   cooked: Pieces = 0,
   inferred: Pieces = 0,
   sold: Pieces = 0,
@@ -20,13 +21,13 @@ pub data Counts {
   missing: Pieces = 0,  // The part of `discarded` that nobody logged.
 }
 
-pub fn Counts.added(self) -> Int { @cooked + @inferred }
-pub fn Counts.removed(self) -> Int { @sold + @discarded }
-pub fn Counts.remaining(self) -> Int { @added() - @removed() }
+pub fn Flows.added(self) -> Int { @cooked + @inferred }
+pub fn Flows.removed(self) -> Int { @sold + @discarded }
+pub fn Flows.remaining(self) -> Int { @added() - @removed() }
 
 pub type Flow = cooked | inferred | sold | discarded | missing
 
-pub spec fn Counts.count(self, flow: Flow) -> Int {
+pub spec fn Flows.amount(self, flow: Flow) -> Int {
   match flow {
     :cooked => @cooked
     :inferred => @inferred
@@ -36,8 +37,8 @@ pub spec fn Counts.count(self, flow: Flow) -> Int {
   }
 }
 
-fn Counts.plus(self, other: Counts) -> Counts {
-  Counts {
+fn Flows.plus(self, other: Flows) -> Flows {
+  Flows {
     cooked: @cooked + other.cooked,
     inferred: @inferred + other.inferred,
     sold: @sold + other.sold,
@@ -46,12 +47,12 @@ fn Counts.plus(self, other: Counts) -> Counts {
   }
 }
 
-fn Record.counts(self) -> Counts {
+fn Record.flows(self) -> Flows {
   match @event {
-    :cook => Counts { cooked: @pieces }
-    :sale => Counts { sold: @pieces }
-    :discard => Counts { discarded: @pieces }
-    :count => Counts {}
+    :cook => Flows { cooked: @pieces }
+    :sale => Flows { sold: @pieces }
+    :discard => Flows { discarded: @pieces }
+    :count => Flows {}
   }
 }
 
@@ -59,7 +60,7 @@ fn Record.counts(self) -> Counts {
 // counted last.
 pub data Step {
   at: Time,
-  change: Counts = Counts {},
+  change: Flows = Flows {},
   count: Pieces? = none,
   has_record: Bool = true,  // If not, the case was only emptied.
 }
@@ -70,7 +71,7 @@ pub data Emptying { at: TimeOfDay, end: Time }
 fn Step.add(edit self, record: Record) {
   require record.event != :count or @count is none or @count == record.pieces
 
-  @change = @change.plus(record.counts())
+  @change = @change.plus(record.flows())
   if record.event == :count { @count = record.pieces }
 }
 
@@ -78,7 +79,7 @@ pub type Stock {
   pub readonly hold: Seconds,
   pub readonly emptying: Emptying?,
   pub readonly steps: List<Step>,
-  pub readonly totals: List<Counts>,    // totals[i] adds up the steps before steps[i].
+  pub readonly totals: List<Flows>,     // totals[i] adds up the steps before steps[i].
   pub readonly counted_at: List<Time>,  // The times of the steps that have a count.
 }
   claim is_in_order(@steps)
@@ -97,10 +98,10 @@ pub spec fn is_in_order(steps: [Step]) -> Bool {
   }
 }
 
-pub spec fn adds_up(totals: [Counts], steps: [Step]) -> Bool {
+pub spec fn adds_up(totals: [Flows], steps: [Step]) -> Bool {
   totals.size == steps.size + 1 and every flow: Flow {
     every i in 0..totals.size {
-      totals[i].count(flow) == steps[..i].sum(step => step.change.count(flow))
+      totals[i].amount(flow) == steps[..i].sum(step => step.change.amount(flow))
     }
   }
 }
@@ -187,7 +188,7 @@ pub spec fn recorded_before(records: [Record], event: Event, time: Int) -> Int {
 }
 
 pub spec fn flow_before(steps: [Step], flow: Flow, time: Int) -> Int {
-  steps.sum(step => if step.at < time { step.change.count(flow) } else { 0 })
+  steps.sum(step => if step.at < time { step.change.amount(flow) } else { 0 })
 }
 
 pub spec fn agrees(steps: [Step], records: [Record], time: Int) -> Bool {
@@ -388,7 +389,7 @@ fn reconcile(edit steps: List<Step>, hold: Seconds) {
       extra = max(count - in_case, 0)
       missing = max(in_case - count, 0)
       steps[index].change =
-        steps[index].change.plus(Counts { inferred: extra, discarded: missing, missing })
+        steps[index].change.plus(Flows { inferred: extra, discarded: missing, missing })
       open_batch = none
       in_case = count
     }
@@ -405,10 +406,10 @@ spec fn same_but_for_unlogged(steps: [Step], others: [Step]) -> Bool {
   }
 }
 
-fn running_totals(steps: [Step]) -> List<Counts> {
+fn running_totals(steps: [Step]) -> List<Flows> {
   claim adds_up(result, steps)
 
-  var totals: List<Counts> = [Counts {}]
+  var totals: List<Flows> = [Flows {}]
   for index, step in steps { totals.push(totals[index].plus(step.change)) }
 
   totals
@@ -421,9 +422,9 @@ fn count_times(steps: [Step]) -> List<Time> {
   steps.filter(step => step.count is not none).map(step => step.at)
 }
 
-pub fn Stock.total(self) -> Counts {
+pub fn Stock.total(self) -> Flows {
   claim every flow: Flow {
-    result.count(flow) == @steps.sum(step => step.change.count(flow))
+    result.amount(flow) == @steps.sum(step => step.change.amount(flow))
   }
 
   claim result.cooked + result.inferred == result.sold + result.discarded + level(@steps)
@@ -438,8 +439,8 @@ pub fn Stock.level_after(self, index: Size) -> Int { @totals[index + 1].remainin
 pub spec fn Stock.ends_by(self, end: Int) -> Bool { @steps.all(step => step.at <= end) }
 
 // Adds up all that happened earlier than `time`.
-pub fn Stock.before(self, time: Int) -> Counts {
-  claim every flow: Flow { result.count(flow) == flow_before(@steps, flow, time) }
+pub fn Stock.before(self, time: Int) -> Flows {
+  claim every flow: Flow { result.amount(flow) == flow_before(@steps, flow, time) }
   claim result.sold + result.discarded <= result.cooked + result.inferred
 
   @totals[@steps.partition_point(step => step.at < time)]

@@ -10,11 +10,11 @@ fn inferred_batches(records: [Record], hold: Seconds) -> List<(Int, Int)> {
 
 test "a complete log needs no inferred batch" {
   stock = rebuild([cook(0, 6), sale(10, 3), discard(60, 2)], 60)
-  expect stock.total() == Counts { cooked: 6, sold: 3, discarded: 2 }
+  expect stock.total() == Flows { cooked: 6, sold: 3, discarded: 2 }
   expect stock.total().remaining() == 1
 }
 
-test "no records make an empty stock" { expect rebuild([], 60).total() == Counts {} }
+test "no records make an empty stock" { expect rebuild([], 60).total() == Flows {} }
 
 test "a batch can be sold in the second that it's cooked" {
   expect inferred_batches([sale(5, 2), cook(5, 2)], 60) == []
@@ -46,7 +46,7 @@ test "a shortage in a count's second comes before the count" {
 
 test "what a count doesn't find is missing, and counts as discarded" {
   expect rebuild([cook(0, 6), count(10, 3), discard(10, 1), count(10, 3)], 60).total()
-    == Counts { cooked: 6, discarded: 3, missing: 2 }
+    == Flows { cooked: 6, discarded: 3, missing: 2 }
 }
 
 test "emptyings are left out while the case stays empty, but not after the product's own count" {
@@ -65,13 +65,13 @@ test "the stock agrees with the records, and the fewest pieces are inferred or m
   records = records_of(samples)
   stock = rebuild(records, hold)
   for time in -1..=16 {
-    counts = stock.before(time + 1)
-    expect counts.cooked == recorded(records, :cook, time)
-    expect counts.sold == recorded(records, :sale, time)
-    expect counts.discarded - counts.missing == recorded(records, :discard, time)
-    expect counts.missing == needed(records, time).missing
-    expect counts.remaining() >= 0
-    if counted(records, time) is some(pieces) { expect counts.remaining() == pieces }
+    flows = stock.before(time + 1)
+    expect flows.cooked == recorded(records, :cook, time)
+    expect flows.sold == recorded(records, :sale, time)
+    expect flows.discarded - flows.missing == recorded(records, :discard, time)
+    expect flows.missing == needed(records, time).missing
+    expect flows.remaining() >= 0
+    if counted(records, time) is some(pieces) { expect flows.remaining() == pieces }
   }
 
   expect stock.total().inferred == needed(records, 16).cooked

@@ -4,7 +4,7 @@ import ./history { History }
 import ./overdue
 import ./overlap { Overlap }
 import ./spells { EmptySpell, Overstay }
-import ./stock { Counts, Step, Stock, Time }
+import ./stock { Flows, Step, Stock, Time }
 import ./times { Zone, format_length }
 import ./waits { Bounds }
 
@@ -163,11 +163,11 @@ fn range(bounds: Bounds) -> Text {
   "{format_length(bounds.least)} to {format_length(bounds.most)}"
 }
 
-fn pieces(count: Int) -> Text { count.with_noun("piece", "pieces") }
+fn pieces(number: Int) -> Text { number.with_noun("piece", "pieces") }
 
 // What's promised
 
-spec fn pieces_line(total: Counts) -> [u8] {
+spec fn pieces_line(total: Flows) -> [u8] {
   remaining = total.cooked + total.inferred - total.sold - total.discarded
   missing = if total.missing == 0 { "" } else { " ({total.missing} missing)" }
   "  Pieces: {total.cooked} cooked + {total.inferred} inferred"

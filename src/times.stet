@@ -54,8 +54,8 @@ pub fn whole_seconds(duration: Duration) -> Seconds? {
 pub fn format_length(seconds: Seconds) -> Text {
   if seconds == 0 { return "0s" }
   var text = ""
-  for (count, unit) in [(seconds / 3600, "h"), (seconds / 60 % 60, "m"), (seconds % 60, "s")] {
-    if count > 0 { text.add("{count}{unit}") }
+  for (number, unit) in [(seconds / 3600, "h"), (seconds / 60 % 60, "m"), (seconds % 60, "s")] {
+    if number > 0 { text.add("{number}{unit}") }
   }
 
   text

@@ -28,7 +28,7 @@ pub fn Window.overdue(self) -> Int {
 pub fn Window.suspect(self) -> Int { @shortfall() - @overdue() }
 
 pub fn find_windows(stock: Stock, lookback: Seconds) -> List<Window> {
-  claim every window in result { is_counted(window, stock, lookback) }
+  claim every window in result { matches_stock(window, stock, lookback) }
   claim are_separate(result)
   claim every story: List<Lot>, end: Time {
     if is_possible(story, stock, end) and is_within(story, stock, lookback) {
@@ -44,7 +44,7 @@ pub fn find_windows(stock: Stock, lookback: Seconds) -> List<Window> {
 fn measure_window(stock: Stock, from: Time, to: Time, lookback: Seconds) -> Window {
   require from <= to
   claim result.from == from and result.to == to
-  claim is_counted(result, stock, lookback)
+  claim matches_stock(result, stock, lookback)
 
   through = stock.before(to + 1)
   too_old = stock.before(from - stock.hold)
@@ -144,7 +144,7 @@ pub spec fn are_separate(windows: [Window]) -> Bool {
   every i in 1..windows.size { windows[i - 1].to < windows[i].from }
 }
 
-pub spec fn is_counted(window: Window, stock: Stock, lookback: Int) -> Bool {
+pub spec fn matches_stock(window: Window, stock: Stock, lookback: Int) -> Bool {
   earliest = window.from - stock.hold
   window.from <= window.to
     and window.sold == flow_between(stock.steps, :sold, window.from, window.to)

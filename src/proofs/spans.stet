@@ -2,7 +2,7 @@
 part of overdue
 
 proof fn no_story_avoids(stock: Stock, lookback: Seconds, windows: [Window]) {
-  require every window in windows { is_counted(window, stock, lookback) }
+  require every window in windows { matches_stock(window, stock, lookback) }
   require are_separate(windows)
   claim every story: List<Lot>, end: Time {
     if is_possible(story, stock, end) and is_within(story, stock, lookback) {
@@ -27,7 +27,7 @@ proof fn window_is_unavoidable(
   window: Window,
 ) {
   require is_possible(story, stock, end), is_within(story, stock, lookback)
-  require is_counted(window, stock, lookback)
+  require matches_stock(window, stock, lookback)
   claim overdue_between(story, stock.hold, window.from, window.to) >= window.asserted()
 
   prove every last in window.from..=window.to {

@@ -21,7 +21,7 @@ spec fn is_certain(period: Overstay, stock: Stock, end: Int) -> Bool {
     and any time in period.from + 1..=period.to { is_too_old(stock, end, time, period.pieces) }
 }
 
-proof fn counts_show_too_old(
+proof fn totals_show_too_old(
   stock: Stock,
   end: Time,
   index: Int,

@@ -67,7 +67,7 @@ pub proof fn level_through(steps: [Step], index: Int) {
   claim level(steps[..index + 1]) == flow_before(steps, :inferred, time) - shortage(steps, time)
 
   prove every flow: Flow {
-    flow_before(steps, flow, time) == steps[..index + 1].sum(step => step.change.count(flow))
+    flow_before(steps, flow, time) == steps[..index + 1].sum(step => step.change.amount(flow))
   }
 }
 
@@ -77,13 +77,13 @@ pub proof fn total_near(stock: Stock, index: Int, time: Int) {
   require 0 <= index <= stock.steps.size
   claim if index == 0 or stock.steps[index - 1].at < time {
     every flow: Flow {
-      stock.totals[index].count(flow) <= flow_before(stock.steps, flow, time)
+      stock.totals[index].amount(flow) <= flow_before(stock.steps, flow, time)
     }
   }
 
   claim if index == stock.steps.size or time <= stock.steps[index].at {
     every flow: Flow {
-      stock.totals[index].count(flow) >= flow_before(stock.steps, flow, time)
+      stock.totals[index].amount(flow) >= flow_before(stock.steps, flow, time)
     }
   }
 
@@ -92,7 +92,7 @@ pub proof fn total_near(stock: Stock, index: Int, time: Int) {
         == flow_before(stock.steps[..index], flow, time)
           + flow_before(stock.steps[index..], flow, time)
       and flow_before(stock.steps[index..], flow, time) >= 0
-      and flow_before(stock.steps[..index], flow, time) <= stock.totals[index].count(flow)
+      and flow_before(stock.steps[..index], flow, time) <= stock.totals[index].amount(flow)
   }
 }
 
@@ -144,7 +144,7 @@ proof fn steps_are_unique(steps: [Step], others: [Step], records: [Record], shuf
     change_at(steps, i, :discarded)
     change_at(steps, i, :missing)
 
-    // The other step's counts are the same differences of the same sums.
+    // The other step's flows are the same differences of the same sums.
     change_at(others, i, :cooked)
     change_at(others, i, :sold)
     change_at(others, i, :discarded)
@@ -156,7 +156,7 @@ pub proof fn change_at(steps: [Step], index: Int, flow: Flow) {
   require is_in_order(steps), 0 <= index < steps.size
 
   spec at = steps[index].at
-  claim steps[index].change.count(flow)
+  claim steps[index].change.amount(flow)
     == flow_before(steps, flow, at + 1) - flow_before(steps, flow, at)
 }
 

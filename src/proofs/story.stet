@@ -56,8 +56,8 @@ pub spec fn departed_lot(assignment: Assignment, index: Int) -> Lot {
   }
 }
 
-// What's left of the first `count` batches.
-pub spec fn remaining_lots(assignment: Assignment, end: Time, count: Int) -> [Lot] {
+// What's left of the first `limit` batches.
+pub spec fn remaining_lots(assignment: Assignment, end: Time, limit: Int) -> [Lot] {
   claim every lot in result {
     lot.ending == :remaining
       and lot.left_at == end
@@ -67,16 +67,16 @@ pub spec fn remaining_lots(assignment: Assignment, end: Time, count: Int) -> [Lo
       }
   }
 
-  claim if count <= assignment.batches.size {
-    every batch in 0..count {
+  claim if limit <= assignment.batches.size {
+    every batch in 0..limit {
       assignment.remaining[batch] == 0
         or result.any(lot => lot.cooked_at == assignment.batches[batch].cooked_at)
     }
   }
 
-  batch = assignment.batches.get(count - 1) else return []
-  earlier = remaining_lots(assignment, end, count - 1)
-  pieces = assignment.remaining[count - 1]
+  batch = assignment.batches.get(limit - 1) else return []
+  earlier = remaining_lots(assignment, end, limit - 1)
+  pieces = assignment.remaining[limit - 1]
   if pieces == 0 { return earlier }
   earlier + [
     Lot {
@@ -92,13 +92,13 @@ pub spec fn remaining_lots(assignment: Assignment, end: Time, count: Int) -> [Lo
 proof fn remaining_by_batch(
   assignment: Assignment,
   end: Time,
-  count: Int,
+  limit: Int,
   origin: Origin,
   time: Int,
 ) {
-  require 0 <= count <= assignment.batches.size
-  claim cooked_before(remaining_lots(assignment, end, count), origin, time)
-    == range_list(0, count).sum(index => {
+  require 0 <= limit <= assignment.batches.size
+  claim cooked_before(remaining_lots(assignment, end, limit), origin, time)
+    == range_list(0, limit).sum(index => {
       batch = assignment.batches[index]
       if batch.origin == origin and batch.cooked_at < time {
         assignment.remaining[index]
@@ -107,7 +107,7 @@ proof fn remaining_by_batch(
       }
     })
 
-  if count > 0 { remaining_by_batch(assignment, end, count - 1, origin, time) }
+  if limit > 0 { remaining_by_batch(assignment, end, limit - 1, origin, time) }
 }
 
 proof fn nothing_is_after_the_end(assignment: Assignment, stock: Stock, end: Time) {
@@ -141,21 +141,22 @@ proof fn story_has_batches(assignment: Assignment, end: Time, origin: Origin, ti
   claim cooked_before(story_of(assignment, end), origin, time)
     == added_before(assignment.batches, origin, time)
 
-  spec counts = assignment.batches.map(batch => batch.origin == origin and batch.cooked_at < time)
-  spec indexes = range_list(0, counts.size)
-  removals_by_batch(assignment.removals, counts)
-  remaining_by_batch(assignment, end, counts.size, origin, time)
+  spec is_chosen =
+    assignment.batches.map(batch => batch.origin == origin and batch.cooked_at < time)
+  spec indexes = range_list(0, is_chosen.size)
+  removals_by_batch(assignment.removals, is_chosen)
+  remaining_by_batch(assignment, end, is_chosen.size, origin, time)
   prove cooked_before(departed_lots(assignment), origin, time)
-    == assignment.removals.sum(removal => if counts.get(removal.batch) == true {
+    == assignment.removals.sum(removal => if is_chosen.get(removal.batch) == true {
       removal.pieces
     } else {
       0
     })
 
   prove cooked_before(remaining_lots(assignment, end, assignment.batches.size), origin, time)
-    == indexes.sum(index => if counts[index] { assignment.remaining[index] } else { 0 })
+    == indexes.sum(index => if is_chosen[index] { assignment.remaining[index] } else { 0 })
   prove added_before(assignment.batches, origin, time)
-    == indexes.sum(index => if counts[index] { assignment.batches[index].pieces } else { 0 })
+    == indexes.sum(index => if is_chosen[index] { assignment.batches[index].pieces } else { 0 })
 }
 
 // What's taken from some chosen batches can be added up by removal, or by batch.

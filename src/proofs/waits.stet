@@ -10,10 +10,10 @@ spec fn was_empty_before(stock: Stock, time: Int) -> Bool {
   }
 }
 
-// The departures cover the first `count` steps, and the stock alone shows that their bounds hold.
-spec fn are_certain(departures: [Departure], stock: Stock, count: Int) -> Bool {
+// The departures cover the first `limit` steps, and the stock alone shows that their bounds hold.
+spec fn are_certain(departures: [Departure], stock: Stock, limit: Int) -> Bool {
   every i, step in stock.steps {
-    if i < count and is_drawn_on(step) { departures.any(departure => departure.at == step.at) }
+    if i < limit and is_drawn_on(step) { departures.any(departure => departure.at == step.at) }
   } and departures.all(departure => is_certain(departure, stock))
 }
 
@@ -67,7 +67,7 @@ proof fn lot_has_steps(story: [Lot], stock: Stock, end: Int, lot: Lot) {
 
 proof fn flow_has_step(steps: [Step], flow: Flow, time: Int) {
   claim if flow_before(steps, flow, time) < flow_before(steps, flow, time + 1) {
-    steps.any(step => step.at == time and step.change.count(flow) > 0)
+    steps.any(step => step.at == time and step.change.amount(flow) > 0)
   }
 }
 
@@ -80,7 +80,7 @@ proof fn nothing_outlasts_an_empty_case(story: [Lot], stock: Stock, end: Int, ti
   prove every i in 0..stock.steps.size {
     if stock.steps[i].at == time {
       every flow: Flow {
-        stock.totals[i].count(flow) == flow_before(stock.steps, flow, time)
+        stock.totals[i].amount(flow) == flow_before(stock.steps, flow, time)
       }
     }
   } by {
@@ -146,12 +146,12 @@ proof fn stays_are_bounded(
     }
 
     if least.size == 0 {
-      prove every lot in story { false } by { lot_is_counted(story, best, stock, end, lot) }
+      prove every lot in story { false } by { other_has_a_lot(story, best, stock, end, lot) }
     }
   }
 }
 
-proof fn lot_is_counted(story: [Lot], other: [Lot], stock: Stock, end: Time, lot: Lot) {
+proof fn other_has_a_lot(story: [Lot], other: [Lot], stock: Stock, end: Time, lot: Lot) {
   require is_possible(story, stock, end), is_as_shown(story, stock), story.has(lot)
   require is_possible(other, stock, end), is_as_shown(other, stock)
   claim other.size > 0
