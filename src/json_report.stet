@@ -3,7 +3,7 @@
 import json { Json }
 import ./assignment { Assignment, Fate, Origin }
 import ./history { History }
-import ./spells { Ending }
+import ./spells { SpellEnd }
 import ./stock { Stock, recorded_in_all }
 import ./times { Zone }
 import ./waits { Bounds }
@@ -53,7 +53,7 @@ data Window {
   suspect: Int,
 }
 
-data EmptySpell { from: Text, to: Text, ended_by: Ending }
+data EmptySpell { from: Text, to: Text, ended_by: SpellEnd }
 data Overstay { from: Text, to: Text, pieces: Int }
 data Overlap { at: Text, batch: Int, older_pieces: Int, wasted: Int }
 

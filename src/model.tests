@@ -57,15 +57,15 @@ pub fn counted_log(seed: u64) -> List<Record> {
 
 pub fn logs(seed: u64) -> List<List<Record>> { [tiny_log(seed), counted_log(seed)] }
 
-pub type Ending = sold | discarded | missing | remaining
+pub type Outcome = sold | discarded | missing | remaining
 
 // A piece that remains counts as leaving at `last_time`.
-pub data Piece { cooked_at: Int, left_at: Int, ending: Ending }
+pub data Piece { cooked_at: Int, left_at: Int, outcome: Outcome }
 
 pub fn Piece.wait(self) -> Int { @left_at - @cooked_at }
-pub fn Piece.is_overdue(self, hold: Int) -> Bool { @ending == :sold and @wait() > hold }
+pub fn Piece.is_overdue(self, hold: Int) -> Bool { @outcome == :sold and @wait() > hold }
 
-data Exit { at: Int, ending: Ending }
+data Exit { at: Int, outcome: Outcome }
 
 // Every story of a tiny log that agrees with its counts, given when each unlogged piece was cooked,
 // and when each missing piece left. That's in half seconds, with a count in the middle of its
@@ -81,10 +81,10 @@ fn stories(records: [Record], unlogged: [Int], missing: [Int]) -> List<List<Piec
     if in_case != record.pieces { return [] }
   }
 
-  exits = times_of(records, :sale).map(at => Exit { at, ending: :sold })
-    + times_of(records, :discard).map(at => Exit { at, ending: :discarded })
-    + missing.map(half => Exit { at: half / 2, ending: :missing })
-  endings_of((times_of(records, :cook) + unlogged).sorted(), exits.sorted_by(exit => exit.at))
+  exits = times_of(records, :sale).map(at => Exit { at, outcome: :sold })
+    + times_of(records, :discard).map(at => Exit { at, outcome: :discarded })
+    + missing.map(half => Exit { at: half / 2, outcome: :missing })
+  outcomes_of((times_of(records, :cook) + unlogged).sorted(), exits.sorted_by(exit => exit.at))
 }
 
 fn times_of(records: [Record], event: Event) -> List<Int> {
@@ -142,17 +142,17 @@ fn timings(limits: [Int], last: Int) -> List<List<Int>> {
   found
 }
 
-fn endings_of(cooked: [Int], exits: [Exit]) -> List<List<Piece>> {
+fn outcomes_of(cooked: [Int], exits: [Exit]) -> List<List<Piece>> {
   exit = exits.first() else return [
-    cooked.map(cooked_at => Piece { cooked_at, left_at: last_time, ending: :remaining }),
+    cooked.map(cooked_at => Piece { cooked_at, left_at: last_time, outcome: :remaining }),
   ]
 
   var found = List<List<Piece>>()
   for index, cooked_at in cooked {
     is_repeat = index > 0 and cooked[index - 1] == cooked_at
     if cooked_at > exit.at or is_repeat { continue }
-    for rest in endings_of(cooked[..index] + cooked[index + 1..], exits[1..]) {
-      found.push(rest + [Piece { cooked_at, left_at: exit.at, ending: exit.ending }])
+    for rest in outcomes_of(cooked[..index] + cooked[index + 1..], exits[1..]) {
+      found.push(rest + [Piece { cooked_at, left_at: exit.at, outcome: exit.outcome }])
     }
   }
 

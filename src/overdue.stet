@@ -61,7 +61,7 @@ pub spec fn overdue_between(story: [Lot], hold: Int, from: Int, to: Int) -> Int 
   story.sum(lot => if is_overdue(lot, hold) and from <= lot.left_at <= to { lot.pieces } else { 0 })
 }
 
-pub spec fn is_overdue(lot: Lot, hold: Int) -> Bool { lot.ending == :sold and lot.wait() > hold }
+pub spec fn is_overdue(lot: Lot, hold: Int) -> Bool { lot.outcome == :sold and lot.wait() > hold }
 
 pub spec fn flow_between(steps: [Step], flow: Flow, from: Int, to: Int) -> Int {
   flow_before(steps, flow, to + 1) - flow_before(steps, flow, from)

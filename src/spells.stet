@@ -11,12 +11,12 @@ import ./story {
   old_batches_are_spent,
 }
 
-pub type Ending = logged_batch | inferred_batch | end_of_log | closing
+pub type SpellEnd = logged_batch | inferred_batch | end_of_log | closing
 
 pub data EmptySpell {
   from: Time,
   to: Time,
-  ended_by: Ending,
+  ended_by: SpellEnd,
 
   // If an inferred batch ends the whole spell, it may have been in the case from this time on.
   unsure_from: Time? = none,
@@ -90,7 +90,7 @@ pub fn overstays(stock: Stock, end: Time) -> List<Overstay> {
   early = missing_early(stock)
   var periods = List<Overstay>()
   for index, step in stock.steps {
-    invariant every period in periods { is_certain(period, stock, end) }
+    invariant every period in periods { is_in_every_story(period, stock, end) }
 
     // Nothing comes out between steps, so the number is highest just before the next one.
     to = if stock.steps.get(index + 1) is some(next) { next.at } else { end }

@@ -59,7 +59,7 @@ test "opening hours leave just the open parts of a spell, each as long as it can
       expected.pop()
     }
 
-    ended_by: Ending = if hour + 1 == to { :inferred_batch } else { :closing }
+    ended_by: SpellEnd = if hour + 1 == to { :inferred_batch } else { :closing }
     expected.push(EmptySpell { from: start, to: 3600 * (hour + 1), ended_by })
   }
 

@@ -82,7 +82,7 @@ test "no story gets by with fewer unlogged or missing pieces" (seed: u64, hold: 
   total = rebuild(records, hold).total()
   for story in model.stories_with_any_timing(records) {
     expect story.size == total.added()
-    expect story.count(piece => piece.ending == :missing) == total.missing
+    expect story.count(piece => piece.outcome == :missing) == total.missing
   }
 }
 

@@ -10,7 +10,7 @@ import ./stock {
   level_through, meets_count, none_is_inferred_since, shortage,
 }
 
-pub type Ending = sold | discarded | remaining
+pub type Outcome = sold | discarded | remaining
 
 // Some pieces that were cooked together and left together. It may be just one. If they went
 // missing, they really left at `vanished_at`, and they count as discarded at the next count, at
@@ -19,7 +19,7 @@ pub data Lot {
   pieces: Int where it > 0,
   origin: Origin,
   cooked_at: Time,
-  ending: Ending,
+  outcome: Outcome,
   left_at: Time,
   vanished_at: Time? = none,
 }
@@ -46,7 +46,7 @@ pub spec fn is_possible(story: [Lot], stock: Stock, end: Int) -> Bool {
 
 pub spec fn ends_in_time(story: [Lot], end: Int) -> Bool {
   story.all(lot => {
-    lot.cooked_at <= lot.left_at <= end and (lot.ending != :remaining or lot.left_at == end)
+    lot.cooked_at <= lot.left_at <= end and (lot.outcome != :remaining or lot.left_at == end)
   })
 }
 
@@ -76,7 +76,7 @@ pub spec fn meets_counts(story: [Lot], stock: Stock) -> Bool {
 // count's second.
 pub spec fn is_missed_in_turn(lot: Lot, stock: Stock) -> Bool {
   vanished_at = lot.vanished_at else return true
-  lot.ending == :discarded
+  lot.outcome == :discarded
     and lot.cooked_at <= vanished_at <= lot.left_at
     and is_counted_at(stock.steps, lot.left_at)
     and every step in stock.steps {
@@ -103,8 +103,8 @@ pub spec fn cooked_before(story: [Lot], origin: Origin, time: Int) -> Int {
   story.sum(lot => if lot.origin == origin and lot.cooked_at < time { lot.pieces } else { 0 })
 }
 
-pub spec fn left_before(story: [Lot], ending: Ending, time: Int) -> Int {
-  story.sum(lot => if lot.ending == ending and lot.left_at < time { lot.pieces } else { 0 })
+pub spec fn left_before(story: [Lot], outcome: Outcome, time: Int) -> Int {
+  story.sum(lot => if lot.outcome == outcome and lot.left_at < time { lot.pieces } else { 0 })
 }
 
 pub spec fn missing_before(story: [Lot], time: Int) -> Int {

@@ -40,7 +40,7 @@ pub fn bound(stock: Stock, end: Time) -> Waits {
 // A piece is from the newest batch at best. At worst, it's been passed over ever since the case was
 // last empty.
 fn bound_departures(stock: Stock) -> List<Departure> {
-  claim are_certain(result, stock, stock.steps.size)
+  claim bound_each_step(result, stock, stock.steps.size)
 
   var departures = List<Departure>(), newest = 0, oldest = 0
   for index, step in stock.steps {
@@ -94,7 +94,7 @@ fn total_wait_until_sold(stock: Stock, policy: Policy) -> i128 {
 }
 
 fn bound_longest_stay(stock: Stock, departures: [Departure], end: Time) -> Bounds? {
-  proved require stock.ends_by(end), are_certain(departures, stock, stock.steps.size)
+  proved require stock.ends_by(end), bound_each_step(departures, stock, stock.steps.size)
   claim every story: List<Lot> {
     if is_possible(story, stock, end) and is_as_shown(story, stock) {
       bounds_longest(result, story)
@@ -128,7 +128,7 @@ pub spec fn Waits.hold_for(self, story: [Lot]) -> Bool {
 // Each piece that left the case waited within the bounds that are given for that time.
 pub spec fn bounds_each(departures: [Departure], story: [Lot]) -> Bool {
   every lot in story {
-    if lot.ending != :remaining {
+    if lot.outcome != :remaining {
       departures.any(departure => departure.at == lot.left_at) and every departure in departures {
         if departure.at == lot.left_at { departure.wait.least <= lot.wait() <= departure.wait.most }
       }
@@ -150,9 +150,9 @@ pub spec fn bounds_mean(bounds: Bounds?, story: [Lot]) -> Bool {
 }
 
 pub spec fn pieces_sold(story: [Lot]) -> Int {
-  story.sum(lot => if lot.ending == :sold { lot.pieces } else { 0 })
+  story.sum(lot => if lot.outcome == :sold { lot.pieces } else { 0 })
 }
 
 pub spec fn total_wait(story: [Lot]) -> Int {
-  story.sum(lot => if lot.ending == :sold { lot.pieces * lot.wait() } else { 0 })
+  story.sum(lot => if lot.outcome == :sold { lot.pieces * lot.wait() } else { 0 })
 }

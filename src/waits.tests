@@ -35,13 +35,13 @@ test "the bounds are the extremes of every story" (seed: u64, hold: SmallHold) {
 
   sold = recorded(records, :sale, model.last_time)
   totals =
-    stories.map(story => story.filter(piece => piece.ending == :sold).sum(piece => piece.wait()))
+    stories.map(story => story.filter(piece => piece.outcome == :sold).sum(piece => piece.wait()))
   if sold > 0 and bounds_of(totals) is some(total) {
     expect waits.mean_until_sold
       == Bounds { least: total.least / sold, most: total.most.ceil_div(sold) }
   }
 
-  departed = stories.flat_map(story => story.filter(piece => piece.ending != :remaining))
+  departed = stories.flat_map(story => story.filter(piece => piece.outcome != :remaining))
   for time in 0..=model.last_time {
     expect waits.departures.first_where(departure => departure.at == time)?.wait
       == bounds_of(departed.filter(piece => piece.left_at == time).map(piece => piece.wait()))

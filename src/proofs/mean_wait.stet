@@ -77,7 +77,7 @@ proof fn discarding_newest_waits_most(worst: [Lot], story: [Lot], stock: Stock, 
 }
 
 // A story has two sides: the pieces that were sold, and the rest.
-spec fn is_on(lot: Lot, sold: Bool) -> Bool { (lot.ending == :sold) == sold }
+spec fn is_on(lot: Lot, sold: Bool) -> Bool { (lot.outcome == :sold) == sold }
 
 spec fn older(story: [Lot], sold: Bool, cutoff: Int) -> Int {
   story.sum(lot => if is_on(lot, sold) and lot.cooked_at < cutoff { lot.pieces } else { 0 })
@@ -172,7 +172,7 @@ proof fn newer_is_fixed(story: [Lot], stock: Stock, end: Time, from: Time, to: I
 
 // The part of the total wait that comes before `time`.
 spec fn wait_before(story: [Lot], time: Int) -> Int {
-  story.sum(lot => if lot.ending == :sold {
+  story.sum(lot => if lot.outcome == :sold {
     lot.pieces * (min(lot.left_at, time) - min(lot.cooked_at, time))
   } else {
     0

@@ -16,7 +16,7 @@ spec fn is_too_old(stock: Stock, end: Int, time: Int, pieces: Int) -> Bool {
   }
 }
 
-spec fn is_certain(period: Overstay, stock: Stock, end: Int) -> Bool {
+spec fn is_in_every_story(period: Overstay, stock: Stock, end: Int) -> Bool {
   every time in period.from + 1..=period.to { is_too_old(stock, end, time, 1) }
     and any time in period.from + 1..=period.to { is_too_old(stock, end, time, period.pieces) }
 }

@@ -50,7 +50,7 @@ pub spec fn departed_lot(assignment: Assignment, index: Int) -> Lot {
     pieces: removal.pieces,
     origin: batch.origin,
     cooked_at: batch.cooked_at,
-    ending: if removal.fate == :sold { :sold } else { :discarded },
+    outcome: if removal.fate == :sold { :sold } else { :discarded },
     left_at: removal.at,
     vanished_at: if removal.fate == :missing { removal.at } else { none },
   }
@@ -59,7 +59,7 @@ pub spec fn departed_lot(assignment: Assignment, index: Int) -> Lot {
 // What's left of the first `limit` batches.
 pub spec fn remaining_lots(assignment: Assignment, end: Time, limit: Int) -> [Lot] {
   claim every lot in result {
-    lot.ending == :remaining
+    lot.outcome == :remaining
       and lot.left_at == end
       and lot.vanished_at is none
       and any batch in 0..assignment.batches.size {
@@ -83,7 +83,7 @@ pub spec fn remaining_lots(assignment: Assignment, end: Time, limit: Int) -> [Lo
       pieces,
       origin: batch.origin,
       cooked_at: batch.cooked_at,
-      ending: :remaining,
+      outcome: :remaining,
       left_at: end,
     },
   ]

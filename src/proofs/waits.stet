@@ -11,13 +11,13 @@ spec fn was_empty_before(stock: Stock, time: Int) -> Bool {
 }
 
 // The departures cover the first `limit` steps, and the stock alone shows that their bounds hold.
-spec fn are_certain(departures: [Departure], stock: Stock, limit: Int) -> Bool {
+spec fn bound_each_step(departures: [Departure], stock: Stock, limit: Int) -> Bool {
   every i, step in stock.steps {
     if i < limit and is_drawn_on(step) { departures.any(departure => departure.at == step.at) }
-  } and departures.all(departure => is_certain(departure, stock))
+  } and departures.all(departure => has_safe_bounds(departure, stock))
 }
 
-spec fn is_certain(departure: Departure, stock: Stock) -> Bool {
+spec fn has_safe_bounds(departure: Departure, stock: Stock) -> Bool {
   was_empty_before(stock, departure.at - departure.wait.most) and every step in stock.steps {
     if is_filled(step) and step.at <= departure.at {
       departure.wait.least <= departure.at - step.at
@@ -26,7 +26,7 @@ spec fn is_certain(departure: Departure, stock: Stock) -> Bool {
 }
 
 proof fn departures_hold(departures: [Departure], stock: Stock, end: Time) {
-  require stock.ends_by(end), are_certain(departures, stock, stock.steps.size)
+  require stock.ends_by(end), bound_each_step(departures, stock, stock.steps.size)
   claim every story: List<Lot> {
     if is_possible(story, stock, end) and is_as_shown(story, stock) {
       bounds_each(departures, story)
@@ -34,7 +34,7 @@ proof fn departures_hold(departures: [Departure], stock: Stock, end: Time) {
   } by {
     prove every lot in story {
       stock.steps.any(step => step.at == lot.cooked_at and is_filled(step))
-        and (lot.ending == :remaining
+        and (lot.outcome == :remaining
           or stock.steps.any(step => step.at == lot.left_at and is_drawn_on(step)))
     } by {
       lot_has_steps(story, stock, end, lot)
@@ -53,16 +53,16 @@ proof fn departures_hold(departures: [Departure], stock: Stock, end: Time) {
 proof fn lot_has_steps(story: [Lot], stock: Stock, end: Int, lot: Lot) {
   require is_possible(story, stock, end), is_as_shown(story, stock), story.has(lot)
   claim stock.steps.any(step => step.at == lot.cooked_at and is_filled(step))
-  claim lot.ending == :remaining
+  claim lot.outcome == :remaining
     or stock.steps.any(step => step.at == lot.left_at and is_drawn_on(step))
 
   prove cooked_before(story, lot.origin, lot.cooked_at)
     < cooked_before(story, lot.origin, lot.cooked_at + 1)
-  prove left_before(story, lot.ending, lot.left_at)
-    < left_before(story, lot.ending, lot.left_at + 1)
+  prove left_before(story, lot.outcome, lot.left_at)
+    < left_before(story, lot.outcome, lot.left_at + 1)
 
   flow_has_step(stock.steps, if lot.origin == :logged { :cooked } else { :inferred }, lot.cooked_at)
-  flow_has_step(stock.steps, if lot.ending == :sold { :sold } else { :discarded }, lot.left_at)
+  flow_has_step(stock.steps, if lot.outcome == :sold { :sold } else { :discarded }, lot.left_at)
 }
 
 proof fn flow_has_step(steps: [Step], flow: Flow, time: Int) {
@@ -109,7 +109,7 @@ proof fn stays_are_bounded(
   least: [Int],
   most: [Int],
 ) {
-  require stock.ends_by(end), are_certain(departures, stock, stock.steps.size)
+  require stock.ends_by(end), bound_each_step(departures, stock, stock.steps.size)
   require in_turn.obeys(:oldest_first), every time: Int { in_turn.follows(stock.steps, time) }
   require every stay in least { is_a_stay(in_turn, end, stay) }
   require least.size > 0
@@ -135,7 +135,7 @@ proof fn stays_are_bounded(
 
     departures_hold(departures, stock, end)
     prove every lot in story { most.any(stay => lot.wait() <= stay) } by {
-      if lot.ending == :remaining {
+      if lot.outcome == :remaining {
         remaining_is_in_stock(story, stock, end, lot)
         prove every stay in most {
           if was_empty_before(stock, end - stay) { lot.wait() <= stay }
@@ -161,7 +161,7 @@ proof fn other_has_a_lot(story: [Lot], other: [Lot], stock: Stock, end: Time, lo
 
 proof fn remaining_is_in_stock(story: [Lot], stock: Stock, end: Time, lot: Lot) {
   require is_possible(story, stock, end), is_as_shown(story, stock), stock.ends_by(end)
-  require story.has(lot), lot.ending == :remaining
+  require story.has(lot), lot.outcome == :remaining
   claim level(stock.steps) > 0
 
   spec time = end + 1
