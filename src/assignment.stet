@@ -7,8 +7,8 @@ import ./stock { Pieces, Step, Stock, Time, flow_before, level }
 pub type Origin = logged | inferred
 pub data Batch { cooked_at: Time, pieces: Pieces, origin: Origin }
 
-// Here `discarded` is only for the discards that were logged.
-pub type Fate = sold | discarded | missing
+// The last two are both discarded pieces.
+pub type Fate = sold | logged_discard | missing
 
 // Some pieces of one batch that left the case together. `batch` is an index into the batches.
 pub data Removal { at: Time, fate: Fate, batch: Size, pieces: Pieces }
@@ -59,7 +59,7 @@ pub spec fn Assignment.follows(self, steps: [Step], time: Int) -> Bool {
   added_before(@batches, :logged, time) == flow_before(steps, :cooked, time)
     and added_before(@batches, :inferred, time) == flow_before(steps, :inferred, time)
     and removed_before(@removals, :sold, time) == flow_before(steps, :sold, time)
-    and removed_before(@removals, :discarded, time) + removed_before(@removals, :missing, time)
+    and removed_before(@removals, :logged_discard, time) + removed_before(@removals, :missing, time)
       == flow_before(steps, :discarded, time)
     and removed_before(@removals, :missing, time) == flow_before(steps, :missing, time)
 }
@@ -140,7 +140,7 @@ pub fn assign(stock: Stock, policy: Policy) -> Assignment {
     assignment.remove(
       edit case,
       at,
-      :discarded,
+      :logged_discard,
       step.change.discarded - step.change.missing,
       policy,
     )

@@ -8,7 +8,7 @@ fn waits(assignment: Assignment) -> List<(Fate, Int, Int)> {
 test "a stale piece is left for the discard, and a fresh one is sold" {
   rebuilt = stock.rebuild([cook(0, 3), sale(60, 1), cook(70, 2), sale(80, 3), discard(90, 1)], 60)
   expect waits(assign(rebuilt, :fewest_overdue))
-    == [(:sold, 60, 1), (:sold, 10, 2), (:sold, 80, 1), (:discarded, 90, 1)]
+    == [(:sold, 60, 1), (:sold, 10, 2), (:sold, 80, 1), (:logged_discard, 90, 1)]
 }
 
 test "an inferred batch stays apart from one that was logged at the same time" {

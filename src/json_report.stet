@@ -1,7 +1,7 @@
 // Writes a product's whole history for a program. These records are the format that README.md
 // describes, so they're kept apart from the types that the calculations use.
 import json { Json }
-import ./assignment { Assignment, Fate, Origin }
+import ./assignment { Assignment, Origin }
 import ./history { History }
 import ./spells { SpellEnd }
 import ./stock { Stock, recorded_in_all }
@@ -42,6 +42,9 @@ data Batch { id: Int, origin: Origin, cooked_at: Text, pieces: Int, remaining: I
 data Level { at: Text, pieces: Int }
 data Departure { at: Text, sold: Int, discarded: Int, missing: Int, wait_seconds: Bounds }
 data Removal { at: Text, fate: Fate, pieces: Int, batch: Int, origin: Origin, wait_seconds: Int }
+
+// The format has `discarded` here for just the discards that were logged.
+type Fate = sold | discarded | missing
 
 data Window {
   from: Text,
@@ -157,12 +160,18 @@ fn removals(assignment: Assignment, zone: Zone) -> List<Removal> {
 
   assignment.removals.map(removal => Removal {
     at: zone.format(removal.at),
-    fate: removal.fate,
+    fate: printed_fate(removal.fate),
     pieces: removal.pieces,
     batch: removal.batch,
     origin: assignment.batches[removal.batch].origin,
     wait_seconds: assignment.wait(removal),
   })
+}
+
+table printed_fate(fate: assignment.Fate) -> Fate {
+  :sold           => :sold
+  :logged_discard => :discarded
+  :missing        => :missing
 }
 
 // What's promised
@@ -212,7 +221,8 @@ spec fn shows_removals(shown: [Removal], assignment: Assignment, zone: Zone) -> 
   shown.size == assignment.removals.size and every index, removal in assignment.removals {
     batch = assignment.batches[removal.batch]
     shown[index].at == zone.format(removal.at)
-      and shown[index].fate == removal.fate
+      and (shown[index].fate == :sold) == (removal.fate == :sold)
+      and (shown[index].fate == :missing) == (removal.fate == :missing)
       and shown[index].pieces == removal.pieces
       and shown[index].batch == removal.batch
       and shown[index].origin == batch.origin

@@ -57,7 +57,7 @@ pub fn counted_log(seed: u64) -> List<Record> {
 
 pub fn logs(seed: u64) -> List<List<Record>> { [tiny_log(seed), counted_log(seed)] }
 
-pub type Outcome = sold | discarded | missing | remaining
+pub type Outcome = sold | logged_discard | missing | remaining
 
 // A piece that remains counts as leaving at `last_time`.
 pub data Piece { cooked_at: Int, left_at: Int, outcome: Outcome }
@@ -82,7 +82,7 @@ fn stories(records: [Record], unlogged: [Int], missing: [Int]) -> List<List<Piec
   }
 
   exits = times_of(records, :sale).map(at => Exit { at, outcome: :sold })
-    + times_of(records, :discard).map(at => Exit { at, outcome: :discarded })
+    + times_of(records, :discard).map(at => Exit { at, outcome: :logged_discard })
     + missing.map(half => Exit { at: half / 2, outcome: :missing })
   outcomes_of((times_of(records, :cook) + unlogged).sorted(), exits.sorted_by(exit => exit.at))
 }

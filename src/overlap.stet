@@ -20,7 +20,7 @@ pub fn find(stock: Stock, assignment: Assignment) -> List<Overlap> {
   for removal in assignment.removals {
     match removal.fate {
       :sold => if assignment.wait(removal) <= stock.hold { sales.push_back(removal) }
-      :discarded | :missing => {
+      :logged_discard | :missing => {
         // Nobody knows when an inferred batch went in, so it isn't blamed.
         batch = assignment.batches[removal.batch]
         if batch.origin == :inferred { continue }

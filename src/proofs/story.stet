@@ -124,14 +124,14 @@ proof fn story_has_removals(assignment: Assignment, end: Time, time: Int) {
   spec story = story_of(assignment, end)
   claim left_before(story, :sold, time) == removed_before(assignment.removals, :sold, time)
   claim left_before(story, :discarded, time)
-    == removed_before(assignment.removals, :discarded, time)
+    == removed_before(assignment.removals, :logged_discard, time)
       + removed_before(assignment.removals, :missing, time)
   claim missing_before(story, time) == removed_before(assignment.removals, :missing, time)
 
   prove left_before(departed_lots(assignment), :sold, time)
     == removed_before(assignment.removals, :sold, time)
   prove left_before(departed_lots(assignment), :discarded, time)
-    == removed_before(assignment.removals, :discarded, time)
+    == removed_before(assignment.removals, :logged_discard, time)
       + removed_before(assignment.removals, :missing, time)
   prove missing_before(departed_lots(assignment), time)
     == removed_before(assignment.removals, :missing, time)
