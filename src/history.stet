@@ -6,8 +6,8 @@ import ./overdue { bears_out, matches_stock, overdue_in }
 import ./overlap { Overlap }
 import ./spells { EmptySpell, Overstay, has_overstay }
 import ./stock {
-  Emptying, Record, Seconds, Stock, Time, agrees, has_counts, has_true_count, is_emptied,
-  recorded_in_all,
+  Emptying, Record, Seconds, Stock, Time, after_every_record, agrees, has_counts, has_true_count,
+  is_emptied, recorded_in_all,
 }
 import ./story { Lot, is_as_shown, is_possible, is_within }
 import ./waits { Waits }
@@ -102,5 +102,5 @@ pub proof fn History.totals_are_recorded(self) {
       - @stock.steps.sum(step => step.change.missing)
     == recorded_in_all(@records, :discard)
 
-  prove agrees(@stock.steps, @records, 1 << 41)
+  prove agrees(@stock.steps, @records, after_every_record)
 }

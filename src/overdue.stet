@@ -18,7 +18,8 @@
 part overdue/windows, overdue/seconds, overdue/totals, proofs/spans, proofs/tally
 
 import ./stock {
-  Flow, Seconds, Step, Stock, Time, change_at, flow_before, is_counted_at, total_near,
+  Flow, Seconds, Step, Stock, Time, change_at, earliest_time, flow_before, is_counted_at,
+  total_near,
 }
 import ./story {
   Lot, cooked_before, count_fixes_unlogged, has_records, is_possible, is_within, left_before,

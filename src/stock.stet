@@ -4,8 +4,11 @@ part proofs/stock
 
 import ./daily { TimeOfDay }
 
-pub type Time = Int where -(1 << 40) <= it <= 1 << 40  // Seconds since 1970. Any date fits.
-pub type Seconds = Int where 0 <= it <= 1 << 44        // Any Duration fits.
+pub const earliest_time = -(1 << 40)
+pub const latest_time = 1 << 40
+
+pub type Time = Int where earliest_time <= it <= latest_time  // Seconds since 1970. Any date fits.
+pub type Seconds = Int where 0 <= it <= 1 << 44               // Any Duration fits.
 pub type Pieces = Int where it >= 0
 
 pub type Event = cook | sale | discard | count

@@ -6,8 +6,9 @@ import ./assignment {
   Assignment, Origin, Removal, added_before, assign, removed_before, removed_from,
 }
 import ./stock {
-  Flow, Seconds, Step, Stock, Time, flow_before, inferred_is_needed, is_counted_at, is_settled,
-  level_through, meets_count, none_is_inferred_since, shortage,
+  Flow, Seconds, Step, Stock, Time, after_every_record, before_every_record, earliest_time,
+  flow_before, inferred_is_needed, is_counted_at, is_settled, level_through, meets_count,
+  none_is_inferred_since, shortage,
 }
 
 pub type Outcome = sold | discarded | remaining
@@ -137,7 +138,7 @@ pub proof fn none_has_fewer(story: [Lot], stock: Stock, end: Int) {
 
   surplus_was_cooked(story, stock, end, stock.steps.size)
   prove every time: Int {
-    0 <= surplus(story, stock, time) <= surplus(story, stock, 1 << 41)
+    0 <= surplus(story, stock, time) <= surplus(story, stock, after_every_record)
   } by {
     surplus_is_bounded(story, stock, end, time)
   }

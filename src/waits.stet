@@ -4,7 +4,10 @@
 part proofs/waits, proofs/mean_wait
 
 import ./assignment { Assignment, Policy, assign }
-import ./stock { Flow, Seconds, Step, Stock, Time, flow_before, level, total_near }
+import ./stock {
+  Flow, Seconds, Step, Stock, Time, after_every_record, before_every_record, earliest_time,
+  flow_before, level, total_near,
+}
 import ./story {
   Lot, cooked_before, has_records, is_as_shown, is_possible, left_before,
   every_assignment_is_a_story, story_of, departed_lots, remaining_lots,

@@ -50,7 +50,7 @@ proof fn surplus_was_cooked(story: [Lot], stock: Stock, end: Int, index: Int) {
   claim surplus(story, stock, at) <= excess(story, stock, at + 1)
 
   spec first = unsettled_from(stock.steps, index)
-  spec since = if first == 0 { -(1 << 40) } else { stock.steps[first - 1].at + 1 }
+  spec since = if first == 0 { earliest_time } else { stock.steps[first - 1].at + 1 }
   none_is_inferred_since(stock, first, index)
   only_counts_miss(story, stock, since, at)
   if first > 0 { surplus_is_covered(story, stock, end, first - 1) }
@@ -72,7 +72,7 @@ spec fn unsettled_from(steps: [Step], index: Int) -> Int {
 
 // No count can find fewer pieces missing than are shown there.
 proof fn surplus_never_falls(story: [Lot], stock: Stock, end: Int, from: Int, to: Int) {
-  require fits_log(story, stock, end), -(1 << 41) <= from <= to <= 1 << 41
+  require fits_log(story, stock, end), before_every_record <= from <= to <= after_every_record
   claim surplus(story, stock, from) <= surplus(story, stock, to)
   decreases to - from
 
@@ -87,11 +87,11 @@ proof fn surplus_never_falls(story: [Lot], stock: Stock, end: Int, from: Int, to
 
 proof fn surplus_is_bounded(story: [Lot], stock: Stock, end: Int, time: Int) {
   require fits_log(story, stock, end)
-  claim 0 <= surplus(story, stock, time) <= surplus(story, stock, 1 << 41)
+  claim 0 <= surplus(story, stock, time) <= surplus(story, stock, after_every_record)
 
-  spec near = max(-(1 << 41), min(time, 1 << 41))
-  surplus_never_falls(story, stock, end, -(1 << 41), near)
-  surplus_never_falls(story, stock, end, near, 1 << 41)
+  spec near = max(before_every_record, min(time, after_every_record))
+  surplus_never_falls(story, stock, end, before_every_record, near)
+  surplus_never_falls(story, stock, end, near, after_every_record)
 }
 
 proof fn assignment_meets_counts(assignment: Assignment, stock: Stock, end: Time) {

@@ -8,7 +8,7 @@ proof fn every_story_sells(stock: Stock, sold: Int) {
   claim every story: List<Lot>, end: Time {
     if is_possible(story, stock, end) { pieces_sold(story) == sold }
   } by {
-    prove has_records(story, stock, 1 << 41)
+    prove has_records(story, stock, after_every_record)
   }
 }
 
@@ -106,7 +106,9 @@ proof fn newest_go_to(assignment: Assignment, end: Time, policy: Policy, sold: B
 }
 
 proof fn sides_add_up(story: [Lot], stock: Stock, end: Time, time: Int) {
-  require is_possible(story, stock, end), is_as_shown(story, stock), -(1 << 41) <= time <= 1 << 41
+  require is_possible(story, stock, end),
+    is_as_shown(story, stock),
+    before_every_record <= time <= after_every_record
 
   spec added = flow_before(stock.steps, :cooked, time) + flow_before(stock.steps, :inferred, time)
   claim older(story, true, time) + older(story, false, time) == added
@@ -162,7 +164,9 @@ spec fn newer(story: [Lot], from: Int, to: Int) -> Int {
 }
 
 proof fn newer_is_fixed(story: [Lot], stock: Stock, end: Time, from: Time, to: Int) {
-  require is_possible(story, stock, end), is_as_shown(story, stock), from <= to <= 1 << 41
+  require is_possible(story, stock, end),
+    is_as_shown(story, stock),
+    from <= to <= after_every_record
   claim newer(story, from, to)
     == flow_before(stock.steps, :cooked, to)
       + flow_before(stock.steps, :inferred, to)
@@ -199,9 +203,9 @@ proof fn waits_less_before(best: [Lot], story: [Lot], time: Time) {
   require every cutoff: Time { older(best, true, cutoff) <= older(story, true, cutoff) }
   require every cutoff: Time { gone(best, true, cutoff) == gone(story, true, cutoff) }
   claim wait_before(best, time) <= wait_before(story, time)
-  decreases time + (1 << 40)
+  decreases time - earliest_time
 
-  if time > -(1 << 40) {
+  if time > earliest_time {
     waits_less_before(best, story, time - 1)
     one_more_second(best, time)
     one_more_second(story, time)  // This second adds at least as much as it does to `best`.

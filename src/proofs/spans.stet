@@ -79,7 +79,7 @@ proof fn windows_add_up(story: [Lot], hold: Int, windows: [Window]) {
   }
 
   claim if windows.last() is some(last) {
-    windows.sum(window => window.asserted()) <= overdue_between(story, hold, -(1 << 40), last.to)
+    windows.sum(window => window.asserted()) <= overdue_between(story, hold, earliest_time, last.to)
   }
 
   if windows.last() is some(last) { windows_add_up(story, hold, windows[..windows.size - 1]) }
@@ -110,7 +110,7 @@ proof fn seconds_add_up(story: [Lot], hold: Int, seconds: [Second]) {
   }
 
   claim if seconds.last() is some(last) {
-    seconds.sum(second => second.overdue) <= overdue_between(story, hold, -(1 << 40), last.at)
+    seconds.sum(second => second.overdue) <= overdue_between(story, hold, earliest_time, last.at)
   }
 
   if seconds.last() is some(last) { seconds_add_up(story, hold, seconds[..seconds.size - 1]) }

@@ -1,5 +1,9 @@
 part of stock
 
+// Times that are beyond any record's, with room to spare for adding a second to one.
+pub const before_every_record = 2 * earliest_time
+pub const after_every_record = 2 * latest_time
+
 // The pieces that are inferred before any time are all needed by a holding time later, unless an
 // earlier count shows them all.
 pub proof fn inferred_is_needed(stock: Stock, time: Int) {
@@ -21,7 +25,7 @@ pub proof fn inferred_is_needed(stock: Stock, time: Int) {
         or flow_before(steps, :inferred, time) <= flow_before(steps, :inferred, steps[last].at)
     }
   } else {
-    prove shortage(steps, min(time, -(1 << 40))) == 0
+    prove shortage(steps, min(time, earliest_time)) == 0
   }
 }
 
@@ -46,7 +50,7 @@ pub spec fn is_settled(steps: [Step], index: Int) -> Bool {
 
 // The time of a step, or a time after them all.
 pub spec fn Stock.time_of(self, index: Int) -> Int {
-  if 0 <= index < @steps.size { @steps[index].at } else { 1 << 41 }
+  if 0 <= index < @steps.size { @steps[index].at } else { after_every_record }
 }
 
 // Nothing is inferred between the last settled step and a count that finds pieces missing, or the

@@ -116,7 +116,7 @@ proof fn nothing_is_after_the_end(assignment: Assignment, stock: Stock, end: Tim
   claim every batch in assignment.batches { batch.pieces == 0 or batch.cooked_at <= end }
 
   prove every flow: Flow {
-    flow_before(stock.steps, flow, end + 1) == flow_before(stock.steps, flow, 1 << 41)
+    flow_before(stock.steps, flow, end + 1) == flow_before(stock.steps, flow, after_every_record)
   }
 }
 
