@@ -61,8 +61,8 @@ spec fn is_from_the_input(history: History, zone: Zone) -> Bool {
   }
     and any holding_times(_, _) returned holds { holds.get(history.product) == history.stock.hold }
     and any lookback_of(_) returned lookback { lookback == history.lookback }
-    and any routine_of(_, given, _) returned routine {
-      given.zone == zone
+    and any routine_of(_, given_zone) returned routine {
+      given_zone == zone
         and history.stock.emptying == routine.emptied.map(at => Emptying { at, end: history.end })
     }
 }
@@ -75,8 +75,8 @@ claim before print_receipts(found, zone) {
       and any read_csv<Log>(_, _, _) returned input_log { input_log == log }
       and any holding_times(_, _) returned times_found { times_found == holds }
       and any lookback_of(_) returned seconds_found { seconds_found == lookback }
-      and any routine_of(_, given_log, _) returned routine {
-        given_log == log and routine.emptied == emptied
+      and any routine_of(_, given_zone) returned routine {
+        given_zone == log.zone and routine.emptied == emptied
       }
   }
 }
@@ -95,7 +95,8 @@ fn run(options: Options) {
   log = read_csv(options.log.path(), log_name, input.read_log)
   holds = holding_times(log, options)
   lookback = lookback_of(options)
-  routine = routine_of(options, log, log_name)
+  if options.emptied is not none or options.open is not none { check_one_clock(log, log_name) }
+  routine = routine_of(options, log.zone)
   if options.receipts {
     print_receipts(receipts.find(log, holds, lookback, routine.emptied), log.zone)
     return
@@ -158,18 +159,18 @@ fn lookback_of(options: Options) -> Seconds {
 }
 
 // Daily times are on the store's clock. A log with several offsets can't say which that is.
-fn routine_of(options: Options, log: Log, log_name: Str) -> Routine {
-  if log.offsets.size > 1 and (options.emptied is not none or options.open is not none) {
-    offsets = log.offsets.keys().sorted().map(minutes => times.format_offset(minutes))
-    fail Failure {
-      exit_code: invalid_input,
-      message: "{log_name} has the UTC offsets {offsets[0]} and {offsets[offsets.size - 1]}, but "
-        + "--emptied and --open need just one: "
-        + "write the log in one offset, or split it at the clock change",
-    }
+fn check_one_clock(log: Log, log_name: Str) {
+  if log.offsets.size <= 1 { return }
+  offsets = log.offsets.keys().sorted().map(minutes => times.format_offset(minutes))
+  fail Failure {
+    exit_code: invalid_input,
+    message: "{log_name} has the UTC offsets {offsets[0]} and {offsets[offsets.size - 1]}, but "
+      + "--emptied and --open need just one: "
+      + "write the log in one offset, or split it at the clock change",
   }
+}
 
-  zone = log.zone
+fn routine_of(options: Options, zone: Zone) -> Routine {
   Routine {
     emptied: options.emptied.map(text => {
       zone.to_utc(daily.parse_time(text) else panic("the option's type checked this"))
