@@ -3,7 +3,7 @@
 import cli
 import io
 import system
-import ./daily { Hours, Routine }
+import ./daily { Hours, Routine, TimeOfDay }
 import ./history { History }
 import ./input { BadInput }
 import ./json_report
@@ -20,10 +20,24 @@ type Lookback = Duration
 type Hold = Duration
   where (times.whole_seconds(it) else 0) > 0, "must be whole seconds, and more than 0"
 
-type Emptied = Text where daily.parse_time(it) is not none, "must be HH:MM, from 00:00 to 23:59"
+type Emptied = GivenTime where it.at is not none, "must be HH:MM, from 00:00 to 23:59"
 
-type Open = Text
-  where daily.parse_hours(it) is not none, "must be HH:MM-HH:MM, with two different times"
+type Open = GivenHours where it.hours is not none, "must be HH:MM-HH:MM, with two different times"
+
+// These keep what an option was parsed as. They leave it to a `where` to refuse a wrong one, so
+// that its message has the same form as those of --hold and --lookback.
+data GivenTime { text: Text, at: TimeOfDay? }
+data GivenHours { text: Text, hours: Hours? }
+
+GivenTime is Shown, FromText {
+  fn read(text: Str) -> GivenTime? { GivenTime { text, at: daily.parse_time(text) } }
+  fn text(self) -> Text { @text }
+}
+
+GivenHours is Shown, FromText {
+  fn read(text: Str) -> GivenHours? { GivenHours { text, hours: daily.parse_hours(text) } }
+  fn text(self) -> Text { @text }
+}
 
 // Rebuilds the shelf history of hot counter food from cooking, sale and disposal records.
 data Options {
@@ -148,14 +162,14 @@ fn holding_times(log: Log, options: Options) -> Map<Text, Seconds> {
       message: "\"{product}\" has no holding time: give --hold, or list it in --holds",
     }
 
-    holds[product] = seconds(fallback)
+    holds[product] = fallback.seconds()
   }
 
   holds
 }
 
 fn lookback_of(options: Options) -> Seconds {
-  options.lookback.map(option => seconds(option)) else overdue.unlimited_lookback
+  options.lookback.map(lookback => lookback.seconds()) else overdue.unlimited_lookback
 }
 
 // Daily times are on the store's clock. A log with several offsets can't say which that is.
@@ -172,18 +186,11 @@ fn check_one_clock(log: Log, log_name: Str) {
 
 fn routine_of(options: Options, zone: Zone) -> Routine {
   Routine {
-    emptied: options.emptied.map(text => {
-      zone.to_utc(daily.parse_time(text) else panic("the option's type checked this"))
-    }),
-    open: options.open.map(text => {
-      local = daily.parse_hours(text) else panic("the option's type checked this")
+    emptied: (options.emptied?.at).map(local => zone.to_utc(local)),
+    open: (options.open?.hours).map(local => {
       Hours { opens: zone.to_utc(local.opens), closes: zone.to_utc(local.closes) }
     }),
   }
-}
-
-fn seconds(option: Duration) -> Seconds {
-  times.whole_seconds(option) else panic("the option's type checked this")
 }
 
 // Reads standard input if there's no path.
