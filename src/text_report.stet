@@ -52,20 +52,12 @@ fn summary(history: History) -> Text {
   text.add(" + {total.remaining()} remaining\n")
   spec opening = text
   prove appears_at(opening, pieces_line(total), start)
-  caveat = if total.inferred > 0 { ", if the inferred batches were cooked when shown" } else { "" }
   if history.waits.mean_until_sold is some(mean) {
-    text.add("  Mean wait until sold: {range(mean)}{caveat}\n")
+    text.add("  Mean wait until sold: {range(mean)}{caveat(total, [:inferred_batches])}\n")
   }
 
   if history.waits.longest_stay is some(stay) {
-    text.add("  Longest stay: {range(stay)}{caveat}")
-    if total.missing > 0 {
-      text.add(
-        "{if caveat.is_empty() { ", if" } else { " and" }} the missing pieces left when shown"
-      )
-    }
-
-    text.add("\n")
+    text.add("  Longest stay: {range(stay)}{caveat(total, [:inferred_batches, :missing_pieces])}\n")
   }
 
   text.add("  Overdue sales: {overdue_summary(history)}\n")
@@ -75,6 +67,26 @@ fn summary(history: History) -> Text {
   }
 
   text
+}
+
+// What a bound on waiting takes for granted about the pieces that nobody logged.
+table Assumption   | wording: Str {
+  inferred_batches | "the inferred batches were cooked when shown"
+  missing_pieces   | "the missing pieces left when shown"
+}
+
+fn Assumption.applies_to(self, total: Flows) -> Bool {
+  match self {
+    :inferred_batches => total.inferred > 0
+    :missing_pieces => total.missing > 0
+  }
+}
+
+// Words those of a bound's assumptions that apply, to go after it.
+fn caveat(total: Flows, assumptions: [Assumption]) -> Text {
+  made = assumptions.filter(assumption => assumption.applies_to(total))
+  if made.is_empty() { return "" }
+  ", if {made.map(assumption => assumption.wording).join(" and ")}"
 }
 
 fn overdue_summary(history: History) -> Text {
@@ -93,11 +105,7 @@ fn findings(history: History, zone: Zone) -> List<Finding> {
   for index, step in history.stock.steps {
     invariant every i in 0..index { lists_inferred(found, history.stock, history.stock.steps[i]) }
 
-    if step.change.inferred == 0 { continue }
-    needed = history.stock.needed_at(step)
-    certain = if needed == step.change.inferred { " was" } else { ", with at least {needed}" }
-    detail = "an unlogged batch of {pieces(step.change.inferred)}{certain} cooked by this time"
-    found.push(Finding { at: step.at, label: "inferred", detail })
+    if step.change.inferred > 0 { found.push(inferred_finding(history.stock, step)) }
   }
 
   for step in history.stock.steps {
@@ -110,6 +118,13 @@ fn findings(history: History, zone: Zone) -> List<Finding> {
   for overlap in history.overlaps { found.push(overlap_finding(overlap)) }
 
   found
+}
+
+fn inferred_finding(stock: Stock, step: Step) -> Finding {
+  needed = stock.needed_at(step)
+  certain = if needed == step.change.inferred { " was" } else { ", with at least {needed}" }
+  detail = "an unlogged batch of {pieces(step.change.inferred)}{certain} cooked by this time"
+  Finding { at: step.at, label: "inferred", detail }
 }
 
 fn missing_finding(step: Step) -> Finding {
