@@ -63,11 +63,12 @@ pub fn History.new(
   routine: Routine,
 ) -> History {
   claim result.product == product and result.stock.hold == hold and result.lookback == lookback
-  claim log.products.get(product) is some(records) and result.records == records
+  claim log.products.get(product) is some(logged) and result.records == logged
   claim log.end == result.end
   claim result.stock.emptying == routine.emptied.map(at => Emptying { at, end: result.end })
 
-  stock = log.stock_of(product, hold, routine.emptied)
+  records = log.products[product]
+  stock = log.stock_of(records, hold, routine.emptied)
   end = log.ends_at()
   assignment = assign(stock, :fewest_overdue)
   var empty_spells = spells.empty_spells(stock, end)
@@ -87,7 +88,7 @@ pub fn History.new(
     overlaps: overlap.find(stock, assignment),
     assignment,
     stock,
-    records: proof_only(log.products[product]),
+    records: proof_only(records),
     end: proof_only(end),
     lookback: proof_only(lookback),
   }

@@ -32,8 +32,8 @@ fn Log.extend_to(edit self, at: Time, zone: Zone) {
 // Where every product's history ends. It's only for a log that has a product.
 pub fn Log.ends_at(self) -> Time { @end else panic("a log with a product has a latest record") }
 
-// `emptied` is when the case is emptied each day, in UTC.
-pub fn Log.stock_of(self, product: Str, hold: Seconds, emptied: TimeOfDay?) -> Stock {
+// `records` are one of this log's products', and `emptied` is when the case is emptied each day.
+pub fn Log.stock_of(self, records: [Record], hold: Seconds, emptied: TimeOfDay?) -> Stock {
   end = @ends_at()
-  rebuild(@products[product], hold, emptied.map(at => Emptying { at, end }))
+  rebuild(records, hold, emptied.map(at => Emptying { at, end }))
 }

@@ -36,7 +36,7 @@ pub fn find(
     invariant every row in rows { was_sold(row, log) and not _rest.has(row.product) }
     invariant every row in rows { is_unavoidable(row, log, holds, lookback, emptied) }
 
-    stock = log.stock_of(product, holds[product], emptied)
+    stock = log.stock_of(records, holds[product], emptied)
     own = rows_of(product, stock, lookback)
     prove every row in own { was_sold(row, log) } by {
       prove agrees(stock.steps, records, row.at) and agrees(stock.steps, records, row.at + 1)
