@@ -53,11 +53,13 @@ fn summary(history: History) -> Text {
   spec opening = text
   prove appears_at(opening, pieces_line(total), start)
   if history.waits.mean_until_sold is some(mean) {
-    text.add("  Mean wait until sold: {range(mean)}{caveat(total, [:inferred_batches])}\n")
+    text.add(
+      "  Mean wait until sold: {range(mean)}{caveat(total.inferred > 0, assumes_missing: false)}\n"
+    )
   }
 
   if history.waits.longest_stay is some(stay) {
-    text.add("  Longest stay: {range(stay)}{caveat(total, [:inferred_batches, :missing_pieces])}\n")
+    text.add("  Longest stay: {range(stay)}{caveat(total.inferred > 0, total.missing > 0)}\n")
   }
 
   text.add("  Overdue sales: {overdue_summary(history)}\n")
@@ -70,23 +72,11 @@ fn summary(history: History) -> Text {
 }
 
 // What a bound on waiting takes for granted about the pieces that nobody logged.
-table Assumption   | wording: Str {
-  inferred_batches | "the inferred batches were cooked when shown"
-  missing_pieces   | "the missing pieces left when shown"
-}
-
-fn Assumption.applies_to(self, total: Flows) -> Bool {
-  match self {
-    :inferred_batches => total.inferred > 0
-    :missing_pieces => total.missing > 0
-  }
-}
-
-// Words those of a bound's assumptions that apply, to go after it.
-fn caveat(total: Flows, assumptions: [Assumption]) -> Text {
-  made = assumptions.filter(assumption => assumption.applies_to(total))
-  if made.is_empty() { return "" }
-  ", if {made.map(assumption => assumption.wording).join(" and ")}"
+table caveat(assumes_inferred: Bool, assumes_missing: Bool) -> Str {
+  false | false => ""
+  true  | false => ", if the inferred batches were cooked when shown"
+  false | true  => ", if the missing pieces left when shown"
+  true  | true  => ", if the inferred batches were cooked when shown and the missing pieces left when shown"
 }
 
 fn overdue_summary(history: History) -> Text {
