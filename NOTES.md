@@ -4,8 +4,8 @@
 None.
 
 ## Rules that must always hold
-1. **The pieces add up.** Pieces cooked or inferred always equal pieces sold, discarded or remaining,
-   and the rebuilt stock equals every count. The discarded pieces include those that are missing.
+1. **The pieces add up.** Pieces cooked or inferred always equal pieces sold, discarded or
+   remaining, and the rebuilt stock equals every count. The discarded ones include the missing.
 2. **Nothing is sold, or discarded, before it's cooked.**
 3. **What nobody logged is labeled, and is as little as it can be.** An inferred batch never passes
    for a logged one, nor a missing piece for a logged discard. No more pieces are inferred, are
@@ -17,10 +17,10 @@ None.
      total is the fewest that any assignment has.
    - The bounds on waiting hold for every assignment of the rebuilt batches, with the missing pieces
      discarded when they're shown.
-5. **The list has only certain sales, and accounts for the rest.** A row of `--receipts` has only the
-   pieces that were overdue in its own second under every assignment, and never more than were sold
-   of that product then. No sale is listed twice. For each product, the rows and what they're said
-   to leave out add up to the summary's overdue and suspect sales.
+5. **The list has only certain sales, and accounts for the rest.** A row of `--receipts` has only
+   the pieces that were overdue in its own second under every assignment, and never more than were
+   sold of that product then. No sale is listed twice. For each product, the rows and what they're
+   said to leave out add up to the summary's overdue and suspect sales.
 6. **A log is answered or refused as a whole.** The order of its rows never changes the answer, or
    whether it's refused, and a refused run prints nothing on standard output. It's always refused if
    its `store` column names two stores, or if it's given `--emptied` or `--open` and its rows aren't
