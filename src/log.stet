@@ -32,7 +32,7 @@ fn Log.extend_to(edit self, at: Time, zone: Zone) {
 // Where every product's history ends. It's only for a log that has a product.
 pub fn Log.ends_at(self) -> Time { @end else panic("a log with a product has a latest record") }
 
-// `records` are one of this log's products', and `emptied` is when the case is emptied each day.
+// Rebuilds the stock from one product's records. `emptied` is when the case is emptied each day.
 pub fn Log.stock_of(self, records: [Record], hold: Seconds, emptied: TimeOfDay?) -> Stock {
   end = @ends_at()
   rebuild(records, hold, emptied.map(at => Emptying { at, end }))

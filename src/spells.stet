@@ -90,6 +90,7 @@ pub fn overstays(stock: Stock, end: Time) -> List<Overstay> {
   early = missing_early(stock)
   var periods = List<Overstay>()
   for index, step in stock.steps {
+    // Each period so far is in every story, and so is one that's made by joining two of them.
     invariant every period in periods { is_in_every_story(period, stock, end) }
 
     // Nothing comes out between steps, so the number is highest just before the next one.

@@ -23,7 +23,6 @@ pub fn render(history: History, zone: Zone) -> Text {
   var text = summary(history)
   found = findings(history, zone).sorted_by(finding => finding.at)
   for index, finding in found {
-    invariant text.contains(pieces_line(history.stock.total()))
     invariant every i in 0..index {
       if is_inferred(found[i]) {
         text.contains(inferred_line(found[i].at, found[i].detail, zone))

@@ -17,7 +17,6 @@ pub proof fn count_fixes_unlogged(story: [Lot], stock: Stock, end: Int, at: Time
   claim cooked_before(story, :inferred, at + 1) == flow_before(stock.steps, :inferred, at + 1)
 
   if stock.steps.find_where(step => step.at == at and step.count is not none) is some(index) {
-    prove meets_count(stock.steps, index)
     level_through(stock.steps, index)
   }
 }

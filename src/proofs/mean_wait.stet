@@ -67,9 +67,9 @@ proof fn discarding_newest_waits_most(worst: [Lot], story: [Lot], stock: Stock, 
 
   prove every cutoff: Time { older(story, true, cutoff) <= older(worst, true, cutoff) } by {
     fewest_are_older(worst, story, stock, end, false, cutoff)
-    sides_add_up(worst, stock, end, cutoff)
 
     // Both have as many older pieces, so the one with fewer of them unsold has sold more.
+    sides_add_up(worst, stock, end, cutoff)
     sides_add_up(story, stock, end, cutoff)
   }
 

@@ -108,10 +108,6 @@ proof fn only_spare_pieces_vanish(stock: Stock, index: Int) {
   claim bounds_vanished(stock, index + 1, level(stock.steps[..index + 1]))
 
   level_through(stock.steps, index)
-  prove every flow: Flow {
-    flow_before(stock.steps, flow, time)
-      == flow_before(stock.steps, flow, stock.steps[index].at + 1)
-  }
 
   prove every story: List<Lot>, end: Time {
     if is_possible(story, stock, end) { vanished(story, time) <= level(stock.steps[..index + 1]) }

@@ -21,8 +21,6 @@ pub proof fn inferred_is_needed(stock: Stock, time: Int) {
     } by {
       level_through(steps, last)
       change_at(steps, last, :inferred)
-      prove last == batch
-        or flow_before(steps, :inferred, time) <= flow_before(steps, :inferred, steps[last].at)
     }
   } else {
     prove shortage(steps, min(time, earliest_time)) == 0
@@ -214,9 +212,6 @@ proof fn emptyings_are_met(
       }
     } by {
       level_through(steps, i)
-      prove every flow: Flow {
-        flow_before(steps, flow, time + 1) == flow_before(steps, flow, steps[i].at + 1)
-      }
     }
   }
 }

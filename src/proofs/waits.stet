@@ -86,8 +86,6 @@ proof fn nothing_outlasts_an_empty_case(story: [Lot], stock: Stock, end: Int, ti
   } by {
     total_near(stock, i, time)
   }
-
-  prove has_records(story, stock, time)
 }
 
 // The longest stay
